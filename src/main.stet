@@ -1,0 +1,41 @@
+// An enrollment service that keeps one record for each machine. NOTES.md lists the rules that must
+// always hold, and README.md says what checks each of them.
+
+import cores
+import settings
+import system
+import server/auth
+import server/config
+import server/http
+import server/saved_state
+import ./agents
+import ./state { database }
+
+fn add_routes(edit router: http.Router<Text>) {
+  agents.add_routes(edit router)
+  router.health("/healthz", () => true)
+}
+
+fn main() {
+  system.private_file_modes()  // so that this machine's other users can't read what it saves
+  host = settings.host("HOST") else "127.0.0.1"
+  port = settings.port("PORT") else 8080
+  agent_tokens = config.tokens_from_env("AGENT_TOKENS")
+  http_config = http.Config { max_body: 65_536 }
+
+  // Check the settings first, since opening the data may upgrade it, and that can't be undone.
+  http_config.validate(host)
+  with saved_state.Store = database.open() {
+    cores.each(config.core_count(port), _ => {
+      http.serve(
+        host,
+        port,
+        http_config,
+        request => auth.by_token(request.bearer(), agent_tokens),
+        http.coded_errors,
+        add_routes,
+        store: database.upkeep(),
+      )
+    })
+  }
+}
