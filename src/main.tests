@@ -15,18 +15,18 @@ fn fleet() -> TestClient {
 
 test "an agent keeps its id unless that's taken, even after a crash" {
   with_server(() => {
-    expect fleet().post("/enrollments", `{"record":"a"}`).text_at("action") == "keep"
+    expect fleet().post("/enrollments", `{"record":"a","hardware":{}}`).text_at("action") == "keep"
     kill()
     start([])
-    again = fleet().post("/enrollments", `{"record":"a"}`)
+    again = fleet().post("/enrollments", `{"record":"a","hardware":{}}`)
     expect again.text_at("action") == "replace" and again.text_at("record") != "a"
   })
 }
 
 test "enrolling takes a token and a well-formed id" {
   with_server(() => {
-    expect anonymous().post("/enrollments", `{"record":"a"}`).status() == 401
-    for body in [`{}`, `{"record":""}`, `{"record":"a/b"}`] {
+    expect anonymous().post("/enrollments", `{"record":"a","hardware":{}}`).status() == 401
+    for body in [`{}`, `{"record":"","hardware":{}}`, `{"record":"a/b","hardware":{}}`] {
       expect fleet().post("/enrollments", body).status() == 400
     }
   })

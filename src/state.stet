@@ -1,9 +1,10 @@
 // The stored data, and the rules that every change to it has to follow.
 import server/saved_state { Tx }
 import server/store
+import ./clues { Hardware }
 
 // One installation of the agent.
-pub data Record { first_seen: Moment }
+pub data Record { hardware: Hardware, first_seen: Moment }
 
 pub type State { pub records: store.Table<Text, Record> = store.Table() }
 pub State is store.Tables

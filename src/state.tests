@@ -4,7 +4,7 @@
 // Returns the name of the rule that this edit breaks, if any.
 fn broken_by(make_edit: fn(edit State)) -> Text? {
   var before = State {}
-  before.records.insert("a", Record { first_seen: Moment.epoch() })
+  before.records.insert("a", Record { hardware: Hardware {}, first_seen: Moment.epoch() })
   var after = copy before, tx = saved_state.fake_tx("fleet", Moment.epoch())
   make_edit(edit after)
   saved_state.run_rules(before, after, edit tx)

@@ -1,0 +1,108 @@
+// What an agent reports about its hardware, and how two such reports compare.
+import json { Json }
+
+pub type Kind = serial | disk | address
+
+type Reported = Text where it.size <= 256, "must be at most 256 bytes"
+type ReportedList = List<Reported> where it.size <= 64, "must have at most 64 clues"
+
+// The clues as an agent spelled them.
+pub data RawHardware is Json {
+  serials: ReportedList = [],
+  disks: ReportedList = [],
+  addresses: ReportedList = [],
+}
+
+// The clues in their standard spelling, sorted, with no repeats and no placeholders.
+pub data Hardware is Json {
+  serials: List<Text> = [],
+  disks: List<Text> = [],
+  addresses: List<Text> = [],
+}
+
+pub fn RawHardware.cleaned(self) -> Hardware {
+  Hardware {
+    serials: clean(:serial, @serials),
+    disks: clean(:disk, @disks),
+    addresses: clean(:address, @addresses),
+  }
+}
+
+fn clean(kind: Kind, reported: [Reported]) -> List<Text> {
+  var values = reported.map(value => standard_spelling(kind, value))
+  values.retain(value => not is_placeholder(value))
+  values.sort()
+  values.dedup()
+  values
+}
+
+// Operating systems differ in the case of a clue, and in how they punctuate a MAC address.
+pub fn standard_spelling(kind: Kind, reported: Str) -> Text {
+  value = reported.trim().lower_ascii()
+  if kind == :address and mac_address(value) is some(mac) { mac } else { value }
+}
+
+// Reads aa:bb:cc:dd:ee:ff, aa-bb-cc-dd-ee-ff, aabb.ccdd.eeff or aabbccddeeff.
+fn mac_address(text: Str) -> Text? {
+  digits = match text.size {
+    17 => text.replace(":", "").replace("-", "")
+    14 if text.count(".") == 2 => text.replace(".", "")
+    else => "{text}"
+  }
+
+  if digits.size != 12 or digits.bytes.any(c => c.to_digit(16) is none) { return none }
+  List.filled_by(6, pair => "{digits[pair * 2..pair * 2 + 2]}").join(":")
+}
+
+// What firmware reports when its maker left a field unset. One that's missing here stops counting
+// as soon as it's seen to be shared.
+const placeholders: List<Text> = [
+  "03000200-0400-0500-0006-000700080009",
+  "0123456789",
+  "123456789",
+  "base board serial number",
+  "chassis serial number",
+  "default string",
+  "n/a",
+  "none",
+  "not applicable",
+  "not available",
+  "not specified",
+  "system serial number",
+  "to be filled by o.e.m.",
+  "unknown",
+]
+
+const zeros = ascii_set("0 :.-_")
+const ones = ascii_set("f :.-_")
+
+fn is_placeholder(value: Text) -> Bool {
+  placeholders.has(value) or value.bytes.all(c => zeros.has(c)) or value.bytes.all(c => ones.has(c))
+}
+
+// A report that has no clue of some kind, as when the agent couldn't read it, doesn't erase the
+// last ones that were known.
+pub fn Hardware.updated_by(self, reported: Hardware) -> Hardware {
+  Hardware {
+    serials: if reported.serials.is_empty() { @serials } else { reported.serials },
+    disks: if reported.disks.is_empty() { @disks } else { reported.disks },
+    addresses: if reported.addresses.is_empty() { @addresses } else { reported.addresses },
+  }
+}
+
+// A clue was replaced if one has gone and another has come. Just adding or removing one isn't that.
+fn has_replacement(known: [Text], reported: [Text]) -> Bool {
+  known.any(value => not reported.has(value)) and reported.any(value => not known.has(value))
+}
+
+fn overlap(known: [Text], reported: [Text]) -> Bool { known.any(value => reported.has(value)) }
+
+pub type Comparison = same | repaired | different
+
+// Addresses are left out, since they change with every dock and network.
+pub fn Hardware.compared_with(self, reported: Hardware) -> Comparison {
+  if has_replacement(@serials, reported.serials) { return :different }
+  if not has_replacement(@disks, reported.disks) { return :same }
+  is_vouched_for = overlap(@serials, reported.serials) or overlap(@disks, reported.disks)
+  if is_vouched_for { :repaired } else { :different }
+}

@@ -1,0 +1,53 @@
+test "a MAC address is the same however it's spelled" {
+  spelling = each("AA:BB:CC:00:11:22", "aa-bb-cc-00-11-22", "aabb.cc00.1122", " AABBCC001122\n")
+  expect standard_spelling(:address, spelling) == "aa:bb:cc:00:11:22"
+}
+
+test "other clues keep their punctuation" {
+  expect standard_spelling(:address, "192.168.100.100") == "192.168.100.100"
+  expect standard_spelling(:address, "FE80::1") == "fe80::1"
+  expect standard_spelling(:serial, " AABBCC001122 ") == "aabbcc001122"
+}
+
+test "a standard spelling is its own standard spelling" (kind: Kind, text: Text) {
+  once = standard_spelling(kind, text)
+  expect standard_spelling(kind, once) == once
+}
+
+test "placeholders and repeats are dropped" {
+  raw = RawHardware {
+    serials: [
+      "To Be Filled By O.E.M.",
+      "S2",
+      "",
+      "s1",
+      "s2",
+      "00000000-0000-0000-0000-000000000000",
+    ],
+    disks: ["  ", "None"],
+    addresses: ["00-00-00-00-00-00", "FF:FF:FF:FF:FF:FF", "00:00:00:00:00:0f"],
+  }
+
+  expect raw.cleaned() == Hardware { serials: ["s1", "s2"], addresses: ["00:00:00:00:00:0f"] }
+}
+
+test "a kind that isn't reported keeps its last known clues" {
+  known = Hardware { serials: ["s"], disks: ["d"], addresses: ["a"] }
+  expect known.updated_by(Hardware {}) == known
+  expect known.updated_by(Hardware { disks: ["e"] }) == Hardware { ..known, disks: ["e"] }
+}
+
+test "a new serial number is different hardware, and a new disk is a repair" {
+  known = Hardware { serials: ["board", "case"], disks: ["d"], addresses: ["a"] }
+  expect known.compared_with(Hardware { ..known, serials: ["case", "other"] }) == :different
+  expect known.compared_with(Hardware { ..known, disks: ["e"] }) == :repaired
+  expect known.compared_with(Hardware { ..known, disks: ["d", "e"] }) == :same
+  expect known.compared_with(Hardware { ..known, serials: ["case"], addresses: ["b"] }) == :same
+  expect known.compared_with(Hardware {}) == :same
+}
+
+test "an address can't vouch for a machine whose disks have all changed" {
+  known = Hardware { disks: ["d", "e"], addresses: ["dock"] }
+  expect known.compared_with(Hardware { ..known, disks: ["f"] }) == :different
+  expect known.compared_with(Hardware { ..known, disks: ["d", "f"] }) == :repaired
+}
