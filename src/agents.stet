@@ -1,28 +1,72 @@
 // The routes that agents call.
+import error
 import json { Json }
 import server/http { Request, Response, SignedIn }
+import server/rules
 import server/verbs { Verbs }
 import ./clues { RawHardware }
-import ./state { Record, database }
+import ./intake { Report }
+import ./state { database }
 
-pub fn add_routes(edit router: http.Router<Text>) { router.write("POST /enrollments", enroll) }
+pub fn add_routes(edit router: http.Router<Text>) {
+  router.write("POST /enrollments", enroll)
+  router.write("POST /check-ins", check_in)
+}
 
 const id_letters = ascii_set_where(c => c is 'a'..='z' | 'A'..='Z' | '0'..='9' | '-' | '_')
 
-type Id = Text
-  where 1 <= it.size <= 64 and it.bytes.all(c => id_letters.has(c)),
-    "must be 1 to 64 letters, digits, - or _"
+fn is_id(text: Str) -> Bool {
+  1 <= text.size <= 64 and text.bytes.all(c => id_letters.has(c))
+}
 
-data Enrollment is Json { record: Id, hardware: RawHardware }
+type Id = Text where is_id(it), "must be 1 to 64 letters, digits, - or _"
+type Hostname = Text where it.size <= 255, "must be at most 255 bytes"
 
-type Action = keep | replace
-data Answer is Json { action: Action, record: Text }
+// Any JSON reader can hold these exactly.
+type Counter = Int where 1 <= it <= 9_007_199_254_740_991
+
+data Enrollment is Json { record: Id, nonce: Id, hostname: Hostname?, hardware: RawHardware }
 
 fn enroll(caller: SignedIn<Text>, request: Request, sent: Enrollment) -> Response {
-  database.write(request, caller, (state, tx) => {
-    is_taken = state.records.has(sent.record)
-    id: Text = if is_taken { tx.new_id() } else { sent.record }
-    state.records.insert(id, Record { hardware: sent.hardware.cleaned(), first_seen: tx.now })
-    http.json_of(200, Answer { action: if is_taken { :replace } else { :keep }, record: id })
+  report = Report {
+    record: sent.record,
+    counter: 0,
+    nonce: sent.nonce,
+    hostname: sent.hostname,
+    hardware: sent.hardware.cleaned(),
+  }
+
+  receive(caller, request, report)
+}
+
+data NewCheckIn is Json {
+  record: Id,
+  counter: Counter,
+  nonce: Id,
+  hostname: Hostname?,
+  hardware: RawHardware,
+}
+
+fn check_in(caller: SignedIn<Text>, request: Request, sent: NewCheckIn) -> Response {
+  report = Report {
+    record: sent.record,
+    counter: sent.counter,
+    nonce: sent.nonce,
+    hostname: sent.hostname,
+    hardware: sent.hardware.cleaned(),
+  }
+
+  receive(caller, request, report)
+}
+
+// A retry is known by its nonce, and not by an idempotency key. Those expire while a laptop may
+// still be asleep, and every agent that shares a token would share one set of them.
+fn receive(caller: SignedIn<Text>, request: Request, report: Report) -> Response {
+  database.write(request, rules.caller(caller).ignore_idempotency_key(), (state, tx) => {
+    if report.counter > 0 and not state.records.has(report.record) {
+      fail error.new(404, "Enroll before you check in.", code: "not_enrolled")
+    }
+
+    http.json_of(200, intake.receive(edit state, edit tx, report))
   })
 }

@@ -1,33 +1,80 @@
 // These tests run the real server on a simulated network, disk and clock.
-import server/scenarios { TestClient, anonymous, as_user, kill, start }
+import tasks
+import server/scenarios { anonymous, day, kill, start, wait }
+import ./fleet { Agent, agent_client, agent_token, enrolled, laptop }
 
 with scenarios
-
-const agent_token = "agent-token-for-tests"
 
 fn with_server(scene: fn()) {
   scenarios.run(main, settings: ["AGENT_TOKENS=fleet:{agent_token}"], scene)
 }
 
-fn fleet() -> TestClient {
-  as_user("fleet").with_header("authorization", "Bearer {agent_token}")
-}
+// ## Check-ins and clones
 
-test "an agent keeps its id unless that's taken, even after a crash" {
+test "a new machine keeps its identity, through a crash and a new disk" {
   with_server(() => {
-    expect fleet().post("/enrollments", `{"record":"a","hardware":{}}`).text_at("action") == "keep"
+    var agent = Agent { record: "a", hardware: laptop("a") }
+    expect agent.enroll() == "keep new"
     kill()
     start([])
-    again = fleet().post("/enrollments", `{"record":"a","hardware":{}}`)
-    expect again.text_at("action") == "replace" and again.text_at("record") != "a"
+    expect agent.check_in() == "keep unchanged"
+    agent.hardware.disks = ["bigger"]
+    agent.counter += 10
+    expect agent.check_in() == "keep repaired"
+    expect agent.check_in() == "keep unchanged" and agent.record == "a"
   })
 }
 
-test "enrolling takes a token and a well-formed id" {
+test "a report needs a token, and has to be well formed" {
   with_server(() => {
-    expect anonymous().post("/enrollments", `{"record":"a","hardware":{}}`).status() == 401
-    for body in [`{}`, `{"record":"","hardware":{}}`, `{"record":"a/b","hardware":{}}`] {
-      expect fleet().post("/enrollments", body).status() == 400
+    body = `{"record":"a","nonce":"n","hardware":{}}`
+    expect anonymous().post("/enrollments", body).status() == 401
+    for bad in [`{}`, body.replace(`"a"`, `""`), body.replace(`"a"`, `"a/b"`)] {
+      expect agent_client().post("/enrollments", bad).status() == 400
     }
+
+    agent = enrolled("a", laptop("a"))
+    for counter in [-1, 1 << 53] { expect Agent { ..agent, counter }.send("n").status() == 400 }
+    stranger = Agent { ..agent, record: "b", counter: 1 }
+    expect stranger.send("n").text_at("error") == "not_enrolled"
+  })
+}
+
+test "a clone on other hardware is told to replace its identity, whichever calls first" {
+  with_server(() => {
+    var original = enrolled("a", laptop("a"))
+    var clone = Agent { ..original, hardware: laptop("b") }
+    original_is_first = each(true, false)
+    if original_is_first { expect original.check_in() == "keep unchanged" }
+    expect clone.check_in() == "replace cloned" and clone.record != "a"
+    expect original.check_in() == "keep unchanged"
+    expect clone.check_in() == "keep unchanged"
+  })
+}
+
+test "an image that was cloned before it enrolled makes two records" {
+  with_server(() => {
+    _ = enrolled("a", laptop("a"))
+    var clone = Agent { record: "a", hardware: laptop("b") }
+    expect clone.enroll() == "replace cloned" and clone.record != "a"
+  })
+}
+
+test "when exact clones check in at the same time, only one keeps the identity" {
+  with_server(() => {
+    agent = Agent { ..enrolled("a", laptop("a")), counter: 1 }
+    answers = simulate(only: [], () => tasks.map_index(3, i => agent.send("nonce-{i}")))
+    expect answers.count(answer => answer.text_at("action") == "keep") == 1
+    expect Set.of(answers.map(answer => answer.text_at("record"))).size == 3
+  })
+}
+
+test "a retry isn't taken for a clone, however late it comes" {
+  with_server(() => {
+    agent = Agent { ..enrolled("a", laptop("a")), counter: 1 }
+    clone = Agent { ..agent, hardware: laptop("b") }
+    (first, first_of_clone) = (agent.send("n"), clone.send("m"))
+    wait(day * 3)
+    expect agent.send("n").body == first.body and clone.send("m").body == first_of_clone.body
   })
 }

@@ -3,20 +3,87 @@ import server/saved_state { Tx }
 import server/store
 import ./clues { Hardware }
 
-// One installation of the agent.
-pub data Record { hardware: Hardware, first_seen: Moment }
+// One installation of the agent, on one piece of hardware.
+pub data Record {
+  hostname: Text?,
+  hardware: Hardware,
+  copied_from: Text?,  // the record whose identity it came with
+  counter: Int,
+  first_seen: Moment,
+  last_seen: Moment,
+  last_check_in: Text,
+}
 
-pub type State { pub records: store.Table<Text, Record> = store.Table() }
+// What the service made of a check-in.
+pub type Finding = new | unchanged | repaired | cloned
+
+// An enrollment is stored as a check-in too, with the counter 0.
+pub data CheckIn {
+  at: Moment,
+  sent_as: Text,  // the record that the agent named, which for a clone isn't its own
+  counter: Int,
+  nonce: Text,
+  hardware: Hardware,
+  finding: Finding,
+}
+
+pub data CheckInIndexes { report: store.Index<(Text, Int, Text)> }
+
+CheckInIndexes is store.Indexes<(Text, Text), CheckIn> {
+  fn add_keys(edit self, _key: (Text, Text), check_in: CheckIn) {
+    @report.add_unique((check_in.sent_as, check_in.counter, check_in.nonce))
+  }
+}
+
+pub type State {
+  pub records: store.Table<Text, Record> = store.Table(),
+
+  // By record, and then by an id that sorts in the order of arrival.
+  pub check_ins: store.Table<(Text, Text), CheckIn, store.OnDisk, CheckInIndexes> = store.Table(),
+}
+
 pub State is store.Tables
 
 pub const database = saved_state.Database<State>.new()
 
+// Returns the record with an id that was read from the store.
+pub fn State.record(self, id: Str) -> Record {
+  @records.get(id) else panic("a record is never removed")
+}
+
 pub State is saved_state.Stored {
   fn rules(before: State, after: State, edit tx: Tx) {
-    State { records } = after
+    State { records, check_ins } = after
 
     records_stay = records.all_changes(before.records, (_, _, record) => record is not none)
     kept_records_stay = tx.keeps_rule("a record is never removed", records_stay)
     proved require kept_records_stay
+
+    history_is_fixed = check_ins.all_old_rows(before.check_ins, _ => false)
+    kept_history = tx.keeps_rule("a check-in is never changed, moved or removed", history_is_fixed)
+    proved require kept_history
+
+    are_filed = check_ins.all_changes(before.check_ins, ((record_id, id), _, check_in) => {
+      records.get(record_id) is some(record)
+        and record.last_check_in == id
+        and check_in?.counter == record.counter
+    })
+
+    kept_filed = tx.keeps_rule("a new check-in is the latest of its record", are_filed)
+    proved require kept_filed
+
+    // With the rule above, this means that a record never has two check-ins with one counter.
+    are_fresh = check_ins.all_changes(before.check_ins, ((record_id, _), _, new_row) => {
+      (some(record), some(check_in)) = (before.records.get(record_id), new_row) else return true
+      check_in.counter > record.counter
+    })
+
+    none_fall = records.all_changes(before.records, (_, old_record, new_record) => {
+      (some(was), some(now)) = (old_record, new_record) else return true
+      now.counter >= was.counter
+    })
+
+    kept_counters = tx.keeps_rule("a record never accepts a used counter", are_fresh and none_fall)
+    proved require kept_counters
   }
 }

@@ -1,10 +1,27 @@
 // These tests break each rule in `State.rules` on purpose. The routes never do, so nothing else
 // would notice if a rule were weakened or removed.
 
+fn sample_record(counter: Int) -> Record {
+  Record {
+    hostname: none,
+    hardware: Hardware {},
+    copied_from: none,
+    counter,
+    first_seen: Moment.epoch(),
+    last_seen: Moment.epoch(),
+    last_check_in: "c{counter}",
+  }
+}
+
+fn sample_check_in(counter: Int, nonce: Str = "n") -> CheckIn {
+  CheckIn { at: Moment.epoch(), sent_as: "a", counter, nonce, hardware: Hardware {}, finding: :new }
+}
+
 // Returns the name of the rule that this edit breaks, if any.
 fn broken_by(make_edit: fn(edit State)) -> Text? {
   var before = State {}
-  before.records.insert("a", Record { hardware: Hardware {}, first_seen: Moment.epoch() })
+  before.records.insert("a", sample_record(1))
+  before.check_ins.insert(("a", "c1"), sample_check_in(1))
   var after = copy before, tx = saved_state.fake_tx("fleet", Moment.epoch())
   make_edit(edit after)
   saved_state.run_rules(before, after, edit tx)
@@ -12,6 +29,30 @@ fn broken_by(make_edit: fn(edit State)) -> Text? {
 }
 
 test "a record is never removed" {
-  expect broken_by(_ => {}) is none
   expect broken_by(state => state.records.remove("a")) == "a record is never removed"
+}
+
+test "a check-in is never changed, moved or removed" {
+  rule = "a check-in is never changed, moved or removed"
+  expect broken_by(state => state.check_ins.remove(("a", "c1"))) == rule
+  expect broken_by(state => state.check_ins.put(("a", "c1"), sample_check_in(1, "m"))) == rule
+}
+
+test "a new check-in is the latest of its record" {
+  rule = "a new check-in is the latest of its record"
+  expect broken_by(state => state.check_ins.put(("b", "c2"), sample_check_in(2))) == rule
+  expect broken_by(state => state.check_ins.put(("a", "c2"), sample_check_in(1, "m"))) == rule
+  expect broken_by(state => {
+    state.records.put("a", sample_record(2))
+    state.check_ins.put(("a", "c2"), sample_check_in(2))
+  }) is none
+}
+
+test "a record never accepts a used counter" {
+  rule = "a record never accepts a used counter"
+  expect broken_by(state => state.records.put("a", sample_record(0))) == rule
+  expect broken_by(state => {
+    state.records.put("a", Record { ..sample_record(1), last_check_in: "c2" })
+    state.check_ins.put(("a", "c2"), sample_check_in(1, "m"))
+  }) == rule
 }

@@ -1,0 +1,46 @@
+// A well-behaved agent, for the scenes in main.tests.
+import json
+import server/scenarios { Reply, TestClient, as_user }
+import ./clues { Hardware }
+
+pub const agent_token = "agent-token-for-tests"
+
+pub fn agent_client() -> TestClient {
+  as_user("fleet").with_header("authorization", "Bearer {agent_token}")
+}
+
+// Hardware that shares no clue with that of another name.
+pub fn laptop(name: Str) -> Hardware {
+  Hardware { serials: ["serial-{name}"], disks: ["disk-{name}"], addresses: ["address-{name}"] }
+}
+
+// Copying one of these is like cloning its disk.
+pub data Agent { record: Text, hardware: Hardware, counter: Int = 0 }
+
+// Sends the current report, without taking in the answer.
+pub fn Agent.send(self, nonce: Str) -> Reply {
+  body = json.object().put("record", @record).put("nonce", nonce).put("hardware", @hardware)
+  if @counter == 0 { return agent_client().post("/enrollments", body.finish()) }
+  agent_client().post("/check-ins", body.put("counter", @counter).finish())
+}
+
+// Takes in an answer, and returns its action and finding, as in "keep new".
+pub fn Agent.obey(edit self, answer: Reply) -> Text {
+  @record = answer.text_at("record")
+  "{answer.text_at("action")} {answer.text_at("finding")}"
+}
+
+pub fn Agent.enroll(edit self) -> Text { @obey(@send(new_nonce())) }
+
+pub fn Agent.check_in(edit self) -> Text {
+  @counter += 1
+  @obey(@send(new_nonce()))
+}
+
+fn new_nonce() -> Text { "{Random.below(1 << 60)}" }
+
+pub fn enrolled(record: Str, hardware: Hardware) -> Agent {
+  var agent = Agent { record, hardware }
+  _ = agent.enroll()
+  agent
+}
