@@ -30,6 +30,7 @@ data Enrollment is Json { record: Id, nonce: Id, hostname: Hostname?, hardware: 
 fn enroll(caller: SignedIn<Text>, request: Request, sent: Enrollment) -> Response {
   report = Report {
     record: sent.record,
+    machine: sent.record,
     counter: 0,
     nonce: sent.nonce,
     hostname: sent.hostname,
@@ -41,6 +42,7 @@ fn enroll(caller: SignedIn<Text>, request: Request, sent: Enrollment) -> Respons
 
 data NewCheckIn is Json {
   record: Id,
+  machine: Id,
   counter: Counter,
   nonce: Id,
   hostname: Hostname?,
@@ -50,6 +52,7 @@ data NewCheckIn is Json {
 fn check_in(caller: SignedIn<Text>, request: Request, sent: NewCheckIn) -> Response {
   report = Report {
     record: sent.record,
+    machine: sent.machine,
     counter: sent.counter,
     nonce: sent.nonce,
     hostname: sent.hostname,

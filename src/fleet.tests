@@ -1,9 +1,20 @@
-// A well-behaved agent, for the scenes in main.tests.
+// A well-behaved agent and a technician, for the scenes in main.tests.
 import json
 import server/scenarios { Reply, TestClient, as_user }
 import ./clues { Hardware }
 
 pub const agent_token = "agent-token-for-tests"
+pub const technician_token = "technician-token-for-tests"
+
+pub fn technician() -> TestClient {
+  as_user("tess").with_header("authorization", "Bearer {technician_token}")
+}
+
+pub fn merge(from: Str, into: Str) -> Reply {
+  technician().post("/merges", json.object().put("from", from).put("into", into).finish())
+}
+
+pub fn undo(merge_id: Str) -> Reply { technician().post("/merges/{merge_id}/undo", "") }
 
 pub fn agent_client() -> TestClient {
   as_user("fleet").with_header("authorization", "Bearer {agent_token}")
@@ -15,18 +26,19 @@ pub fn laptop(name: Str) -> Hardware {
 }
 
 // Copying one of these is like cloning its disk.
-pub data Agent { record: Text, hardware: Hardware, counter: Int = 0 }
+pub data Agent { record: Text, hardware: Hardware, machine: Text = "", counter: Int = 0 }
 
 // Sends the current report, without taking in the answer.
 pub fn Agent.send(self, nonce: Str) -> Reply {
   body = json.object().put("record", @record).put("nonce", nonce).put("hardware", @hardware)
   if @counter == 0 { return agent_client().post("/enrollments", body.finish()) }
-  agent_client().post("/check-ins", body.put("counter", @counter).finish())
+  agent_client().post("/check-ins", body.put("machine", @machine).put("counter", @counter).finish())
 }
 
 // Takes in an answer, and returns its action and finding, as in "keep new".
 pub fn Agent.obey(edit self, answer: Reply) -> Text {
   @record = answer.text_at("record")
+  @machine = answer.text_at("machine")
   "{answer.text_at("action")} {answer.text_at("finding")}"
 }
 

@@ -5,18 +5,31 @@ import ./clues { Comparison, Hardware }
 import ./state { CheckIn, Finding, Record, State }
 
 // An enrollment or a check-in.
-pub data Report { record: Text, counter: Int, nonce: Text, hostname: Text?, hardware: Hardware }
+pub data Report {
+  record: Text,
+  machine: Text,
+  counter: Int,
+  nonce: Text,
+  hostname: Text?,
+  hardware: Hardware,
+}
 
-pub type Action = keep | replace
+pub type Action = keep | resume | replace
 
-// The agent saves `record`, and sends it with its next check-in.
-pub data Answer is Json { action: Action, record: Text, finding: Finding, check_in: Text }
+// The agent saves `record` and `machine`, and sends them with its next check-in.
+pub data Answer is Json {
+  action: Action,
+  record: Text,
+  machine: Text,
+  finding: Finding,
+  check_in: Text,
+}
 
 pub fn receive(edit state: State, edit tx: Tx, report: Report) -> Answer {
   // A retry isn't filed again. Without this, its used counter would make it look like a clone.
   earlier = state.check_ins.find(it => it.report, (report.record, report.counter, report.nonce))
   if earlier is some(((record, id), check_in)) {
-    return answer(report, record, id, check_in.finding)
+    return answer(state, report, record, id, check_in.finding)
   }
 
   id = tx.new_id()
@@ -31,16 +44,18 @@ pub fn receive(edit state: State, edit tx: Tx, report: Report) -> Answer {
   }
 
   state.check_ins.insert((record, id), check_in)
-  answer(report, record, id, finding)
+  answer(state, report, record, id, finding)
 }
 
-fn answer(report: Report, record: Str, check_in: Str, finding: Finding) -> Answer {
-  Answer {
-    action: if record == report.record { :keep } else { :replace },
-    record,
-    finding,
-    check_in,
-  }
+fn answer(state: State, report: Report, record: Text, check_in: Text, finding: Finding) -> Answer {
+  machine = state.record(record).machine(record)
+  Answer { action: action(report, record, machine), record, machine, finding, check_in }
+}
+
+// This goes by the identity that the agent says it has, so an answer that's lost is given again.
+fn action(report: Report, record: Text, machine: Text) -> Action {
+  if record == report.record and machine == report.machine { return :keep }
+  if machine == record { :replace } else { :resume }
 }
 
 // Whether a report comes from the installation that its record is about.

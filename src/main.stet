@@ -10,19 +10,36 @@ import server/http
 import server/saved_state
 import server/saved_state_disk
 import ./agents
-import ./state { database }
+import ./merges
+import ./state { database, technician_role }
 
 fn add_routes(edit router: http.Router<Text>) {
   agents.add_routes(edit router)
+  merges.add_routes(edit router)
   router.health("/healthz", () => true)
+}
+
+data Tokens { agents: config.Tokens, technicians: config.Tokens }
+
+fn sign_in(request: http.SignInRequest, tokens: Tokens) -> auth.SignIn<Text> {
+  // Agents come first, so that a token that's in both lists by mistake has the lesser role.
+  if auth.verify_token(request.bearer(), tokens.agents) is some(proof) {
+    return auth.by_proof(proof, 0)
+  }
+
+  auth.by_proof(auth.verify_token(request.bearer(), tokens.technicians), technician_role)
 }
 
 fn main() {
   system.private_file_modes()  // so that this machine's other users can't read what it saves
   host = settings.host("HOST") else "127.0.0.1"
   port = settings.port("PORT") else 8080
-  agent_tokens = config.tokens_from_env("AGENT_TOKENS")
-  http_config = http.Config { max_body: 65_536 }
+  tokens = Tokens {
+    agents: config.tokens_from_env("AGENT_TOKENS"),
+    technicians: config.tokens_from_env("TECHNICIAN_TOKENS"),
+  }
+
+  http_config = http.Config { max_body: 65_536, staff_role: technician_role }
 
   // Check the settings first, since opening the data may upgrade it, and that can't be undone.
   http_config.validate(host)
@@ -32,7 +49,7 @@ fn main() {
         host,
         port,
         http_config,
-        request => auth.by_token(request.bearer(), agent_tokens),
+        request => sign_in(request, tokens),
         http.coded_errors,
         add_routes,
         store: database.upkeep(),

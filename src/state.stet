@@ -1,7 +1,10 @@
 // The stored data, and the rules that every change to it has to follow.
+import json { Json }
 import server/saved_state { Tx }
 import server/store
 import ./clues { Hardware }
+
+pub const technician_role = 1
 
 // One installation of the agent, on one piece of hardware.
 pub data Record {
@@ -12,7 +15,23 @@ pub data Record {
   first_seen: Moment,
   last_seen: Moment,
   last_check_in: Text,
+
+  // The record that this one is merged into, then the one that that's merged into, and so on.
+  ancestors: List<Text> = [],
 }
+
+pub fn Record.is_machine(self) -> Bool { @ancestors.is_empty() }
+
+// Returns the machine that the record with this id is part of.
+pub fn Record.machine(self, id: Text) -> Text { @ancestors.last() else id }
+
+pub data RecordIndexes { machine: store.Index<Text> }
+
+pub RecordIndexes is store.Indexes<Text, Record> {
+  fn add_keys(edit self, id: Text, record: Record) { @machine.add(record.machine(id)) }
+}
+
+pub type Records = store.Table<Text, Record, store.InMemory, RecordIndexes>
 
 // What the service made of a check-in.
 pub type Finding = new | unchanged | repaired | cloned
@@ -35,8 +54,13 @@ CheckInIndexes is store.Indexes<(Text, Text), CheckIn> {
   }
 }
 
+pub data Signature is Json { at: Moment, technician: Text }
+
+pub data Merge { from: Text, into: Text, at: Moment, technician: Text?, undone: Signature? = none }
+
 pub type State {
-  pub records: store.Table<Text, Record> = store.Table(),
+  pub records: Records = store.Table(),
+  pub merges: store.Table<Text, Merge> = store.Table(),
 
   // By record, and then by an id that sorts in the order of arrival.
   pub check_ins: store.Table<(Text, Text), CheckIn, store.OnDisk, CheckInIndexes> = store.Table(),
@@ -53,7 +77,7 @@ pub fn State.record(self, id: Str) -> Record {
 
 pub State is saved_state.Stored {
   fn rules(before: State, after: State, edit tx: Tx) {
-    State { records, check_ins } = after
+    State { records, merges, check_ins } = after
 
     records_stay = records.all_changes(before.records, (_, _, record) => record is not none)
     kept_records_stay = tx.keeps_rule("a record is never removed", records_stay)
@@ -85,5 +109,20 @@ pub State is saved_state.Stored {
 
     kept_counters = tx.keeps_rule("a record never accepts a used counter", are_fresh and none_fall)
     proved require kept_counters
+
+    merges_stay = merges.all_changes(before.merges, (_, old_merge, new_merge) => {
+      was = old_merge else return true
+      was.undone is none and new_merge is some(now) and Merge { ..now, undone: none } == was
+    })
+
+    kept_merges = tx.keeps_rule("a merge can only be undone, and only once", merges_stay)
+    proved require kept_merges
+
+    if tx.role < technician_role {
+      tx.guard_rule(
+        "only a technician undoes a merge",
+        merges.all_old_rows(before.merges, _ => false),
+      )
+    }
   }
 }

@@ -17,12 +17,20 @@ fn sample_check_in(counter: Int, nonce: Str = "n") -> CheckIn {
   CheckIn { at: Moment.epoch(), sent_as: "a", counter, nonce, hardware: Hardware {}, finding: :new }
 }
 
+fn sample_merge(is_undone: Bool) -> Merge {
+  signature = Signature { at: Moment.epoch(), technician: "tess" }
+  undone = if is_undone { some(signature) } else { none }
+  Merge { from: "b", into: "a", at: Moment.epoch(), technician: "tess", undone }
+}
+
 // Returns the name of the rule that this edit breaks, if any.
-fn broken_by(make_edit: fn(edit State)) -> Text? {
+fn broken_by(make_edit: fn(edit State), role: Int = 0) -> Text? {
   var before = State {}
   before.records.insert("a", sample_record(1))
   before.check_ins.insert(("a", "c1"), sample_check_in(1))
-  var after = copy before, tx = saved_state.fake_tx("fleet", Moment.epoch())
+  before.merges.insert("standing", sample_merge(is_undone: false))
+  before.merges.insert("undone", sample_merge(is_undone: true))
+  var after = copy before, tx = saved_state.fake_tx("someone", Moment.epoch(), role)
   make_edit(edit after)
   saved_state.run_rules(before, after, edit tx)
   tx.broken_rule.map(rule => "{rule.text()}")
@@ -55,4 +63,19 @@ test "a record never accepts a used counter" {
     state.records.put("a", Record { ..sample_record(1), last_check_in: "c2" })
     state.check_ins.put(("a", "c2"), sample_check_in(1, "m"))
   }) == rule
+}
+
+test "a merge can only be undone, and only once" {
+  rule = "a merge can only be undone, and only once"
+  (standing, redirected) = (sample_merge(false), Merge { ..sample_merge(false), into: "c" })
+  expect broken_by(state => state.merges.remove("standing"), technician_role) == rule
+  expect broken_by(state => state.merges.put("standing", redirected), technician_role) == rule
+  expect broken_by(state => state.merges.put("undone", standing), technician_role) == rule
+}
+
+test "only a technician undoes a merge" {
+  undone = sample_merge(is_undone: true)
+  expect broken_by(state => state.merges.put("standing", undone), technician_role) is none
+  expect broken_by(state => state.merges.put("standing", undone))
+    == "only a technician undoes a merge"
 }

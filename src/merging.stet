@@ -1,0 +1,34 @@
+// Making and undoing merges, and keeping a note of each.
+import error
+import server/saved_state { Tx }
+import ./lineage
+import ./state { Merge, Signature, State }
+
+// Merges the machine `from` with the one that has the record `into`, and returns the merge's id.
+pub fn merge(edit state: State, edit tx: Tx, from: Text, into: Text) -> Text {
+  source = error.found(state.records.get(from))
+  target = error.found(state.records.get(into))
+  if not source.is_machine() {
+    fail error.conflict("That record is already part of another machine.", code: "already_merged")
+  }
+
+  if target.machine(into) == from {
+    fail error.conflict("Those records are already one machine.", code: "same_machine")
+  }
+
+  lineage.attach(edit state.records, from, into)
+  id = tx.new_id()
+  state.merges.insert(id, Merge { from, into, at: tx.now, technician: tx.user_id })
+  id
+}
+
+pub fn undo(edit state: State, tx: Tx, id: Text) {
+  var undone = error.found(state.merges.get(id))
+  if undone.undone is not none {
+    fail error.conflict("That merge has already been undone.", code: "already_undone")
+  }
+
+  lineage.detach(edit state.records, undone.from)
+  undone.undone = Signature { at: tx.now, technician: tx.user_id }
+  state.merges.put(id, undone)
+}

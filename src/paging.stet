@@ -1,0 +1,13 @@
+// The shape that every list has.
+import json { Json }
+import server/store
+
+pub type PageSize = Int where 1 <= it <= 200
+
+// `next` is the cursor for the following page, or null on the last one.
+pub data Listing<T> { items: List<T>, next: Text? }
+pub Listing<T: Json> is Json { writes_null = true }
+
+pub fn listing<T: Owned>(take page: store.Page<T>) -> Listing<T> {
+  Listing { items: page.items, next: page.next }
+}
