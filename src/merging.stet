@@ -6,6 +6,14 @@ import ./state { Merge, Signature, State }
 
 // Merges the machine `from` with the one that has the record `into`, and returns the merge's id.
 pub fn merge(edit state: State, edit tx: Tx, from: Text, into: Text) -> Text {
+  claim if succeeds {
+    lineage.can_attach(old state.records, from, into)
+      and lineage.is_attached(state.records, old state.records, from, into)
+      and state.merges.row(result) is some(made)
+      and made.from == from
+      and made.undone is none
+  }
+
   source = error.found(state.records.get(from))
   target = error.found(state.records.get(into))
   if not source.is_machine() {
@@ -23,6 +31,11 @@ pub fn merge(edit state: State, edit tx: Tx, from: Text, into: Text) -> Text {
 }
 
 pub fn undo(edit state: State, tx: Tx, id: Text) {
+  claim succeeds == ((old state.merges).row(id) is some(made) and made.undone is none)
+  claim if succeeds and (old state.merges).row(id) is some(made) {
+    lineage.is_detached(state.records, old state.records, made.from)
+  }
+
   var undone = error.found(state.merges.get(id))
   if undone.undone is not none {
     fail error.conflict("That merge has already been undone.", code: "already_undone")

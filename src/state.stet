@@ -3,6 +3,7 @@ import json { Json }
 import server/saved_state { Tx }
 import server/store
 import ./clues { Hardware }
+import ./lineage
 
 pub const technician_role = 1
 
@@ -75,6 +76,8 @@ pub fn State.record(self, id: Str) -> Record {
   @records.get(id) else panic("a record is never removed")
 }
 
+pub proof fn new_state_is_a_forest() { claim lineage.is_forest(State {}.records) }
+
 pub State is saved_state.Stored {
   fn rules(before: State, after: State, edit tx: Tx) {
     State { records, merges, check_ins } = after
@@ -82,6 +85,11 @@ pub State is saved_state.Stored {
     records_stay = records.all_changes(before.records, (_, _, record) => record is not none)
     kept_records_stay = tx.keeps_rule("a record is never removed", records_stay)
     proved require kept_records_stay
+
+    // So each record, and each check-in with it, always belongs to exactly one machine.
+    if not tx.skips_proof {
+      proved require if lineage.is_forest(before.records) { lineage.is_forest(records) }
+    }
 
     history_is_fixed = check_ins.all_old_rows(before.check_ins, _ => false)
     kept_history = tx.keeps_rule("a check-in is never changed, moved or removed", history_is_fixed)
