@@ -56,3 +56,20 @@ pub fn enrolled(record: Str, hardware: Hardware) -> Agent {
   _ = agent.enroll()
   agent
 }
+
+// Returns one field of each item in a list, reading it three at a time.
+pub fn listed(path: Str, field: Str) -> List<Text> {
+  var values = List<Text>(), cursor = ""
+  loop {
+    page =
+      technician().get("{path}{if path.contains("?") { "&" } else { "?" }}limit=3&cursor={cursor}")
+    for i in 0..page.int_at("items.size") { values.push(page.text_at("items.{i}.{field}")) }
+    if page.json_at("next") == "null" { return values }
+    cursor = page.text_at("next")
+  }
+}
+
+pub fn machines() -> List<Text> { listed("/machines", "id") }
+
+// Returns the ids of a machine's check-ins, newest first.
+pub fn history(machine: Str) -> List<Text> { listed("/machines/{machine}/check-ins", "id") }

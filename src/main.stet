@@ -10,11 +10,13 @@ import server/http
 import server/saved_state
 import server/saved_state_disk
 import ./agents
+import ./inventory
 import ./merges
 import ./state { database, technician_role }
 
 fn add_routes(edit router: http.Router<Text>) {
   agents.add_routes(edit router)
+  inventory.add_routes(edit router)
   merges.add_routes(edit router)
   router.health("/healthz", () => true)
 }

@@ -2,7 +2,8 @@
 import tasks
 import server/scenarios { anonymous, day, kill, start, wait }
 import ./fleet {
-  Agent, agent_client, agent_token, enrolled, laptop, merge, technician, technician_token, undo,
+  Agent, agent_client, agent_token, enrolled, history, laptop, listed, machines, merge, technician,
+  technician_token, undo,
 }
 
 with scenarios
@@ -136,5 +137,53 @@ test "when two technicians merge the same machines both ways, only one succeeds"
     for name in names { _ = enrolled(name, laptop(name)) }
     replies = simulate(only: [], () => tasks.map_index(2, i => merge(names[i], names[1 - i])))
     expect replies.map(reply => reply.status()).sorted() == [201, 409]
+  })
+}
+
+// ## The inventory
+
+test "a machine shows its records, and what it last reported" {
+  with_server(() => {
+    var a = enrolled("a", laptop("a"))
+    body = `{"record":"b","nonce":"n","hostname":"Reception","hardware":{"serials":[" S1"]}}`
+    _ = agent_client().post("/enrollments", body)
+    expect machines() == ["a", "b"]
+    id = merge("b", "a").text_at("id")
+    expect machines() == ["a"] and listed("/machines/a/records", "id") == ["a", "b"]
+    expect technician().get("/machines/a/records").text_at("items.1.merge") == id
+
+    shown = technician().get("/machines/b")
+    expect shown.text_at("id") == "a" and shown.int_at("records") == 2
+    expect shown.text_at("hostname") == "Reception" and shown.text_at("hardware.serials.0") == "s1"
+    _ = a.check_in()
+    expect technician().get("/machines/a").text_at("hardware.serials.0") == "serial-a"
+    expect technician().get("/machines/{each("x", "x/records", "x/check-ins")}").status() == 404
+  })
+}
+
+test "a merge joins two histories in order, and undoing it gives each its check-ins back" {
+  with_server(() => {
+    var agents = [enrolled("a", laptop("a")), enrolled("b", laptop("b"))]
+    for i in [0, 1, 1, 0, 1, 0, 0, 0, 0, 0] { _ = agents[i].check_in() }
+    (of_a, of_b) = (history("a"), history("b"))
+    expect of_a.size == 8 and of_b.size == 4
+
+    id = merge("b", "a").text_at("id")
+    expect listed("/machines/a/check-ins", "record").join("") == "aaaaababbaba"
+    expect history("a").sorted() == (of_a + of_b).sorted()
+
+    _ = agents[1].check_in()
+    while_merged = history("a")[0]
+    _ = undo(id)
+    expect history("a") == of_a and history("b") == [while_merged] + of_b
+  })
+}
+
+test "whatever fails, a report that's retried is filed once" {
+  with_server(() => {
+    agent = Agent { ..enrolled("a", laptop("a")), counter: 1 }
+    _ = simulate(() => agent.send("n"))
+    expect agent.send("n").text_at("action") == "keep"
+    expect machines() == ["a"] and history("a").size == 2
   })
 }

@@ -4,7 +4,7 @@ import json { Json }
 import server/http { Created, Reply, Request, Response, Staff }
 import server/verbs { Verbs }
 import ./merging
-import ./paging { Listing, PageSize }
+import ./paging { Listing, Wanted }
 import ./state { Merge, Signature, State, database }
 
 pub fn add_routes(edit router: http.Router<Text>) {
@@ -37,8 +37,6 @@ fn view(id: Text, merge: Merge) -> MergeView {
 }
 
 fn find(state: State, id: Text) -> MergeView { view(id, error.found(state.merges.get(id))) }
-
-data Wanted is http.Query { cursor: Text = "", limit: PageSize = 50 }
 
 fn list(_: Staff<Text>, request: Request, wanted: Wanted) -> Listing<MergeView> {
   database.read(request, state => {

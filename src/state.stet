@@ -26,10 +26,18 @@ pub fn Record.is_machine(self) -> Bool { @ancestors.is_empty() }
 // Returns the machine that the record with this id is part of.
 pub fn Record.machine(self, id: Text) -> Text { @ancestors.last() else id }
 
-pub data RecordIndexes { machine: store.Index<Text> }
+pub data RecordIndexes {
+  is_machine: store.Index<Bool>,
+  machine: store.Index<Text>,
+  activity: store.Index<(Text, Text)>,  // by machine, and then by last check-in
+}
 
 pub RecordIndexes is store.Indexes<Text, Record> {
-  fn add_keys(edit self, id: Text, record: Record) { @machine.add(record.machine(id)) }
+  fn add_keys(edit self, id: Text, record: Record) {
+    @is_machine.add(record.is_machine())
+    @machine.add(record.machine(id))
+    @activity.add((record.machine(id), record.last_check_in))
+  }
 }
 
 pub type Records = store.Table<Text, Record, store.InMemory, RecordIndexes>
@@ -59,9 +67,18 @@ pub data Signature is Json { at: Moment, technician: Text }
 
 pub data Merge { from: Text, into: Text, at: Moment, technician: Text?, undone: Signature? = none }
 
+// A record has at most one merge that hasn't been undone.
+pub data MergeIndexes { standing: store.Index<Text> }
+
+MergeIndexes is store.Indexes<Text, Merge> {
+  fn add_keys(edit self, _id: Text, merge: Merge) {
+    if merge.undone is none { @standing.add_unique(merge.from) }
+  }
+}
+
 pub type State {
   pub records: Records = store.Table(),
-  pub merges: store.Table<Text, Merge> = store.Table(),
+  pub merges: store.Table<Text, Merge, store.InMemory, MergeIndexes> = store.Table(),
 
   // By record, and then by an id that sorts in the order of arrival.
   pub check_ins: store.Table<(Text, Text), CheckIn, store.OnDisk, CheckInIndexes> = store.Table(),
@@ -74,6 +91,17 @@ pub const database = saved_state.Database<State>.new()
 // Returns the record with an id that was read from the store.
 pub fn State.record(self, id: Str) -> Record {
   @records.get(id) else panic("a record is never removed")
+}
+
+// Returns the record of this machine that checked in last.
+pub fn State.latest_record(self, machine: Text) -> Record {
+  latest = @records.all_by(it => it.activity).under(machine).reversed().limit(1).values()
+  latest.first() else panic("a machine has at least its own record")
+}
+
+// Returns the merge that made this record part of another machine, with its id.
+pub fn State.standing_merge(self, record: Text) -> (Text, Merge)? {
+  @merges.find(it => it.standing, record)
 }
 
 pub proof fn new_state_is_a_forest() { claim lineage.is_forest(State {}.records) }
