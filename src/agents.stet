@@ -1,11 +1,12 @@
 // The routes that agents call.
 import error
 import json { Json }
+import settings
 import server/http { Request, Response, SignedIn }
 import server/rules
 import server/verbs { Verbs }
 import ./clues { RawHardware }
-import ./intake { Report }
+import ./intake { Policy, Report }
 import ./state { database }
 
 pub fn add_routes(edit router: http.Router<Text>) {
@@ -65,11 +66,12 @@ fn check_in(caller: SignedIn<Text>, request: Request, sent: NewCheckIn) -> Respo
 // A retry is known by its nonce, and not by an idempotency key. Those expire while a laptop may
 // still be asleep, and every agent that shares a token would share one set of them.
 fn receive(caller: SignedIn<Text>, request: Request, report: Report) -> Response {
+  policy = settings.Given<Policy>.get()
   database.write(request, rules.caller(caller).ignore_idempotency_key(), (state, tx) => {
     if report.counter > 0 and not state.records.has(report.record) {
       fail error.new(404, "Enroll before you check in.", code: "not_enrolled")
     }
 
-    http.json_of(200, intake.receive(edit state, edit tx, report))
+    http.json_of(200, intake.receive(edit state, edit tx, report, policy))
   })
 }

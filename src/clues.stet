@@ -3,6 +3,8 @@ import json { Json }
 
 pub type Kind = serial | disk | address
 
+pub data Clue { kind: Kind, value: Text }
+
 type Reported = Text where it.size <= 256, "must be at most 256 bytes"
 type ReportedList = List<Reported> where it.size <= 64, "must have at most 64 clues"
 
@@ -18,6 +20,12 @@ pub data Hardware is Json {
   serials: List<Text> = [],
   disks: List<Text> = [],
   addresses: List<Text> = [],
+}
+
+pub fn Hardware.clues(self) -> List<Clue> {
+  @serials.map(value => Clue { kind: :serial, value })
+    + @disks.map(value => Clue { kind: :disk, value })
+    + @addresses.map(value => Clue { kind: :address, value })
 }
 
 pub fn RawHardware.cleaned(self) -> Hardware {
@@ -97,11 +105,15 @@ fn has_replacement(known: [Text], reported: [Text]) -> Bool {
 
 fn overlap(known: [Text], reported: [Text]) -> Bool { known.any(value => reported.has(value)) }
 
+pub fn Hardware.has_other_serial(self, reported: Hardware) -> Bool {
+  has_replacement(@serials, reported.serials)
+}
+
 pub type Comparison = same | repaired | different
 
 // Addresses are left out, since they change with every dock and network.
 pub fn Hardware.compared_with(self, reported: Hardware) -> Comparison {
-  if has_replacement(@serials, reported.serials) { return :different }
+  if @has_other_serial(reported) { return :different }
   if not has_replacement(@disks, reported.disks) { return :same }
   is_vouched_for = overlap(@serials, reported.serials) or overlap(@disks, reported.disks)
   if is_vouched_for { :repaired } else { :different }

@@ -2,7 +2,12 @@
 import json { Json }
 import server/saved_state { Tx }
 import ./clues { Comparison, Hardware }
+import ./matching { Newcomer }
+import ./merging
 import ./state { CheckIn, Finding, Record, State }
+
+// `reinstall_time` is the least time from a machine's last check-in to its being reinstalled.
+pub data Policy { reinstall_time: Duration }
 
 // An enrollment or a check-in.
 pub data Report {
@@ -25,7 +30,7 @@ pub data Answer is Json {
   check_in: Text,
 }
 
-pub fn receive(edit state: State, edit tx: Tx, report: Report) -> Answer {
+pub fn receive(edit state: State, edit tx: Tx, report: Report, policy: Policy) -> Answer {
   // A retry isn't filed again. Without this, its used counter would make it look like a clone.
   earlier = state.check_ins.find(it => it.report, (report.record, report.counter, report.nonce))
   if earlier is some(((record, id), check_in)) {
@@ -33,7 +38,7 @@ pub fn receive(edit state: State, edit tx: Tx, report: Report) -> Answer {
   }
 
   id = tx.new_id()
-  (record, finding) = assign_record(edit state, edit tx, report, id)
+  (record, finding) = assign_record(edit state, edit tx, report, id, policy)
   check_in = CheckIn {
     at: tx.now,
     sent_as: report.record,
@@ -44,11 +49,16 @@ pub fn receive(edit state: State, edit tx: Tx, report: Report) -> Answer {
   }
 
   state.check_ins.insert((record, id), check_in)
+  for clue in report.hardware.clues() {
+    key = (clue.kind.name, clue.value, record)
+    if not state.sightings.has(key) { state.sightings.insert(key, tx.now) }
+  }
+
   answer(state, report, record, id, finding)
 }
 
 fn answer(state: State, report: Report, record: Text, check_in: Text, finding: Finding) -> Answer {
-  machine = state.record(record).machine(record)
+  machine = state.machine_of(record)
   Answer { action: action(report, record, machine), record, machine, finding, check_in }
 }
 
@@ -71,22 +81,41 @@ table continuity(has_fresh_counter: Bool, hardware: Comparison) -> Continuity {
 
 // Updates the record that the report names, or else starts another. A copy never touches the
 // original's record, so the original can go on with its own next counter.
-fn assign_record(edit state: State, edit tx: Tx, report: Report, check_in: Str) -> (Text, Finding) {
-  named = state.records.get(report.record) else {
-    state.records.insert(report.record, new_record(report, check_in, tx.now, copied_from: none))
-    return (report.record, :new)
+fn assign_record(
+  edit state: State,
+  edit tx: Tx,
+  report: Report,
+  check_in: Str,
+  policy: Policy,
+) -> (Text, Finding) {
+  var newcomer = Newcomer { hardware: report.hardware, quiet_since: tx.now - policy.reinstall_time }
+  var id = report.record
+  if state.records.get(report.record) is some(named) {
+    found =
+      continuity(report.counter > named.counter, named.hardware.compared_with(report.hardware))
+    if found is :unchanged | :repaired {
+      state.records.put(id, updated_record(named, report, check_in, tx.now))
+      return (id, if found == :repaired { :repaired } else { :unchanged })
+    }
+
+    id = tx.new_id()
+    newcomer.copied_from = report.record
+    newcomer.is_clone = found == :cloned
   }
 
-  found = continuity(report.counter > named.counter, named.hardware.compared_with(report.hardware))
-  match found {
-    :unchanged | :repaired => {
-      state.records.put(report.record, updated_record(named, report, check_in, tx.now))
-      (report.record, if found == :repaired { :repaired } else { :unchanged })
-    }
-    :replayed | :moved | :cloned => {
-      id = tx.new_id()
-      state.records.insert(id, new_record(report, check_in, tx.now, copied_from: report.record))
-      (id, :cloned)
+  state.records.insert(id, new_record(report, check_in, tx.now, newcomer.copied_from))
+  (id, place_newcomer(edit state, edit tx, id, newcomer))
+}
+
+// Merges a new record with the machine that it matches, if there's no doubt which that is.
+fn place_newcomer(edit state: State, edit tx: Tx, id: Text, newcomer: Newcomer) -> Finding {
+  match matching.identify(state, newcomer) {
+    :new => if newcomer.copied_from is none { :new } else { :cloned }
+    :doubtful(_) => :doubtful
+    :resume(chosen) => {
+      known = state.latest_record(state.machine_of(chosen.record)).hardware
+      merging.resume(edit state, edit tx, id, chosen)
+      if known.compared_with(newcomer.hardware) == :same { :reinstalled } else { :repaired }
     }
   }
 }

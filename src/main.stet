@@ -10,6 +10,7 @@ import server/http
 import server/saved_state
 import server/saved_state_disk
 import ./agents
+import ./intake { Policy }
 import ./inventory
 import ./merges
 import ./state { database, technician_role }
@@ -41,11 +42,12 @@ fn main() {
     technicians: config.tokens_from_env("TECHNICIAN_TOKENS"),
   }
 
+  policy = Policy { reinstall_time: settings.duration("REINSTALL_TIME") else 5m }
   http_config = http.Config { max_body: 65_536, staff_role: technician_role }
 
   // Check the settings first, since opening the data may upgrade it, and that can't be undone.
   http_config.validate(host)
-  with saved_state.Store = saved_state_disk.open(database) {
+  with saved_state.Store = saved_state_disk.open(database), settings.Given = settings.give(policy) {
     cores.each(config.core_count(port), _ => {
       http.serve(
         host,

@@ -1,6 +1,7 @@
 // These tests run the real server on a simulated network, disk and clock.
 import tasks
 import server/scenarios { anonymous, day, kill, start, wait }
+import ./clues { Hardware }
 import ./fleet {
   Agent, agent_client, agent_token, enrolled, history, laptop, listed, machines, merge, technician,
   technician_token, undo,
@@ -81,6 +82,112 @@ test "a retry isn't taken for a clone, however late it comes" {
     (first, first_of_clone) = (agent.send("n"), clone.send("m"))
     wait(day * 3)
     expect agent.send("n").body == first.body and clone.send("m").body == first_of_clone.body
+  })
+}
+
+// ## Matching
+
+// Installs an agent with this id, an hour from now, and returns its answer and its machine.
+fn install(record: Str, hardware: Hardware) -> Text {
+  wait(1h)
+  var agent = Agent { record, hardware }
+  outcome = agent.enroll()
+  "{outcome} {agent.machine}"
+}
+
+test "a reinstalled or repaired machine resumes its identity, however often" {
+  with_server(() => {
+    expect install("a", laptop("a")) == "keep new a"
+    for i in 0..4 {
+      expect install("again-{i}", laptop("a")) == "resume reinstalled a"
+    }
+
+    expect install("fixed", Hardware { ..laptop("a"), disks: ["new"] }) == "resume repaired a"
+    expect machines() == ["a"] and history("a").size == 6
+    expect listed("/merges", "into").all(into => into == "a")
+    expect technician().get("/merges").text_at("items.0.evidence.0.value") == "serial-a"
+  })
+}
+
+test "a laptop that's reimaged with another's identity resumes its own" {
+  with_server(() => {
+    (golden, _) = (enrolled("golden", laptop("golden")), enrolled("a", laptop("a")))
+    wait(1h)
+    var reimaged = Agent { ..golden, hardware: laptop("a") }
+    expect reimaged.check_in() == "resume reinstalled" and reimaged.machine == "a"
+    expect history("golden").size == 1
+  })
+}
+
+test "laptops that share a dock stay apart, even if it's all that they report" {
+  with_server(() => {
+    has_other_clues = each(true, false)
+    for i in 0..5 {
+      own = if has_other_clues { laptop("{i}") } else { Hardware {} }
+      expect install("{i}", Hardware { ..own, addresses: ["dock", "dock-2"] }) == "keep new {i}"
+    }
+  })
+}
+
+test "a clue stops counting once other machines report it at their check-ins" {
+  with_server(() => {
+    docked = Hardware { ..laptop("a"), addresses: ["dock"] }
+    _ = enrolled("a", docked)
+    sharers = each(0, 1, 2)
+    for i in 0..sharers {
+      var other = enrolled("{i}", laptop("{i}"))
+      other.hardware.addresses.push("dock")
+      _ = other.check_in()
+    }
+
+    outcome = install("b", Hardware { ..docked, disks: ["new"] })
+    expect outcome == if sharers == 0 { "resume repaired a" } else { "keep doubtful b" }
+  })
+}
+
+test "machines with one bogus serial number stay apart, and it's soon ignored" {
+  with_server(() => {
+    for i, finding in ["new", "doubtful", "new", "new"] {
+      expect install("{i}", Hardware { ..laptop("{i}"), serials: ["oem"] }) == "keep {finding} {i}"
+    }
+
+    expect install("x", Hardware { ..laptop("2"), serials: ["oem"] }) == "resume reinstalled 2"
+  })
+}
+
+test "a machine that has only just checked in can't have been reinstalled" {
+  with_server(() => {
+    _ = enrolled("a", laptop("a"))
+    pause = each(4m, 6m)
+    wait(pause)
+    var twin = Agent { record: "b", hardware: laptop("a") }
+    expect twin.enroll() == if pause < 5m { "keep doubtful" } else { "resume reinstalled" }
+  })
+}
+
+test "an exact clone, or a machine with another serial number, isn't merged" {
+  with_server(() => {
+    var original = enrolled("a", laptop("a"))
+    var clone = copy original
+    _ = original.check_in()
+    wait(1h)
+    if each(true, false) {
+      expect clone.check_in() == "replace doubtful"
+    } else {
+      expect install("b", Hardware { ..laptop("a"), serials: ["other"] }) == "keep doubtful b"
+    }
+
+    expect machines().size == 2
+  })
+}
+
+test "undoing a mistaken resume takes the later reinstalls of that hardware with it" {
+  with_server(() => {
+    other = Hardware { ..laptop("a"), disks: ["other"] }
+    _ = (install("a", laptop("a")), install("b", other), install("c", other))
+    _ = undo(technician().get("/machines/a/records").text_at("items.1.merge"))
+    expect listed("/machines/a/records", "id") == ["a"]
+    expect listed("/machines/b/records", "id") == ["b", "c"]
   })
 }
 

@@ -5,6 +5,7 @@ import server/http { Created, Reply, Request, Response, Staff }
 import server/verbs { Verbs }
 import ./merging
 import ./paging { Listing, Wanted }
+import ./scoring { Evidence }
 import ./state { Merge, Signature, State, database }
 
 pub fn add_routes(edit router: http.Router<Text>) {
@@ -20,6 +21,7 @@ data MergeView {
   into: Text,
   at: Moment,
   technician: Text?,
+  evidence: List<Evidence>,
   undone: Signature?,
 }
 
@@ -32,6 +34,7 @@ fn view(id: Text, merge: Merge) -> MergeView {
     into: merge.into,
     at: merge.at,
     technician: merge.technician,
+    evidence: merge.evidence,
     undone: merge.undone,
   }
 }

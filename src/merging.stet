@@ -2,6 +2,7 @@
 import error
 import server/saved_state { Tx }
 import ./lineage
+import ./scoring { Candidate }
 import ./state { Merge, Signature, State }
 
 // Merges the machine `from` with the one that has the record `into`, and returns the merge's id.
@@ -28,6 +29,24 @@ pub fn merge(edit state: State, edit tx: Tx, from: Text, into: Text) -> Text {
   id = tx.new_id()
   state.merges.insert(id, Merge { from, into, at: tx.now, technician: tx.user_id })
   id
+}
+
+// Merges a record that was just made with the machine that it matched.
+pub fn resume(edit state: State, edit tx: Tx, newcomer: Text, chosen: Candidate) {
+  if not state.record(newcomer).is_machine() or state.machine_of(chosen.record) == newcomer {
+    panic("a new record is a machine by itself")
+  }
+
+  lineage.attach(edit state.records, newcomer, chosen.record)
+  made = Merge {
+    from: newcomer,
+    into: chosen.record,
+    at: tx.now,
+    technician: none,
+    evidence: chosen.evidence,
+  }
+
+  state.merges.insert(tx.new_id(), made)
 }
 
 pub fn undo(edit state: State, tx: Tx, id: Text) {

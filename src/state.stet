@@ -4,6 +4,7 @@ import server/saved_state { Tx }
 import server/store
 import ./clues { Hardware }
 import ./lineage
+import ./scoring { Evidence }
 
 pub const technician_role = 1
 
@@ -43,7 +44,7 @@ pub RecordIndexes is store.Indexes<Text, Record> {
 pub type Records = store.Table<Text, Record, store.InMemory, RecordIndexes>
 
 // What the service made of a check-in.
-pub type Finding = new | unchanged | repaired | cloned
+pub type Finding = new | unchanged | reinstalled | repaired | cloned | doubtful
 
 // An enrollment is stored as a check-in too, with the counter 0.
 pub data CheckIn {
@@ -65,7 +66,15 @@ CheckInIndexes is store.Indexes<(Text, Text), CheckIn> {
 
 pub data Signature is Json { at: Moment, technician: Text }
 
-pub data Merge { from: Text, into: Text, at: Moment, technician: Text?, undone: Signature? = none }
+// Either a technician made it, or the service did on the strength of `evidence`.
+pub data Merge {
+  from: Text,
+  into: Text,
+  at: Moment,
+  technician: Text?,
+  evidence: List<Evidence> = [],
+  undone: Signature? = none,
+}
 
 // A record has at most one merge that hasn't been undone.
 pub data MergeIndexes { standing: store.Index<Text> }
@@ -82,6 +91,9 @@ pub type State {
 
   // By record, and then by an id that sorts in the order of arrival.
   pub check_ins: store.Table<(Text, Text), CheckIn, store.OnDisk, CheckInIndexes> = store.Table(),
+
+  // When a record first reported a clue, by the clue's kind, its value and the record.
+  pub sightings: store.Table<(Text, Text, Text), Moment, store.OnDisk> = store.Table(),
 }
 
 pub State is store.Tables
@@ -92,6 +104,8 @@ pub const database = saved_state.Database<State>.new()
 pub fn State.record(self, id: Str) -> Record {
   @records.get(id) else panic("a record is never removed")
 }
+
+pub fn State.machine_of(self, record: Text) -> Text { @record(record).machine(record) }
 
 // Returns the record of this machine that checked in last.
 pub fn State.latest_record(self, machine: Text) -> Record {
@@ -108,7 +122,7 @@ pub proof fn new_state_is_a_forest() { claim lineage.is_forest(State {}.records)
 
 pub State is saved_state.Stored {
   fn rules(before: State, after: State, edit tx: Tx) {
-    State { records, merges, check_ins } = after
+    State { records, merges, check_ins, sightings: _ } = after
 
     records_stay = records.all_changes(before.records, (_, _, record) => record is not none)
     kept_records_stay = tx.keeps_rule("a record is never removed", records_stay)

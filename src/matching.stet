@@ -1,0 +1,74 @@
+// Finds the known machines that a newcomer may be.
+import ./clues { Clue, Hardware }
+import ./scoring { Candidate, Decision, Evidence, Objection }
+import ./state { State }
+
+// An installation that needs a new record.
+pub data Newcomer {
+  hardware: Hardware,
+  copied_from: Text? = none,  // the record whose identity it came with
+  is_clone: Bool = false,  // whether it's certain to be on other hardware than that record
+  quiet_since: Moment,  // A machine that has checked in since then can't have been reinstalled.
+}
+
+pub fn identify(state: State, newcomer: Newcomer) -> Decision {
+  var best = Map<Text, Candidate>()  // by machine
+  for record, evidence in evidence_by_record(state, newcomer.hardware) {
+    if newcomer.is_clone and newcomer.copied_from == record { continue }
+    candidate = Candidate { record, evidence }
+    machine = state.machine_of(record)
+    if best.get(machine) is some(rival) and not is_better(state, candidate, rival) { continue }
+    best[machine] = candidate
+  }
+
+  candidates = best.values().map(candidate => Candidate {
+    ..candidate,
+    objections: objections(state, newcomer, candidate.record),
+  })
+
+  scoring.decide(candidates)
+}
+
+// A tie goes to the record that's nearer the top, so that a machine that's reinstalled every night
+// doesn't grow a long chain of records.
+fn is_better(state: State, candidate: Candidate, rival: Candidate) -> Bool {
+  (candidate.score(), state.record(rival.record).ancestors.size)
+    > (rival.score(), state.record(candidate.record).ancestors.size)
+}
+
+fn evidence_by_record(state: State, hardware: Hardware) -> Map<Text, List<Evidence>> {
+  var found = Map<Text, List<Evidence>>()
+  for clue in hardware.clues() {
+    holders = holders_unless_shared(state, clue) else continue
+    evidence = Evidence { kind: clue.kind, value: clue.value, machines: holders.machines.size }
+    for record in holders.records { found.get_or_insert(record, []).push(evidence) }
+  }
+
+  found
+}
+
+data Holders { records: List<Text> = [], machines: List<Text> = [] }
+
+// Returns all who have ever reported this clue, or none if many machines have.
+fn holders_unless_shared(state: State, clue: Clue) -> Holders? {
+  var holders = Holders {}
+  for row in state.sightings.all().under((clue.kind.name, clue.value)) {
+    (_, _, record) = row.key()
+    holders.records.push(record)
+    holders.machines.push_unique(state.machine_of(record))
+    if holders.machines.size >= scoring.many { return none }
+  }
+
+  holders
+}
+
+fn objections(state: State, newcomer: Newcomer, record: Text) -> List<Objection> {
+  machine = state.machine_of(record)
+  latest = state.latest_record(machine)
+  Objection.all.filter(objection => match objection {
+    :other_serial => latest.hardware.has_other_serial(newcomer.hardware)
+      or state.record(record).hardware.has_other_serial(newcomer.hardware)
+    :still_active => latest.last_seen > newcomer.quiet_since
+    :copied => newcomer.copied_from is some(original) and state.machine_of(original) == machine
+  })
+}
