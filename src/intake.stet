@@ -109,6 +109,8 @@ fn assign_record(
 
 // Merges a new record with the machine that it matches, if there's no doubt which that is.
 fn place_newcomer(edit state: State, edit tx: Tx, id: Text, newcomer: Newcomer) -> Finding {
+  proved require state.records.row(id) is some(record) and record.hardware == newcomer.hardware
+
   match matching.identify(state, newcomer) {
     :new => if newcomer.copied_from is none { :new } else { :cloned }
     :doubtful(_) => :doubtful

@@ -12,8 +12,13 @@ import server/saved_state_disk
 import ./agents
 import ./intake { Policy }
 import ./inventory
+import ./lineage
 import ./merges
+import ./merging
 import ./state { database, technician_role }
+
+// `merge` is for technicians, and `resume` has to prove that no shared clue is behind it.
+claim never uses lineage.attach except [merging.merge, merging.resume]
 
 fn add_routes(edit router: http.Router<Text>) {
   agents.add_routes(edit router)

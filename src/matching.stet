@@ -1,5 +1,6 @@
 // Finds the known machines that a newcomer may be.
-import ./clues { Clue, Hardware }
+import ./clues { Clue, Hardware, Kind }
+import ./lineage
 import ./scoring { Candidate, Decision, Evidence, Objection }
 import ./state { State }
 
@@ -11,9 +12,55 @@ pub data Newcomer {
   quiet_since: Moment,  // A machine that has checked in since then can't have been reinstalled.
 }
 
+spec fn has_reported(state: State, record: Text, kind: Kind, value: Text) -> Bool {
+  state.sightings.row((kind.name, value, record)) is not none
+}
+
+// Whether three different machines have reported this clue.
+spec fn is_shared(state: State, kind: Kind, value: Text) -> Bool {
+  any a: Text {
+    any b: Text {
+      any c: Text {
+        has_reported(state, a, kind, value)
+          and has_reported(state, b, kind, value)
+          and has_reported(state, c, kind, value)
+          and lineage.owner(state.records, a) != lineage.owner(state.records, b)
+          and lineage.owner(state.records, a) != lineage.owner(state.records, c)
+          and lineage.owner(state.records, b) != lineage.owner(state.records, c)
+      }
+    }
+  }
+}
+
+spec fn has_clue(hardware: Hardware, kind: Kind, value: Text) -> Bool {
+  match kind {
+    :serial => hardware.serials.has(value)
+    :disk => hardware.disks.has(value)
+    :address => hardware.addresses.has(value)
+  }
+}
+
+// Whether the hardware and the record really have each of these clues, and none of them is shared.
+pub spec fn is_sound(state: State, hardware: Hardware, record: Text, evidence: [Evidence]) -> Bool {
+  every clue in evidence {
+    has_clue(hardware, clue.kind, clue.value)
+      and has_reported(state, record, clue.kind, clue.value)
+      and not is_shared(state, clue.kind, clue.value)
+  }
+}
+
 pub fn identify(state: State, newcomer: Newcomer) -> Decision {
+  claim if result is :resume(chosen) {
+    scoring.has_two_kinds(chosen.evidence)
+      and is_sound(state, newcomer.hardware, chosen.record, chosen.evidence)
+  }
+
   var best = Map<Text, Candidate>()  // by machine
   for record, evidence in evidence_by_record(state, newcomer.hardware) {
+    invariant every _, kept in best {
+      is_sound(state, newcomer.hardware, kept.record, kept.evidence)
+    }
+
     if newcomer.is_clone and newcomer.copied_from == record { continue }
     candidate = Candidate { record, evidence }
     machine = state.machine_of(record)
@@ -37,6 +84,8 @@ fn is_better(state: State, candidate: Candidate, rival: Candidate) -> Bool {
 }
 
 fn evidence_by_record(state: State, hardware: Hardware) -> Map<Text, List<Evidence>> {
+  claim every record, evidence in result { is_sound(state, hardware, record, evidence) }
+
   var found = Map<Text, List<Evidence>>()
   for clue in hardware.clues() {
     holders = holders_unless_shared(state, clue) else continue
@@ -51,8 +100,21 @@ data Holders { records: List<Text> = [], machines: List<Text> = [] }
 
 // Returns all who have ever reported this clue, or none if many machines have.
 fn holders_unless_shared(state: State, clue: Clue) -> Holders? {
+  claim if result is some(found) {
+    not is_shared(state, clue.kind, clue.value)
+      and every record in found.records { has_reported(state, record, clue.kind, clue.value) }
+  }
+
   var holders = Holders {}
   for row in state.sightings.all().under((clue.kind.name, clue.value)) {
+    invariant holders.machines.size < 3
+    invariant every id: Text {
+      if has_reported(state, id, clue.kind, clue.value)
+          and _rest.rows_left().get((clue.kind.name, clue.value, id)) is none {
+        lineage.owner(state.records, id) is some(machine) and holders.machines.has(machine)
+      }
+    }
+
     (_, _, record) = row.key()
     holders.records.push(record)
     holders.machines.push_unique(state.machine_of(record))

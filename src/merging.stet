@@ -2,6 +2,7 @@
 import error
 import server/saved_state { Tx }
 import ./lineage
+import ./matching
 import ./scoring { Candidate }
 import ./state { Merge, Signature, State }
 
@@ -33,6 +34,11 @@ pub fn merge(edit state: State, edit tx: Tx, from: Text, into: Text) -> Text {
 
 // Merges a record that was just made with the machine that it matched.
 pub fn resume(edit state: State, edit tx: Tx, newcomer: Text, chosen: Candidate) {
+  // A shared clue never causes a merge, and nor does any one clue by itself.
+  proved require scoring.has_two_kinds(chosen.evidence)
+  proved require state.records.row(newcomer) is some(record)
+    and matching.is_sound(state, record.hardware, chosen.record, chosen.evidence)
+
   if not state.record(newcomer).is_machine() or state.machine_of(chosen.record) == newcomer {
     panic("a new record is a machine by itself")
   }
