@@ -16,6 +16,16 @@ pub fn merge(from: Str, into: Str) -> Reply {
 
 pub fn undo(merge_id: Str) -> Reply { technician().post("/merges/{merge_id}/undo", "") }
 
+// Settles a case by naming the machine that its record is part of, or none if it's a different one.
+pub fn settle(case: Str, same_as: Str?) -> Reply {
+  ruling = match same_as {
+    some(machine) => json.object().put("outcome", "same").put("machine", machine).finish()
+    none => `{"outcome":"different"}`
+  }
+
+  technician().post("/cases/{case}/settle", ruling)
+}
+
 pub fn agent_client() -> TestClient {
   as_user("fleet").with_header("authorization", "Bearer {agent_token}")
 }

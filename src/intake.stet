@@ -4,7 +4,7 @@ import server/saved_state { Tx }
 import ./clues { Comparison, Hardware }
 import ./matching { Newcomer }
 import ./merging
-import ./state { CheckIn, Finding, Record, State }
+import ./state { Case, CheckIn, Finding, Record, State }
 
 // `reinstall_time` is the least time from a machine's last check-in to its being reinstalled.
 pub data Policy { reinstall_time: Duration }
@@ -107,13 +107,16 @@ fn assign_record(
   (id, place_newcomer(edit state, edit tx, id, newcomer))
 }
 
-// Merges a new record with the machine that it matches, if there's no doubt which that is.
+// Merges a new record with the machine that it matches, or opens a case if that's in doubt.
 fn place_newcomer(edit state: State, edit tx: Tx, id: Text, newcomer: Newcomer) -> Finding {
   proved require state.records.row(id) is some(record) and record.hardware == newcomer.hardware
 
   match matching.identify(state, newcomer) {
     :new => if newcomer.copied_from is none { :new } else { :cloned }
-    :doubtful(_) => :doubtful
+    :doubtful(candidates) => {
+      state.cases.insert(id, Case { opened: tx.now, candidates })
+      :doubtful
+    }
     :resume(chosen) => {
       known = state.latest_record(state.machine_of(chosen.record)).hardware
       merging.resume(edit state, edit tx, id, chosen)

@@ -10,6 +10,7 @@ import server/http
 import server/saved_state
 import server/saved_state_disk
 import ./agents
+import ./cases
 import ./intake { Policy }
 import ./inventory
 import ./lineage
@@ -22,6 +23,7 @@ claim never uses lineage.attach except [merging.merge, merging.resume]
 
 fn add_routes(edit router: http.Router<Text>) {
   agents.add_routes(edit router)
+  cases.add_routes(edit router)
   inventory.add_routes(edit router)
   merges.add_routes(edit router)
   router.health("/healthz", () => true)

@@ -3,8 +3,8 @@ import tasks
 import server/scenarios { anonymous, day, kill, start, wait }
 import ./clues { Hardware }
 import ./fleet {
-  Agent, agent_client, agent_token, enrolled, history, laptop, listed, machines, merge, technician,
-  technician_token, undo,
+  Agent, agent_client, agent_token, enrolled, history, laptop, listed, machines, merge, settle,
+  technician, technician_token, undo,
 }
 
 with scenarios
@@ -292,5 +292,79 @@ test "whatever fails, a report that's retried is filed once" {
     _ = simulate(() => agent.send("n"))
     expect agent.send("n").text_at("action") == "keep"
     expect machines() == ["a"] and history("a").size == 2
+  })
+}
+
+// ## Cases
+
+// Enrolls "a", and gives it a new mainboard. That could as well be a clone of its disk.
+fn with_new_mainboard() -> Agent {
+  var agent = enrolled("a", laptop("a"))
+  wait(1h)
+  agent.hardware = Hardware { ..laptop("board"), disks: agent.hardware.disks }
+  expect agent.check_in() == "replace doubtful"
+  agent
+}
+
+test "a case shows its evidence, and a technician may rule either way" {
+  with_server(() => {
+    var agent = with_new_mainboard()
+    expect listed("/cases", "id") == [agent.record]
+    case = technician().get("/cases/{agent.record}")
+    expect case.text_at("candidates.0.machine") == "a" and case.int_at("candidates.0.score") == 40
+    expect case.json_at("candidates.0.objections") == `["other_serial","copied"]`
+
+    if each(true, false) {
+      expect settle(agent.record, "a").text_at("settled.outcome") == "same"
+      expect agent.check_in() == "resume unchanged" and machines() == ["a"]
+      expect install("later", agent.hardware) == "resume reinstalled a"
+    } else {
+      expect settle(agent.record, none).text_at("settled.technician") == "tess"
+      expect agent.check_in() == "keep unchanged" and machines().size == 2
+    }
+
+    expect listed("/cases", "id") == [] and listed("/cases?status=settled", "id") == [agent.record]
+    expect settle(agent.record, none).text_at("error") == "already_settled"
+  })
+}
+
+test "a clone that's certain needs no technician" {
+  with_server(() => {
+    var original = enrolled("a", laptop("a"))
+    var clone = Agent { ..original, hardware: Hardware { ..original.hardware, serials: ["other"] } }
+    _ = original.check_in()
+    expect clone.check_in() == "replace cloned" and listed("/cases", "id") == []
+  })
+}
+
+test "merging a doubtful record by hand settles its case" {
+  with_server(() => {
+    agent = with_new_mainboard()
+    _ = merge(agent.record, "a")
+    expect technician().get("/cases/{agent.record}").text_at("settled.outcome") == "same"
+  })
+}
+
+test "a ruling has to fit the machines as they are now" {
+  with_server(() => {
+    agent = with_new_mainboard()
+    _ = enrolled("b", laptop("b"))
+    expect settle(agent.record, "b").text_at("error") == "not_a_candidate"
+    expect settle("b", none).status() == 404
+    expect technician().post("/cases/{agent.record}/settle", `{"outcome":"same"}`).status() == 400
+
+    _ = merge("a", agent.record)
+    expect settle(agent.record, none).text_at("error") == "same_machine"
+    expect settle(agent.record, agent.record).status() == 200 and listed("/merges", "id").size == 1
+  })
+}
+
+test "when two technicians settle a case at once, only one ruling stands" {
+  with_server(() => {
+    agent = with_new_mainboard()
+    rulings: List<Text?> = ["a", none]
+    replies = simulate(only: [], () => tasks.map_index(2, i => settle(agent.record, rulings[i])))
+    expect replies.map(reply => reply.status()).sorted() == [200, 409]
+    expect machines().size == if replies[0].status() == 200 { 1 } else { 2 }
   })
 }

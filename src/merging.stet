@@ -29,6 +29,7 @@ pub fn merge(edit state: State, edit tx: Tx, from: Text, into: Text) -> Text {
   lineage.attach(edit state.records, from, into)
   id = tx.new_id()
   state.merges.insert(id, Merge { from, into, at: tx.now, technician: tx.user_id })
+  state.close_case(tx, from, :same)
   id
 }
 

@@ -4,7 +4,7 @@ import server/saved_state { Tx }
 import server/store
 import ./clues { Hardware }
 import ./lineage
-import ./scoring { Evidence }
+import ./scoring { Candidate, Evidence }
 
 pub const technician_role = 1
 
@@ -85,9 +85,24 @@ MergeIndexes is store.Indexes<Text, Merge> {
   }
 }
 
+pub type Outcome = same | different
+pub data Settlement is Json { outcome: Outcome, at: Moment, technician: Text }
+
+// The question whether a record is the same machine as one of the candidates.
+pub data Case { opened: Moment, candidates: List<Candidate>, settled: Settlement? = none }
+
+pub fn Case.is_open(self) -> Bool { @settled is none }
+
+pub data CaseIndexes { queue: store.Index<(Bool, Moment)> }
+
+CaseIndexes is store.Indexes<Text, Case> {
+  fn add_keys(edit self, _record: Text, case: Case) { @queue.add((case.is_open(), case.opened)) }
+}
+
 pub type State {
   pub records: Records = store.Table(),
   pub merges: store.Table<Text, Merge, store.InMemory, MergeIndexes> = store.Table(),
+  pub cases: store.Table<Text, Case, store.InMemory, CaseIndexes> = store.Table(),  // by record
 
   // By record, and then by an id that sorts in the order of arrival.
   pub check_ins: store.Table<(Text, Text), CheckIn, store.OnDisk, CheckInIndexes> = store.Table(),
@@ -118,11 +133,19 @@ pub fn State.standing_merge(self, record: Text) -> (Text, Merge)? {
   @merges.find(it => it.standing, record)
 }
 
+// Settles the case about this record, if one is open.
+pub fn State.close_case(edit self, tx: Tx, record: Text, outcome: Outcome) {
+  if @cases.get(record) is some(case) and case.is_open() {
+    settled = Settlement { outcome, at: tx.now, technician: tx.user_id }
+    @cases.put(record, Case { ..case, settled })
+  }
+}
+
 pub proof fn new_state_is_a_forest() { claim lineage.is_forest(State {}.records) }
 
 pub State is saved_state.Stored {
   fn rules(before: State, after: State, edit tx: Tx) {
-    State { records, merges, check_ins, sightings: _ } = after
+    State { records, merges, cases, check_ins, sightings: _ } = after
 
     records_stay = records.all_changes(before.records, (_, _, record) => record is not none)
     kept_records_stay = tx.keeps_rule("a record is never removed", records_stay)
@@ -168,11 +191,18 @@ pub State is saved_state.Stored {
     kept_merges = tx.keeps_rule("a merge can only be undone, and only once", merges_stay)
     proved require kept_merges
 
+    stay_settled = cases.all_changes(before.cases, (_, old_case, new_case) => {
+      new_case is not none and (old_case?.settled is none)
+    })
+
+    kept_settled = tx.keeps_rule("a case is settled only once, and never removed", stay_settled)
+    proved require kept_settled
+
     if tx.role < technician_role {
-      tx.guard_rule(
-        "only a technician undoes a merge",
-        merges.all_old_rows(before.merges, _ => false),
-      )
+      is_automatic = merges.all_old_rows(before.merges, _ => false)
+        and merges.all_new_values(before.merges, merge => merge.technician, name => name is none)
+        and cases.all_new_values(before.cases, case => case.settled, settled => settled is none)
+      tx.guard_rule("only a technician merges by hand, undoes or settles", is_automatic)
     }
   }
 }

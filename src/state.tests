@@ -23,6 +23,15 @@ fn sample_merge(is_undone: Bool) -> Merge {
   Merge { from: "b", into: "a", at: Moment.epoch(), technician: "tess", undone }
 }
 
+fn sample_case(is_settled: Bool) -> Case {
+  settlement = Settlement { outcome: :same, at: Moment.epoch(), technician: "tess" }
+  Case {
+    opened: Moment.epoch(),
+    candidates: [],
+    settled: if is_settled { some(settlement) } else { none },
+  }
+}
+
 // Returns the name of the rule that this edit breaks, if any.
 fn broken_by(make_edit: fn(edit State), role: Int = 0) -> Text? {
   var before = State {}
@@ -30,6 +39,8 @@ fn broken_by(make_edit: fn(edit State), role: Int = 0) -> Text? {
   before.check_ins.insert(("a", "c1"), sample_check_in(1))
   before.merges.insert("standing", sample_merge(is_undone: false))
   before.merges.insert("undone", sample_merge(is_undone: true))
+  before.cases.insert("open", sample_case(is_settled: false))
+  before.cases.insert("settled", sample_case(is_settled: true))
   var after = copy before, tx = saved_state.fake_tx("someone", Moment.epoch(), role)
   make_edit(edit after)
   saved_state.run_rules(before, after, edit tx)
@@ -73,9 +84,24 @@ test "a merge can only be undone, and only once" {
   expect broken_by(state => state.merges.put("undone", standing), technician_role) == rule
 }
 
-test "only a technician undoes a merge" {
-  undone = sample_merge(is_undone: true)
-  expect broken_by(state => state.merges.put("standing", undone), technician_role) is none
-  expect broken_by(state => state.merges.put("standing", undone))
-    == "only a technician undoes a merge"
+test "a case is settled only once, and never removed" {
+  rule = "a case is settled only once, and never removed"
+  expect broken_by(state => state.cases.remove("open"), technician_role) == rule
+  expect broken_by(state => state.cases.put("settled", sample_case(false)), technician_role) == rule
+}
+
+test "only a technician merges by hand, undoes or settles" {
+  action = each(0..3)
+  role = each(0, technician_role)
+  broken = broken_by(
+    state => match action {
+      0 => state.merges.put("standing", sample_merge(is_undone: true))
+      1 => state.merges.put("another", Merge { ..sample_merge(is_undone: false), from: "c" })
+      else => state.cases.put("open", sample_case(is_settled: true))
+    },
+    role,
+  )
+
+  rule = "only a technician merges by hand, undoes or settles"
+  expect if role == technician_role { broken is none } else { broken == rule }
 }

@@ -1,0 +1,95 @@
+// The routes by which technicians settle doubtful cases.
+import error
+import json { Json }
+import server/http { Request, Response, Staff }
+import server/saved_state { Tx }
+import server/verbs { Verbs }
+import ./merging
+import ./paging { Listing, PageSize }
+import ./scoring { Candidate, Evidence, Objection }
+import ./state { Case, Settlement, State, database }
+
+pub fn add_routes(edit router: http.Router<Text>) {
+  router.read("GET /cases", list)
+  router.read("GET /cases/:id", show)
+  router.write("POST /cases/:id/settle", settle)
+}
+
+data CandidateView is Json {
+  machine: Text,
+  record: Text,
+  last_seen: Moment,
+  score: Int,
+  evidence: List<Evidence>,
+  objections: List<Objection>,
+}
+
+fn candidate_view(state: State, candidate: Candidate) -> CandidateView {
+  CandidateView {
+    machine: state.machine_of(candidate.record),
+    record: candidate.record,
+    last_seen: state.record(candidate.record).last_seen,
+    score: candidate.score(),
+    evidence: candidate.evidence,
+    objections: candidate.objections,
+  }
+}
+
+data CaseView { id: Text, opened: Moment, candidates: List<CandidateView>, settled: Settlement? }
+CaseView is Json { writes_null = true }
+
+fn view(state: State, id: Text, case: Case) -> CaseView {
+  candidates = case.candidates.map(candidate => candidate_view(state, candidate))
+  CaseView { id, opened: case.opened, candidates, settled: case.settled }
+}
+
+fn find(state: State, id: Text) -> CaseView { view(state, id, error.found(state.cases.get(id))) }
+
+type Status = open | settled
+data Wanted is http.Query { status: Status = :open, cursor: Text = "", limit: PageSize = 50 }
+
+fn list(_: Staff<Text>, request: Request, wanted: Wanted) -> Listing<CaseView> {
+  database.read(request, state => {
+    cases = state.cases.all_by(it => it.queue).under(wanted.status == :open)
+    paging.listing(cases.page(wanted.cursor, wanted.limit, (id, case) => view(state, id, case)))
+  })
+}
+
+fn show(_: Staff<Text>, request: Request, id: Text) -> CaseView {
+  database.read(request, state => find(state, id))
+}
+
+data Choice { machine: Text }
+type Ruling = same(Choice) | different
+Ruling is Json { tag = :member("outcome") }
+
+fn settle(caller: Staff<Text>, request: Request, id: Text, ruling: Ruling) -> Response {
+  database.write(request, caller, (state, tx) => {
+    case = error.found(state.cases.get(id))
+    if not case.is_open() {
+      fail error.conflict("That case has already been settled.", code: "already_settled")
+    }
+
+    match ruling {
+      :same(choice) => settle_as_same(edit state, edit tx, id, case, choice.machine)
+      :different => settle_as_different(edit state, tx, id, case)
+    }
+
+    http.json_of(200, find(state, id))
+  })
+}
+
+fn settle_as_same(edit state: State, edit tx: Tx, id: Text, case: Case, machine: Text) {
+  chosen = case.candidates.first_where(candidate => state.machine_of(candidate.record) == machine)
+    else fail error.conflict("That machine isn't one of the candidates.", code: "not_a_candidate")
+  if state.machine_of(id) != machine { _ = merging.merge(edit state, edit tx, id, chosen.record) }
+  state.close_case(tx, id, :same)
+}
+
+fn settle_as_different(edit state: State, tx: Tx, id: Text, case: Case) {
+  if case.candidates.any(candidate => state.machine_of(candidate.record) == state.machine_of(id)) {
+    fail error.conflict("They've been merged since. Undo that first.", code: "same_machine")
+  }
+
+  state.close_case(tx, id, :different)
+}
