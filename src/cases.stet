@@ -35,12 +35,19 @@ fn candidate_view(state: State, candidate: Candidate) -> CandidateView {
   }
 }
 
-data CaseView { id: Text, opened: Moment, candidates: List<CandidateView>, settled: Settlement? }
+data CaseView {
+  id: Text,
+  opened: Moment,
+  candidates: List<CandidateView>,
+  overlaps: Text?,
+  settled: Settlement?,
+}
+
 CaseView is Json { writes_null = true }
 
 fn view(state: State, id: Text, case: Case) -> CaseView {
   candidates = case.candidates.map(candidate => candidate_view(state, candidate))
-  CaseView { id, opened: case.opened, candidates, settled: case.settled }
+  CaseView { id, opened: case.opened, candidates, overlaps: case.overlaps, settled: case.settled }
 }
 
 fn find(state: State, id: Text) -> CaseView { view(state, id, error.found(state.cases.get(id))) }
@@ -87,6 +94,11 @@ fn settle_as_same(edit state: State, edit tx: Tx, id: Text, case: Case, machine:
 }
 
 fn settle_as_different(edit state: State, tx: Tx, id: Text, case: Case) {
+  // A merge by hand would have settled the case, so this is the resume that's in question.
+  if state.standing_merge(id) is some((merge_id, _)) {
+    return merging.undo(edit state, tx, merge_id)
+  }
+
   if case.candidates.any(candidate => state.machine_of(candidate.record) == state.machine_of(id)) {
     fail error.conflict("They've been merged since. Undo that first.", code: "same_machine")
   }

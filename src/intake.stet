@@ -4,6 +4,7 @@ import server/saved_state { Tx }
 import ./clues { Comparison, Hardware }
 import ./matching { Newcomer }
 import ./merging
+import ./scoring { Candidate }
 import ./state { Case, CheckIn, Finding, Record, State }
 
 // `reinstall_time` is the least time from a machine's last check-in to its being reinstalled.
@@ -94,6 +95,7 @@ fn assign_record(
     found =
       continuity(report.counter > named.counter, named.hardware.compared_with(report.hardware))
     if found is :unchanged | :repaired {
+      question_resumes(edit state, id, named, tx.now)
       state.records.put(id, updated_record(named, report, check_in, tx.now))
       return (id, if found == :repaired { :repaired } else { :unchanged })
     }
@@ -121,6 +123,29 @@ fn place_newcomer(edit state: State, edit tx: Tx, id: Text, newcomer: Newcomer) 
       known = state.latest_record(state.machine_of(chosen.record)).hardware
       merging.resume(edit state, edit tx, id, chosen)
       if known.compared_with(newcomer.hardware) == :same { :reinstalled } else { :repaired }
+    }
+  }
+}
+
+// A reinstall ends the installation before it. So when a record checks in, each one that resumed
+// its machine since it last did so may really be a clone, or else a second system on one computer.
+fn question_resumes(edit state: State, id: Text, record: Record, now: Moment) {
+  machine = record.machine(id)
+  active_since =
+    state.records.all_by(it => it.activity).under(machine).after((machine, record.last_check_in))
+  for other in active_since.keys() {
+    (merge_id, merge) = state.standing_merge(other) else continue
+
+    // The ids of merges and check-ins sort in the order that they were made.
+    is_new_resume = merge.technician is none and merge_id > record.last_check_in
+    if is_new_resume and not state.cases.has(other) {
+      candidate = Candidate {
+        record: merge.into,
+        evidence: merge.evidence,
+        objections: [:still_active],
+      }
+
+      state.cases.insert(other, Case { opened: now, candidates: [candidate], overlaps: id })
     }
   }
 }

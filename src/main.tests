@@ -368,3 +368,42 @@ test "when two technicians settle a case at once, only one ruling stands" {
     expect machines().size == if replies[0].status() == 200 { 1 } else { 2 }
   })
 }
+
+test "a resume is questioned if the older installation checks in again" {
+  with_server(() => {
+    var first = enrolled("a", laptop("a"))
+    wait(1h)
+    var second = enrolled("b", laptop("a"))
+    expect second.check_in() == "keep unchanged" and listed("/cases", "id") == []
+    expect first.check_in() == "keep unchanged" and listed("/cases", "id") == ["b"]
+    expect technician().get("/cases/b").text_at("overlaps") == "a"
+
+    ruling = each("dual boot", "clone", "undo")
+    reply = match ruling {
+      "dual boot" => settle("b", "a")
+      "clone" => settle("b", none)
+      else => undo(listed("/merges", "id")[0])
+    }
+
+    expect reply.status() == 200
+    expect second.check_in()
+      == if ruling == "dual boot" { "keep unchanged" } else { "replace unchanged" }
+    expect machines().size == if ruling == "dual boot" { 1 } else { 2 }
+
+    // It isn't asked again.
+    _ = first.check_in()
+    expect listed("/cases", "id") == []
+  })
+}
+
+test "only the resumes that overlap a live installation are questioned" {
+  with_server(() => {
+    _ = enrolled("a", laptop("a"))
+    wait(1h)
+    var live = enrolled("b", laptop("a"))
+    _ = (install("c", laptop("a")), install("d", laptop("a")), enrolled("e", laptop("e")))
+    _ = merge("e", "a")
+    _ = live.check_in()
+    expect listed("/cases", "id") == ["c", "d"]
+  })
+}

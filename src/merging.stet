@@ -70,4 +70,5 @@ pub fn undo(edit state: State, tx: Tx, id: Text) {
   lineage.detach(edit state.records, undone.from)
   undone.undone = Signature { at: tx.now, technician: tx.user_id }
   state.merges.put(id, undone)
+  state.close_case(tx, undone.from, :different)
 }

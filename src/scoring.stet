@@ -30,7 +30,7 @@ pub fn Evidence.points(self) -> Points {
 // A reason not to merge without a technician, however high the score.
 pub type Objection =
   | other_serial  // The machine last reported another serial number.
-  | still_active  // It checked in too recently to have been reinstalled since.
+  | still_active  // It checked in too recently to have been reinstalled, or has done so since.
   | copied        // The newcomer came with a copy of one of its identities.
 
 // The record that matches best in one machine.

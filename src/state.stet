@@ -89,7 +89,12 @@ pub type Outcome = same | different
 pub data Settlement is Json { outcome: Outcome, at: Moment, technician: Text }
 
 // The question whether a record is the same machine as one of the candidates.
-pub data Case { opened: Moment, candidates: List<Candidate>, settled: Settlement? = none }
+pub data Case {
+  opened: Moment,
+  candidates: List<Candidate>,
+  overlaps: Text? = none,  // If it was resumed, an older record that went on checking in.
+  settled: Settlement? = none,
+}
 
 pub fn Case.is_open(self) -> Bool { @settled is none }
 
