@@ -5,7 +5,7 @@ pub type Kind = serial | disk | address
 
 pub data Clue { kind: Kind, value: Text }
 
-type Reported = Text where it.size <= 256, "must be at most 256 bytes"
+pub type Reported = Text where it.size <= 256, "must be at most 256 bytes"
 type ReportedList = List<Reported> where it.size <= 64, "must have at most 64 clues"
 
 // The clues as an agent spelled them.

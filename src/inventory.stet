@@ -3,8 +3,8 @@ import error
 import json { Json }
 import server/http { Request, Staff }
 import server/verbs { Verbs }
-import ./clues { Hardware }
-import ./paging { Listing, Wanted }
+import ./clues { Hardware, Kind, Reported }
+import ./paging { Listing, PageSize, Wanted }
 import ./state { Finding, Record, State, database }
 
 pub fn add_routes(edit router: http.Router<Text>) {
@@ -12,6 +12,7 @@ pub fn add_routes(edit router: http.Router<Text>) {
   router.read("GET /machines/:id", show)
   router.read("GET /machines/:id/records", list_records)
   router.read("GET /machines/:id/check-ins", list_check_ins)
+  router.read("GET /sightings", list_sightings)
 }
 
 // The id of a merged record leads to the machine that it's now part of.
@@ -130,5 +131,21 @@ fn list_check_ins(
     keys = latest_check_ins(state, find_machine(state, id), wanted.cursor, wanted.limit + 1)
     items = keys.first_items(wanted.limit).map(key => check_in_view(state, key.0, key.1))
     Listing { next: if keys.size > items.size { items.last()?.id } else { none }, items }
+  })
+}
+
+data Search is http.Query { kind: Kind, value: Reported, cursor: Text = "", limit: PageSize = 50 }
+data SightingView is Json { machine: Text, record: Text, first_seen: Moment }
+
+// Lists the records that have ever reported a clue.
+fn list_sightings(_: Staff<Text>, request: Request, search: Search) -> Listing<SightingView> {
+  value = clues.standard_spelling(search.kind, search.value)
+  database.read(request, state => {
+    sightings = state.sightings.all().under((search.kind.name, value))
+    page = sightings.page(search.cursor, search.limit, ((_, _, record), first_seen) => {
+      SightingView { machine: state.machine_of(record), record, first_seen }
+    })
+
+    paging.listing(page)
   })
 }

@@ -286,6 +286,19 @@ test "a merge joins two histories in order, and undoing it gives each its check-
   })
 }
 
+test "machines are found by a clue, however it's spelled" {
+  with_server(() => {
+    for name in ["a", "b", "c", "d"] {
+      _ = enrolled(name, Hardware { ..laptop(name), addresses: ["AA-BB-CC-00-11-22"] })
+    }
+
+    _ = merge("d", "a")
+    expect listed("/sightings?kind=address&value=aabb.cc00.1122", "machine") == ["a", "b", "c", "a"]
+    expect listed("/sightings?kind=serial&value=SERIAL-B", "record") == ["b"]
+    expect listed("/sightings?kind=serial&value=serial", "record") == []
+  })
+}
+
 test "whatever fails, a report that's retried is filed once" {
   with_server(() => {
     agent = Agent { ..enrolled("a", laptop("a")), counter: 1 }
