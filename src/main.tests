@@ -1,11 +1,14 @@
 // These tests run the real server on a simulated network, disk and clock.
 import tasks
+import server/access_test { Customer }
+import server/request_search
 import server/scenarios { anonymous, day, kill, start, wait }
 import ./clues { Hardware }
 import ./fleet {
   Agent, agent_client, agent_token, enrolled, history, laptop, listed, machines, merge, settle,
   technician, technician_token, undo,
 }
+import ./model { Step, World }
 
 with scenarios
 
@@ -419,4 +422,47 @@ test "only the resumes that overlap a live installation are questioned" {
     _ = live.check_in()
     expect listed("/cases", "id") == ["c", "d"]
   })
+}
+
+// ## The whole service
+
+type Steps = List<Step> where it.size <= 24
+
+test "the server agrees with a plain model of the fleet" (steps: Steps) {
+  set_time_limit(5m)
+  with_server(() => {
+    var world = World {}
+    for step in steps {
+      world.take_step(step)
+      if step is :undo(_) | :settle(_, _) { world.compare_with_server() }
+    }
+
+    world.compare_with_server()
+  })
+}
+
+// Passes through a resume, an overlap, a doubtful match, a ruling, a merge and an undo.
+fn set_up_fleet(name: Str) -> Customer {
+  var first = enrolled("{name}-1", laptop(name))
+  wait(10m)
+  _ = (enrolled("{name}-2", laptop(name)), first.check_in())
+  for i in 3..=4 { _ = enrolled("{name}-{i}", laptop(name)) }
+  _ = settle("{name}-3", none)
+  _ = undo(merge("{name}-3", "{name}-1").text_at("id"))
+  _ = merge("{name}-3", "{name}-1")
+  _ = technician().get("/sightings?kind=serial&value=serial-{name}")
+  Customer {
+    people: [agent_client()],
+    staff: [technician()],
+    staff_only: ["/machines/*", "/sightings", "/merges/*", "/cases/*"],
+  }
+}
+
+test "only technicians can use the routes that aren't for agents" {
+  set_time_limit(5m)
+  access_test.run(with_server, set_up_fleet, [:shared("/enrollments"), :shared("/check-ins")])
+}
+
+test "no sequence of requests breaks a rule" (seed: request_search.Seed) {
+  request_search.run(with_server, seed, set_up_fleet)
 }

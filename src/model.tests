@@ -1,0 +1,166 @@
+// A small fleet, and a plain model of which machine each of its check-ins belongs to. It calls
+// nothing of the server's but its routes.
+import server/scenarios { Reply, kill, start, wait }
+import ./clues { Hardware }
+import ./fleet { Agent, history, listed, machines, merge, settle, technician, undo }
+
+// There are so few clues that they're often shared.
+pub type Part = absent | x | y | z
+pub data Parts { serial: Part, disk: Part, address: Part }
+
+// Chooses one of the agents, merges or cases, wrapping around.
+pub type Pick = Int where 0 <= it < 8
+
+pub type Step =
+  | install(Parts)
+  | reinstall(Pick)
+  | check_in(Pick)
+  | swap_parts(Pick, Parts)
+  | clone(Pick)
+  | merge(Pick, Pick)
+  | undo(Pick)
+  | settle(Pick, Bool)
+  | crash
+
+fn Part.values(self) -> List<Text> {
+  if self == :absent { [] } else { [@name] }
+}
+
+fn Parts.hardware(self) -> Hardware {
+  Hardware { serials: @serial.values(), disks: @disk.values(), addresses: @address.values() }
+}
+
+data Filed { id: Text, record: Text, counter: Int, hardware: Hardware }
+data Link { id: Text, from: Text, into: Text, is_undone: Bool = false }
+
+pub data World { agents: List<Agent> = [], filed: List<Filed> = [], links: List<Link> = [] }
+
+fn World.machine_of(self, record: Text) -> Text {
+  link = @links.first_where(link => link.from == record and not link.is_undone) else return record
+  @machine_of(link.into)
+}
+
+// Whether `machine` has reported one of these clues, and fewer than three machines have.
+fn World.has_rare_clue(
+  self,
+  machine: Text,
+  sent: Hardware,
+  kind: fn(Hardware) -> List<Text>,
+) -> Bool {
+  kind(sent).any(value => {
+    reports = @filed.filter(filed => kind(filed.hardware).has(value))
+    holders = Set.of(reports.map(filed => @machine_of(filed.record)))
+    holders.has(machine) and holders.size < 3
+  })
+}
+
+fn World.note_latest_merge(edit self, from: Text) {
+  latest = technician().get("/merges")
+  expect latest.text_at("items.0.from") == from
+  @links.push(Link { id: latest.text_at("items.0.id"), from, into: latest.text_at("items.0.into") })
+}
+
+// Sends an agent's report twice, as if the first answer were lost.
+fn World.report(edit self, at: Int) {
+  agent = @agents[at]
+  nonce = "n{@filed.size}"
+  answer = agent.send(nonce)
+  expect agent.send(nonce).body == answer.body
+
+  (record, machine) = (answer.text_at("record"), answer.text_at("machine"))
+  expect not @filed.any(filed => filed.record == record and filed.counter >= agent.counter)
+  if not @filed.any(filed => filed.record == record) and machine != record {
+    kinds = [
+      @has_rare_clue(machine, agent.hardware, hardware => hardware.serials),
+      @has_rare_clue(machine, agent.hardware, hardware => hardware.disks),
+      @has_rare_clue(machine, agent.hardware, hardware => hardware.addresses),
+    ]
+    expect kinds.count(matches => matches) >= 2
+    expect record == agent.record or machine != @machine_of(agent.record)
+    @note_latest_merge(record)
+  }
+
+  expect machine == @machine_of(record)
+  id = answer.text_at("check_in")
+  @filed.push(Filed { id, record, counter: agent.counter, hardware: agent.hardware })
+  _ = @agents[at].obey(answer)
+}
+
+fn World.install(edit self, hardware: Hardware) {
+  wait(10m)
+  @agents.push(Agent { record: "agent-{@agents.size}", hardware })
+  @report(@agents.size - 1)
+}
+
+fn World.check_in(edit self, at: Int) {
+  @agents[at].counter += 1
+  @report(at)
+}
+
+fn World.merge(edit self, from: Text, into: Text) {
+  is_possible = @machine_of(into) != from
+  expect merge(from, into).status() == if is_possible { 201 } else { 409 }
+  if is_possible { @note_latest_merge(from) }
+}
+
+fn World.undo(edit self, at: Int) {
+  expect undo(@links[at].id).status() == if @links[at].is_undone { 409 } else { 200 }
+  @links[at].is_undone = true
+}
+
+fn World.settle(edit self, id: Text, is_same: Bool) {
+  case: Reply = technician().get("/cases/{id}")
+  candidates =
+    List.filled_by(case.int_at("candidates.size"), i => case.text_at("candidates.{i}.machine"))
+  if is_same {
+    expect settle(id, candidates[0]).status() == 200
+    if @machine_of(id) != candidates[0] { @note_latest_merge(id) }
+    expect @machine_of(id) == candidates[0]
+  } else if @links.find_where(link => link.from == id and not link.is_undone) is some(at) {
+    expect settle(id, none).status() == 200
+    @links[at].is_undone = true
+  } else {
+    expect settle(id, none).status() == if candidates.has(id) { 409 } else { 200 }
+  }
+}
+
+pub fn World.take_step(edit self, step: Step) {
+  if @agents.is_empty() {
+    @install(Parts { serial: :x, disk: :x, address: :x }.hardware())
+  }
+
+  count = @agents.size
+  match step {
+    :install(parts) => @install(parts.hardware())
+    :reinstall(pick) => @install(@agents[pick % count].hardware)
+    :check_in(pick) => @check_in(pick % count)
+    :swap_parts(pick, parts) => {
+      @agents[pick % count].hardware = parts.hardware()
+      @check_in(pick % count)
+    }
+    :clone(pick) => {
+      @agents.push(@agents[pick % count])
+      @check_in(count)
+    }
+    :merge(from, into) =>
+      @merge(@machine_of(@agents[from % count].record), @agents[into % count].record)
+    :undo(pick) => if not @links.is_empty() { @undo(pick % @links.size) }
+    :settle(pick, is_same) => {
+      open = listed("/cases", "id")
+      if not open.is_empty() { @settle(open[pick % open.size], is_same) }
+    }
+    :crash => {
+      kill()
+      start([])
+    }
+  }
+}
+
+// Every check-in is in the history of just one machine, which is the one that the model says.
+pub fn World.compare_with_server(self) {
+  expected = @filed.group_by(filed => @machine_of(filed.record))
+  expect machines() == expected.keys().sorted()
+  for machine, filed in expected {
+    expect history(machine) == filed.map(one => one.id).reversed()
+  }
+}
