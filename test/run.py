@@ -1,0 +1,120 @@
+#!/usr/bin/env python3
+# Drives the built server over real sockets: a fleet that reports all at once, the largest reports
+# that are allowed, a machine with a long history, and a crash. Set FLEET or REINSTALLS for more.
+import http.client
+import json
+import os
+import socket
+import subprocess
+import threading
+import time
+import uuid
+from concurrent.futures import ThreadPoolExecutor
+from contextlib import contextmanager
+
+PORT = int(os.environ["PORT"])
+FLEET = int(os.environ.get("FLEET", 500))
+REINSTALLS = int(os.environ.get("REINSTALLS", 100))
+AGENT, TECHNICIAN = "agent-token-for-tests", "technician-token-for-tests"
+local = threading.local()
+
+
+def start():
+    """Starts the server, and waits until it's listening."""
+    settings = {
+        "AGENT_TOKENS": f"fleet:{AGENT}",
+        "TECHNICIAN_TOKENS": f"tess:{TECHNICIAN}",
+        "REINSTALL_TIME": "0s",
+    }
+    server = subprocess.Popen([os.environ["PROGRAM"]], env={**os.environ, **settings}, stderr=open("server.log", "a"))
+    while server.poll() is None:
+        try:
+            socket.create_connection(("127.0.0.1", PORT)).close()
+            return server
+        except ConnectionRefusedError:
+            time.sleep(0.05)
+    raise AssertionError(open("server.log").read())
+
+
+def call(token, method, path, body=None, status=200):
+    if getattr(local, "server", None) is not server:
+        local.server, local.connection = server, http.client.HTTPConnection("127.0.0.1", PORT, timeout=60)
+    headers = {"Content-Type": "application/json", "Authorization": f"Bearer {token}"}
+    local.connection.request(method, path, None if body is None else json.dumps(body), headers)
+    response = local.connection.getresponse()
+    reply = json.loads(response.read())
+    assert response.status == status, (path, response.status, reply)
+    return reply
+
+
+def listed(path):
+    items, cursor = [], ""
+    while cursor is not None:
+        page = call(TECHNICIAN, "GET", f"{path}?limit=200&cursor={cursor}")
+        items, cursor = items + page["items"], page["next"]
+    return items
+
+
+def enroll(hardware, status=200):
+    report = {"record": str(uuid.uuid4()), "nonce": str(uuid.uuid4()), "hardware": hardware}
+    return call(AGENT, "POST", "/enrollments", report, status)
+
+
+def check_in(identity, counter, hardware):
+    report = {"counter": counter, "nonce": str(uuid.uuid4()), "hardware": hardware}
+    return call(AGENT, "POST", "/check-ins", {"record": identity["record"], "machine": identity["machine"], **report})
+
+
+@contextmanager
+def timed(what):
+    began = time.monotonic()
+    yield
+    print(f"{time.monotonic() - began:7.3f} s  {what}", flush=True)
+
+
+def live_a_life(number):
+    """Enrolls a docked laptop, reinstalls it, and returns its machine."""
+    hardware = {"serials": [f"S{number}"], "disks": [f"D{number}"], "addresses": [f"dock-{number % 10}"]}
+    first = enroll(hardware)
+    assert first["finding"] == "new", first
+    assert check_in(first, 1, hardware)["action"] == "keep"
+    second = enroll(hardware)
+    assert (second["action"], second["machine"]) == ("resume", first["machine"]), second
+    assert check_in(second, 1, hardware)["action"] == "keep"
+    return first["machine"]
+
+
+server = start()
+try:
+    with timed(f"{FLEET} laptops report four times each"), ThreadPoolExecutor(16) as pool:
+        fleet = list(pool.map(live_a_life, range(FLEET)))
+
+    largest = {kind: [f"{i}".ljust(256, "x") for i in range(64)] for kind in ["serials", "disks", "addresses"]}
+    enroll({"serials": ["x" * 257]}, status=400)
+    enroll({"disks": [f"d{i}" for i in range(65)]}, status=400)
+    machine = enroll(largest)["machine"]
+    for _ in range(REINSTALLS - 1):
+        assert enroll(largest)["machine"] == machine
+    with timed(f"reinstall number {REINSTALLS} of a machine with the most and the longest clues"):
+        last = enroll(largest)
+    assert check_in(last, 2**53 - 1, largest)["action"] == "keep"
+
+    history = listed(f"/machines/{machine}/check-ins")
+    assert len(history) == len(listed(f"/machines/{machine}/records")) + 1 == REINSTALLS + 2
+    with timed("merging it"):
+        merge = call(TECHNICIAN, "POST", "/merges", {"from": machine, "into": fleet[0]}, status=201)
+
+    server.kill()
+    server.wait()
+    with timed("restarting after a crash"):
+        server = start()
+
+    assert len(listed(f"/machines/{fleet[0]}/check-ins")) == len(history) + 4
+    with timed("undoing the merge"):
+        call(TECHNICIAN, "POST", f"/merges/{merge['id']}/undo")
+    assert listed(f"/machines/{machine}/check-ins") == history
+    assert [row["id"] for row in listed("/machines")] == sorted(fleet + [machine])
+    assert len(listed("/merges")) == FLEET + REINSTALLS + 1 and listed("/cases") == []
+finally:
+    server.kill()
+    server.wait()
