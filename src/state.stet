@@ -125,7 +125,12 @@ pub fn State.record(self, id: Str) -> Record {
   @records.get(id) else panic("a record is never removed")
 }
 
-pub fn State.machine_of(self, record: Text) -> Text { @record(record).machine(record) }
+// Matching calls this for each sighting, so it doesn't copy the row.
+pub fn State.machine_of(self, id: Text) -> Text {
+  claim lineage.owner(@records, id) == result
+
+  @records.read(id, record => record.machine(id)) else panic("a record is never removed")
+}
 
 // Returns the record of this machine that checked in last.
 pub fn State.latest_record(self, machine: Text) -> Record {
