@@ -143,6 +143,12 @@ pub fn State.standing_merge(self, record: Text) -> (Text, Merge)? {
   @merges.find(it => it.standing, record)
 }
 
+fn State.link_matches_merge(self, id: Text) -> Bool {
+  record = @records.get(id) else return false
+  standing = @merges.all_with_key(it => it.standing, id).values()
+  standing.map(merge => merge.into) == record.ancestors.first_items(1)
+}
+
 // Settles the case about this record, if one is open.
 pub fn State.close_case(edit self, tx: Tx, record: Text, outcome: Outcome) {
   if @cases.get(record) is some(case) and case.is_open() {
@@ -200,6 +206,13 @@ pub State is saved_state.Stored {
 
     kept_merges = tx.keeps_rule("a merge can only be undone, and only once", merges_stay)
     proved require kept_merges
+
+    are_noted = records.all_changes(before.records, (id, _, _) => after.link_matches_merge(id))
+      and merges.all_changes(before.merges, (_, _, merge) => {
+        merge is some(changed) and after.link_matches_merge(changed.from)
+      })
+
+    tx.guard_rule("a record is merged just when there's a merge to undo", are_noted)
 
     stay_settled = cases.all_changes(before.cases, (_, old_case, new_case) => {
       new_case is not none and (old_case?.settled is none)

@@ -36,6 +36,7 @@ fn sample_case(is_settled: Bool) -> Case {
 fn broken_by(make_edit: fn(edit State), role: Int = 0) -> Text? {
   var before = State {}
   before.records.insert("a", sample_record(1))
+  before.records.insert("b", Record { ..sample_record(1), ancestors: ["a"] })
   before.check_ins.insert(("a", "c1"), sample_check_in(1))
   before.merges.insert("standing", sample_merge(is_undone: false))
   before.merges.insert("undone", sample_merge(is_undone: true))
@@ -59,7 +60,7 @@ test "a check-in is never changed, moved or removed" {
 
 test "a new check-in is the latest of its record" {
   rule = "a new check-in is the latest of its record"
-  expect broken_by(state => state.check_ins.put(("b", "c2"), sample_check_in(2))) == rule
+  expect broken_by(state => state.check_ins.put(("x", "c2"), sample_check_in(2))) == rule
   expect broken_by(state => state.check_ins.put(("a", "c2"), sample_check_in(1, "m"))) == rule
   expect broken_by(state => {
     state.records.put("a", sample_record(2))
@@ -84,6 +85,14 @@ test "a merge can only be undone, and only once" {
   expect broken_by(state => state.merges.put("undone", standing), technician_role) == rule
 }
 
+test "a record is merged just when there's a merge to undo" {
+  rule = "a record is merged just when there's a merge to undo"
+  (merged, undone) = (Record { ..sample_record(1), ancestors: ["a"] }, sample_merge(true))
+  expect broken_by(state => state.records.put("c", merged), technician_role) == rule
+  expect broken_by(state => state.records.put("b", sample_record(1)), technician_role) == rule
+  expect broken_by(state => state.merges.put("standing", undone), technician_role) == rule
+}
+
 test "a case is settled only once, and never removed" {
   rule = "a case is settled only once, and never removed"
   expect broken_by(state => state.cases.remove("open"), technician_role) == rule
@@ -95,8 +104,14 @@ test "only a technician merges by hand, undoes or settles" {
   role = each(0, technician_role)
   broken = broken_by(
     state => match action {
-      0 => state.merges.put("standing", sample_merge(is_undone: true))
-      1 => state.merges.put("another", Merge { ..sample_merge(is_undone: false), from: "c" })
+      0 => {
+        state.merges.put("standing", sample_merge(is_undone: true))
+        state.records.put("b", sample_record(1))
+      }
+      1 => {
+        state.merges.put("another", Merge { ..sample_merge(is_undone: false), from: "c" })
+        state.records.put("c", Record { ..sample_record(1), ancestors: ["a"] })
+      }
       else => state.cases.put("open", sample_case(is_settled: true))
     },
     role,
