@@ -19,3 +19,25 @@
 3. Undoing a merge returns every earlier check-in to its original record.
 4. A clone never hides behind the original's identity by reusing its counter.
 5. Only a technician can see the inventory, settle a case or undo a merge.
+
+## Other rules that a user would notice
+
+- Clues are compared without case or surrounding spaces, and MAC addresses without punctuation.
+  Placeholders such as "To be filled by O.E.M." and all zeros are dropped. A hostname isn't a clue.
+- A clue counts against every machine that has ever reported it. Merged records count as one.
+- Hardware is different if a serial number was replaced, or if all the disks were and no serial
+  number is the same. Any other replaced disk is a repair. Addresses may change freely.
+- A report without some kind of clue, or a hostname, leaves its record's last known ones in place.
+- A new mainboard looks like a clone that called first, and a restored backup like an exact clone.
+  Each gets a new record, and a case if it scores 40. A used counter on different hardware is
+  certainly a clone, so that record isn't a candidate.
+- If a clone's hardware doesn't differ, whichever sends a counter first keeps the identity.
+- A report with the same record, counter and nonce is a retry, however late, and its clues aren't
+  looked at. It's answered with the record's current machine. Agents' idempotency keys are ignored.
+- An enrollment is in the history, as a check-in with the counter 0.
+- A resume is merged into the record that matched best, so undoing that record's own merge takes
+  it along. `POST /merges` may also name a merged record as `into`, with the same effect.
+- Merging a record by hand settles its open case as `same`, and undoing its merge as `different`.
+  A record only ever has one case.
+- A technician's token also works on the agents' routes. One that's in both lists is an agent's.
+- Nothing is ever deleted, and there are no quotas.

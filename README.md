@@ -1,3 +1,87 @@
 # One Record per Machine
 
-An HTTP enrollment service that tells new machines from reinstalled, repaired and cloned ones.
+An HTTP enrollment service that tells new machines from reinstalled, repaired and cloned ones, by their hardware clues and check-in histories. Technicians settle the doubtful cases, and can undo any merge.
+
+Each installation of the agent has a **record**, which keeps its check-ins for good. A **machine** is a record together with all that are merged into it, and has that record's id. Resuming a machine after a reinstall is a merge too, so it can be undone like any other.
+
+## Running it
+
+    stet build
+    export AGENT=$(openssl rand -hex 16) TECHNICIAN=$(openssl rand -hex 16)
+    AGENT_TOKENS=fleet:$AGENT TECHNICIAN_TOKENS=tess:$TECHNICIAN REINSTALL_TIME=0s tmp/main &
+
+| Setting | Default | |
+|-|-|-|
+| `AGENT_TOKENS`, `TECHNICIAN_TOKENS` | required | `name:token` pairs, separated by commas |
+| `REINSTALL_TIME` | `5m` | A machine that was heard from more recently than this can't have been reinstalled |
+| `HOST`, `PORT`, `DATA` | `127.0.0.1`, `8080`, `data` | Where it listens, and the folder for its data |
+
+Once it says `ready`, enroll a laptop, check in, reinstall it, and undo the merge:
+
+    agent() { curl -s -H "Authorization: Bearer $AGENT" "127.0.0.1:8080$1" --json "$2"; echo; }
+    tech() { curl -s -H "Authorization: Bearer $TECHNICIAN" -X "$1" "127.0.0.1:8080$2"; echo; }
+    hardware='"hardware": {"serials": ["PF3X9"], "disks": ["S4EV"], "addresses": ["3c:22:fb:10:4e:01"]}'
+
+    agent /enrollments '{"record": "a", "nonce": "n1", '"$hardware}"                             # keep
+    agent /check-ins '{"record": "a", "machine": "a", "counter": 1, "nonce": "n2", '"$hardware}" # keep
+    agent /enrollments '{"record": "b", "nonce": "n3", '"$hardware}"                             # resume a
+    tech GET /machines/a/check-ins
+    tech POST "/merges/$(tech GET /merges | cut -d'"' -f6)/undo"
+    agent /check-ins '{"record": "b", "machine": "a", "counter": 1, "nonce": "n4", '"$hardware}" # replace
+
+## For agents
+
+| Route | Body |
+|-|-|
+| `POST /enrollments` | `record` (an id that the agent makes up, such as a UUID), `nonce`, `hardware`, and optionally `hostname` |
+| `POST /check-ins` | The same, with `machine` and a `counter` that's higher than the last, from 1 to 2^53 - 1 |
+
+Make a new random `nonce` for each report, save the report, and repeat it unchanged until it's answered. Then save the answer's `record` and `machine` for the next one. After a 404 `not_enrolled`, enroll again. Ids and nonces are 1 to 64 letters, digits, `-` or `_`. `hardware` has up to 64 each of `serials`, `disks` and `addresses`, of up to 256 bytes.
+
+| The answer's `action` | Means |
+|-|-|
+| `keep` | The identity that you sent is right |
+| `resume` | You're a machine that's already known, so take its id |
+| `replace` | The identity that you sent is another machine's, so take this one of your own |
+
+Its `finding` says what the report showed: `new`, `unchanged`, `reinstalled`, `repaired`, `cloned` or `doubtful`.
+
+## For technicians
+
+| Route | |
+|-|-|
+| `GET /machines`, `/machines/:id` | The inventory. A merged record's id leads to its machine |
+| `GET /machines/:id/records`, `/machines/:id/check-ins` | A machine's installations, and its history, newest first |
+| `GET /sightings?kind=serial&value=PF3X9` | Who has ever reported a `serial`, `disk` or `address` |
+| `GET /cases`, `/cases?status=settled`, `/cases/:id` | Doubtful cases, oldest first, with their candidates and evidence. A case has its record's id |
+| `POST /cases/:id/settle` | `{"outcome": "same", "machine": ID}` or `{"outcome": "different"}` |
+| `GET /merges`, `/merges/:id` | Every merge, newest first. `technician` is null if the service made it |
+| `POST /merges` | `{"from": MACHINE, "into": MACHINE}` |
+| `POST /merges/:id/undo` | Separates them again. Merges can be undone in any order |
+
+A list is `{"items": […], "next": …}`, and takes a `limit` of up to 200 and the last `next` as its `cursor`. An error is `{"error": CODE, "message": …}`. `GET /healthz` needs no token.
+
+## How it decides
+
+A check-in stays with its record if its counter is fresh and the hardware is the same or repaired. Otherwise it comes from a copy, which gets a new record. Each new record is scored against the known ones:
+
+| Best matching clue of each kind | One machine has reported it | Two have | Three or more |
+|-|-:|-:|-:|
+| Serial number | 50 | 25 | 0 |
+| Disk | 40 | 20 | 0 |
+| Address | 30 | 15 | 0 |
+
+It resumes a machine that scores 70 and leads by 30, unless that has another serial number, was heard from too recently, or is the one that it was copied from. Failing that, any score of 40 opens a case, and the newcomer is a machine of its own meanwhile. If an older installation checks in after its machine was resumed, that opens a case too, where `different` undoes the resume.
+
+## What's proved, and what isn't
+
+Proved, taking the store library's word for what it does with rows:
+- The service only merges on its own when the newcomer and the known record have clues of two kinds in common, and neither has been reported by three machines. That's as far as the table of sightings knows. Filling that table, and spelling clues alike, are only tested.
+- Each check-in is filed under one record, and is never changed, moved or removed. Each record is part of exactly one machine.
+- Undoing a merge straight away restores every record exactly. Undoing it later gives back just the records that are still under the merged one, with their check-ins, and later merges never take one away.
+- A record never accepts a counter twice, so a clone that repeats one isn't filed as the original.
+- A merge is undone, and a case is settled, at most once.
+
+Checked on every change: only a technician merges by hand, undoes or settles; the merges on file match the records; and no report is filed twice.
+
+Only tested: which action and finding an agent gets, the weights, when a case is opened, the lists and histories that technicians see, who may call each route, and retries, races and crashes. The tests include a plain model of a fleet, and test/run.py drives the built server.
