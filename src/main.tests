@@ -8,7 +8,7 @@ import ./fleet {
   Agent, agent_client, agent_token, enrolled, history, laptop, listed, machines, merge, settle,
   technician, technician_token, undo,
 }
-import ./model { Step, World }
+import ./model { Step }
 
 with scenarios
 
@@ -430,15 +430,13 @@ type Steps = List<Step> where it.size <= 24
 
 test "the server agrees with a plain model of the fleet" (steps: Steps) {
   set_time_limit(5m)
-  with_server(() => {
-    var world = World {}
-    for step in steps {
-      world.take_step(step)
-      if step is :undo(_) | :settle(_, _) { world.compare_with_server() }
-    }
+  with_server(() => model.follow(steps))
+}
 
-    world.compare_with_server()
-  })
+test "it still agrees after many merges and undos" {
+  set_time_limit(5m)
+  steps = model.busy_steps(each(0..16), 80)
+  with_server(() => model.follow(steps))
 }
 
 // Passes through a resume, an overlap, a doubtful match, a ruling, a merge and an undo.

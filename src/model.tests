@@ -1,11 +1,12 @@
 // A small fleet, and a plain model of which machine each of its check-ins belongs to. It calls
 // nothing of the server's but its routes.
+import random
 import server/scenarios { Reply, kill, start, wait }
 import ./clues { Hardware }
 import ./fleet { Agent, history, listed, machines, merge, settle, technician, undo }
 
 // There are so few clues that they're often shared.
-pub type Part = absent | x | y | z
+pub type Part = absent | u | v | w | x | y | z
 pub data Parts { serial: Part, disk: Part, address: Part }
 
 // Chooses one of the agents, merges or cases, wrapping around.
@@ -22,6 +23,28 @@ pub type Step =
   | settle(Pick, Bool)
   | crash
 
+// Generated lists of steps are mostly short, and seldom build deep trees or long histories.
+pub fn busy_steps(seed: Int, count: Size) -> List<Step> {
+  var rng = random.new(seed), steps = List<Step>()
+  for _ in 0..count {
+    (one, other) = (rng.below(8), rng.below(8))
+    (serial, disk, address) = (rng.below(7), rng.below(7), rng.below(7))
+    parts = Parts { serial: Part.all[serial], disk: Part.all[disk], address: Part.all[address] }
+    steps.push(match rng.below(16) {
+      0 | 1 => :install(parts)
+      2 | 3 => :reinstall(one)
+      4 => :swap_parts(one, parts)
+      5 => :clone(one)
+      6..=8 => :merge(one, other)
+      9 | 10 => :undo(one)
+      11 => :settle(one, other < 4)
+      else => :check_in(one)
+    })
+  }
+
+  steps
+}
+
 fn Part.values(self) -> List<Text> {
   if self == :absent { [] } else { [@name] }
 }
@@ -33,7 +56,7 @@ fn Parts.hardware(self) -> Hardware {
 data Filed { id: Text, record: Text, counter: Int, hardware: Hardware }
 data Link { id: Text, from: Text, into: Text, is_undone: Bool = false }
 
-pub data World { agents: List<Agent> = [], filed: List<Filed> = [], links: List<Link> = [] }
+data World { agents: List<Agent> = [], filed: List<Filed> = [], links: List<Link> = [] }
 
 fn World.machine_of(self, record: Text) -> Text {
   link = @links.first_where(link => link.from == record and not link.is_undone) else return record
@@ -124,7 +147,7 @@ fn World.settle(edit self, id: Text, is_same: Bool) {
   }
 }
 
-pub fn World.take_step(edit self, step: Step) {
+fn World.take_step(edit self, step: Step) {
   if @agents.is_empty() {
     @install(Parts { serial: :x, disk: :x, address: :x }.hardware())
   }
@@ -157,10 +180,20 @@ pub fn World.take_step(edit self, step: Step) {
 }
 
 // Every check-in is in the history of just one machine, which is the one that the model says.
-pub fn World.compare_with_server(self) {
+fn World.compare_with_server(self) {
   expected = @filed.group_by(filed => @machine_of(filed.record))
   expect machines() == expected.keys().sorted()
   for machine, filed in expected {
     expect history(machine) == filed.map(one => one.id).reversed()
   }
+}
+
+pub fn follow(steps: [Step]) {
+  var world = World {}
+  for step in steps {
+    world.take_step(step)
+    if step is :undo(_) | :settle(_, _) { world.compare_with_server() }
+  }
+
+  world.compare_with_server()
 }
