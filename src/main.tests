@@ -377,9 +377,9 @@ test "a ruling has to fit the machines as they are now" {
 
 test "when two technicians settle a case at once, only one ruling stands" {
   with_server(() => {
-    agent = with_new_mainboard()
+    for name in ["a", "twin"] { _ = enrolled(name, laptop("a")) }
     rulings: List<Text?> = ["a", none]
-    replies = simulate(only: [], () => tasks.map_index(2, i => settle(agent.record, rulings[i])))
+    replies = simulate(only: [], () => tasks.map_index(2, i => settle("twin", rulings[i])))
     expect replies.map(reply => reply.status()).sorted() == [200, 409]
     expect machines().size == if replies[0].status() == 200 { 1 } else { 2 }
   })
