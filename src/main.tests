@@ -12,10 +12,14 @@ import ./model { Step }
 
 with scenarios
 
-fn with_server(scene: fn()) {
-  agents = "AGENT_TOKENS=fleet:{agent_token}"
-  technicians = "TECHNICIAN_TOKENS=tess:{technician_token}"
-  scenarios.run(main, settings: [agents, technicians], scene)
+fn token_settings() -> List<Text> {
+  ["AGENT_TOKENS=fleet:{agent_token}", "TECHNICIAN_TOKENS=tess:{technician_token}"]
+}
+
+fn with_server(scene: fn()) { scenarios.run(main, settings: token_settings(), scene) }
+
+fn with_no_reinstall_time(scene: fn()) {
+  scenarios.run(main, settings: token_settings() + ["REINSTALL_TIME=0s"], scene)
 }
 
 // ## Check-ins and clones
@@ -421,6 +425,77 @@ test "only the resumes that overlap a live installation are questioned" {
     _ = merge("e", "a")
     _ = live.check_in()
     expect listed("/cases", "id") == ["c", "d"]
+  })
+}
+
+// ## Neighbours on an imaging bench
+
+// Reads hardware that's written as "serials / disks / addresses".
+fn parts(text: Str) -> Hardware {
+  kinds = text.split('/').map(kind => kind.split(',').map(clue => "{clue.trim()}"))
+  Hardware { serials: kinds[0], disks: kinds[1], addresses: kinds[2] }
+}
+
+// Returns each candidate of a case as its machine, its score and its objections.
+fn candidates(case: Str) -> List<Text> {
+  shown = technician().get("/cases/{case}")
+  List.filled_by(shown.int_at("candidates.size"), i => {
+    at = "candidates.{i}"
+    (machine, score) = (shown.text_at("{at}.machine"), shown.int_at("{at}.score"))
+    "{machine} {score} {shown.json_at("{at}.objections")}"
+  })
+}
+
+// Enrolls records 1 to 20, each with its number in place of <i>, and expects twenty machines.
+fn enroll_twenty(hardware: Str, doubtful: [Int]) {
+  for i in 1..=20 {
+    finding = if doubtful.has(i) { "doubtful" } else { "new" }
+    expect install("{i}", parts(hardware.replace("<i>", "{i}"))) == "keep {finding} {i}"
+  }
+
+  expect machines().size == 20 and listed("/merges", "id") == []
+  expect listed("/cases", "id") == doubtful.map(i => "{i}")
+}
+
+test "twenty machines that share a disk and an address stay apart" {
+  hardware = each("Default string / D<i>, stick / nic<i>, dock", " / QM00001 / nic<i>, 10.0.2.15")
+  with_no_reinstall_time(() => {
+    enroll_twenty(hardware, doubtful: [2])
+    expect candidates("2") == [`1 70 ["other_address"]`]
+  })
+}
+
+test "twenty machines that share a serial number and a dock stay apart" {
+  with_no_reinstall_time(() => {
+    enroll_twenty("1234567890 / D<i> / nic<i>, dock", doubtful: [2, 3])
+    expect candidates("2") == [`1 80 ["other_address"]`]
+    expect candidates("3") == [`1 40 ["other_address"]`, `2 40 ["other_address"]`]
+  })
+}
+
+test "neighbours that share a clue of every kind stay apart" {
+  with_no_reinstall_time(() => {
+    _ = install("a", parts("1234567890 / D1, stick / nic1, dock"))
+    expect install("b", parts("1234567890 / D2, stick / nic2, dock")) == "keep doubtful b"
+    expect candidates("b") == [`a 120 ["other_address"]`]
+  })
+}
+
+test "a laptop resumes on another dock, or with a new disk and no dock" {
+  with_no_reinstall_time(() => {
+    _ = install("a", parts("S / D / wifi, dock1"))
+    expect install("b", parts("S / D / wifi, dock2")) == "resume reinstalled a"
+    expect install("c", parts("S / D2 / wifi")) == "resume repaired a"
+  })
+}
+
+test "a laptop with a new disk on another dock needs a technician" {
+  with_no_reinstall_time(() => {
+    _ = install("a", parts("S / D / wifi, dock1"))
+    var b = Agent { record: "b", hardware: parts("S / D2 / wifi, dock2") }
+    expect b.enroll() == "keep doubtful" and candidates("b") == [`a 80 ["other_address"]`]
+    expect settle("b", "a").status() == 200
+    expect b.check_in() == "resume unchanged" and b.machine == "a"
   })
 }
 
