@@ -3,6 +3,7 @@ import tasks
 import server/access_test { Customer }
 import server/request_search
 import server/scenarios { anonymous, day, kill, start, wait }
+import ./bench { Job }
 import ./clues { Hardware }
 import ./fleet {
   Agent, agent_client, agent_token, enrolled, history, laptop, listed, machines, merge, settle,
@@ -497,6 +498,15 @@ test "a laptop with a new disk on another dock needs a technician" {
     expect settle("b", "a").status() == 200
     expect b.check_in() == "resume unchanged" and b.machine == "a"
   })
+}
+
+type Jobs = List<Job> where 2 <= it.size <= 6
+
+test "different PCs are never merged, and one with its own serial number and disk always resumes" (
+  jobs: Jobs,
+) {
+  set_time_limit(5m)
+  with_server(() => bench.work_through(jobs))
 }
 
 // ## The whole service
