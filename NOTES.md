@@ -19,6 +19,8 @@
 3. Undoing a merge returns every earlier check-in to its original record.
 4. A clone never hides behind the original's identity by reusing its counter.
 5. Only a technician can see the inventory, settle a case or undo a merge.
+6. A machine that's reinstalled with its own serial number and disks resumes on any dock, unless it
+   has a close rival, or meets an objection other than `other_address`.
 
 ## Other rules that a user would notice
 
@@ -26,7 +28,8 @@
   Placeholders such as "To be filled by O.E.M." and all zeros are dropped. A hostname isn't a clue.
 - A clue counts against every machine that has ever reported it. Merged records count as one.
 - Hardware is different if a serial number was replaced, or if all the disks were and no serial
-  number is the same. Any other replaced disk is a repair. Addresses may change freely.
+  number is the same. Any other replaced disk is a repair. Addresses may change freely
+  between an installation's check-ins.
 - A report without some kind of clue, or a hostname, leaves its record's last known ones in place.
 - A new mainboard looks like a clone that called first, and a restored backup like an exact clone.
   Each gets a new record, and a case if it scores 40. A used counter on different hardware is

@@ -71,7 +71,18 @@ A check-in stays with its record if its counter is fresh and the hardware is the
 | Disk | 40 | 20 | 0 |
 | Address | 30 | 15 | 0 |
 
-It resumes a machine that scores 70 and leads by 30, unless that has another serial number, was heard from too recently, or is the one that it was copied from. Failing that, any score of 40 opens a case, and the newcomer is a machine of its own meanwhile. If an older installation checks in after its machine was resumed, that opens a case too, where `different` undoes the resume.
+It resumes a machine that scores 70, leads by 30 and meets no objection. Failing that, any score of 40 opens a case, and the newcomer is a machine of its own meanwhile. Each candidate lists its objections, in this order:
+
+| Objection | The machine |
+|-|-|
+| `other_serial` | has another serial number |
+| `still_active` | was heard from too recently |
+| `copied` | is the one that the newcomer was copied from |
+| `other_address` | had an address replaced. That's excused if a serial number and a disk both earn points, and no disk was replaced |
+
+An address or a disk was replaced if one has gone and another has come, compared with the hardware that the inventory shows. Just adding or just dropping some isn't that. So a laptop that comes back with a new disk and on another dock needs a technician.
+
+If an older installation checks in after its machine was resumed, that opens a case too, where `different` undoes the resume.
 
 ## What's proved, and what isn't
 

@@ -333,7 +333,7 @@ test "a case shows its evidence, and a technician may rule either way" {
     expect listed("/cases", "id") == [agent.record]
     case = technician().get("/cases/{agent.record}")
     expect case.text_at("candidates.0.machine") == "a" and case.int_at("candidates.0.score") == 40
-    expect case.json_at("candidates.0.objections") == `["other_serial","copied"]`
+    expect case.json_at("candidates.0.objections") == `["other_serial","copied","other_address"]`
 
     if each(true, false) {
       expect settle(agent.record, "a").text_at("settled.outcome") == "same"
@@ -497,6 +497,45 @@ test "a laptop with a new disk on another dock needs a technician" {
     expect b.enroll() == "keep doubtful" and candidates("b") == [`a 80 ["other_address"]`]
     expect settle("b", "a").status() == 200
     expect b.check_in() == "resume unchanged" and b.machine == "a"
+  })
+}
+
+test "just adding or dropping addresses is no objection" {
+  with_server(() => {
+    _ = install("a", parts("S / D / wifi, dock1"))
+    added_or_dropped = each("wifi, dock1, dock2", "wifi")
+    expect install("b", parts("S / D2 / {added_or_dropped}")) == "resume repaired a"
+  })
+}
+
+test "a serial number or a disk that earns no points doesn't excuse another address" {
+  (common, expected) = each(
+    ("S / D<i> / nic<i>", `a 70 ["other_address"]`),
+    ("S<i> / D / nic<i>", `a 80 ["other_address"]`),
+  )
+  with_server(() => {
+    _ = install("a", parts("S / D / wifi, dock1"))
+    for i in 0..2 { _ = install("{i}", parts(common.replace("<i>", "{i}"))) }
+    expect install("b", parts("S / D / wifi, dock2")) == "keep doubtful b"
+    expect candidates("b") == [expected]
+  })
+}
+
+test "addresses and disks are compared with what the inventory shows, whichever record matches" {
+  with_server(() => {
+    _ = install("a", parts("S / D / wifi, dock1"))
+    var b = Agent { record: "b", hardware: parts("S / D2 / wifi") }
+    wait(1h)
+    expect b.enroll() == "resume repaired"
+    b.hardware.addresses = ["wifi", "dock2"]
+    expect b.check_in() == "keep unchanged"
+
+    if each(true, false) {
+      expect install("c", parts("S / D / wifi, dock2")) == "resume repaired a"
+    } else {
+      expect install("c", parts("S / D / wifi, dock1")) == "keep doubtful c"
+      expect candidates("c") == [`a 120 ["other_address"]`]
+    }
   })
 }
 

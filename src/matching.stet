@@ -68,10 +68,8 @@ pub fn identify(state: State, newcomer: Newcomer) -> Decision {
     best[machine] = candidate
   }
 
-  candidates = best.values().map(candidate => Candidate {
-    ..candidate,
-    objections: objections(state, newcomer, candidate.record),
-  })
+  candidates = best.values()
+    .map(candidate => Candidate { ..candidate, objections: objections(state, newcomer, candidate) })
 
   scoring.decide(candidates)
 }
@@ -124,13 +122,22 @@ fn holders_unless_shared(state: State, clue: Clue) -> Holders? {
   holders
 }
 
-fn objections(state: State, newcomer: Newcomer, record: Text) -> List<Objection> {
-  machine = state.machine_of(record)
+fn objections(state: State, newcomer: Newcomer, candidate: Candidate) -> List<Objection> {
+  machine = state.machine_of(candidate.record)
   latest = state.latest_record(machine)
   Objection.all.filter(objection => match objection {
     :other_serial => latest.hardware.has_other_serial(newcomer.hardware)
-      or state.record(record).hardware.has_other_serial(newcomer.hardware)
+      or state.record(candidate.record).hardware.has_other_serial(newcomer.hardware)
     :still_active => latest.last_seen > newcomer.quiet_since
     :copied => newcomer.copied_from is some(original) and state.machine_of(original) == machine
+    :other_address => latest.hardware.has_other_address(newcomer.hardware)
+      and not has_same_serial_and_disks(candidate, latest.hardware, newcomer.hardware)
   })
+}
+
+// A disk in common isn't enough if another was replaced, since it may be a bench's USB stick.
+fn has_same_serial_and_disks(candidate: Candidate, known: Hardware, reported: Hardware) -> Bool {
+  candidate.earns_points_for(:serial)
+    and candidate.earns_points_for(:disk)
+    and not known.has_other_disk(reported)
 }

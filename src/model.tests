@@ -63,18 +63,61 @@ fn World.machine_of(self, record: Text) -> Text {
   @machine_of(link.into)
 }
 
-// Whether `machine` has reported one of these clues, and fewer than three machines have.
+// Whether `record` has reported one of these clues, and fewer than three machines have.
 fn World.has_rare_clue(
   self,
-  machine: Text,
+  record: Text,
   sent: Hardware,
   kind: fn(Hardware) -> List<Text>,
 ) -> Bool {
   kind(sent).any(value => {
     reports = @filed.filter(filed => kind(filed.hardware).has(value))
     holders = Set.of(reports.map(filed => @machine_of(filed.record)))
-    holders.has(machine) and holders.size < 3
+    reports.any(filed => filed.record == record) and holders.size < 3
   })
+}
+
+// Whether one of the clues that the inventory shows for this machine has gone, and another has
+// come.
+fn World.has_replaced(
+  self,
+  machine: Text,
+  sent: Hardware,
+  kind: fn(Hardware) -> List<Text>,
+) -> Bool {
+  latest = @filed.last_where(filed => @machine_of(filed.record) == machine) else return false
+  shown = @filed.last_where(
+    filed => filed.record == latest.record and kind(filed.hardware).size > 0
+  ) else return false
+  (was, now) = (Set.of(kind(shown.hardware)), Set.of(kind(sent)))
+  not now.has_all(was) and not was.has_all(now)
+}
+
+fn World.objects_to_address(self, record: Text, sent: Hardware) -> Bool {
+  machine = @machine_of(record)
+  is_excused = @has_rare_clue(record, sent, hardware => hardware.serials)
+    and @has_rare_clue(record, sent, hardware => hardware.disks)
+    and not @has_replaced(machine, sent, hardware => hardware.disks)
+  @has_replaced(machine, sent, hardware => hardware.addresses) and not is_excused
+}
+
+fn World.check_resume(self, into: Text, sent: Hardware) {
+  kinds = [
+    @has_rare_clue(into, sent, hardware => hardware.serials),
+    @has_rare_clue(into, sent, hardware => hardware.disks),
+    @has_rare_clue(into, sent, hardware => hardware.addresses),
+  ]
+  expect kinds.count(matches => matches) >= 2
+  expect not @objects_to_address(into, sent)
+}
+
+fn World.check_objections(self, id: Text, sent: Hardware) {
+  case: Reply = technician().get("/cases/{id}")
+  for i in 0..case.int_at("candidates.size") {
+    record = case.text_at("candidates.{i}.record")
+    objections = case.json_at("candidates.{i}.objections")
+    expect objections.contains("other_address") == @objects_to_address(record, sent)
+  }
 }
 
 fn World.note_latest_merge(edit self, from: Text) {
@@ -93,16 +136,12 @@ fn World.report(edit self, at: Int) {
   (record, machine) = (answer.text_at("record"), answer.text_at("machine"))
   expect not @filed.any(filed => filed.record == record and filed.counter >= agent.counter)
   if not @filed.any(filed => filed.record == record) and machine != record {
-    kinds = [
-      @has_rare_clue(machine, agent.hardware, hardware => hardware.serials),
-      @has_rare_clue(machine, agent.hardware, hardware => hardware.disks),
-      @has_rare_clue(machine, agent.hardware, hardware => hardware.addresses),
-    ]
-    expect kinds.count(matches => matches) >= 2
     expect record == agent.record or machine != @machine_of(agent.record)
     @note_latest_merge(record)
+    @check_resume(@links[@links.size - 1].into, agent.hardware)
   }
 
+  if answer.text_at("finding") == "doubtful" { @check_objections(record, agent.hardware) }
   expect machine == @machine_of(record)
   id = answer.text_at("check_in")
   @filed.push(Filed { id, record, counter: agent.counter, hardware: agent.hardware })

@@ -29,9 +29,10 @@ pub fn Evidence.points(self) -> Points {
 
 // A reason not to merge without a technician, however high the score.
 pub type Objection =
-  | other_serial  // The machine last reported another serial number.
-  | still_active  // It checked in too recently to have been reinstalled, or has done so since.
-  | copied        // The newcomer came with a copy of one of its identities.
+  | other_serial   // The machine last reported another serial number.
+  | still_active   // It checked in too recently to have been reinstalled, or has done so since.
+  | copied         // The newcomer came with a copy of one of its identities.
+  | other_address  // An address was replaced, so it may be the next machine on the same bench.
 
 // The record that matches best in one machine.
 pub data Candidate { record: Text, evidence: List<Evidence>, objections: List<Objection> = [] }
@@ -43,6 +44,8 @@ pub fn Candidate.score(self) -> Int {
 
   best_points(@evidence, :serial) + best_points(@evidence, :disk) + best_points(@evidence, :address)
 }
+
+pub fn Candidate.earns_points_for(self, kind: Kind) -> Bool { best_points(@evidence, kind) > 0 }
 
 fn best_points(evidence: [Evidence], kind: Kind) -> Points {
   claim every clue in evidence {
