@@ -548,6 +548,41 @@ test "different PCs are never merged, and one with its own serial number and dis
   with_server(() => bench.work_through(jobs))
 }
 
+// ## Machines in question
+
+// "b" resumes "a", which then checks in again.
+fn question_a_resume() {
+  var a = enrolled("a", parts("S / D / nic1"))
+  expect install("b", parts("S / D / nic2")) == "resume reinstalled a"
+  expect a.check_in() == "keep unchanged" and listed("/cases", "id") == ["b"]
+}
+
+test "nothing resumes a machine while one of its resumes is in question" {
+  with_no_reinstall_time(() => {
+    question_a_resume()
+    expect install("c", parts("S / D / nic3")) == "keep doubtful c"
+    expect candidates("c") == [`a 90 ["in_question"]`]
+  })
+}
+
+test "a machine can be resumed again once the question is settled" {
+  with_no_reinstall_time(() => {
+    question_a_resume()
+    expect settle("b", "a").status() == 200
+    expect install("c", parts("S / D / nic3")) == "resume reinstalled a"
+  })
+}
+
+test "a twenty-first PC stays apart once twenty that looked alike have checked in" {
+  with_no_reinstall_time(() => {
+    var pcs = List.filled_by(20, i => enrolled("{i + 1}", parts(" / D{i + 1}, stick / dock")))
+    for edit pc in pcs { _ = pc.check_in() }
+    expect machines() == ["1"] and listed("/cases", "id").size == 19
+    expect install("21", parts(" / D21, stick / dock")) == "keep doubtful 21"
+    expect candidates("21") == [`1 70 ["in_question"]`]
+  })
+}
+
 // ## The whole service
 
 type Steps = List<Step> where it.size <= 24
