@@ -18,7 +18,8 @@ import ./merges
 import ./merging
 import ./state { database, technician_role }
 
-// `merge` is for technicians, and `resume` has to prove that no shared clue is behind it.
+// `merge` is for technicians, and `resume` has to prove that no shared clue is behind it, and that
+// the machine isn't in question.
 claim never uses lineage.attach except [merging.merge, merging.resume]
 
 fn add_routes(edit router: http.Router<Text>) {

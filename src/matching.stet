@@ -49,6 +49,16 @@ pub spec fn is_sound(state: State, hardware: Hardware, record: Text, evidence: [
   }
 }
 
+// Whether a record of the same machine as `record` has an open case about its resume.
+pub spec fn is_in_question(state: State, record: Text) -> Bool {
+  any id: Text {
+    lineage.owner(state.records, id) == lineage.owner(state.records, record)
+      and state.cases.row(id) is some(case)
+      and case.overlaps is not none
+      and case.settled is none
+  }
+}
+
 pub fn identify(state: State, newcomer: Newcomer) -> Decision {
   claim if result is :resume(chosen) {
     scoring.has_two_kinds(chosen.evidence)

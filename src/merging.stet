@@ -40,6 +40,9 @@ pub fn resume(edit state: State, edit tx: Tx, newcomer: Text, chosen: Candidate)
   proved require state.records.row(newcomer) is some(record)
     and matching.is_sound(state, record.hardware, chosen.record, chosen.evidence)
 
+  // A machine that may really be several doesn't grow until a technician has looked at it.
+  proved require not matching.is_in_question(state, chosen.record)
+
   if not state.record(newcomer).is_machine() or state.machine_of(chosen.record) == newcomer {
     panic("a new record is a machine by itself")
   }
