@@ -21,6 +21,7 @@
 5. Only a technician can see the inventory, settle a case or undo a merge.
 6. A machine that's reinstalled with its own serial number and disks resumes on any dock, unless it
    has a close rival, or meets an objection other than `other_address`.
+7. The service never adds to a machine on its own while one of that machine's resumes is in question.
 
 ## Other rules that a user would notice
 
@@ -42,5 +43,8 @@
   it along. `POST /merges` may also name a merged record as `into`, with the same effect.
 - Merging a record by hand settles its open case as `same`, and undoing its merge as `different`.
   A record only ever has one case.
+- A resume that's in question follows its record through merges and undos, so `in_question` applies
+  to whichever machine has that record now.
+- A case keeps the objections that it was opened with. Settling others doesn't change or close it.
 - A technician's token also works on the agents' routes. One that's in both lists is an agent's.
 - Nothing is ever deleted, and there are no quotas.

@@ -79,15 +79,17 @@ It resumes a machine that scores 70, leads by 30 and meets no objection. Failing
 | `still_active` | was heard from too recently |
 | `copied` | is the one that the newcomer was copied from |
 | `other_address` | had an address replaced. That's excused if a serial number and a disk both earn points, and no disk was replaced |
+| `in_question` | has a record with an open case that was opened because an older installation checked in again |
 
 An address or a disk was replaced if one has gone and another has come, compared with the hardware that the inventory shows. Just adding or just dropping some isn't that. So a laptop that comes back with a new disk and on another dock needs a technician.
 
-If an older installation checks in after its machine was resumed, that opens a case too, where `different` undoes the resume.
+If an older installation checks in after its machine was resumed, that opens a case too, where `different` undoes the resume. Until all such cases of a machine are settled, only a technician can add to it.
 
 ## What's proved, and what isn't
 
 Proved, taking the store library's word for what it does with rows:
 - The service only merges on its own when the newcomer and the known record have clues of two kinds in common, and neither has been reported by three machines. That's as far as the table of sightings knows. Filling that table, and spelling clues alike, are only tested.
+- The service never merges a newcomer on its own into a machine that has an open case about one of its resumes. Opening those cases is only tested.
 - Each check-in is filed under one record, and is never changed, moved or removed. Each record is part of exactly one machine.
 - Undoing a merge straight away restores every record exactly. Undoing it later gives back just the records that are still under the merged one, with their check-ins, and later merges never take one away.
 - A record never accepts a counter twice, so a clone that repeats one isn't filed as the original.
@@ -95,4 +97,4 @@ Proved, taking the store library's word for what it does with rows:
 
 Checked on every change: only a technician merges by hand, undoes or settles; the merges on file match the records; and no report is filed twice.
 
-Only tested: which action and finding an agent gets, the weights, when a case is opened, the lists and histories that technicians see, who may call each route, and retries, races and crashes. The tests include a plain model of a fleet, and test/run.py drives the built server.
+Only tested: which action and finding an agent gets, the weights, the other objections, when a case is opened, the lists and histories that technicians see, who may call each route, and retries, races and crashes. The tests include a plain model of a fleet and imaging benches of generated PCs, and test/run.py drives the built server.

@@ -573,6 +573,55 @@ test "a machine can be resumed again once the question is settled" {
   })
 }
 
+test "a machine is in question until the last such case is settled, but not for other cases" {
+  with_server(() => {
+    var a = enrolled("a", laptop("a"))
+    _ = (install("b", laptop("a")), install("c", laptop("a")), a.check_in())
+    expect settle("b", "a").status() == 200
+    expect install("d", parts("serial-a / / address-a")) == "keep doubtful d"
+    expect candidates("d") == [`a 80 ["in_question"]`]
+
+    // This leaves the machine with a record whose case is open, but isn't about a resume.
+    expect settle("c", "a").status() == 200 and merge("a", "d").status() == 201
+    expect listed("/cases", "id") == ["d"]
+    expect install("e", laptop("a")) == "resume reinstalled d"
+  })
+}
+
+test "a question follows its record through a technician's merge and undo" {
+  with_server(() => {
+    question_a_resume()
+    _ = enrolled("x", laptop("x"))
+    id = merge("a", "x").text_at("id")
+    is_undone = each(true, false)
+    if is_undone { _ = undo(id) }
+    expect install("y", laptop("x"))
+      == if is_undone { "resume reinstalled x" } else { "keep doubtful y" }
+  })
+}
+
+test "a copy is kept from a machine in question too, and its objections are in order" {
+  with_server(() => {
+    question_a_resume()
+    var twin = Agent { record: "a", machine: "a", counter: 1, hardware: parts("S2 / D / nic3") }
+    expect twin.check_in() == "replace doubtful"
+    objections = `["other_serial","still_active","copied","other_address","in_question"]`
+    expect candidates(twin.record) == ["a 40 {objections}"]
+  })
+}
+
+test "an enrollment that races the older installation's check-in is questioned either way" {
+  with_no_reinstall_time(() => {
+    a = Agent { ..enrolled("a", laptop("a")), counter: 1 }
+    _ = install("b", laptop("a"))
+    agents = [a, Agent { record: "c", hardware: laptop("a") }]
+    answers = simulate(only: [], () => tasks.map_index(2, i => agents[i].send("n")))
+    expect listed("/cases", "id").sorted() == ["b", "c"]
+    was_first = answers[1].text_at("check_in") < answers[0].text_at("check_in")
+    expect answers[1].text_at("action") == if was_first { "resume" } else { "keep" }
+  })
+}
+
 test "a twenty-first PC stays apart once twenty that looked alike have checked in" {
   with_no_reinstall_time(() => {
     var pcs = List.filled_by(20, i => enrolled("{i + 1}", parts(" / D{i + 1}, stick / dock")))

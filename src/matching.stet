@@ -63,6 +63,7 @@ pub fn identify(state: State, newcomer: Newcomer) -> Decision {
   claim if result is :resume(chosen) {
     scoring.has_two_kinds(chosen.evidence)
       and is_sound(state, newcomer.hardware, chosen.record, chosen.evidence)
+      and not is_in_question(state, chosen.record)
   }
 
   var best = Map<Text, Candidate>()  // by machine
@@ -133,6 +134,8 @@ fn holders_unless_shared(state: State, clue: Clue) -> Holders? {
 }
 
 fn objections(state: State, newcomer: Newcomer, candidate: Candidate) -> List<Objection> {
+  claim result.has(:in_question) == is_in_question(state, candidate.record)
+
   machine = state.machine_of(candidate.record)
   latest = state.latest_record(machine)
   Objection.all.filter(objection => match objection {
@@ -142,7 +145,17 @@ fn objections(state: State, newcomer: Newcomer, candidate: Candidate) -> List<Ob
     :copied => newcomer.copied_from is some(original) and state.machine_of(original) == machine
     :other_address => latest.hardware.has_other_address(newcomer.hardware)
       and not has_same_serial_and_disks(candidate, latest.hardware, newcomer.hardware)
+    :in_question => has_questioned_resume(state, candidate.record)
   })
+}
+
+fn has_questioned_resume(state: State, record: Text) -> Bool {
+  claim result == is_in_question(state, record)
+
+  machine = state.machine_of(record)
+  ids = state.records.all_with_key(it => it.machine, machine).keys()
+  prove every id: Text { ids.has(id) == (lineage.owner(state.records, id) == machine) }
+  ids.any(id => state.cases.read(id, case => case.is_open() and case.overlaps is not none) == true)
 }
 
 // A disk in common isn't enough if another was replaced, since it may be a bench's USB stick.

@@ -54,7 +54,17 @@ fn Parts.hardware(self) -> Hardware {
 }
 
 data Filed { id: Text, record: Text, counter: Int, hardware: Hardware }
-data Link { id: Text, from: Text, into: Text, is_undone: Bool = false }
+type Question = unasked | open | settled
+
+data Link {
+  id: Text,
+  from: Text,
+  into: Text,
+  // If the service made it, the position in `filed` of the report that did.
+  resumed_at: Int? = none,
+  question: Question = :unasked,
+  is_undone: Bool = false,
+}
 
 data World { agents: List<Agent> = [], filed: List<Filed> = [], links: List<Link> = [] }
 
@@ -101,6 +111,26 @@ fn World.objects_to_address(self, record: Text, sent: Hardware) -> Bool {
   @has_replaced(machine, sent, hardware => hardware.addresses) and not is_excused
 }
 
+fn World.is_in_question(self, record: Text) -> Bool {
+  @links.any(
+    link => link.question == :open
+      and not link.is_undone
+      and @machine_of(link.from) == @machine_of(record)
+  )
+}
+
+// A record that checks in again questions each resume of its machine since it last did.
+fn World.question_resumes(edit self, record: Text) {
+  last = @filed.find_last_where(filed => filed.record == record) else return
+  for at in 0..@links.size {
+    link = @links[at]
+    is_since = link.resumed_at is some(position) and position > last
+    if is_since and link.question == :unasked and @machine_of(link.from) == @machine_of(record) {
+      @links[at].question = :open
+    }
+  }
+}
+
 fn World.check_resume(self, into: Text, sent: Hardware) {
   kinds = [
     @has_rare_clue(into, sent, hardware => hardware.serials),
@@ -108,7 +138,7 @@ fn World.check_resume(self, into: Text, sent: Hardware) {
     @has_rare_clue(into, sent, hardware => hardware.addresses),
   ]
   expect kinds.count(matches => matches) >= 2
-  expect not @objects_to_address(into, sent)
+  expect not @objects_to_address(into, sent) and not @is_in_question(into)
 }
 
 fn World.check_objections(self, id: Text, sent: Hardware) {
@@ -117,13 +147,19 @@ fn World.check_objections(self, id: Text, sent: Hardware) {
     record = case.text_at("candidates.{i}.record")
     objections = case.json_at("candidates.{i}.objections")
     expect objections.contains("other_address") == @objects_to_address(record, sent)
+    expect objections.contains("in_question") == @is_in_question(record)
   }
 }
 
-fn World.note_latest_merge(edit self, from: Text) {
+fn World.note_latest_merge(edit self, from: Text, resumed_at: Int? = none) {
   latest = technician().get("/merges")
   expect latest.text_at("items.0.from") == from
-  @links.push(Link { id: latest.text_at("items.0.id"), from, into: latest.text_at("items.0.into") })
+  @links.push(Link {
+    id: latest.text_at("items.0.id"),
+    from,
+    into: latest.text_at("items.0.into"),
+    resumed_at,
+  })
 }
 
 // Sends an agent's report twice, as if the first answer were lost.
@@ -137,12 +173,13 @@ fn World.report(edit self, at: Int) {
   expect not @filed.any(filed => filed.record == record and filed.counter >= agent.counter)
   if not @filed.any(filed => filed.record == record) and machine != record {
     expect record == agent.record or machine != @machine_of(agent.record)
-    @note_latest_merge(record)
+    @note_latest_merge(record, resumed_at: @filed.size)
     @check_resume(@links[@links.size - 1].into, agent.hardware)
   }
 
   if answer.text_at("finding") == "doubtful" { @check_objections(record, agent.hardware) }
   expect machine == @machine_of(record)
+  @question_resumes(record)
   id = answer.text_at("check_in")
   @filed.push(Filed { id, record, counter: agent.counter, hardware: agent.hardware })
   _ = @agents[at].obey(answer)
@@ -178,6 +215,9 @@ fn World.settle(edit self, id: Text, is_same: Bool) {
     expect settle(id, candidates[0]).status() == 200
     if @machine_of(id) != candidates[0] { @note_latest_merge(id) }
     expect @machine_of(id) == candidates[0]
+    for edit link in @links {
+      if link.from == id { link.question = :settled }
+    }
   } else if @links.find_where(link => link.from == id and not link.is_undone) is some(at) {
     expect settle(id, none).status() == 200
     @links[at].is_undone = true

@@ -33,6 +33,7 @@ pub type Objection =
   | still_active   // It checked in too recently to have been reinstalled, or has done so since.
   | copied         // The newcomer came with a copy of one of its identities.
   | other_address  // An address was replaced, so it may be the next machine on the same bench.
+  | in_question    // One of its resumes has an open case, so it may really be several machines.
 
 // The record that matches best in one machine.
 pub data Candidate { record: Text, evidence: List<Evidence>, objections: List<Objection> = [] }

@@ -115,6 +115,14 @@ try:
     assert listed(f"/machines/{machine}/check-ins") == history
     assert [row["id"] for row in listed("/machines")] == sorted(fleet + [machine])
     assert len(listed("/merges")) == FLEET + REINSTALLS + 1 and listed("/cases") == []
+
+    with timed("questioning all of its resumes"):
+        check_in({"record": machine, "machine": machine}, 1, largest)
+    assert len(listed("/cases")) == REINSTALLS
+    with timed("enrolling while it's in question"):
+        held = enroll(largest)
+    [candidate] = call(TECHNICIAN, "GET", f"/cases/{held['record']}")["candidates"]
+    assert (held["action"], candidate["machine"], candidate["objections"]) == ("keep", machine, ["in_question"])
 finally:
     server.kill()
     server.wait()
