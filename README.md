@@ -85,10 +85,20 @@ An address or a disk was replaced if one has gone and another has come, compared
 
 If an older installation checks in after its machine was resumed, that opens a case too, where `different` undoes the resume. Until all such cases of a machine are settled, only a technician can add to it.
 
+### Which different machines still look like one
+
+Two machines that have clues worth 70 in common are taken for one at enrollment, if no other objection or close rival stops it, and either:
+- **No address was replaced.** They report the same addresses, or one's are all among the other's, or one reports none. An example is PCs with a bench's USB stick that report only the bench's dock.
+- **They share a serial number and a disk that both earn points, and no disk was replaced,** whatever their addresses are. An example is virtual machines with their template's serial number and disk id.
+
+Merged records count as one machine, so those clues don't come to look shared, however many more such machines enroll.
+
+A technician hears of it when an older one of those installations checks in again. That opens a case for each resume since its last report, and `in_question` keeps further newcomers out. A newcomer also gets a case if the machine was heard from within `REINSTALL_TIME`. Until one of those happens there's no case, and the mistake only shows in `GET /merges` and the machine's records.
+
 ## What's proved, and what isn't
 
 Proved, taking the store library's word for what it does with rows:
-- The service only merges on its own when the newcomer and the known record have clues of two kinds in common, and neither has been reported by three machines. That's as far as the table of sightings knows. Filling that table, and spelling clues alike, are only tested.
+- The service only merges on its own when the newcomer and the known record have clues of two kinds in common, and neither has been reported by three machines. That's as far as the table of sightings knows, with merged records counted as one machine. Filling that table, and spelling clues alike, are only tested.
 - The service never merges a newcomer on its own into a machine that has an open case about one of its resumes. Opening those cases is only tested.
 - Each check-in is filed under one record, and is never changed, moved or removed. Each record is part of exactly one machine.
 - Undoing a merge straight away restores every record exactly. Undoing it later gives back just the records that are still under the merged one, with their check-ins, and later merges never take one away.

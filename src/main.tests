@@ -539,6 +539,23 @@ test "addresses and disks are compared with what the inventory shows, whichever 
   })
 }
 
+test "machines that still look like one come to notice when the older one checks in" {
+  (first, second) = each(
+    (" / D1, stick / dock", " / D2, stick / dock"),
+    (" / D1, stick / dock", " / D2, stick / nic2, dock"),
+    ("S / D1, stick / nic1", "S / D2, stick / "),
+    ("S / QM00001 / nic1", "S / QM00001 / nic2"),
+  )
+
+  with_no_reinstall_time(() => {
+    var older = enrolled("a", parts(first)), newer = enrolled("b", parts(second))
+    _ = newer.check_in()
+    expect machines() == ["a"] and listed("/cases", "id") == []
+    _ = older.check_in()
+    expect listed("/cases", "id") == ["b"]
+  })
+}
+
 type Jobs = List<Job> where 2 <= it.size <= 6
 
 test "different PCs are never merged, and one with its own serial number and disk always resumes" (
