@@ -2,14 +2,9 @@
 
 ## Open questions about the spec
 
-- **How many machines is "many"?** Three. A clue that two machines have reported counts for half.
-  The first laptops on a dock can't know that it's shared, so no single clue merges at all.
-- **Who makes the "fresh counter"?** The agent, which counts up. It sends a random nonce too, since
-  a counter alone can't tell a retry from an exact clone.
-- **Where do the check-ins go that arrive between a merge and its undoing?** With the installation
-  that sent them, like the earlier ones.
-- **Who may call?** Agents and technicians have separate tokens. Agents are trusted to report their
-  hardware honestly, so whoever has an agent's token and a machine's clues can pose as that machine.
+- **What are a machine's "own" serial number and disks, in rule 6?** Those that no other machine has
+  reported. A disk that another machine once had earns half, and excuses a replaced address only if
+  the record that matches best has reported it. Otherwise the reinstall needs a technician.
 
 ## Rules that must always hold
 
@@ -25,6 +20,11 @@
 
 ## Other rules that a user would notice
 
+- "Many" machines is three. The first laptops on a dock can't know that it's shared, so no single
+  clue merges at all.
+- Check-ins that arrive between a merge and its undoing go with the installation that sent them.
+- Agents are trusted to report their hardware honestly, so whoever has an agent's token and a
+  machine's clues can pose as that machine.
 - Clues are compared without case or surrounding spaces, and MAC addresses without punctuation.
   Placeholders such as "To be filled by O.E.M." and all zeros are dropped. A hostname isn't a clue.
 - A clue counts against every machine that has ever reported it. Merged records count as one.
@@ -36,6 +36,7 @@
   Each gets a new record, and a case if it scores 40. A used counter on different hardware is
   certainly a clone, so that record isn't a candidate.
 - If a clone's hardware doesn't differ, whichever sends a counter first keeps the identity.
+- The agent makes the counter, and its nonce tells a retry from an exact clone.
 - A report with the same record, counter and nonce is a retry, however late, and its clues aren't
   looked at. It's answered with the record's current machine. Agents' idempotency keys are ignored.
 - An enrollment is in the history, as a check-in with the counter 0.
