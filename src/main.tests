@@ -630,7 +630,7 @@ test "a copy is kept from a machine in question too, and its objections are in o
 test "an enrollment that races the older installation's check-in is questioned either way" {
   with_no_reinstall_time(() => {
     a = Agent { ..enrolled("a", laptop("a")), counter: 1 }
-    _ = install("b", laptop("a"))
+    _ = enrolled("b", laptop("a"))
     agents = [a, Agent { record: "c", hardware: laptop("a") }]
     answers = simulate(only: [], () => tasks.map_index(2, i => agents[i].send("n")))
     expect listed("/cases", "id").sorted() == ["b", "c"]
