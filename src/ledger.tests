@@ -1,0 +1,203 @@
+// A plain version of the service, written from README.md and NOTES.md. It keeps a list of all that
+// has happened, and works out everything else from that list each time. It calls none of the
+// server's code.
+import json { Json }
+import ./clues { Hardware, Kind }
+
+pub data Filed { id: Text, record: Text, counter: Int, hardware: Hardware, minute: Int }
+pub type Question = unasked | open | settled
+
+pub data Link {
+  id: Text,
+  from: Text,
+  into: Text,
+  // If the service made it, the position in `filed` of the report that did.
+  resumed_at: Int? = none,
+  question: Question = :unasked,
+  is_undone: Bool = false,
+}
+
+pub data Ledger { filed: List<Filed> = [], links: List<Link> = [], minute: Int = 0 }
+
+// ## Records and machines
+
+fn Ledger.parent(self, record: Text) -> Text? {
+  @links.first_where(link => link.from == record and not link.is_undone)?.into
+}
+
+pub fn Ledger.machine_of(self, record: Text) -> Text {
+  @machine_of(@parent(record) else return record)
+}
+
+fn Ledger.depth(self, record: Text) -> Int { 1 + @depth(@parent(record) else return 0) }
+
+fn Ledger.latest_report(self, machine: Text) -> Filed {
+  @filed.last_where(filed => @machine_of(filed.record) == machine) else panic("no such machine")
+}
+
+fn of_kind(hardware: Hardware, kind: Kind) -> List<Text> {
+  match kind {
+    :serial => hardware.serials
+    :disk => hardware.disks
+    :address => hardware.addresses
+  }
+}
+
+// The last clues of each kind that this record reported.
+fn Ledger.known_hardware(self, record: Text) -> Hardware {
+  var known = Hardware {}
+  for filed in @filed {
+    if filed.record != record { continue }
+    if filed.hardware.serials.size > 0 { known.serials = filed.hardware.serials }
+    if filed.hardware.disks.size > 0 { known.disks = filed.hardware.disks }
+    if filed.hardware.addresses.size > 0 { known.addresses = filed.hardware.addresses }
+  }
+
+  known
+}
+
+fn Ledger.shown_hardware(self, machine: Text) -> Hardware {
+  @known_hardware(@latest_report(machine).record)
+}
+
+// Whether one clue of this kind has gone, and another has come.
+fn is_replaced(kind: Kind, known: Hardware, sent: Hardware) -> Bool {
+  (was, now) = (Set.of(of_kind(known, kind)), Set.of(of_kind(sent, kind)))
+  not now.has_all(was) and not was.has_all(now)
+}
+
+// The records that have ever reported this clue.
+fn Ledger.reporters(self, kind: Kind, value: Text) -> Set<Text> {
+  Set.of(@filed.filter(filed => of_kind(filed.hardware, kind).has(value)).map(one => one.record))
+}
+
+// ## Questions about resumes
+
+pub fn Ledger.is_in_question(self, machine: Text) -> Bool {
+  @links.any(
+    link => link.question == :open and not link.is_undone and @machine_of(link.from) == machine
+  )
+}
+
+// A record that checks in again questions each resume of its machine since it last did.
+pub fn Ledger.question_resumes(edit self, record: Text) {
+  last = @filed.find_last_where(filed => filed.record == record) else return
+  for at in 0..@links.size {
+    link = @links[at]
+    is_since = link.resumed_at is some(position) and position > last
+    if is_since and link.question == :unasked and @machine_of(link.from) == @machine_of(record) {
+      @links[at].question = :open
+    }
+  }
+}
+
+// ## Newcomers
+
+pub data Newcomer { hardware: Hardware, copied_from: Text? }
+pub data Evidence is Json { kind: Kind, value: Text, machines: Int }
+
+pub data Candidate is Json {
+  record: Text,
+  score: Int,
+  evidence: List<Evidence>,
+  objections: List<Text>,
+}
+
+pub type Verdict = new | resume(Candidate) | doubtful(List<Candidate>)
+
+table points(kind: Kind, machines: Int) -> Int {
+  :serial  | 1 => 50
+  :serial  | 2 => 25
+  :disk    | 1 => 40
+  :disk    | 2 => 20
+  :address | 1 => 30
+  :address | 2 => 15
+  _        | _ => 0
+}
+
+fn best_points(evidence: [Evidence], kind: Kind) -> Int {
+  evidence.filter(clue => clue.kind == kind).map(clue => points(kind, clue.machines)).max() else 0
+}
+
+// Each clue that was sent and isn't shared, with the records that have reported it.
+fn Ledger.rare_clues(self, sent: Hardware) -> List<(Evidence, Set<Text>)> {
+  var rare = List<(Evidence, Set<Text>)>()
+  for kind in Kind.all {
+    for value in of_kind(sent, kind) {
+      records = @reporters(kind, value)
+      machines = Set.of(records.keys().map(record => @machine_of(record))).size
+      if machines < 3 { rare.push((Evidence { kind, value, machines }, records)) }
+    }
+  }
+
+  rare
+}
+
+fn Ledger.objections(self, newcomer: Newcomer, record: Text, evidence: [Evidence]) -> List<Text> {
+  (machine, sent) = (@machine_of(record), newcomer.hardware)
+  shown = @shown_hardware(machine)
+  is_excused = best_points(evidence, :serial) > 0
+    and best_points(evidence, :disk) > 0
+    and not is_replaced(:disk, shown, sent)
+
+  var found = List<Text>()
+  if is_replaced(:serial, shown, sent) or is_replaced(:serial, @known_hardware(record), sent) {
+    found.push("other_serial")
+  }
+
+  if @minute - @latest_report(machine).minute < 5 { found.push("still_active") }
+  if newcomer.copied_from.map(original => @machine_of(original)) == machine { found.push("copied") }
+  if is_replaced(:address, shown, sent) and not is_excused { found.push("other_address") }
+  if @is_in_question(machine) { found.push("in_question") }
+  found
+}
+
+// The record that matches best in each machine, highest score first.
+pub fn Ledger.candidates(self, newcomer: Newcomer, ruled_out: Text?) -> List<Candidate> {
+  rare = @rare_clues(newcomer.hardware)
+  var all = List<Candidate>()
+  for (_, records) in rare {
+    for record in records.keys().sorted() {
+      if record == ruled_out or all.any(other => other.record == record) { continue }
+      evidence = rare.filter(clue => clue.1.has(record)).map(clue => clue.0)
+      all.push(Candidate {
+        record,
+        score: Kind.all.sum(kind => best_points(evidence, kind)),
+        evidence,
+        objections: @objections(newcomer, record, evidence),
+      })
+    }
+  }
+
+  all.sort_by(candidate => (-candidate.score, @depth(candidate.record)))
+  all.group_by(candidate => @machine_of(candidate.record)).values().map(group => group[0])
+}
+
+pub fn verdict(candidates: [Candidate]) -> Verdict {
+  best = candidates.first() else return :new
+  lead = best.score - (candidates.get(1)?.score else 0)
+  if best.score >= 70 and lead >= 30 and best.objections.is_empty() { return :resume(best) }
+  if best.score < 40 { :new } else { :doubtful(candidates.filter(one => one.score >= 40)) }
+}
+
+// ## Check-ins
+
+type Change = none_replaced | repaired | different
+
+fn change(known: Hardware, sent: Hardware) -> Change {
+  all_disks_went = known.disks.size > 0
+    and sent.disks.size > 0
+    and not Set.of(known.disks).has_any(Set.of(sent.disks))
+  has_same_serial = Set.of(known.serials).has_any(Set.of(sent.serials))
+  if is_replaced(:serial, known, sent) or (all_disks_went and not has_same_serial) {
+    return :different
+  }
+
+  if is_replaced(:disk, known, sent) { :repaired } else { :none_replaced }
+}
+
+// Whether a report that names this record has a used counter and is from different hardware.
+pub fn Ledger.is_certain_clone(self, record: Text, counter: Int, sent: Hardware) -> Bool {
+  @filed.any(filed => filed.record == record and filed.counter >= counter)
+    and change(@known_hardware(record), sent) == :different
+}
