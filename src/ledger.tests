@@ -5,19 +5,32 @@ import json { Json }
 import ./clues { Hardware, Kind }
 
 pub data Filed { id: Text, record: Text, counter: Int, hardware: Hardware, minute: Int }
-pub type Question = unasked | open | settled
 
 pub data Link {
-  id: Text,
+  id: Text = "",
   from: Text,
   into: Text,
   // If the service made it, the position in `filed` of the report that did.
   resumed_at: Int? = none,
-  question: Question = :unasked,
+  evidence: List<Evidence> = [],
   is_undone: Bool = false,
 }
 
-pub data Ledger { filed: List<Filed> = [], links: List<Link> = [], minute: Int = 0 }
+pub data Ruling is Json { outcome: Text }
+
+pub data Case is Json {
+  id: Text,
+  candidates: List<Candidate>,
+  overlaps: Text? = none,
+  settled: Ruling? = none,
+}
+
+pub data Ledger {
+  filed: List<Filed> = [],
+  links: List<Link> = [],
+  cases: List<Case> = [],
+  minute: Int = 0,
+}
 
 // ## Records and machines
 
@@ -35,7 +48,7 @@ fn Ledger.latest_report(self, machine: Text) -> Filed {
   @filed.last_where(filed => @machine_of(filed.record) == machine) else panic("no such machine")
 }
 
-fn of_kind(hardware: Hardware, kind: Kind) -> List<Text> {
+pub fn of_kind(hardware: Hardware, kind: Kind) -> List<Text> {
   match kind {
     :serial => hardware.serials
     :disk => hardware.disks
@@ -44,7 +57,7 @@ fn of_kind(hardware: Hardware, kind: Kind) -> List<Text> {
 }
 
 // The last clues of each kind that this record reported.
-fn Ledger.known_hardware(self, record: Text) -> Hardware {
+pub fn Ledger.known_hardware(self, record: Text) -> Hardware {
   var known = Hardware {}
   for filed in @filed {
     if filed.record != record { continue }
@@ -56,7 +69,7 @@ fn Ledger.known_hardware(self, record: Text) -> Hardware {
   known
 }
 
-fn Ledger.shown_hardware(self, machine: Text) -> Hardware {
+pub fn Ledger.shown_hardware(self, machine: Text) -> Hardware {
   @known_hardware(@latest_report(machine).record)
 }
 
@@ -67,27 +80,39 @@ fn is_replaced(kind: Kind, known: Hardware, sent: Hardware) -> Bool {
 }
 
 // The records that have ever reported this clue.
-fn Ledger.reporters(self, kind: Kind, value: Text) -> Set<Text> {
+pub fn Ledger.reporters(self, kind: Kind, value: Text) -> Set<Text> {
   Set.of(@filed.filter(filed => of_kind(filed.hardware, kind).has(value)).map(one => one.record))
 }
 
-// ## Questions about resumes
+// ## Cases
 
 pub fn Ledger.is_in_question(self, machine: Text) -> Bool {
-  @links.any(
-    link => link.question == :open and not link.is_undone and @machine_of(link.from) == machine
+  @cases.any(
+    case => case.overlaps is not none and case.settled is none and @machine_of(case.id) == machine
   )
 }
 
 // A record that checks in again questions each resume of its machine since it last did.
 pub fn Ledger.question_resumes(edit self, record: Text) {
   last = @filed.find_last_where(filed => filed.record == record) else return
-  for at in 0..@links.size {
-    link = @links[at]
+  for link in copy @links {
     is_since = link.resumed_at is some(position) and position > last
-    if is_since and link.question == :unasked and @machine_of(link.from) == @machine_of(record) {
-      @links[at].question = :open
+    if not is_since or link.is_undone or @cases.any(case => case.id == link.from) { continue }
+    if @machine_of(link.from) != @machine_of(record) { continue }
+    candidate = Candidate {
+      record: link.into,
+      score: score(link.evidence),
+      evidence: link.evidence,
+      objections: ["still_active"],
     }
+
+    @cases.push(Case { id: link.from, candidates: [candidate], overlaps: record })
+  }
+}
+
+pub fn Ledger.close_case(edit self, record: Text, outcome: Text) {
+  for edit case in @cases {
+    if case.id == record and case.settled is none { case.settled = Ruling { outcome } }
   }
 }
 
@@ -118,6 +143,8 @@ table points(kind: Kind, machines: Int) -> Int {
 fn best_points(evidence: [Evidence], kind: Kind) -> Int {
   evidence.filter(clue => clue.kind == kind).map(clue => points(kind, clue.machines)).max() else 0
 }
+
+fn score(evidence: [Evidence]) -> Int { Kind.all.sum(kind => best_points(evidence, kind)) }
 
 // Each clue that was sent and isn't shared, with the records that have reported it.
 fn Ledger.rare_clues(self, sent: Hardware) -> List<(Evidence, Set<Text>)> {
@@ -162,7 +189,7 @@ pub fn Ledger.candidates(self, newcomer: Newcomer, ruled_out: Text?) -> List<Can
       evidence = rare.filter(clue => clue.1.has(record)).map(clue => clue.0)
       all.push(Candidate {
         record,
-        score: Kind.all.sum(kind => best_points(evidence, kind)),
+        score: score(evidence),
         evidence,
         objections: @objections(newcomer, record, evidence),
       })
@@ -182,9 +209,9 @@ pub fn verdict(candidates: [Candidate]) -> Verdict {
 
 // ## Check-ins
 
-type Change = none_replaced | repaired | different
+pub type Change = unchanged | repaired | different
 
-fn change(known: Hardware, sent: Hardware) -> Change {
+pub fn change(known: Hardware, sent: Hardware) -> Change {
   all_disks_went = known.disks.size > 0
     and sent.disks.size > 0
     and not Set.of(known.disks).has_any(Set.of(sent.disks))
@@ -193,11 +220,11 @@ fn change(known: Hardware, sent: Hardware) -> Change {
     return :different
   }
 
-  if is_replaced(:disk, known, sent) { :repaired } else { :none_replaced }
+  if is_replaced(:disk, known, sent) { :repaired } else { :unchanged }
 }
 
-// Whether a report that names this record has a used counter and is from different hardware.
-pub fn Ledger.is_certain_clone(self, record: Text, counter: Int, sent: Hardware) -> Bool {
-  @filed.any(filed => filed.record == record and filed.counter >= counter)
-    and change(@known_hardware(record), sent) == :different
+pub fn Ledger.has_record(self, record: Text) -> Bool { @filed.any(filed => filed.record == record) }
+
+pub fn Ledger.is_fresh(self, record: Text, counter: Int) -> Bool {
+  @filed.all(filed => filed.record != record or filed.counter < counter)
 }

@@ -3,9 +3,9 @@
 import json { Json }
 import random
 import server/scenarios { Reply, kill, start, wait }
-import ./clues { Hardware }
-import ./fleet { Agent, history, listed, machines, merge, settle, technician, undo }
-import ./ledger { Candidate, Evidence, Filed, Ledger, Link, Newcomer }
+import ./clues { Hardware, Kind }
+import ./fleet { Agent, history, machines, merge, settle, technician, undo }
+import ./ledger { Candidate, Case, Evidence, Filed, Ledger, Link, Newcomer }
 
 // There are so few clues that they're often shared.
 pub type Part = absent | u | v | w | x | y | z
@@ -64,18 +64,24 @@ fn World.wait(edit self, minutes: Int) {
   @ledger.minute += minutes
 }
 
-data ShownMerge is Json { id: Text, from: Text, into: Text, evidence: List<Evidence> }
-data ShownCase is Json { candidates: List<Candidate> }
+data Page<T> { items: List<T>, next: Text? }
+Page<T: Json> is Json
 
-fn shown_case(id: Text) -> ShownCase {
-  json.decode<ShownCase>(technician().get("/cases/{id}").body)
+// Returns all of a list, which has to fit on one page.
+fn fetch<T: Json + Owned>(path: Str) -> List<T> {
+  reply: Reply = technician().get("{path}{if path.contains("?") { "&" } else { "?" }}limit=200")
+  page = json.decode<Page<T>>(reply.body)
+  expect page.next is none
+  page.items
 }
 
-fn World.note_latest_merge(edit self, from: Text, resumed_at: Int? = none) -> ShownMerge {
+data ShownMerge is Json { id: Text, from: Text, into: Text, evidence: List<Evidence> }
+
+// The ledger takes only the merge's id from the server.
+fn World.note_merge(edit self, link: Link) {
   latest = json.decode<ShownMerge>(technician().get("/merges?limit=1").json_at("items.0"))
-  expect latest.from == from
-  @ledger.links.push(Link { id: latest.id, from, into: latest.into, resumed_at })
-  latest
+  expect (latest.from, latest.into, latest.evidence) == (link.from, link.into, link.evidence)
+  @ledger.links.push(Link { ..link, id: latest.id })
 }
 
 // Whatever the weights are, a resume takes two kinds of clue that aren't shared, and doesn't add to
@@ -87,28 +93,52 @@ fn World.check_resume_is_safe(self, newcomer: Newcomer, chosen: Candidate) {
   expect newcomer.copied_from.map(original => @machine_of(original)) != machine
 }
 
-// Works out what should become of a new record, and checks that just that did.
-fn World.place_newcomer(edit self, record: Text, agent: Agent) {
-  copied_from = if record == agent.record { none } else { some(agent.record) }
-  newcomer = Newcomer { hardware: agent.hardware, copied_from }
-  is_clone = @ledger.is_certain_clone(agent.record, agent.counter, agent.hardware)
-  candidates = @ledger.candidates(newcomer, ruled_out: if is_clone { copied_from } else { none })
-  verdict = ledger.verdict(candidates)
-  expect (technician().get("/cases/{record}").status() == 200) == (verdict is :doubtful(_))
-  match verdict {
-    :new => {}
+// Works out what should become of a new record, and returns the finding.
+fn World.place_newcomer(edit self, record: Text, newcomer: Newcomer, ruled_out: Text?) -> Text {
+  match ledger.verdict(@ledger.candidates(newcomer, ruled_out)) {
+    :new => if newcomer.copied_from is none { "new" } else { "cloned" }
     :resume(chosen) => {
       @check_resume_is_safe(newcomer, chosen)
-      made = @note_latest_merge(record, resumed_at: @ledger.filed.size)
-      expect made.into == chosen.record and made.evidence == chosen.evidence
+      shown = @ledger.shown_hardware(@machine_of(chosen.record))
+      resumed_at = @ledger.filed.size
+      @note_merge(Link { from: record, into: chosen.record, resumed_at, evidence: chosen.evidence })
+      if ledger.change(shown, newcomer.hardware) == :unchanged { "reinstalled" } else { "repaired" }
     }
     :doubtful(plausible) => {
-      // Those with equal scores may come in any order.
-      shown = shown_case(record).candidates
+      // Those with equal scores may come in any order, so the ledger keeps the server's.
+      shown = json.decode<Case>(technician().get("/cases/{record}").body).candidates
       expect shown.map(one => one.score) == plausible.map(one => one.score)
       expect shown.sorted_by(one => one.record[..]) == plausible.sorted_by(one => one.record[..])
+      @ledger.cases.push(Case { id: record, candidates: shown })
+      "doubtful"
     }
   }
+}
+
+// Checks the record that a report was filed under, and returns the action and the finding that are
+// due. Only the id of a copy's new record is the server's to choose.
+fn World.receive(edit self, agent: Agent, record: Text) -> Text {
+  if not @ledger.has_record(agent.record) {
+    expect record == agent.record
+    newcomer = Newcomer { hardware: agent.hardware, copied_from: none }
+    finding = @place_newcomer(record, newcomer, ruled_out: none)
+    return "{if @machine_of(record) == record { "keep" } else { "resume" }} {finding}"
+  }
+
+  is_fresh = @ledger.is_fresh(agent.record, agent.counter)
+  change = ledger.change(@ledger.known_hardware(agent.record), agent.hardware)
+  if is_fresh and change != :different {
+    expect record == agent.record
+    @ledger.question_resumes(record)
+    if @machine_of(record) == agent.machine { return "keep {change}" }
+    return "{if @machine_of(record) == record { "replace" } else { "resume" }} {change}"
+  }
+
+  expect not @ledger.has_record(record)
+  newcomer = Newcomer { hardware: agent.hardware, copied_from: agent.record }
+  is_certain = not is_fresh and change == :different
+  finding = @place_newcomer(record, newcomer, if is_certain { newcomer.copied_from } else { none })
+  "{if @machine_of(record) == record { "replace" } else { "resume" }} {finding}"
 }
 
 // Sends an agent's report twice, as if the first answer were lost.
@@ -119,10 +149,10 @@ fn World.report(edit self, at: Int) {
   expect agent.send(nonce).body == answer.body
 
   record = answer.text_at("record")
-  expect not @ledger.filed.any(filed => filed.record == record and filed.counter >= agent.counter)
-  if not @ledger.filed.any(filed => filed.record == record) { @place_newcomer(record, agent) }
+  expect @ledger.is_fresh(record, agent.counter)
+  due = @receive(agent, record)
+  expect @agents[at].obey(answer) == due
   expect answer.text_at("machine") == @machine_of(record)
-  @ledger.question_resumes(record)
   @ledger.filed.push(Filed {
     id: answer.text_at("check_in"),
     record,
@@ -130,8 +160,6 @@ fn World.report(edit self, at: Int) {
     hardware: agent.hardware,
     minute: @ledger.minute,
   })
-
-  _ = @agents[at].obey(answer)
 }
 
 fn World.install(edit self, hardware: Hardware) {
@@ -148,31 +176,33 @@ fn World.check_in(edit self, at: Int) {
 fn World.merge(edit self, from: Text, into: Text) {
   is_possible = @machine_of(into) != from
   expect merge(from, into).status() == if is_possible { 201 } else { 409 }
-  if is_possible { _ = @note_latest_merge(from) }
+  if is_possible {
+    @note_merge(Link { from, into })
+    @ledger.close_case(from, "same")
+  }
 }
 
 fn World.undo(edit self, at: Int) {
-  expect undo(@ledger.links[at].id).status() == if @ledger.links[at].is_undone { 409 } else { 200 }
+  link = @ledger.links[at]
+  expect undo(link.id).status() == if link.is_undone { 409 } else { 200 }
+  if not link.is_undone { @ledger.close_case(link.from, "different") }
   @ledger.links[at].is_undone = true
 }
 
-fn World.settle(edit self, id: Text, is_same: Bool) {
-  case: Reply = technician().get("/cases/{id}")
-  candidates =
-    List.filled_by(case.int_at("candidates.size"), i => case.text_at("candidates.{i}.machine"))
-  if is_same {
-    expect settle(id, candidates[0]).status() == 200
-    if @machine_of(id) != candidates[0] { _ = @note_latest_merge(id) }
-    expect @machine_of(id) == candidates[0]
-    for edit link in @ledger.links {
-      if link.from == id { link.question = :settled }
-    }
-  } else if @ledger.links.find_where(link => link.from == id and not link.is_undone) is some(at) {
-    expect settle(id, none).status() == 200
-    @ledger.links[at].is_undone = true
-  } else {
-    expect settle(id, none).status() == if candidates.has(id) { 409 } else { 200 }
-  }
+fn World.settle_as_same(edit self, case: Case) {
+  best = case.candidates[0].record
+  expect settle(case.id, @machine_of(best)).status() == 200
+  if @machine_of(case.id) != @machine_of(best) { @note_merge(Link { from: case.id, into: best }) }
+  @ledger.close_case(case.id, "same")
+}
+
+fn World.settle_as_different(edit self, case: Case) {
+  resume = @ledger.links.find_where(link => link.from == case.id and not link.is_undone)
+  is_merged_since = case.candidates.any(candidate => @machine_of(candidate.record) == case.id)
+  expect settle(case.id, none).status() == if is_merged_since { 409 } else { 200 }
+  if is_merged_since { return }
+  if resume is some(at) { @ledger.links[at].is_undone = true }
+  @ledger.close_case(case.id, "different")
 }
 
 fn World.take_step(edit self, step: Step) {
@@ -197,8 +227,10 @@ fn World.take_step(edit self, step: Step) {
       @merge(@machine_of(@agents[from % count].record), @agents[into % count].record)
     :undo(pick) => if not @ledger.links.is_empty() { @undo(pick % @ledger.links.size) }
     :settle(pick, is_same) => {
-      open = listed("/cases", "id")
-      if not open.is_empty() { @settle(open[pick % open.size], is_same) }
+      open = @ledger.cases.filter(case => case.settled is none)
+      if open.is_empty() { return }
+      case = open[pick % open.size]
+      if is_same { @settle_as_same(case) } else { @settle_as_different(case) }
     }
     :crash => {
       kill()
@@ -208,7 +240,7 @@ fn World.take_step(edit self, step: Step) {
 }
 
 // Every check-in is in the history of just one machine, which is the one that the model says.
-fn World.compare_with_server(self) {
+fn World.compare_histories(self) {
   expected = @ledger.filed.group_by(filed => @machine_of(filed.record))
   expect machines() == expected.keys().sorted()
   for machine, filed in expected {
@@ -216,12 +248,38 @@ fn World.compare_with_server(self) {
   }
 }
 
+fn World.compare_cases(self, status: Str) {
+  expected = @ledger.cases.filter(case => (case.settled is none) == (status == "open"))
+  shown = fetch<Case>("/cases?status={status}")
+  expect shown.sorted_by(case => case.id[..]) == expected.sorted_by(case => case.id[..])
+}
+
+data ShownMachine is Json { id: Text, hardware: Hardware }
+data ShownSighting is Json { record: Text }
+
+fn World.compare_clues(self) {
+  for machine in fetch<ShownMachine>("/machines") {
+    expect machine.hardware == @ledger.shown_hardware(machine.id)
+  }
+
+  for kind in Kind.all {
+    for value in Set.of(@ledger.filed.flat_map(filed => ledger.of_kind(filed.hardware, kind))) {
+      shown = fetch<ShownSighting>("/sightings?kind={kind}&value={value}")
+      expect Set.of(shown.map(one => one.record)) == @ledger.reporters(kind, value)
+    }
+  }
+}
+
 pub fn follow(steps: [Step]) {
   var world = World {}
   for step in steps {
     world.take_step(step)
-    if step is :undo(_) | :settle(_, _) { world.compare_with_server() }
+    world.compare_cases("open")
+    if step is :undo(_) | :settle(_, _) { world.compare_histories() }
   }
 
-  world.compare_with_server()
+  world.compare_histories()
+  world.compare_cases("settled")
+  world.compare_clues()
+  expect fetch<ShownMerge>("/merges").size == world.ledger.links.size
 }
