@@ -84,6 +84,17 @@ pub fn Ledger.reporters(self, kind: Kind, value: Text) -> Set<Text> {
   Set.of(@filed.filter(filed => of_kind(filed.hardware, kind).has(value)).map(one => one.record))
 }
 
+// Whether these are the serial numbers and disks of the machine's latest report, and no other
+// machine has reported any of them.
+pub fn Ledger.has_own_parts(self, machine: Text, sent: Hardware) -> Bool {
+  [Kind.serial, :disk].all(kind => {
+    values = of_kind(sent, kind)
+    values.size > 0
+      and values == of_kind(@latest_report(machine).hardware, kind)
+      and values.all(value => @reporters(kind, value).all(record => @machine_of(record) == machine))
+  })
+}
+
 // ## Cases
 
 pub fn Ledger.is_in_question(self, machine: Text) -> Bool {

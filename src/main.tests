@@ -664,6 +664,12 @@ test "it still agrees after many merges and undos" {
   with_server(() => model.follow(steps))
 }
 
+test "it agrees about machines whose parts change a few at a time" {
+  set_time_limit(5m)
+  steps = model.lifelike_steps(each(0..24), 120)
+  with_server(() => model.follow(steps))
+}
+
 // Passes through a resume, an overlap, a doubtful match, a ruling, a merge and an undo.
 fn set_up_fleet(name: Str) -> Customer {
   var first = enrolled("{name}-1", laptop(name))

@@ -5,14 +5,14 @@ import random
 import server/scenarios { Reply, kill, start, wait }
 import ./clues { Hardware, Kind }
 import ./fleet { Agent, history, machines, merge, settle, technician, undo }
-import ./ledger { Candidate, Case, Evidence, Filed, Ledger, Link, Newcomer }
+import ./ledger { Candidate, Case, Evidence, Filed, Ledger, Link, Newcomer, Verdict }
 
-// There are so few clues that they're often shared.
-pub type Part = absent | u | v | w | x | y | z
+// There are so few clues that they're often shared, but no two `own` parts are alike.
+pub type Part = absent | u | v | w | x | y | z | own
 pub data Parts { serial: Part, disk: Part, address: Part }
 
 // Chooses one of the agents, merges or cases, wrapping around.
-pub type Pick = Int where 0 <= it < 8
+pub type Pick = Int where 0 <= it < 32
 
 pub type Step =
   | install(Parts)
@@ -24,6 +24,14 @@ pub type Step =
   | undo(Pick)
   | settle(Pick, Bool)
   | crash
+  | refit(Pick, Kind, Fitting, Part)  // The service hears of it at the next report.
+  | reinstall_soon(Pick)
+  | enroll_copy(Pick)
+  | move_counter(Pick, Shift)
+  | pause
+
+pub type Fitting = beside | in_place_of_one | in_place_of_all
+pub type Shift = Int where -2 <= it <= 2
 
 // Generated lists of steps are mostly short, and seldom build deep trees or long histories.
 pub fn busy_steps(seed: Int, count: Size) -> List<Step> {
@@ -47,15 +55,65 @@ pub fn busy_steps(seed: Int, count: Size) -> List<Step> {
   steps
 }
 
-fn Part.values(self) -> List<Text> {
-  if self == :absent { [] } else { [@name] }
+// In busy steps, every clue is soon shared. Here most parts are a machine's own, and they change a
+// few at a time, so that scores fall on both sides of each threshold.
+pub fn lifelike_steps(seed: Int, count: Size) -> List<Step> {
+  var rng = random.new(seed), steps = List<Step>()
+  common = [Part.own, :own, :own, :own, :absent, :u, :v]
+  while steps.size < count {
+    (one, other) = (rng.below(32), rng.below(32))
+    (serial, disk, address) = (common[rng.below(7)], common[rng.below(7)], common[rng.below(7)])
+    for _ in 0..rng.below(3) {
+      kind = [Kind.serial, :disk, :disk, :address, :address][rng.below(5)]
+      steps.push(:refit(one, kind, Fitting.all[rng.below(3)], common[rng.below(7)]))
+    }
+
+    steps += match rng.below(20) {
+      0..=2 => [:install(Parts { serial, disk, address })]
+      3..=8 => [:reinstall(one)]
+      9 => [:reinstall_soon(one)]
+      10 => [:pause, :enroll_copy(one)]
+      11 => [:pause, :move_counter(one, rng.below(5) - 2), :clone(one)]
+      12 => [:merge(one, other)]
+      13 => [:undo(one)]
+      14..=16 => [:settle(one, other < 20)]
+      else => [:check_in(one)]
+    }
+  }
+
+  steps
 }
 
-fn Parts.hardware(self) -> Hardware {
-  Hardware { serials: @serial.values(), disks: @disk.values(), addresses: @address.values() }
+fn World.clues_of(edit self, part: Part) -> List<Text> {
+  if part == :absent { return [] }
+  if part != :own { return [part.name] }
+  @parts_made += 1
+  ["own-{@parts_made}"]
 }
 
-data World { agents: List<Agent> = [], ledger: Ledger = Ledger {} }
+fn World.hardware(edit self, parts: Parts) -> Hardware {
+  Hardware {
+    serials: @clues_of(parts.serial),
+    disks: @clues_of(parts.disk),
+    addresses: @clues_of(parts.address),
+  }
+}
+
+fn refit(edit hardware: Hardware, kind: Kind, fitting: Fitting, added: [Text]) {
+  edit values = match kind {
+    :serial => hardware.serials
+    :disk => hardware.disks
+    :address => hardware.addresses
+  }
+
+  if fitting == :in_place_of_one { _ = values.pop() }
+  if fitting == :in_place_of_all { values.clear() }
+  values.extend(added)
+  values.sort()
+  values.dedup()
+}
+
+data World { agents: List<Agent> = [], ledger: Ledger = Ledger {}, parts_made: Int = 0 }
 
 fn World.machine_of(self, record: Text) -> Text { @ledger.machine_of(record) }
 
@@ -93,9 +151,24 @@ fn World.check_resume_is_safe(self, newcomer: Newcomer, chosen: Candidate) {
   expect newcomer.copied_from.map(original => @machine_of(original)) != machine
 }
 
+// Rule 6, which holds whatever the weights are.
+fn World.check_own_parts_resume(self, sent: Hardware, candidates: [Candidate], verdict: Verdict) {
+  for candidate in candidates {
+    machine = @machine_of(candidate.record)
+    has_rival = candidates.any(other => other != candidate and other.score > candidate.score - 30)
+    is_held = candidate.objections.any(objection => objection != "other_address")
+    if @ledger.has_own_parts(machine, sent) and not has_rival and not is_held {
+      expect verdict is :resume(chosen) and @machine_of(chosen.record) == machine
+    }
+  }
+}
+
 // Works out what should become of a new record, and returns the finding.
 fn World.place_newcomer(edit self, record: Text, newcomer: Newcomer, ruled_out: Text?) -> Text {
-  match ledger.verdict(@ledger.candidates(newcomer, ruled_out)) {
+  candidates = @ledger.candidates(newcomer, ruled_out)
+  verdict = ledger.verdict(candidates)
+  @check_own_parts_resume(newcomer.hardware, candidates, verdict)
+  match verdict {
     :new => if newcomer.copied_from is none { "new" } else { "cloned" }
     :resume(chosen) => {
       @check_resume_is_safe(newcomer, chosen)
@@ -162,8 +235,8 @@ fn World.report(edit self, at: Int) {
   })
 }
 
-fn World.install(edit self, hardware: Hardware) {
-  @wait(10)
+fn World.install(edit self, hardware: Hardware, after_minutes: Int = 10) {
+  @wait(after_minutes)
   @agents.push(Agent { record: "agent-{@agents.size}", hardware })
   @report(@agents.size - 1)
 }
@@ -207,16 +280,16 @@ fn World.settle_as_different(edit self, case: Case) {
 
 fn World.take_step(edit self, step: Step) {
   if @agents.is_empty() {
-    @install(Parts { serial: :x, disk: :x, address: :x }.hardware())
+    @install(@hardware(Parts { serial: :x, disk: :x, address: :x }))
   }
 
   count = @agents.size
   match step {
-    :install(parts) => @install(parts.hardware())
+    :install(parts) => @install(@hardware(parts))
     :reinstall(pick) => @install(@agents[pick % count].hardware)
     :check_in(pick) => @check_in(pick % count)
     :swap_parts(pick, parts) => {
-      @agents[pick % count].hardware = parts.hardware()
+      @agents[pick % count].hardware = @hardware(parts)
       @check_in(pick % count)
     }
     :clone(pick) => {
@@ -236,6 +309,21 @@ fn World.take_step(edit self, step: Step) {
       kill()
       start([])
     }
+    :refit(pick, kind, fitting, part) => {
+      added = @clues_of(part)
+      refit(edit @agents[pick % count].hardware, kind, fitting, added)
+    }
+    :reinstall_soon(pick) => @install(@agents[pick % count].hardware, after_minutes: 2)
+    :enroll_copy(pick) => {
+      @agents.push(Agent { ..@agents[pick % count], counter: 0 })
+      @report(count)
+    }
+    :move_counter(pick, shift) => {
+      edit agent = @agents[pick % count]
+      agent.counter = max(agent.counter + shift, 0)
+    }
+    // Every wait is an even number of minutes, so none ends just at REINSTALL_TIME.
+    :pause => @wait(6)
   }
 }
 
