@@ -539,6 +539,25 @@ test "addresses and disks are compared with what the inventory shows, whichever 
   })
 }
 
+test "another serial number is an objection, whether it's the inventory's or the matching record's" {
+  (serial, score) = each(("S1", 120), ("S2", 70))
+  with_server(() => {
+    _ = (install("a", parts("S1 / D1 / nic")), install("b", parts("S2 / D2 / ")), merge("b", "a"))
+    expect install("c", parts("{serial} / D1 / nic")) == "keep doubtful c"
+    expect candidates("c") == ["a {score} [\"other_serial\"]"]
+  })
+}
+
+test "a certain clone rules out the record that it copied, and not the rest of its machine" {
+  with_server(() => {
+    _ = install("a", parts("S / D1 / nic"))
+    expect install("b", parts("S / D2 / nic")) == "resume repaired a"
+    (disk, outcome) = each(("D2", "replace cloned"), ("D1", "replace doubtful"))
+    var clone = Agent { record: "b", hardware: parts("S2 / {disk} / nic2") }
+    expect clone.enroll() == outcome
+  })
+}
+
 test "machines that still look like one come to notice when the older one checks in" {
   (first, second) = each(
     (" / D1, stick / dock", " / D2, stick / dock"),
