@@ -161,7 +161,7 @@ pub proof fn new_state_is_a_forest() { claim lineage.is_forest(State {}.records)
 
 pub State is saved_state.Stored {
   fn rules(before: State, after: State, edit tx: Tx) {
-    State { records, merges, cases, check_ins, sightings: _ } = after
+    State { records, merges, cases, check_ins, sightings } = after
 
     records_stay = records.all_changes(before.records, (_, _, record) => record is not none)
     kept_records_stay = tx.keeps_rule("a record is never removed", records_stay)
@@ -199,6 +199,10 @@ pub State is saved_state.Stored {
     kept_counters = tx.keeps_rule("a record never accepts a used counter", are_fresh and none_fall)
     proved require kept_counters
 
+    sightings_stay = sightings.all_old_rows(before.sightings, _ => false)
+    kept_sightings = tx.keeps_rule("a sighting is never changed or removed", sightings_stay)
+    proved require kept_sightings
+
     merges_stay = merges.all_changes(before.merges, (_, old_merge, new_merge) => {
       was = old_merge else return true
       was.undone is none and new_merge is some(now) and Merge { ..now, undone: none } == was
@@ -220,6 +224,15 @@ pub State is saved_state.Stored {
 
     kept_settled = tx.keeps_rule("a case is settled only once, and never removed", stay_settled)
     proved require kept_settled
+
+    // Otherwise a machine could stop being in question without a ruling.
+    cases_are_fixed = cases.all_changes(before.cases, (_, old_case, new_case) => {
+      (some(was), some(now)) = (old_case, new_case) else return true
+      Case { ..now, settled: was.settled } == was
+    })
+
+    kept_cases = tx.keeps_rule("a case only changes by being settled", cases_are_fixed)
+    proved require kept_cases
 
     if tx.role < technician_role {
       is_automatic = merges.all_old_rows(before.merges, _ => false)

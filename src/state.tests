@@ -28,6 +28,7 @@ fn sample_case(is_settled: Bool) -> Case {
   Case {
     opened: Moment.epoch(),
     candidates: [],
+    overlaps: "a",
     settled: if is_settled { some(settlement) } else { none },
   }
 }
@@ -38,6 +39,7 @@ fn broken_by(make_edit: fn(edit State), role: Int = 0) -> Text? {
   before.records.insert("a", sample_record(1))
   before.records.insert("b", Record { ..sample_record(1), ancestors: ["a"] })
   before.check_ins.insert(("a", "c1"), sample_check_in(1))
+  before.sightings.insert(("disk", "d", "a"), Moment.epoch())
   before.merges.insert("standing", sample_merge(is_undone: false))
   before.merges.insert("undone", sample_merge(is_undone: true))
   before.cases.insert("open", sample_case(is_settled: false))
@@ -77,6 +79,14 @@ test "a record never accepts a used counter" {
   }) == rule
 }
 
+test "a sighting is never changed or removed" {
+  rule = "a sighting is never changed or removed"
+  key = ("disk", "d", "a")
+  expect broken_by(state => state.sightings.remove(key)) == rule
+  expect broken_by(state => state.sightings.put(key, Moment.epoch() + 1s)) == rule
+  expect broken_by(state => state.sightings.put(("disk", "d", "b"), Moment.epoch())) is none
+}
+
 test "a merge can only be undone, and only once" {
   rule = "a merge can only be undone, and only once"
   (standing, redirected) = (sample_merge(false), Merge { ..sample_merge(false), into: "c" })
@@ -97,6 +107,18 @@ test "a case is settled only once, and never removed" {
   rule = "a case is settled only once, and never removed"
   expect broken_by(state => state.cases.remove("open"), technician_role) == rule
   expect broken_by(state => state.cases.put("settled", sample_case(false)), technician_role) == rule
+}
+
+test "a case only changes by being settled" {
+  case = sample_case(is_settled: each(false, true))
+  changed = each(
+    Case { ..case, overlaps: none },
+    Case { ..case, opened: Moment.epoch() + 1s },
+    Case { ..case, candidates: [Candidate { record: "a", evidence: [] }] },
+  )
+
+  broken = broken_by(state => state.cases.put("open", changed), technician_role)
+  expect broken == "a case only changes by being settled"
 }
 
 test "only a technician merges by hand, undoes or settles" {
