@@ -22,7 +22,17 @@ pub data Hardware is Json {
   addresses: List<Text> = [],
 }
 
+pub spec fn has_clue(hardware: Hardware, kind: Kind, value: Text) -> Bool {
+  match kind {
+    :serial => hardware.serials.has(value)
+    :disk => hardware.disks.has(value)
+    :address => hardware.addresses.has(value)
+  }
+}
+
 pub fn Hardware.clues(self) -> List<Clue> {
+  claim every clue: Clue { result.has(clue) == has_clue(self, clue.kind, clue.value) }
+
   @serials.map(value => Clue { kind: :serial, value })
     + @disks.map(value => Clue { kind: :disk, value })
     + @addresses.map(value => Clue { kind: :address, value })

@@ -5,6 +5,7 @@ import ./clues { Comparison, Hardware }
 import ./matching { Newcomer }
 import ./merging
 import ./scoring { Candidate }
+import ./sightings
 import ./state { Case, CheckIn, Finding, Record, State }
 
 // `reinstall_time` is the least time from a machine's last check-in to its being reinstalled.
@@ -50,11 +51,7 @@ pub fn receive(edit state: State, edit tx: Tx, report: Report, policy: Policy) -
   }
 
   state.check_ins.insert((record, id), check_in)
-  for clue in report.hardware.clues() {
-    key = (clue.kind.name, clue.value, record)
-    if not state.sightings.has(key) { state.sightings.insert(key, tx.now) }
-  }
-
+  sightings.note(edit state, record, report.hardware, tx.now)
   answer(state, report, record, id, finding)
 }
 
@@ -130,6 +127,10 @@ fn place_newcomer(edit state: State, edit tx: Tx, id: Text, newcomer: Newcomer) 
 // A reinstall ends the installation before it. So when a record checks in, each one that resumed
 // its machine since it last did so may really be a clone, or else a second system on one computer.
 fn question_resumes(edit state: State, id: Text, record: Record, now: Moment) {
+  claim every other: Text {
+    if (old state.cases).row(other) is some(case) { state.cases.row(other) == case }
+  }
+
   machine = record.machine(id)
   active_since =
     state.records.all_by(it => it.activity).under(machine).after((machine, record.last_check_in))

@@ -1,7 +1,8 @@
 // Finds the known machines that a newcomer may be.
-import ./clues { Clue, Hardware, Kind }
+import ./clues { Clue, Hardware, Kind, has_clue }
 import ./lineage
 import ./scoring { Candidate, Decision, Evidence, Objection }
+import ./sightings { is_sighted }
 import ./state { State }
 
 // An installation that needs a new record.
@@ -12,18 +13,14 @@ pub data Newcomer {
   quiet_since: Moment,  // A machine that has checked in since then can't have been reinstalled.
 }
 
-spec fn has_reported(state: State, record: Text, kind: Kind, value: Text) -> Bool {
-  state.sightings.row((kind.name, value, record)) is not none
-}
-
 // Whether three different machines have reported this clue.
 spec fn is_shared(state: State, kind: Kind, value: Text) -> Bool {
   any a: Text {
     any b: Text {
       any c: Text {
-        has_reported(state, a, kind, value)
-          and has_reported(state, b, kind, value)
-          and has_reported(state, c, kind, value)
+        is_sighted(state, a, kind, value)
+          and is_sighted(state, b, kind, value)
+          and is_sighted(state, c, kind, value)
           and lineage.owner(state.records, a) != lineage.owner(state.records, b)
           and lineage.owner(state.records, a) != lineage.owner(state.records, c)
           and lineage.owner(state.records, b) != lineage.owner(state.records, c)
@@ -32,19 +29,11 @@ spec fn is_shared(state: State, kind: Kind, value: Text) -> Bool {
   }
 }
 
-spec fn has_clue(hardware: Hardware, kind: Kind, value: Text) -> Bool {
-  match kind {
-    :serial => hardware.serials.has(value)
-    :disk => hardware.disks.has(value)
-    :address => hardware.addresses.has(value)
-  }
-}
-
 // Whether the hardware and the record really have each of these clues, and none of them is shared.
 pub spec fn is_sound(state: State, hardware: Hardware, record: Text, evidence: [Evidence]) -> Bool {
   every clue in evidence {
     has_clue(hardware, clue.kind, clue.value)
-      and has_reported(state, record, clue.kind, clue.value)
+      and is_sighted(state, record, clue.kind, clue.value)
       and not is_shared(state, clue.kind, clue.value)
   }
 }
@@ -111,14 +100,14 @@ data Holders { records: List<Text> = [], machines: List<Text> = [] }
 fn holders_unless_shared(state: State, clue: Clue) -> Holders? {
   claim if result is some(found) {
     not is_shared(state, clue.kind, clue.value)
-      and every record in found.records { has_reported(state, record, clue.kind, clue.value) }
+      and every record in found.records { is_sighted(state, record, clue.kind, clue.value) }
   }
 
   var holders = Holders {}
   for row in state.sightings.all().under((clue.kind.name, clue.value)) {
     invariant holders.machines.size < 3
     invariant every id: Text {
-      if has_reported(state, id, clue.kind, clue.value)
+      if is_sighted(state, id, clue.kind, clue.value)
           and _rest.rows_left().get((clue.kind.name, clue.value, id)) is none {
         lineage.owner(state.records, id) is some(machine) and holders.machines.has(machine)
       }

@@ -5,6 +5,7 @@ import server/store
 import ./clues { Hardware }
 import ./lineage
 import ./scoring { Candidate, Evidence }
+import ./sightings
 
 pub const technician_role = 1
 
@@ -161,7 +162,7 @@ pub proof fn new_state_is_a_forest() { claim lineage.is_forest(State {}.records)
 
 pub State is saved_state.Stored {
   fn rules(before: State, after: State, edit tx: Tx) {
-    State { records, merges, cases, check_ins, sightings } = after
+    State { records, merges, cases, check_ins, sightings: _ } = after
 
     records_stay = records.all_changes(before.records, (_, _, record) => record is not none)
     kept_records_stay = tx.keeps_rule("a record is never removed", records_stay)
@@ -199,9 +200,14 @@ pub State is saved_state.Stored {
     kept_counters = tx.keeps_rule("a record never accepts a used counter", are_fresh and none_fall)
     proved require kept_counters
 
-    sightings_stay = sightings.all_old_rows(before.sightings, _ => false)
+    sightings_stay = after.sightings.all_old_rows(before.sightings, _ => false)
     kept_sightings = tx.keeps_rule("a sighting is never changed or removed", sightings_stay)
     proved require kept_sightings
+
+    // So a clue can't look rarer than it is, or be credited to a record that never reported it.
+    if not tx.skips_proof {
+      proved require if sightings.match_check_ins(before) { sightings.match_check_ins(after) }
+    }
 
     merges_stay = merges.all_changes(before.merges, (_, old_merge, new_merge) => {
       was = old_merge else return true
