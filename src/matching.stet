@@ -1,6 +1,7 @@
 // Finds the known machines that a newcomer may be.
-import ./clues { Clue, Hardware, Kind, has_clue }
+import ./clues { Clue, Hardware }
 import ./lineage
+import ./rulebook { has_right_objections, is_in_question, is_shared, is_sound }
 import ./scoring { Candidate, Decision, Evidence, Objection }
 import ./sightings { is_sighted }
 import ./state { State }
@@ -13,46 +14,17 @@ pub data Newcomer {
   quiet_since: Moment,  // A machine that has checked in since then can't have been reinstalled.
 }
 
-// Whether three different machines have reported this clue.
-spec fn is_shared(state: State, kind: Kind, value: Text) -> Bool {
-  any a: Text {
-    any b: Text {
-      any c: Text {
-        is_sighted(state, a, kind, value)
-          and is_sighted(state, b, kind, value)
-          and is_sighted(state, c, kind, value)
-          and lineage.owner(state.records, a) != lineage.owner(state.records, b)
-          and lineage.owner(state.records, a) != lineage.owner(state.records, c)
-          and lineage.owner(state.records, b) != lineage.owner(state.records, c)
-      }
-    }
-  }
-}
-
-// Whether the hardware and the record really have each of these clues, and none of them is shared.
-pub spec fn is_sound(state: State, hardware: Hardware, record: Text, evidence: [Evidence]) -> Bool {
-  every clue in evidence {
-    has_clue(hardware, clue.kind, clue.value)
-      and is_sighted(state, record, clue.kind, clue.value)
-      and not is_shared(state, clue.kind, clue.value)
-  }
-}
-
-// Whether a record of the same machine as `record` has an open case about its resume.
-pub spec fn is_in_question(state: State, record: Text) -> Bool {
-  any id: Text {
-    lineage.owner(state.records, id) == lineage.owner(state.records, record)
-      and state.cases.row(id) is some(case)
-      and case.overlaps is not none
-      and case.settled is none
-  }
-}
-
 pub fn identify(state: State, newcomer: Newcomer) -> Decision {
   claim if result is :resume(chosen) {
     scoring.has_two_kinds(chosen.evidence)
       and is_sound(state, newcomer.hardware, chosen.record, chosen.evidence)
       and not is_in_question(state, chosen.record)
+      and has_right_objections(state, newcomer, chosen)
+      and chosen.objections.is_empty()
+  }
+
+  claim if result is :doubtful(listed) {
+    every candidate in listed { has_right_objections(state, newcomer, candidate) }
   }
 
   var best = Map<Text, Candidate>()  // by machine
@@ -68,10 +40,7 @@ pub fn identify(state: State, newcomer: Newcomer) -> Decision {
     best[machine] = candidate
   }
 
-  candidates = best.values()
-    .map(candidate => Candidate { ..candidate, objections: objections(state, newcomer, candidate) })
-
-  scoring.decide(candidates)
+  scoring.decide(best.values().map(candidate => with_objections(state, newcomer, candidate)))
 }
 
 // A tie goes to the record that's nearer the top, so that a machine that's reinstalled every night
@@ -122,12 +91,13 @@ fn holders_unless_shared(state: State, clue: Clue) -> Holders? {
   holders
 }
 
-fn objections(state: State, newcomer: Newcomer, candidate: Candidate) -> List<Objection> {
-  claim result.has(:in_question) == is_in_question(state, candidate.record)
+fn with_objections(state: State, newcomer: Newcomer, candidate: Candidate) -> Candidate {
+  claim result.record == candidate.record and result.evidence == candidate.evidence
+  claim has_right_objections(state, newcomer, result)
 
   machine = state.machine_of(candidate.record)
   latest = state.latest_record(machine)
-  Objection.all.filter(objection => match objection {
+  objections = Objection.all.filter(objection => match objection {
     :other_serial => latest.hardware.has_other_serial(newcomer.hardware)
       or state.record(candidate.record).hardware.has_other_serial(newcomer.hardware)
     :still_active => latest.last_seen > newcomer.quiet_since
@@ -136,6 +106,8 @@ fn objections(state: State, newcomer: Newcomer, candidate: Candidate) -> List<Ob
       and not has_same_serial_and_disks(candidate, latest.hardware, newcomer.hardware)
     :in_question => has_questioned_resume(state, candidate.record)
   })
+
+  Candidate { ..candidate, objections }
 }
 
 fn has_questioned_resume(state: State, record: Text) -> Bool {

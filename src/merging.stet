@@ -2,7 +2,7 @@
 import error
 import server/saved_state { Tx }
 import ./lineage
-import ./matching
+import ./rulebook
 import ./scoring { Candidate }
 import ./state { Merge, Signature, State }
 
@@ -38,10 +38,10 @@ pub fn resume(edit state: State, edit tx: Tx, newcomer: Text, chosen: Candidate)
   // A shared clue never causes a merge, and nor does any one clue by itself.
   proved require scoring.has_two_kinds(chosen.evidence)
   proved require state.records.row(newcomer) is some(record)
-    and matching.is_sound(state, record.hardware, chosen.record, chosen.evidence)
+    and rulebook.is_sound(state, record.hardware, chosen.record, chosen.evidence)
 
   // A machine that may really be several doesn't grow until a technician has looked at it.
-  proved require not matching.is_in_question(state, chosen.record)
+  proved require not rulebook.is_in_question(state, chosen.record)
 
   if not state.record(newcomer).is_machine() or state.machine_of(chosen.record) == newcomer {
     panic("a new record is a machine by itself")

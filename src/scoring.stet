@@ -78,6 +78,10 @@ pub fn decide(candidates: [Candidate]) -> Decision {
     candidates.has(chosen) and has_two_kinds(chosen.evidence) and chosen.objections.is_empty()
   }
 
+  claim if result is :doubtful(listed) {
+    every candidate in listed { candidates.has(candidate) }
+  }
+
   claim (result is :resume(_)) == candidates.any(candidate => is_convincing(candidate, candidates))
   claim (result is :new) == candidates.all(candidate => candidate.score() < 40)
 

@@ -4,6 +4,7 @@ import server/saved_state { Tx }
 import server/store
 import ./clues { Hardware }
 import ./lineage
+import ./rulebook
 import ./scoring { Candidate, Evidence }
 import ./sightings
 
@@ -135,7 +136,17 @@ pub fn State.machine_of(self, id: Text) -> Text {
 
 // Returns the record of this machine that checked in last.
 pub fn State.latest_record(self, machine: Text) -> Record {
+  claim rulebook.is_latest(@records, machine, result)
+
   latest = @records.all_by(it => it.activity).under(machine).reversed().limit(1).values()
+  prove every id: Text {
+    if latest.size > 0
+        and @records.row(id) is some(other)
+        and lineage.owner(@records, id) == machine {
+      other.last_check_in <= latest[0].last_check_in
+    }
+  }
+
   latest.first() else panic("a machine has at least its own record")
 }
 
