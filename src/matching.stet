@@ -1,7 +1,10 @@
 // Finds the known machines that a newcomer may be.
 import ./clues { Clue, Hardware }
 import ./lineage
-import ./rulebook { has_right_objections, is_in_question, is_shared, is_sound }
+import ./rulebook {
+  counts, has_right_count, has_right_objections, is_contested, is_exact, is_in_question, is_shared,
+  is_sound, mentions, is_eligible, score,
+}
 import ./scoring { Candidate, Decision, Evidence, Objection }
 import ./sightings { is_sighted }
 import ./state { State }
@@ -27,20 +30,54 @@ pub fn identify(state: State, newcomer: Newcomer) -> Decision {
     every candidate in listed { has_right_objections(state, newcomer, candidate) }
   }
 
-  var best = Map<Text, Candidate>()  // by machine
-  for record, evidence in evidence_by_record(state, newcomer.hardware) {
-    invariant every _, kept in best {
-      is_sound(state, newcomer.hardware, kept.record, kept.evidence)
+  best = best_by_machine(state, newcomer)
+  scoring.decide(best.values().map(candidate => with_objections(state, newcomer, candidate)))
+}
+
+fn best_by_machine(state: State, newcomer: Newcomer) -> Map<Text, Candidate> {
+  claim every machine, kept in result { stands_for(state, newcomer, kept, machine) }
+  claim every record: Text {
+    score(state, newcomer.hardware, record) == 0 or is_considered(state, newcomer, result, record)
+  }
+
+  var best = Map<Text, Candidate>()
+  found = evidence_by_record(state, newcomer.hardware)
+  for record, evidence in found {
+    invariant every machine, kept in best { stands_for(state, newcomer, kept, machine) }
+    invariant every id: Text {
+      if found.has(id) and not _rest.has(id) { is_considered(state, newcomer, best, id) }
     }
 
     if newcomer.is_clone and newcomer.copied_from == record { continue }
     candidate = Candidate { record, evidence }
+    proof rulebook.exact_evidence_gives_the_score(state, newcomer.hardware, candidate)
     machine = state.machine_of(record)
     if best.get(machine) is some(rival) and not is_better(state, candidate, rival) { continue }
     best[machine] = candidate
   }
 
-  scoring.decide(best.values().map(candidate => with_objections(state, newcomer, candidate)))
+  best
+}
+
+spec fn stands_for(state: State, newcomer: Newcomer, candidate: Candidate, machine: Text) -> Bool {
+  lineage.owner(state.records, candidate.record) == machine
+    and is_eligible(newcomer, candidate.record)
+    and is_exact(state, newcomer.hardware, candidate.record, candidate.evidence)
+    and candidate.score() == score(state, newcomer.hardware, candidate.record)
+}
+
+// Whether the record is ruled out, or its machine has a candidate that scores at least as much.
+spec fn is_considered(
+  state: State,
+  newcomer: Newcomer,
+  best: Map<Text, Candidate>,
+  record: Text,
+) -> Bool {
+  if is_eligible(newcomer, record) {
+    lineage.owner(state.records, record) is some(machine)
+      and best.get(machine) is some(kept)
+      and score(state, newcomer.hardware, record) <= score(state, newcomer.hardware, kept.record)
+  }
 }
 
 // A tie goes to the record that's nearer the top, so that a machine that's reinstalled every night
@@ -51,34 +88,80 @@ fn is_better(state: State, candidate: Candidate, rival: Candidate) -> Bool {
 }
 
 fn evidence_by_record(state: State, hardware: Hardware) -> Map<Text, List<Evidence>> {
-  claim every record, evidence in result { is_sound(state, hardware, record, evidence) }
+  claim every record, evidence in result { is_exact(state, hardware, record, evidence) }
+  claim every record: Text { result.has(record) or is_exact(state, hardware, record, []) }
 
   var found = Map<Text, List<Evidence>>()
-  for clue in hardware.clues() {
+  sent = hardware.clues()
+  for done, clue in sent {
+    invariant every record, evidence in found {
+      is_sound(state, hardware, record, evidence)
+        and every one in evidence { has_right_count(state, one) }
+    }
+
+    invariant every record: Text {
+      every earlier in sent[..done] {
+        if counts(state, hardware, record, earlier.kind, earlier.value) {
+          is_credited(found, record, earlier)
+        }
+      }
+    }
+
     holders = holders_unless_shared(state, clue) else continue
     evidence = Evidence { kind: clue.kind, value: clue.value, machines: holders.machines.size }
-    for record in holders.records { found.get_or_insert(record, []).push(evidence) }
+    spec before = found
+    for at, record in holders.records {
+      invariant every id in holders.records[..at] { is_credited(found, id, clue) }
+      invariant every id: Text {
+        every other: Clue {
+          if is_credited(before, id, other) { is_credited(found, id, other) }
+        }
+      }
+
+      found.get_or_insert(record, []).push(evidence)
+    }
   }
 
   found
+}
+
+spec fn is_credited(found: Map<Text, List<Evidence>>, record: Text, clue: Clue) -> Bool {
+  found.get(record) is some(evidence) and mentions(evidence, clue.kind, clue.value)
 }
 
 data Holders { records: List<Text> = [], machines: List<Text> = [] }
 
 // Returns all who have ever reported this clue, or none if many machines have.
 fn holders_unless_shared(state: State, clue: Clue) -> Holders? {
+  claim (result is none) == is_shared(state, clue.kind, clue.value)
   claim if result is some(found) {
-    not is_shared(state, clue.kind, clue.value)
-      and every record in found.records { is_sighted(state, record, clue.kind, clue.value) }
+    every record: Text {
+      found.records.has(record) == is_sighted(state, record, clue.kind, clue.value)
+    }
+  }
+
+  claim if result is some(found) and found.records.size > 0 {
+    found.machines.size == if is_contested(state, clue.kind, clue.value) { 2 } else { 1 }
   }
 
   var holders = Holders {}
   for row in state.sightings.all().under((clue.kind.name, clue.value)) {
     invariant holders.machines.size < 3
+    invariant if holders.machines.size == 2 { holders.machines[0] != holders.machines[1] }
+    invariant every machine in holders.machines {
+      any id in holders.records { lineage.owner(state.records, id) == machine }
+    }
+
+    invariant every id in holders.records {
+      is_sighted(state, id, clue.kind, clue.value)
+        and lineage.owner(state.records, id) is some(machine)
+        and holders.machines.has(machine)
+    }
+
     invariant every id: Text {
       if is_sighted(state, id, clue.kind, clue.value)
           and _rest.rows_left().get((clue.kind.name, clue.value, id)) is none {
-        lineage.owner(state.records, id) is some(machine) and holders.machines.has(machine)
+        holders.records.has(id)
       }
     }
 

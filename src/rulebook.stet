@@ -9,6 +9,17 @@ import ./state { Record, Records, State }
 
 // ## Clues
 
+// Whether two different machines have reported this clue.
+pub spec fn is_contested(state: State, kind: Kind, value: Text) -> Bool {
+  any a: Text {
+    any b: Text {
+      is_sighted(state, a, kind, value)
+        and is_sighted(state, b, kind, value)
+        and owner(state.records, a) != owner(state.records, b)
+    }
+  }
+}
+
 // Whether three different machines have reported this clue.
 pub spec fn is_shared(state: State, kind: Kind, value: Text) -> Bool {
   any a: Text {
@@ -25,18 +36,91 @@ pub spec fn is_shared(state: State, kind: Kind, value: Text) -> Bool {
   }
 }
 
-// Whether the hardware and the record really have each of these clues, and none of them is shared.
+// Whether the hardware and the record both have this clue, and it isn't shared.
+pub spec fn counts(
+  state: State,
+  hardware: Hardware,
+  record: Text,
+  kind: Kind,
+  value: Text,
+) -> Bool {
+  has_clue(hardware, kind, value)
+    and is_sighted(state, record, kind, value)
+    and not is_shared(state, kind, value)
+}
+
 pub spec fn is_sound(state: State, hardware: Hardware, record: Text, evidence: [Evidence]) -> Bool {
-  every clue in evidence {
-    has_clue(hardware, clue.kind, clue.value)
-      and is_sighted(state, record, clue.kind, clue.value)
-      and not is_shared(state, clue.kind, clue.value)
-  }
+  every clue in evidence { counts(state, hardware, record, clue.kind, clue.value) }
+}
+
+pub spec fn has_right_count(state: State, clue: Evidence) -> Bool {
+  clue.machines == if is_contested(state, clue.kind, clue.value) { 2 } else { 1 }
+}
+
+pub spec fn mentions(evidence: [Evidence], kind: Kind, value: Text) -> Bool {
+  any clue in evidence { clue.kind == kind and clue.value == value }
+}
+
+// Whether this is every clue that counts, and no other.
+pub spec fn is_exact(state: State, hardware: Hardware, record: Text, evidence: [Evidence]) -> Bool {
+  is_sound(state, hardware, record, evidence)
+    and (every clue in evidence { has_right_count(state, clue) })
+    and every kind: Kind {
+      every value: Text {
+        if counts(state, hardware, record, kind, value) { mentions(evidence, kind, value) }
+      }
+    }
 }
 
 // Whether one clue has gone and another has come.
 pub spec fn is_replaced(known: [Text], reported: [Text]) -> Bool {
   (any gone in known { not reported.has(gone) }) and (any come in reported { not known.has(come) })
+}
+
+// ## Scores
+
+// Whether the hardware has a clue of this kind that the record has reported, and no other machine.
+pub spec fn has_own_clue(state: State, hardware: Hardware, record: Text, kind: Kind) -> Bool {
+  any value: Text {
+    counts(state, hardware, record, kind, value) and not is_contested(state, kind, value)
+  }
+}
+
+pub spec fn points(state: State, hardware: Hardware, record: Text, kind: Kind) -> Int {
+  claim 0 <= result <= 50
+
+  full = match kind {
+    :serial => 50
+    :disk => 40
+    :address => 30
+  }
+
+  if has_own_clue(state, hardware, record, kind) { return full }
+  if any value: Text { counts(state, hardware, record, kind, value) } { full / 2 } else { 0 }
+}
+
+pub spec fn score(state: State, hardware: Hardware, record: Text) -> Int {
+  opaque
+
+  claim result >= 0
+
+  points(state, hardware, record, :serial)
+    + points(state, hardware, record, :disk)
+    + points(state, hardware, record, :address)
+}
+
+pub proof fn exact_evidence_gives_the_score(
+  state: State,
+  hardware: Hardware,
+  candidate: Candidate,
+) {
+  require is_exact(state, hardware, candidate.record, candidate.evidence)
+  claim candidate.score() == score(state, hardware, candidate.record)
+}
+
+// A certain clone can't be the record that it was copied from.
+pub spec fn is_eligible(newcomer: Newcomer, record: Text) -> Bool {
+  not (newcomer.is_clone and newcomer.copied_from == record)
 }
 
 // ## Objections
