@@ -2,9 +2,11 @@
 import json { Json }
 import server/saved_state { Tx }
 import ./clues { Comparison, Hardware }
+import ./lineage
 import ./matching { Newcomer }
 import ./merging
-import ./scoring { Candidate }
+import ./rulebook
+import ./scoring { Candidate, Decision }
 import ./sightings
 import ./state { Case, CheckIn, Finding, Record, State }
 
@@ -106,9 +108,37 @@ fn assign_record(
   (id, place_newcomer(edit state, edit tx, id, newcomer))
 }
 
+spec fn is_carried_out(
+  decision: Decision,
+  id: Text,
+  before: State,
+  after: State,
+  finding: Finding,
+) -> Bool {
+  match decision {
+    :new => finding is :new | :cloned
+      and identical(after.records, before.records)
+      and identical(after.cases, before.cases)
+    :doubtful(listed) => finding == :doubtful
+      and identical(after.records, before.records)
+      and after.cases.row(id) is some(case)
+      and case.candidates == listed
+      and case.settled is none
+    :resume(chosen) => finding is :reinstalled | :repaired
+      and lineage.is_attached(after.records, before.records, id, chosen.record)
+      and identical(after.cases, before.cases)
+  }
+}
+
 // Merges a new record with the machine that it matches, or opens a case if that's in doubt.
 fn place_newcomer(edit state: State, edit tx: Tx, id: Text, newcomer: Newcomer) -> Finding {
-  proved require state.records.row(id) is some(record) and record.hardware == newcomer.hardware
+  proved require state.records.row(id) is some(record)
+    and record.hardware == newcomer.hardware
+    and record.copied_from == newcomer.copied_from
+  claim any decision: Decision {
+    rulebook.is_right(decision, old state, newcomer)
+      and is_carried_out(decision, id, old state, state, result)
+  }
 
   match matching.identify(state, newcomer) {
     :new => if newcomer.copied_from is none { :new } else { :cloned }

@@ -3,7 +3,7 @@ import ./clues { Clue, Hardware }
 import ./lineage
 import ./rulebook {
   counts, has_right_count, has_right_objections, is_contested, is_exact, is_in_question, is_shared,
-  is_sound, mentions, is_eligible, score,
+  is_sound, mentions, is_eligible, is_fair, is_same_machine, score,
 }
 import ./scoring { Candidate, Decision, Evidence, Objection }
 import ./sightings { is_sighted }
@@ -18,20 +18,50 @@ pub data Newcomer {
 }
 
 pub fn identify(state: State, newcomer: Newcomer) -> Decision {
+  claim rulebook.is_right(result, state, newcomer)
   claim if result is :resume(chosen) {
     scoring.has_two_kinds(chosen.evidence)
       and is_sound(state, newcomer.hardware, chosen.record, chosen.evidence)
       and not is_in_question(state, chosen.record)
-      and has_right_objections(state, newcomer, chosen)
-      and chosen.objections.is_empty()
   }
 
-  claim if result is :doubtful(listed) {
-    every candidate in listed { has_right_objections(state, newcomer, candidate) }
+  all = candidates(state, newcomer)
+  prove every one in all {
+    scoring.wins(one, all) == rulebook.is_due_to_resume(state, newcomer, one)
+  } by {
+    the_winner_is_due(state, newcomer, all, one)
   }
+
+  scoring.decide(all)
+}
+
+// Whether there's a fair candidate for each machine that scores at all, and only one.
+spec fn are_the_candidates(state: State, newcomer: Newcomer, all: [Candidate]) -> Bool {
+  (every one in all {
+    is_fair(state, newcomer, one) and one.score() == score(state, newcomer.hardware, one.record)
+  })
+    and (every one in all {
+      every other in all {
+        if is_same_machine(state, one.record, other.record) { one.record == other.record }
+      }
+    })
+    and every record: Text {
+      if is_eligible(newcomer, record) and score(state, newcomer.hardware, record) > 0 {
+        any one in all { is_same_machine(state, record, one.record) }
+      }
+    }
+}
+
+proof fn the_winner_is_due(state: State, newcomer: Newcomer, all: [Candidate], one: Candidate) {
+  require are_the_candidates(state, newcomer, all), all.has(one)
+  claim scoring.wins(one, all) == rulebook.is_due_to_resume(state, newcomer, one)
+}
+
+fn candidates(state: State, newcomer: Newcomer) -> List<Candidate> {
+  claim are_the_candidates(state, newcomer, result)
 
   best = best_by_machine(state, newcomer)
-  scoring.decide(best.values().map(candidate => with_objections(state, newcomer, candidate)))
+  best.values().map(candidate => with_objections(state, newcomer, candidate))
 }
 
 fn best_by_machine(state: State, newcomer: Newcomer) -> Map<Text, Candidate> {

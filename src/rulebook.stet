@@ -3,9 +3,13 @@
 import ./clues { Hardware, Kind, has_clue }
 import ./lineage { owner }
 import ./matching { Newcomer }
-import ./scoring { Candidate, Evidence, Objection }
+import ./scoring { Candidate, Decision, Evidence, Objection }
 import ./sightings { is_sighted }
 import ./state { Record, Records, State }
+
+pub spec fn is_same_machine(state: State, a: Text, b: Text) -> Bool {
+  owner(state.records, a) == owner(state.records, b)
+}
 
 // ## Clues
 
@@ -15,7 +19,7 @@ pub spec fn is_contested(state: State, kind: Kind, value: Text) -> Bool {
     any b: Text {
       is_sighted(state, a, kind, value)
         and is_sighted(state, b, kind, value)
-        and owner(state.records, a) != owner(state.records, b)
+        and not is_same_machine(state, a, b)
     }
   }
 }
@@ -28,9 +32,9 @@ pub spec fn is_shared(state: State, kind: Kind, value: Text) -> Bool {
         is_sighted(state, a, kind, value)
           and is_sighted(state, b, kind, value)
           and is_sighted(state, c, kind, value)
-          and owner(state.records, a) != owner(state.records, b)
-          and owner(state.records, a) != owner(state.records, c)
-          and owner(state.records, b) != owner(state.records, c)
+          and not is_same_machine(state, a, b)
+          and not is_same_machine(state, a, c)
+          and not is_same_machine(state, b, c)
       }
     }
   }
@@ -138,7 +142,7 @@ pub spec fn is_latest(records: Records, machine: Text?, latest: Record) -> Bool 
 // Whether a record of the same machine as `record` has an open case about its resume.
 pub spec fn is_in_question(state: State, record: Text) -> Bool {
   any id: Text {
-    owner(state.records, id) == owner(state.records, record)
+    is_same_machine(state, id, record)
       and state.cases.row(id) is some(case)
       and case.overlaps is not none
       and case.settled is none
@@ -163,8 +167,8 @@ pub spec fn applies(
       or (state.records.row(candidate.record) is some(matched)
         and is_replaced(matched.hardware.serials, sent.serials))
     :still_active => latest.last_seen > newcomer.quiet_since
-    :copied => newcomer.copied_from is some(original)
-      and owner(state.records, original) == owner(state.records, candidate.record)
+    :copied =>
+      newcomer.copied_from is some(original) and is_same_machine(state, original, candidate.record)
     :other_address => is_replaced(shown.addresses, sent.addresses)
       and not (has_rare_clue(candidate.evidence, :serial)
         and has_rare_clue(candidate.evidence, :disk)
@@ -182,4 +186,109 @@ pub spec fn has_right_objections(state: State, newcomer: Newcomer, candidate: Ca
           == applies(objection, state, newcomer, candidate, latest)
       }
   }
+}
+
+// ## The decision
+
+// Whether this is the record that matches best in its machine, and all that it lists is right.
+pub spec fn is_fair(state: State, newcomer: Newcomer, candidate: Candidate) -> Bool {
+  sent = newcomer.hardware
+  is_eligible(newcomer, candidate.record)
+    and is_exact(state, sent, candidate.record, candidate.evidence)
+    and has_right_objections(state, newcomer, candidate)
+    and every other: Text {
+      if is_eligible(newcomer, other) and is_same_machine(state, other, candidate.record) {
+        score(state, sent, other) <= score(state, sent, candidate.record)
+      }
+    }
+}
+
+// Whether the record leads those of all other machines by 30.
+pub spec fn has_clear_lead(state: State, newcomer: Newcomer, record: Text) -> Bool {
+  every rival: Text {
+    if is_eligible(newcomer, rival) and not is_same_machine(state, rival, record) {
+      score(state, newcomer.hardware, rival) <= score(state, newcomer.hardware, record) - 30
+    }
+  }
+}
+
+pub spec fn is_due_to_resume(state: State, newcomer: Newcomer, candidate: Candidate) -> Bool {
+  score(state, newcomer.hardware, candidate.record) >= 70
+    and has_clear_lead(state, newcomer, candidate.record)
+    and candidate.objections.is_empty()
+}
+
+// Whether these are the machines that score 40, and none of them is due to be resumed.
+pub spec fn are_the_doubts(state: State, newcomer: Newcomer, listed: [Candidate]) -> Bool {
+  (every candidate in listed {
+    is_fair(state, newcomer, candidate)
+      and score(state, newcomer.hardware, candidate.record) >= 40
+      and not is_due_to_resume(state, newcomer, candidate)
+  })
+    and every record: Text {
+      if is_eligible(newcomer, record) and score(state, newcomer.hardware, record) >= 40 {
+        any candidate in listed { is_same_machine(state, record, candidate.record) }
+      }
+    }
+}
+
+pub spec fn is_right(decision: Decision, state: State, newcomer: Newcomer) -> Bool {
+  match decision {
+    :resume(chosen) =>
+      is_fair(state, newcomer, chosen) and is_due_to_resume(state, newcomer, chosen)
+    :doubtful(listed) => listed.size > 0 and are_the_doubts(state, newcomer, listed)
+    :new => are_the_doubts(state, newcomer, [])
+  }
+}
+
+// Rule 6. Nothing here limits the addresses, so it holds on any dock.
+pub proof fn own_parts_resume_on_any_dock(
+  decision: Decision,
+  state: State,
+  newcomer: Newcomer,
+  record: Text,
+) {
+  require is_right(decision, state, newcomer)
+  require is_eligible(newcomer, record), has_clear_lead(state, newcomer, record)
+  require has_own_clue(state, newcomer.hardware, record, :serial)
+  require has_own_clue(state, newcomer.hardware, record, :disk)
+  require every latest: Record {
+    if is_latest(state.records, owner(state.records, record), latest) {
+      not is_replaced(latest.hardware.disks, newcomer.hardware.disks)
+    }
+  }
+
+  claim match decision {
+    :resume(chosen) => is_same_machine(state, record, chosen.record)
+    :doubtful(listed) => any held in listed {
+      is_same_machine(state, record, held.record)
+        and any objection in held.objections { objection != :other_address }
+    }
+    :new => false
+  }
+
+  prove score(state, newcomer.hardware, record) >= 90
+
+  if decision is :doubtful(listed) {
+    prove every held in listed {
+      if is_same_machine(state, record, held.record) {
+        any objection in held.objections { objection != :other_address }
+      }
+    } by {
+      prove score(state, newcomer.hardware, held.record) >= 90
+      ninety_takes_a_serial_and_a_disk(state, newcomer.hardware, held)
+      prove not held.objections.has(:other_address)
+      prove has_clear_lead(state, newcomer, held.record)
+      prove held.objections.size > 0 and held.objections[0] != :other_address
+    }
+  }
+}
+
+proof fn ninety_takes_a_serial_and_a_disk(state: State, hardware: Hardware, candidate: Candidate) {
+  require is_exact(state, hardware, candidate.record, candidate.evidence)
+  require score(state, hardware, candidate.record) >= 90
+  claim has_rare_clue(candidate.evidence, :serial) and has_rare_clue(candidate.evidence, :disk)
+
+  prove points(state, hardware, candidate.record, :serial) > 0
+  prove points(state, hardware, candidate.record, :disk) > 0
 }

@@ -72,17 +72,24 @@ pub spec fn has_two_kinds(evidence: [Evidence]) -> Bool {
 
 pub type Decision = new | resume(Candidate) | doubtful(List<Candidate>)
 
+pub spec fn wins(candidate: Candidate, all: [Candidate]) -> Bool {
+  candidate.score() >= 70 and candidate.objections.is_empty() and every rival in all {
+    rival.record == candidate.record or rival.score() + 30 <= candidate.score()
+  }
+}
+
 // Each candidate has to be from a different machine.
 pub fn decide(candidates: [Candidate]) -> Decision {
   claim if result is :resume(chosen) {
-    candidates.has(chosen) and has_two_kinds(chosen.evidence) and chosen.objections.is_empty()
+    candidates.has(chosen) and has_two_kinds(chosen.evidence) and wins(chosen, candidates)
   }
 
   claim if result is :doubtful(listed) {
-    every candidate in listed { candidates.has(candidate) }
+    (every candidate in listed { candidates.has(candidate) and candidate.score() >= 40 })
+      and every candidate in candidates { candidate.score() < 40 or listed.has(candidate) }
   }
 
-  claim (result is :resume(_)) == candidates.any(candidate => is_convincing(candidate, candidates))
+  claim (result is :resume(_)) == any candidate in candidates { wins(candidate, candidates) }
   claim (result is :new) == candidates.all(candidate => candidate.score() < 40)
 
   if candidates.first_where(candidate => is_convincing(candidate, candidates)) is some(chosen) {
@@ -95,6 +102,8 @@ pub fn decide(candidates: [Candidate]) -> Decision {
 }
 
 fn is_convincing(candidate: Candidate, all: [Candidate]) -> Bool {
+  claim result == wins(candidate, all)
+
   score = candidate.score()
   score >= points_to_resume
     and candidate.objections.is_empty()
