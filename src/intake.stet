@@ -5,6 +5,7 @@ import ./clues { Comparison, Hardware }
 import ./lineage
 import ./matching { Newcomer }
 import ./merging
+import ./promises
 import ./rulebook
 import ./scoring { Candidate, Decision }
 import ./sightings
@@ -157,14 +158,27 @@ fn place_newcomer(edit state: State, edit tx: Tx, id: Text, newcomer: Newcomer) 
 // A reinstall ends the installation before it. So when a record checks in, each one that resumed
 // its machine since it last did so may really be a clone, or else a second system on one computer.
 fn question_resumes(edit state: State, id: Text, record: Record, now: Moment) {
+  proved require state.records.row(id) == record
   claim every other: Text {
-    if (old state.cases).row(other) is some(case) { state.cases.row(other) == case }
+    if (old state.cases).row(other) is none and promises.overlaps(old state, id, other) {
+      is_question(state.cases.row(other), id)
+    } else {
+      state.cases.row(other) == (old state.cases).row(other)
+    }
   }
 
-  machine = record.machine(id)
-  active_since =
-    state.records.all_by(it => it.activity).under(machine).after((machine, record.last_check_in))
-  for other in active_since.keys() {
+  active_since = state.records_active_since(record.machine(id), record.last_check_in)
+  for done, other in active_since {
+    invariant every one: Text {
+      if (old state.cases).row(one) is none
+          and promises.overlaps(old state, id, one)
+          and active_since[..done].has(one) {
+        is_question(state.cases.row(one), id)
+      } else {
+        state.cases.row(one) == (old state.cases).row(one)
+      }
+    }
+
     (merge_id, merge) = state.standing_merge(other) else continue
 
     // The ids of merges and check-ins sort in the order that they were made.
@@ -179,6 +193,10 @@ fn question_resumes(edit state: State, id: Text, record: Record, now: Moment) {
       state.cases.insert(other, Case { opened: now, candidates: [candidate], overlaps: id })
     }
   }
+}
+
+spec fn is_question(row: Case?, older: Text) -> Bool {
+  row is some(case) and case.overlaps == older and case.settled is none
 }
 
 fn new_record(report: Report, check_in: Str, now: Moment, copied_from: Text?) -> Record {

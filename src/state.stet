@@ -4,6 +4,7 @@ import server/saved_state { Tx }
 import server/store
 import ./clues { Hardware }
 import ./lineage
+import ./promises
 import ./rulebook
 import ./scoring { Candidate, Evidence }
 import ./sightings
@@ -150,8 +151,48 @@ pub fn State.latest_record(self, machine: Text) -> Record {
   latest.first() else panic("a machine has at least its own record")
 }
 
+// Returns the records of this machine that have checked in after `check_in`.
+pub fn State.records_active_since(self, machine: Text, check_in: Text) -> List<Text> {
+  claim every id: Text {
+    result.has(id)
+      == (lineage.owner(@records, id) == machine
+        and @records.row(id) is some(record)
+        and record.last_check_in > check_in)
+  }
+
+  ids = @records.all_by(it => it.activity).under(machine).after((machine, check_in)).keys()
+  prove every id in ids { lineage.owner(@records, id) == machine }
+  prove every id in ids {
+    @records.row(id) is some(record) and record.last_check_in >= check_in
+  }
+
+  prove every id in ids {
+    @records.row(id) is some(record) and record.last_check_in != check_in
+  }
+
+  prove every id: Text {
+    if lineage.owner(@records, id) == machine
+        and @records.row(id) is some(record)
+        and record.last_check_in > check_in {
+      ids.has(id)
+    }
+  }
+
+  ids
+}
+
 // Returns the merge that made this record part of another machine, with its id.
 pub fn State.standing_merge(self, record: Text) -> (Text, Merge)? {
+  claim if result is some((id, merge)) {
+    @merges.row(id) == merge and merge.from == record and merge.undone is none
+  }
+
+  claim every id: Text {
+    if @merges.row(id) is some(merge) and merge.from == record and merge.undone is none {
+      result is some((found, _)) and found == id
+    }
+  }
+
   @merges.find(it => it.standing, record)
 }
 
@@ -250,6 +291,13 @@ pub State is saved_state.Stored {
 
     kept_cases = tx.keeps_rule("a case only changes by being settled", cases_are_fixed)
     proved require kept_cases
+
+    if not tx.skips_proof {
+      proved require if promises.is_valid(before) { promises.is_valid(after) }
+      proved require if promises.is_valid(before) {
+        promises.overlaps_are_questioned(before, after)
+      }
+    }
 
     if tx.role < technician_role {
       is_automatic = merges.all_old_rows(before.merges, _ => false)
