@@ -89,6 +89,9 @@ fn assign_record(
   check_in: Str,
   policy: Policy,
 ) -> (Text, Finding) {
+  claim if lineage.is_forest(old state.records) { lineage.is_forest(state.records) }
+  claim if promises.is_valid(old state) { promises.resumes_are_safe(old state, state) }
+
   var newcomer = Newcomer { hardware: report.hardware, quiet_since: tx.now - policy.reinstall_time }
   var id = report.record
   if state.records.get(report.record) is some(named) {
@@ -106,6 +109,10 @@ fn assign_record(
   }
 
   state.records.insert(id, new_record(report, check_in, tx.now, newcomer.copied_from))
+  proof if promises.is_valid(old state) {
+    promises.sightings_speak_for_check_ins(old state, state, id)
+  }
+
   (id, place_newcomer(edit state, edit tx, id, newcomer))
 }
 
@@ -139,6 +146,17 @@ fn place_newcomer(edit state: State, edit tx: Tx, id: Text, newcomer: Newcomer) 
   claim any decision: Decision {
     rulebook.is_right(decision, old state, newcomer)
       and is_carried_out(decision, id, old state, state, result)
+  }
+
+  claim if lineage.is_forest(old state.records) { lineage.is_forest(state.records) }
+  claim every made: Text {
+    if (old state.merges).row(made) is none and state.merges.row(made) is some(merge) {
+      merge.from == id
+        and scoring.has_two_kinds(merge.evidence)
+        and rulebook.is_sound(old state, newcomer.hardware, merge.into, merge.evidence)
+        and not (newcomer.copied_from is some(original)
+          and rulebook.is_same_machine(old state, original, merge.into))
+    }
   }
 
   match matching.identify(state, newcomer) {

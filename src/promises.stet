@@ -1,15 +1,26 @@
 // What `State.rules` proves of every change, beyond the rules that it also checks. These speak of
 // rows that a change doesn't touch, so none of them runs.
+import ./clues { Kind, has_clue }
+import ./lineage
 import ./rulebook { is_same_machine }
-import ./state { State }
+import ./scoring
+import ./sightings { has_reported }
+import ./state { Merge, State }
 
-// Each case and each merge is about a record that exists.
+// ## Valid states
+
+// Each case, merge and check-in is about a record that exists.
 pub spec fn rows_have_records(state: State) -> Bool {
   (every id: Text {
     if state.cases.row(id) is not none { state.records.row(id) is not none }
   })
     and every id: Text {
       if state.merges.row(id) is some(merge) { state.records.row(merge.from) is not none }
+    }
+    and every record: Text {
+      every id: Text {
+        if state.check_ins.row((record, id)) is not none { state.records.row(record) is not none }
+      }
     }
 }
 
@@ -25,10 +36,94 @@ pub spec fn questions_are_marked(state: State) -> Bool {
 }
 
 pub spec fn is_valid(state: State) -> Bool {
-  rows_have_records(state) and questions_are_marked(state)
+  lineage.is_forest(state.records)
+    and sightings.match_check_ins(state)
+    and rows_have_records(state)
+    and questions_are_marked(state)
 }
 
 pub proof fn new_state_is_valid() { claim is_valid(State {}) }
+
+// ## Resumes
+
+// Whether this clue is in the check-ins of three different machines.
+pub spec fn is_widely_reported(state: State, kind: Kind, value: Text) -> Bool {
+  any a: Text {
+    any b: Text {
+      any c: Text {
+        has_reported(state, a, kind, value)
+          and has_reported(state, b, kind, value)
+          and has_reported(state, c, kind, value)
+          and not is_same_machine(state, a, b)
+          and not is_same_machine(state, a, c)
+          and not is_same_machine(state, b, c)
+      }
+    }
+  }
+}
+
+// Whether `merge` is of a new record, on the strength of two kinds of clue that aren't shared, and
+// into a machine that the record wasn't copied from.
+pub spec fn is_safe_resume(before: State, after: State, merge: Merge) -> Bool {
+  before.records.row(merge.from) is none
+    and after.records.row(merge.from) is some(newcomer)
+    and scoring.has_two_kinds(merge.evidence)
+    and (every clue in merge.evidence {
+      has_clue(newcomer.hardware, clue.kind, clue.value)
+        and has_reported(before, merge.into, clue.kind, clue.value)
+        and not is_widely_reported(before, clue.kind, clue.value)
+    })
+    and not (newcomer.copied_from is some(original)
+      and is_same_machine(before, original, merge.into))
+}
+
+pub spec fn resumes_are_safe(before: State, after: State) -> Bool {
+  every id: Text {
+    if before.merges.row(id) is none
+        and after.merges.row(id) is some(merge)
+        and merge.technician is none {
+      is_safe_resume(before, after, merge)
+    }
+  }
+}
+
+// Matching reads the sightings once the newcomer has a record, and that comes to the same.
+pub proof fn sightings_speak_for_check_ins(before: State, now: State, newcomer: Text) {
+  require is_valid(before), identical(now.sightings, before.sightings)
+  require before.records.row(newcomer) is none
+  require every id: Text {
+    id == newcomer or now.records.row(id) == before.records.row(id)
+  }
+
+  claim every kind: Kind {
+    every value: Text {
+      if is_widely_reported(before, kind, value) { rulebook.is_shared(now, kind, value) }
+    }
+  }
+
+  claim every record: Text {
+    every kind: Kind {
+      every value: Text {
+        if sightings.is_sighted(now, record, kind, value) {
+          has_reported(before, record, kind, value) and record != newcomer
+        }
+      }
+    }
+  }
+
+  prove every record: Text {
+    every kind: Kind {
+      every value: Text {
+        if has_reported(before, record, kind, value) {
+          sightings.is_sighted(now, record, kind, value)
+            and lineage.owner(now.records, record) == lineage.owner(before.records, record)
+        }
+      }
+    }
+  }
+}
+
+// ## Questions about resumes
 
 // Whether the service has resumed `newer` into the machine of `older` since that last checked in.
 // Ids sort in the order that they were made.

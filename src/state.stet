@@ -294,6 +294,7 @@ pub State is saved_state.Stored {
 
     if not tx.skips_proof {
       proved require if promises.is_valid(before) { promises.is_valid(after) }
+      proved require if promises.is_valid(before) { promises.resumes_are_safe(before, after) }
       proved require if promises.is_valid(before) {
         promises.overlaps_are_questioned(before, after)
       }
