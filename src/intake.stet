@@ -42,6 +42,29 @@ pub fn receive(edit state: State, edit tx: Tx, report: Report, policy: Policy) -
     return answer(state, report, record, id, check_in.finding)
   }
 
+  file(edit state, edit tx, report, policy)
+}
+
+fn file(edit state: State, edit tx: Tx, report: Report, policy: Policy) -> Answer {
+  // The report is filed once, as it was sent, under the record that the agent is told.
+  claim (old state.check_ins).row((result.record, result.check_in)) is none
+  claim state.check_ins.differs_only_at(old state.check_ins, (result.record, result.check_in))
+  claim state.check_ins.row((result.record, result.check_in)) is some(filed)
+    and filed.sent_as == report.record
+    and filed.counter == report.counter
+    and filed.nonce == report.nonce
+    and filed.hardware == report.hardware
+
+  claim lineage.owner(state.records, result.record) == result.machine
+  claim (result.record == report.record) == not is_copy(old state, report)
+
+  // A copy ends up in another machine, is told so, and leaves the original as it was.
+  claim if promises.is_valid(old state) and is_copy(old state, report) {
+    lineage.owner(state.records, report.record) != result.machine
+      and result.action != :keep
+      and state.records.row(report.record) == (old state.records).row(report.record)
+  }
+
   id = tx.new_id()
   (record, finding) = assign_record(edit state, edit tx, report, id, policy)
   check_in = CheckIn {
@@ -56,6 +79,12 @@ pub fn receive(edit state: State, edit tx: Tx, report: Report, policy: Policy) -
   state.check_ins.insert((record, id), check_in)
   sightings.note(edit state, record, report.hardware, tx.now)
   answer(state, report, record, id, finding)
+}
+
+// Whether the report names a known record, but with a used counter or from different hardware.
+spec fn is_copy(state: State, report: Report) -> Bool {
+  state.records.row(report.record) is some(named)
+    and (report.counter <= named.counter or rulebook.is_different(named.hardware, report.hardware))
 }
 
 fn answer(state: State, report: Report, record: Text, check_in: Text, finding: Finding) -> Answer {
@@ -91,6 +120,11 @@ fn assign_record(
 ) -> (Text, Finding) {
   claim if lineage.is_forest(old state.records) { lineage.is_forest(state.records) }
   claim if promises.is_valid(old state) { promises.resumes_are_safe(old state, state) }
+  claim (result.0 == report.record) == not is_copy(old state, report)
+  claim if promises.is_valid(old state) and is_copy(old state, report) {
+    not rulebook.is_same_machine(state, result.0, report.record)
+      and state.records.row(report.record) == (old state.records).row(report.record)
+  }
 
   var newcomer = Newcomer { hardware: report.hardware, quiet_since: tx.now - policy.reinstall_time }
   var id = report.record

@@ -81,6 +81,15 @@ pub spec fn is_replaced(known: [Text], reported: [Text]) -> Bool {
   (any gone in known { not reported.has(gone) }) and (any come in reported { not known.has(come) })
 }
 
+// Whether a serial number was replaced, or else all the disks were and no serial number is the
+// same.
+pub spec fn is_different(known: Hardware, reported: Hardware) -> Bool {
+  is_replaced(known.serials, reported.serials)
+    or (is_replaced(known.disks, reported.disks)
+      and (every disk in known.disks { not reported.disks.has(disk) })
+      and (every serial in known.serials { not reported.serials.has(serial) }))
+}
+
 // ## Scores
 
 // Whether the hardware has a clue of this kind that the record has reported, and no other machine.
