@@ -22,7 +22,16 @@ import ./state { database, technician_role }
 // the machine isn't in question.
 claim never uses lineage.attach except [merging.merge, merging.resume]
 
+const routes_for_agents: List<Text> = ["POST /enrollments", "POST /check-ins"]
+
 fn add_routes(edit router: http.Router<Text>) {
+  // Any other route that's added later is for technicians, unless it's listed here.
+  claim before http.Router.adds(_, route, _) {
+    route.entry is :staff
+      or (routes_for_agents.has(route.text) and route.entry is :credential)
+      or route.text == "GET /healthz"
+  }
+
   agents.add_routes(edit router)
   cases.add_routes(edit router)
   inventory.add_routes(edit router)

@@ -3,6 +3,7 @@ import tasks
 import server/access_test { Customer }
 import server/request_search
 import server/scenarios { anonymous, day, kill, start, wait }
+import server/two_worlds
 import ./bench { Job }
 import ./clues { Hardware }
 import ./fleet {
@@ -709,6 +710,29 @@ fn set_up_fleet(name: Str) -> Customer {
 test "only technicians can use the routes that aren't for agents" {
   set_time_limit(5m)
   access_test.run(with_server, set_up_fleet, [:shared("/enrollments"), :shared("/check-ins")])
+}
+
+test "a token that's in both lists is an agent's" {
+  settings = ["AGENT_TOKENS=fleet:{technician_token}", "TECHNICIAN_TOKENS=tess:{technician_token}"]
+  scenarios.run(main, settings: settings, () => {
+    expect technician().get("/machines").status() == 403
+  })
+}
+
+test "neither an agent nor a stranger can tell what another machine has reported" {
+  set_time_limit(5m)
+  two_worlds.run(with_server, worlds => {
+    _ = enrolled("mine", laptop("mine"))
+    _ = worlds.secretly_either(
+      owner: technician(),
+      outsiders: [agent_client(), anonymous()],
+      () => Agent { record: "theirs", hardware: laptop("one") }.send("n"),
+      () => Agent { record: "theirs", hardware: laptop("other") }.send("n"),
+    )
+
+    _ = Agent { record: "mine", machine: "mine", counter: 1, hardware: laptop("mine") }.send("m")
+    _ = Agent { record: "theirs", hardware: laptop("guess") }.send("guess")
+  })
 }
 
 test "no sequence of requests breaks a rule" (seed: request_search.Seed) {
