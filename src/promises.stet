@@ -110,17 +110,6 @@ pub proof fn sightings_speak_for_check_ins(before: State, now: State, newcomer: 
       }
     }
   }
-
-  prove every record: Text {
-    every kind: Kind {
-      every value: Text {
-        if has_reported(before, record, kind, value) {
-          sightings.is_sighted(now, record, kind, value)
-            and lineage.owner(now.records, record) == lineage.owner(before.records, record)
-        }
-      }
-    }
-  }
 }
 
 // ## Questions about resumes

@@ -276,6 +276,7 @@ pub proof fn own_parts_resume_on_any_dock(
     :new => false
   }
 
+  // So its machine scores enough to resume, and if it's held back, that's by an objection.
   prove score(state, newcomer.hardware, record) >= 90
 
   if decision is :doubtful(listed) {
@@ -284,10 +285,8 @@ pub proof fn own_parts_resume_on_any_dock(
         any objection in held.objections { objection != :other_address }
       }
     } by {
-      prove score(state, newcomer.hardware, held.record) >= 90
       ninety_takes_a_serial_and_a_disk(state, newcomer.hardware, held)
       prove not held.objections.has(:other_address)
-      prove has_clear_lead(state, newcomer, held.record)
       prove held.objections.size > 0 and held.objections[0] != :other_address
     }
   }
