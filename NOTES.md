@@ -41,11 +41,16 @@
   looked at. It's answered with the record's current machine. Agents' idempotency keys are ignored.
 - An enrollment is in the history, as a check-in with the counter 0.
 - A resume is merged into the record that matched best, so undoing that record's own merge takes
-  it along. `POST /merges` may also name a merged record as `into`, with the same effect.
+  it along. A tie goes to the record that's under the fewest merges, then to the one with the first
+  matching clue, and then to the lowest id.
+- `POST /merges` may also name a merged record as `into`, and undoing that record's merge then takes
+  the other along too.
 - Merging a record by hand settles its open case as `same`, and undoing its merge as `different`.
   A record only ever has one case.
 - A resume that's in question follows its record through merges and undos, so `in_question` applies
   to whichever machine has that record now.
 - A case keeps the objections that it was opened with. Settling others doesn't change or close it.
+- An agent can tell from its answers whether a record's id is in use, and whether the clues that it
+  sent match a machine. So it can test a guess at a clue, though it's never shown one.
 - A technician's token also works on the agents' routes. One that's in both lists is an agent's.
 - Nothing is ever deleted, and there are no quotas.

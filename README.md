@@ -75,13 +75,13 @@ It resumes a machine that scores 70, leads by 30 and meets no objection. Failing
 
 | Objection | The machine |
 |-|-|
-| `other_serial` | has another serial number |
+| `other_serial` | had a serial number replaced, going by the inventory or by the record that matches best |
 | `still_active` | was heard from too recently |
 | `copied` | is the one that the newcomer was copied from |
 | `other_address` | had an address replaced. That's excused if a serial number and a disk both earn points, and no disk was replaced |
 | `in_question` | has a record with an open case that was opened because an older installation checked in again |
 
-An address or a disk was replaced if one has gone and another has come, compared with the hardware that the inventory shows. Just adding or just dropping some isn't that. So a laptop that comes back with a new disk and on another dock needs a technician.
+A clue was replaced if one has gone and another has come, compared with the hardware that the inventory shows. Just adding or just dropping some isn't that. So a laptop that comes back with a new disk and on another dock needs a technician.
 
 If an older installation checks in after its machine was resumed, that opens a case too, where `different` undoes the resume. Until all such cases of a machine are settled, only a technician can add to it.
 
@@ -97,14 +97,27 @@ A technician hears of it when an older one of those installations checks in agai
 
 ## What's proved, and what isn't
 
-Proved, taking the store library's word for what it does with rows:
-- The service only merges on its own when the newcomer and the known record have clues of two kinds in common, and neither has been reported by three machines. That's as far as the table of sightings knows, with merged records counted as one machine. Filling that table, and spelling clues alike, are only tested.
-- The service never merges a newcomer on its own into a machine that has an open case about one of its resumes. Opening those cases is only tested.
+The proofs take the store library's word for what it does with rows. They start from an empty store and cover every change from there on. Data that an earlier build saved is taken to be as sound, and isn't checked at startup.
+
+**Proved of every change, on any route** (`State.rules` in src/state.stet, and src/promises.stet):
+- The service only merges on its own when the newcomer and the known record have clues of two kinds in common, and neither is in the check-ins of three machines. Merged records count as one machine. Spelling clues alike and dropping placeholders are only tested.
+- The table of sightings has each clue of each check-in, and no other.
 - Each check-in is filed under one record, and is never changed, moved or removed. Each record is part of exactly one machine.
-- Undoing a merge straight away restores every record exactly. Undoing it later gives back just the records that are still under the merged one, with their check-ins, and later merges never take one away.
-- A record never accepts a counter twice, so a clone that repeats one isn't filed as the original.
-- A merge is undone, and a case is settled, at most once.
+- A record never accepts a counter twice, and the service never merges a copy on its own into the machine that it was copied from.
+- When a record checks in, each resume of its machine since its last report has an open case about that, unless a technician has already ruled on it. "Since" goes by the ids of check-ins and merges. Keeping those in the order of arrival is only tested.
+- The service never merges a newcomer on its own into a machine that has such a case open.
+- A case only ever changes by being settled. A merge is undone, and a case is settled, at most once.
 
-Checked on every change: only a technician merges by hand, undoes or settles; the merges on file match the records; and no report is filed twice.
+**Proved of a report that isn't a retry** (src/intake.stet, with the rules spelled out in src/rulebook.stet). Reading the report from the request, and telling a retry from a new one, are only tested.
+- It's filed once, with its counter, nonce and clues, under the record in the answer.
+- It stays with the record that it names just when its counter is fresh and its hardware isn't different. Otherwise it ends up in another machine, isn't told to `keep` its identity, and leaves the original's record as it was.
+- A new record is resumed, gets a case or is left alone just as "How it decides" says. The scores are the table's, no clue or close rival is missed, and a case has every machine that scores 40. Each candidate lists the objections that apply to it, and no others. Two things that go into that are only tested: turning `REINSTALL_TIME` into a time, and telling a certain clone, whose original isn't a candidate.
+- So if a record has reported one of the newcomer's serial numbers and one of its disks, no other machine has, and no disk was replaced, that machine is resumed on any dock. Only a close rival, an objection other than `other_address`, or being a certain clone of that record can stop it.
 
-Only tested: which action and finding an agent gets, the weights, the other objections, when a case is opened, the lists and histories that technicians see, who may call each route, and retries, races and crashes. The tests include a plain model of a fleet and imaging benches of generated PCs, and test/run.py drives the built server.
+**Also proved:**
+- Undoing a merge straight away restores every record exactly. Undoing it later gives back just the records that are still under the merged one, with their check-ins, and later merges never take one away. That a route undoes the merge it was asked to is only tested.
+- Every route asks for a technician, except `GET /healthz` and the agents' two, which ask for a token. Which token has which role is only tested.
+
+**Checked on every change,** but not proved: only a technician merges by hand, undoes or settles; the merges on file match the records; and no report is filed twice.
+
+**Only tested:** the rest of which action and finding an agent gets; which of a machine's records is its candidate in a tie; what a ruling does; the lists and histories that technicians see; that an agent's answers don't give away clues that it hasn't guessed; and retries, races and crashes. src/ledger.tests is a plain version of the service, which works out every answer, resume and case for generated fleets. There are also imaging benches of generated PCs, and test/run.py drives the built server.
