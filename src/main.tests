@@ -94,6 +94,17 @@ test "a retry isn't taken for a clone, however late it comes" {
   })
 }
 
+test "a clone isn't taken for a retry, even if it makes the same nonce" {
+  with_server(() => {
+    original = Agent { record: "a", machine: "a", hardware: laptop("a"), counter: each(0, 1) }
+    if original.counter > 0 { _ = enrolled("a", laptop("a")) }
+    clone = Agent { ..original, hardware: laptop("b") }
+    (first, first_of_clone) = (original.send("n"), clone.send("n"))
+    expect first_of_clone.text_at("action") == "replace" and machines().size == 2
+    expect original.send("n").body == first.body and clone.send("n").body == first_of_clone.body
+  })
+}
+
 // ## Matching
 
 // Installs an agent with this id, an hour from now, and returns its answer and its machine.
