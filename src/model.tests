@@ -113,7 +113,12 @@ fn refit(edit hardware: Hardware, kind: Kind, fitting: Fitting, added: [Text]) {
   values.dedup()
 }
 
-data World { agents: List<Agent> = [], ledger: Ledger = Ledger {}, parts_made: Int = 0 }
+data World {
+  agents: List<Agent> = [],
+  ledger: Ledger = Ledger {},
+  parts_made: Int = 0,
+  sent: List<(Text, Int, Hardware)> = [],
+}
 
 fn World.machine_of(self, record: Text) -> Text { @ledger.machine_of(record) }
 
@@ -214,13 +219,22 @@ fn World.receive(edit self, agent: Agent, record: Text) -> Text {
   "{if @machine_of(record) == record { "replace" } else { "resume" }} {finding}"
 }
 
+// These agents are as unlucky as can be. Two of their reports have the same nonce, unless nothing
+// else tells them apart.
+fn World.next_nonce(edit self, agent: Agent) -> Text {
+  report = (agent.record, agent.counter, agent.hardware)
+  @sent.push(report)
+  "n{@sent.count(earlier => earlier == report)}"
+}
+
 // Sends an agent's report twice, as if the first answer were lost.
 fn World.report(edit self, at: Int) {
   agent = @agents[at]
-  nonce = "n{@ledger.filed.size}"
+  nonce = @next_nonce(agent)
   answer = agent.send(nonce)
   expect agent.send(nonce).body == answer.body
 
+  expect not @ledger.filed.any(filed => filed.id == answer.text_at("check_in"))
   record = answer.text_at("record")
   expect @ledger.is_fresh(record, agent.counter)
   due = @receive(agent, record)
