@@ -9,7 +9,7 @@ import ./promises
 import ./rulebook
 import ./scoring { Candidate, Decision }
 import ./sightings
-import ./state { Case, CheckIn, Finding, Record, State }
+import ./state { Case, CheckIn, Finding, Record, State, report_key }
 
 // `reinstall_time` is the least time from a machine's last check-in to its being reinstalled.
 pub data Policy { reinstall_time: Duration }
@@ -37,8 +37,8 @@ pub data Answer is Json {
 
 pub fn receive(edit state: State, edit tx: Tx, report: Report, policy: Policy) -> Answer {
   // A retry isn't filed again. Without this, its used counter would make it look like a clone.
-  earlier = state.check_ins.find(it => it.report, (report.record, report.counter, report.nonce))
-  if earlier is some(((record, id), check_in)) {
+  key = report_key(report.record, report.counter, report.nonce, report.hardware)
+  if state.check_ins.find(it => it.report, key) is some(((record, id), check_in)) {
     return answer(state, report, record, id, check_in.finding)
   }
 

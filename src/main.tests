@@ -732,15 +732,22 @@ test "a token that's in both lists is an agent's" {
 
 test "neither an agent nor a stranger can tell what another machine has reported" {
   set_time_limit(5m)
+
+  // Outsiders try every word and request of the first world, and an agent may learn that a guess is
+  // right. So the secret is a check-in, with more clues, that only the second world has.
+  theirs = Agent { record: "theirs", machine: "theirs", hardware: parts("s1 / d1 / a1") }
+  with_secrets = Agent { ..theirs, counter: 1, hardware: parts("s1, s2 / d1, d2 / a1, a2") }
   two_worlds.run(with_server, worlds => {
-    _ = enrolled("mine", laptop("mine"))
+    _ = (enrolled("mine", laptop("mine")), theirs.send("n"))
     _ = worlds.secretly_either(
       owner: technician(),
       outsiders: [agent_client(), anonymous()],
-      () => Agent { record: "theirs", hardware: laptop("one") }.send("n"),
-      () => Agent { record: "theirs", hardware: laptop("other") }.send("n"),
+      () => theirs.send("n"),
+      () => with_secrets.send("secret"),
     )
 
+    // This evens up the counters, and leaves the last known clues in place.
+    _ = Agent { ..theirs, counter: 2, hardware: Hardware {} }.send("n")
     _ = Agent { record: "mine", machine: "mine", counter: 1, hardware: laptop("mine") }.send("m")
     _ = Agent { record: "theirs", hardware: laptop("guess") }.send("guess")
   })

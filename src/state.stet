@@ -1,5 +1,6 @@
 // The stored data, and the rules that every change to it has to follow.
 import json { Json }
+import sha256
 import server/saved_state { Tx }
 import server/store
 import ./clues { Hardware }
@@ -59,11 +60,21 @@ pub data CheckIn {
   finding: Finding,
 }
 
-pub data CheckInIndexes { report: store.Index<(Text, Int, Text)> }
+pub type ReportKey = (Text, Int, Text, [u8; 32])
+
+// Two reports with one key are the same report, sent twice. The hardware is part of it, since
+// clones that start from one snapshot may make the same nonce. It's hashed to fit in an index.
+pub fn report_key(sent_as: Text, counter: Int, nonce: Text, hardware: Hardware) -> ReportKey {
+  (sent_as, counter, nonce, sha256.sha256(json.encode(hardware)))
+}
+
+pub data CheckInIndexes { report: store.Index<ReportKey> }
 
 CheckInIndexes is store.Indexes<(Text, Text), CheckIn> {
   fn add_keys(edit self, _key: (Text, Text), check_in: CheckIn) {
-    @report.add_unique((check_in.sent_as, check_in.counter, check_in.nonce))
+    @report.add_unique(
+      report_key(check_in.sent_as, check_in.counter, check_in.nonce, check_in.hardware)
+    )
   }
 }
 
