@@ -494,6 +494,14 @@ test "neighbours that share a clue of every kind stay apart" {
   })
 }
 
+test "neighbours whose IPv6 addresses have the same digits stay apart" {
+  with_server(() => {
+    _ = install("a", parts(" / QM00001 / fd00:10:244:1::23"))
+    expect install("b", parts(" / QM00001 / fd00:10:244:12::3")) == "keep doubtful b"
+    expect technician().get("/machines/a").text_at("hardware.addresses.0") == "fd00:10:244:1::23"
+  })
+}
+
 test "a laptop resumes on another dock, or with a new disk and no dock" {
   with_no_reinstall_time(() => {
     _ = install("a", parts("S / D / wifi, dock1"))
