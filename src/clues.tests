@@ -9,6 +9,29 @@ test "other clues keep their punctuation" {
   expect standard_spelling(:serial, " AABBCC001122 ") == "aabbcc001122"
 }
 
+// Every way to write this many groups, each with the first few of these digits.
+fn groupings(count: Size, digits: Str) -> List<List<Text>> {
+  if count == 0 { return [[]] }
+  groupings(count - 1, digits).flat_map(rest => {
+    List.filled_by(digits.size, end => rest + ["{digits[..end + 1]}"])
+  })
+}
+
+test "an IP address keeps its spelling, however its digits are grouped" {
+  for groups in groupings(4, "123") {
+    expect standard_spelling(:address, groups.join(".")) == groups.join(".")
+  }
+
+  for count in 0..=7 {
+    for groups in groupings(count, "fd12") {
+      for gap in 0..=count {
+        address = "{groups[..gap].join(":")}::{groups[gap..].join(":")}"
+        expect standard_spelling(:address, address) == address
+      }
+    }
+  }
+}
+
 test "a standard spelling is its own standard spelling" (kind: Kind, text: Text) {
   once = standard_spelling(kind, text)
   expect standard_spelling(kind, once) == once
