@@ -61,15 +61,18 @@ pub fn standard_spelling(kind: Kind, reported: Str) -> Text {
   if kind == :address and mac_address(value) is some(mac) { mac } else { value }
 }
 
-// Reads aa:bb:cc:dd:ee:ff, aa-bb-cc-dd-ee-ff, aabb.ccdd.eeff or aabbccddeeff.
-fn mac_address(text: Str) -> Text? {
-  digits = match text.size {
-    17 => text.replace(":", "").replace("-", "")
-    14 if text.count(".") == 2 => text.replace(".", "")
-    else => "{text}"
-  }
+// The places of the punctuation matter, since an IP address may have twelve digits too.
+const mac_layouts: List<Text> = [
+  "00:00:00:00:00:00", "00-00-00-00-00-00", "0000.0000.0000", "000000000000",
+]
 
-  if digits.size != 12 or digits.bytes.any(c => c.to_digit(16) is none) { return none }
+fn has_layout(text: Str, layout: Str) -> Bool {
+  text.bytes.map(c => if c.to_digit(16) is none { c } else { '0' }) == layout.bytes
+}
+
+fn mac_address(text: Str) -> Text? {
+  if not mac_layouts.any(layout => has_layout(text, layout)) { return none }
+  digits = text.replace(":", "").replace("-", "").replace(".", "")
   List.filled_by(6, pair => "{digits[pair * 2..pair * 2 + 2]}").join(":")
 }
 
