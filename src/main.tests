@@ -502,6 +502,16 @@ test "neighbours whose IPv6 addresses have the same digits stay apart" {
   })
 }
 
+test "a clue that many machines share doesn't make a clone pass for a repair" {
+  hardware = each("oem / D<i> / nic<i>", " / D<i>, stick / nic<i>")
+  with_server(() => {
+    var pcs = List.filled_by(3, i => enrolled("{i}", parts(hardware.replace("<i>", "{i}"))))
+    var clone = Agent { ..pcs[2], hardware: parts(hardware.replace("<i>", "9")) }
+    expect clone.check_in() == "replace cloned"
+    expect pcs[2].check_in() == "keep unchanged"
+  })
+}
+
 test "a laptop resumes on another dock, or with a new disk and no dock" {
   with_no_reinstall_time(() => {
     _ = install("a", parts("S / D / wifi, dock1"))
