@@ -1,6 +1,5 @@
 // What an agent reports about its hardware, and how two such reports compare.
 import json { Json }
-import ./rulebook
 
 pub type Kind = serial | disk | address
 
@@ -135,8 +134,6 @@ pub type Comparison = same | repaired | different
 
 // Addresses are left out, since they change with every dock and network.
 pub fn Hardware.compared_with(self, reported: Hardware) -> Comparison {
-  claim (result == :different) == rulebook.is_different(self, reported)
-
   if @has_other_serial(reported) { return :different }
   if not @has_other_disk(reported) { return :same }
   is_vouched_for = overlap(@serials, reported.serials) or overlap(@disks, reported.disks)

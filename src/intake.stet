@@ -84,7 +84,8 @@ fn file(edit state: State, edit tx: Tx, report: Report, policy: Policy) -> Answe
 // Whether the report names a known record, but with a used counter or from different hardware.
 spec fn is_copy(state: State, report: Report) -> Bool {
   state.records.row(report.record) is some(named)
-    and (report.counter <= named.counter or rulebook.is_different(named.hardware, report.hardware))
+    and (report.counter <= named.counter
+      or rulebook.is_different(state, named.hardware, report.hardware))
 }
 
 fn answer(state: State, report: Report, record: Text, check_in: Text, finding: Finding) -> Answer {

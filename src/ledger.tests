@@ -222,16 +222,12 @@ pub fn verdict(candidates: [Candidate]) -> Verdict {
 
 pub type Change = unchanged | repaired | different
 
-pub fn change(known: Hardware, sent: Hardware) -> Change {
-  all_disks_went = known.disks.size > 0
-    and sent.disks.size > 0
-    and not Set.of(known.disks).has_any(Set.of(sent.disks))
-  has_same_serial = Set.of(known.serials).has_any(Set.of(sent.serials))
-  if is_replaced(:serial, known, sent) or (all_disks_went and not has_same_serial) {
-    return :different
-  }
-
-  if is_replaced(:disk, known, sent) { :repaired } else { :unchanged }
+pub fn Ledger.change(self, known: Hardware, sent: Hardware) -> Change {
+  if is_replaced(:serial, known, sent) { return :different }
+  if not is_replaced(:disk, known, sent) { return :unchanged }
+  has_kept_a_part = @rare_clues(sent)
+    .any(((clue, _)) => clue.kind != :address and of_kind(known, clue.kind).has(clue.value))
+  if has_kept_a_part { :repaired } else { :different }
 }
 
 pub fn Ledger.has_record(self, record: Text) -> Bool { @filed.any(filed => filed.record == record) }

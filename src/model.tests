@@ -180,7 +180,11 @@ fn World.place_newcomer(edit self, record: Text, newcomer: Newcomer, ruled_out: 
       shown = @ledger.shown_hardware(@machine_of(chosen.record))
       resumed_at = @ledger.filed.size
       @note_merge(Link { from: record, into: chosen.record, resumed_at, evidence: chosen.evidence })
-      if ledger.change(shown, newcomer.hardware) == :unchanged { "reinstalled" } else { "repaired" }
+      if @ledger.change(shown, newcomer.hardware) == :unchanged {
+        "reinstalled"
+      } else {
+        "repaired"
+      }
     }
     :doubtful(plausible) => {
       // Those with equal scores may come in any order, so the ledger keeps the server's.
@@ -204,7 +208,7 @@ fn World.receive(edit self, agent: Agent, record: Text) -> Text {
   }
 
   is_fresh = @ledger.is_fresh(agent.record, agent.counter)
-  change = ledger.change(@ledger.known_hardware(agent.record), agent.hardware)
+  change = @ledger.change(@ledger.known_hardware(agent.record), agent.hardware)
   if is_fresh and change != :different {
     expect record == agent.record
     @ledger.question_resumes(record)

@@ -81,13 +81,18 @@ pub spec fn is_replaced(known: [Text], reported: [Text]) -> Bool {
   (any gone in known { not reported.has(gone) }) and (any come in reported { not known.has(come) })
 }
 
-// Whether a serial number was replaced, or else all the disks were and no serial number is the
-// same.
-pub spec fn is_different(known: Hardware, reported: Hardware) -> Bool {
+// Whether both lists have a clue that isn't shared.
+pub spec fn has_rare_in_common(state: State, kind: Kind, known: [Text], reported: [Text]) -> Bool {
+  any value in known { reported.has(value) and not is_shared(state, kind, value) }
+}
+
+// Whether a serial number was replaced, or else a disk was and any serial numbers and disks that
+// remain are shared.
+pub spec fn is_different(state: State, known: Hardware, reported: Hardware) -> Bool {
   is_replaced(known.serials, reported.serials)
     or (is_replaced(known.disks, reported.disks)
-      and (every disk in known.disks { not reported.disks.has(disk) })
-      and (every serial in known.serials { not reported.serials.has(serial) }))
+      and not has_rare_in_common(state, :disk, known.disks, reported.disks)
+      and not has_rare_in_common(state, :serial, known.serials, reported.serials))
 }
 
 // ## Scores
