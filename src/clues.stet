@@ -116,8 +116,6 @@ fn has_replacement(known: [Text], reported: [Text]) -> Bool {
   known.any(value => not reported.has(value)) and reported.any(value => not known.has(value))
 }
 
-fn overlap(known: [Text], reported: [Text]) -> Bool { known.any(value => reported.has(value)) }
-
 pub fn Hardware.has_other_serial(self, reported: Hardware) -> Bool {
   has_replacement(@serials, reported.serials)
 }
@@ -128,14 +126,4 @@ pub fn Hardware.has_other_disk(self, reported: Hardware) -> Bool {
 
 pub fn Hardware.has_other_address(self, reported: Hardware) -> Bool {
   has_replacement(@addresses, reported.addresses)
-}
-
-pub type Comparison = same | repaired | different
-
-// Addresses are left out, since they change with every dock and network.
-pub fn Hardware.compared_with(self, reported: Hardware) -> Comparison {
-  if @has_other_serial(reported) { return :different }
-  if not @has_other_disk(reported) { return :same }
-  is_vouched_for = overlap(@serials, reported.serials) or overlap(@disks, reported.disks)
-  if is_vouched_for { :repaired } else { :different }
 }

@@ -59,18 +59,3 @@ test "a kind that isn't reported keeps its last known clues" {
   expect known.updated_by(Hardware {}) == known
   expect known.updated_by(Hardware { disks: ["e"] }) == Hardware { ..known, disks: ["e"] }
 }
-
-test "a new serial number is different hardware, and a new disk is a repair" {
-  known = Hardware { serials: ["board", "case"], disks: ["d"], addresses: ["a"] }
-  expect known.compared_with(Hardware { ..known, serials: ["case", "other"] }) == :different
-  expect known.compared_with(Hardware { ..known, disks: ["e"] }) == :repaired
-  expect known.compared_with(Hardware { ..known, disks: ["d", "e"] }) == :same
-  expect known.compared_with(Hardware { ..known, serials: ["case"], addresses: ["b"] }) == :same
-  expect known.compared_with(Hardware {}) == :same
-}
-
-test "an address can't vouch for a machine whose disks have all changed" {
-  known = Hardware { disks: ["d", "e"], addresses: ["dock"] }
-  expect known.compared_with(Hardware { ..known, disks: ["f"] }) == :different
-  expect known.compared_with(Hardware { ..known, disks: ["d", "f"] }) == :repaired
-}

@@ -1,9 +1,9 @@
 // Decides which record an agent's report belongs to, and files it there.
 import json { Json }
 import server/saved_state { Tx }
-import ./clues { Comparison, Hardware }
+import ./clues { Hardware }
 import ./lineage
-import ./matching { Newcomer }
+import ./matching { Comparison, Newcomer }
 import ./merging
 import ./promises
 import ./rulebook
@@ -130,8 +130,8 @@ fn assign_record(
   var newcomer = Newcomer { hardware: report.hardware, quiet_since: tx.now - policy.reinstall_time }
   var id = report.record
   if state.records.get(report.record) is some(named) {
-    found =
-      continuity(report.counter > named.counter, named.hardware.compared_with(report.hardware))
+    hardware = matching.compare(state, named.hardware, report.hardware)
+    found = continuity(report.counter > named.counter, hardware)
     if found is :unchanged | :repaired {
       question_resumes(edit state, id, named, tx.now)
       state.records.put(id, updated_record(named, report, check_in, tx.now))
@@ -203,7 +203,11 @@ fn place_newcomer(edit state: State, edit tx: Tx, id: Text, newcomer: Newcomer) 
     :resume(chosen) => {
       known = state.latest_record(state.machine_of(chosen.record)).hardware
       merging.resume(edit state, edit tx, id, chosen)
-      if known.compared_with(newcomer.hardware) == :same { :reinstalled } else { :repaired }
+      if matching.compare(state, known, newcomer.hardware) == :same {
+        :reinstalled
+      } else {
+        :repaired
+      }
     }
   }
 }

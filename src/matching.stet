@@ -1,5 +1,5 @@
-// Finds the known machines that a newcomer may be.
-import ./clues { Clue, Hardware }
+// Finds the known machines that a newcomer may be, and tells a repair from other hardware.
+import ./clues { Clue, Hardware, Kind }
 import ./lineage
 import ./rulebook {
   counts, has_right_count, has_right_objections, is_contested, is_exact, is_in_question, is_shared,
@@ -237,4 +237,29 @@ fn has_same_serial_and_disks(candidate: Candidate, known: Hardware, reported: Ha
   candidate.earns_points_for(:serial)
     and candidate.earns_points_for(:disk)
     and not known.has_other_disk(reported)
+}
+
+pub type Comparison = same | repaired | different
+
+// Addresses are left out, since they change with every dock and network.
+pub fn compare(state: State, known: Hardware, reported: Hardware) -> Comparison {
+  claim (result == :different) == rulebook.is_different(state, known, reported)
+
+  if known.has_other_serial(reported) { return :different }
+  if not known.has_other_disk(reported) { return :same }
+  is_vouched_for = keeps_rare_clue(state, :serial, known.serials, reported.serials)
+    or keeps_rare_clue(state, :disk, known.disks, reported.disks)
+  if is_vouched_for { :repaired } else { :different }
+}
+
+fn keeps_rare_clue(state: State, kind: Kind, known: [Text], reported: [Text]) -> Bool {
+  claim result == rulebook.has_rare_in_common(state, kind, known, reported)
+
+  for value in known {
+    if reported.has(value) and holders_unless_shared(state, Clue { kind, value }) is not none {
+      return true
+    }
+  }
+
+  false
 }
