@@ -83,6 +83,9 @@ pub spec fn is_detached(after: Records, before: Records, from: Text) -> Bool {
 pub fn detach(edit records: Records, from: Text) {
   claim is_detached(records, old records, from)
 
+  // One change can only write so much, so it leaves the rest of the machine's rows alone.
+  claim before Records.update(_, id, _) { is_under(old records, id, from) }
+
   top = records.get(from) else panic("a record is never removed")
   ids = records.all_with_key(it => it.machine, top.machine(from)).keys()
   prove every id: Text { ids.has(id) == (owner(records, id) == owner(records, from)) }
