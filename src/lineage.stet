@@ -87,8 +87,16 @@ pub fn detach(edit records: Records, from: Text) {
   claim before Records.update(_, id, _) { is_under(old records, id, from) }
 
   top = records.get(from) else panic("a record is never removed")
-  ids = records.all_with_key(it => it.machine, top.machine(from)).keys()
-  prove every id: Text { ids.has(id) == (owner(records, id) == owner(records, from)) }
+  members = records.all_with_key(it => it.machine, top.machine(from)).keys()
+  prove every id: Text {
+    members.has(id) == (owner(records, id) == owner(records, from))
+  }
+
+  ids = members.filter(id => id == from or records.read(id, row => row.ancestors.has(from)) == true)
+  prove every id: Text {
+    ids.has(id) == (members.has(id) and is_under(records, id, from))
+  }
+
   for done, id in ids {
     invariant every other: Text {
       if (old records).row(other) is some(was) and ids[..done].has(other) {
