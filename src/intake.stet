@@ -58,6 +58,11 @@ fn file(edit state: State, edit tx: Tx, report: Report, policy: Policy) -> Answe
   claim lineage.owner(state.records, result.record) == result.machine
   claim (result.record == report.record) == not is_copy(old state, report)
 
+  // Objections and later check-ins are judged by what the record says.
+  claim state.records.row(result.record) is some(record)
+    and record.last_seen == old tx.now
+    and shows_latest_clues(record.hardware, (old state.records).row(result.record), report.hardware)
+
   // A copy ends up in another machine, is told so, and leaves the original as it was.
   claim if promises.is_valid(old state) and is_copy(old state, report) {
     lineage.owner(state.records, report.record) != result.machine
@@ -79,6 +84,14 @@ fn file(edit state: State, edit tx: Tx, report: Report, policy: Policy) -> Answe
   state.check_ins.insert((record, id), check_in)
   sightings.note(edit state, record, report.hardware, tx.now)
   answer(state, report, record, id, finding)
+}
+
+// Whether `shown` has the clues that were sent, and the earlier ones of any kind that wasn't.
+spec fn shows_latest_clues(shown: Hardware, earlier: Record?, sent: Hardware) -> Bool {
+  known = earlier?.hardware else sent
+  shown.serials == (if sent.serials.size > 0 { sent.serials } else { known.serials })
+    and shown.disks == (if sent.disks.size > 0 { sent.disks } else { known.disks })
+    and shown.addresses == (if sent.addresses.size > 0 { sent.addresses } else { known.addresses })
 }
 
 // Whether the report names a known record, but with a used counter or from different hardware.
@@ -189,6 +202,7 @@ fn place_newcomer(edit state: State, edit tx: Tx, id: Text, newcomer: Newcomer) 
       merge.from == id
         and scoring.has_two_kinds(merge.evidence)
         and rulebook.is_sound(old state, newcomer.hardware, merge.into, merge.evidence)
+        and not rulebook.is_in_question(old state, merge.into)
         and not (newcomer.copied_from is some(original)
           and rulebook.is_same_machine(old state, original, merge.into))
     }

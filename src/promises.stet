@@ -63,7 +63,7 @@ pub spec fn is_widely_reported(state: State, kind: Kind, value: Text) -> Bool {
 }
 
 // Whether `merge` is of a new record, on the strength of two kinds of clue that aren't shared, and
-// into a machine that the record wasn't copied from.
+// into a machine that isn't in question, and that the record wasn't copied from.
 pub spec fn is_safe_resume(before: State, after: State, merge: Merge) -> Bool {
   before.records.row(merge.from) is none
     and after.records.row(merge.from) is some(newcomer)
@@ -73,6 +73,7 @@ pub spec fn is_safe_resume(before: State, after: State, merge: Merge) -> Bool {
         and has_reported(before, merge.into, clue.kind, clue.value)
         and not is_widely_reported(before, clue.kind, clue.value)
     })
+    and not rulebook.is_in_question(before, merge.into)
     and not (newcomer.copied_from is some(original)
       and is_same_machine(before, original, merge.into))
 }
