@@ -84,6 +84,22 @@ def live_a_life(number):
     return first["machine"]
 
 
+def undo_in_a_bulky_machine():
+    """Undoes a resume in a machine whose records come to more than the 64 MiB that one change may write."""
+    # Three machines whose ids sort first share the long clues, so that matching is quick to drop them.
+    padding = {kind: [f"{i}".ljust(256, "y") for i in range(63)] for kind in largest}
+    for name in ["-a", "-b", "-c"]:
+        check_in(call(AGENT, "POST", "/enrollments", {"record": name, "nonce": "n", "hardware": {}}), 1, padding)
+    bulky = {kind: ["own"] + values for kind, values in padding.items()}
+    with timed("1400 installations of a machine with large reports"):
+        first, *_, last = [enroll(bulky) for _ in range(1400)]
+    [resume] = call(TECHNICIAN, "GET", "/merges?limit=1")["items"]
+    with timed("undoing its last resume"):
+        call(TECHNICIAN, "POST", f"/merges/{resume['id']}/undo")
+    counts = [call(TECHNICIAN, "GET", f"/machines/{one['record']}")["records"] for one in [first, last]]
+    assert counts == [1399, 1], counts
+
+
 server = start()
 try:
     with timed(f"{FLEET} laptops report four times each"), ThreadPoolExecutor(16) as pool:
@@ -124,19 +140,8 @@ try:
     [candidate] = call(TECHNICIAN, "GET", f"/cases/{held['record']}")["candidates"]
     assert (held["action"], candidate["machine"], candidate["objections"]) == ("keep", machine, ["in_question"])
 
-    # This machine's records come to more than the 64 MiB that one change may write. Its long clues
-    # are shared by three machines whose ids sort first, so that matching is quick to drop them.
-    padding = {kind: [f"{i}".ljust(256, "y") for i in range(63)] for kind in largest}
-    for name in ["-a", "-b", "-c"]:
-        check_in(call(AGENT, "POST", "/enrollments", {"record": name, "nonce": "n", "hardware": {}}), 1, padding)
-    bulky = {kind: ["own"] + values for kind, values in padding.items()}
-    with timed("1400 installations of a machine with large reports"):
-        first, *_, last = [enroll(bulky) for _ in range(1400)]
-    [resume] = call(TECHNICIAN, "GET", "/merges?limit=1")["items"]
-    with timed("undoing its last resume"):
-        call(TECHNICIAN, "POST", f"/merges/{resume['id']}/undo")
-    counts = [call(TECHNICIAN, "GET", f"/machines/{one['record']}")["records"] for one in [first, last]]
-    assert counts == [1399, 1], counts
+    if os.environ.get("SLOW"):
+        undo_in_a_bulky_machine()
 finally:
     server.kill()
     server.wait()
