@@ -5,6 +5,22 @@
 - **What are a machine's "own" serial number and disks, in rule 6?** Those that no other machine has
   reported. A disk that another machine once had earns half, and excuses a replaced address only if
   the record that matches best has reported it. Otherwise the reinstall needs a technician.
+- **Should records with an open case make a clue look shared?** They do, as machines of their own.
+  So a laptop with two unsettled duplicates scores 0, and each later reinstall is `new`, with no
+  case. Settling the two doesn't stop that once there are two more. Not counting them would change
+  the answers that the owner gave for a bench. A case for any exact match of hardware would not.
+- **Should merged records count as one machine for a clue?** They do, so twenty PCs that report only
+  a bench's dock, and its USB stick beside their own disk, become one machine on two clues that all
+  twenty share. Objecting to a replaced disk unless a serial number earns points would stop that.
+- **Should a counter have to rise by exactly one?** Any higher one is fresh. So clones with one
+  serial number whose agents use the time as their counter share a record unnoticed.
+- **Should a machine keep its last known clues and hostname through a reinstall that omits them?**
+  It shows only its latest record's. So after a reinstall with no serial number, a newcomer with
+  another one meets no `other_serial` if it matches that record best.
+- **Should `same` pin a resume to the machine that was named?** It only closes the case. If the
+  record was merged into another resume, ruling that one `different` takes both away.
+- **How long a history must one machine hold?** There's no quota, and README.md has the sizes at
+  which merges fail. Lifting those takes a new layout of the saved records.
 
 ## Rules that must always hold
 
@@ -28,17 +44,17 @@
 - Clues are compared without case or surrounding spaces, and MAC addresses without punctuation.
   Placeholders such as "To be filled by O.E.M." and all zeros are dropped. A hostname isn't a clue.
 - A clue counts against every machine that has ever reported it. Merged records count as one.
-- Hardware is different if a serial number was replaced, or if all the disks were and no serial
-  number is the same. Any other replaced disk is a repair. Addresses may change freely
-  between an installation's check-ins.
+- Hardware is different if a serial number was replaced, or if a disk was and no serial number or
+  disk remains but those that many machines share. Any other replaced disk is a repair. Addresses may
+  change freely between an installation's check-ins.
 - A report without some kind of clue, or a hostname, leaves its record's last known ones in place.
 - A new mainboard looks like a clone that called first, and a restored backup like an exact clone.
   Each gets a new record, and a case if it scores 40. A used counter on different hardware is
   certainly a clone, so that record isn't a candidate.
 - If a clone's hardware doesn't differ, whichever sends a counter first keeps the identity.
 - The agent makes the counter, and its nonce tells a retry from an exact clone.
-- A report with the same record, counter and nonce is a retry, however late, and its clues aren't
-  looked at. It's answered with the record's current machine. Agents' idempotency keys are ignored.
+- A report with the same record, counter, nonce and clues is a retry, however late. It's answered
+  with the record's current machine. Agents' idempotency keys are ignored.
 - An enrollment is in the history, as a check-in with the counter 0.
 - A resume is merged into the record that matched best, so undoing that record's own merge takes
   it along. A tie goes to the record that's under the fewest merges, then to the one with the first

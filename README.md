@@ -34,9 +34,9 @@ Once it says `ready`, enroll a laptop, check in, reinstall it, and undo the merg
 | Route | Body |
 |-|-|
 | `POST /enrollments` | `record` (an id that the agent makes up, such as a UUID), `nonce`, `hardware`, and optionally `hostname` |
-| `POST /check-ins` | The same, with `machine` and a `counter` that's higher than the last, from 1 to 2^53 - 1 |
+| `POST /check-ins` | The same, with `machine` and a `counter` that's higher than the last, from 1 to 2^53 - 1. Add one each time, since clones that use a clock never repeat a counter |
 
-Make a new random `nonce` for each report, save the report, and repeat it unchanged until it's answered. Then save the answer's `record` and `machine` for the next one. After a 404 `not_enrolled`, enroll again. Ids and nonces are 1 to 64 letters, digits, `-` or `_`. `hardware` has up to 64 each of `serials`, `disks` and `addresses`, of up to 256 bytes.
+Make a new random `nonce` for each report, save the report, and repeat it unchanged until it's answered. Then save the answer's `record` and `machine` for the next one. After a 404 `not_enrolled`, enroll again. Ids and nonces are 1 to 64 letters, digits, `-` or `_`. `hardware` has up to 64 each of `serials`, `disks` and `addresses`, of up to 256 bytes. A body may take 64 KiB, counting JSON's escapes.
 
 | The answer's `action` | Means |
 |-|-|
@@ -95,6 +95,12 @@ Merged records count as one machine, so those clues don't come to look shared, h
 
 A technician hears of it when an older one of those installations checks in again. That opens a case for each resume since its last report, and `in_question` keeps further newcomers out. A newcomer also gets a case if the machine was heard from within `REINSTALL_TIME`. Until one of those happens there's no case, and the mistake only shows in `GET /merges` and the machine's records.
 
+### Very long histories
+
+Matching reads every record that has reported a clue, until it finds three machines, and other writes wait meanwhile. A machine's 4,000th reinstall takes about 35 ms, and with the largest reports its 600th takes 0.3 s.
+
+A merge or an undo rewrites each record that it moves, and gets 413 if those come to 64 MiB. That takes some 1,300 records with the largest reports, or 2,000 that were each merged into the one before. Undo that machine's later resumes first.
+
 ## What's proved, and what isn't
 
 The proofs take the store library's word for what it does with rows. They start from an empty store and cover every change from there on. Data that an earlier build saved is taken to be as sound, and isn't checked at startup.
@@ -109,8 +115,8 @@ The proofs take the store library's word for what it does with rows. They start 
 - A case only ever changes by being settled. A merge is undone, and a case is settled, at most once.
 
 **Proved of a report that isn't a retry** (src/intake.stet, with the rules spelled out in src/rulebook.stet). Reading the report from the request, and telling a retry from a new one, are only tested.
-- It's filed once, with its counter, nonce and clues, under the record in the answer.
-- It stays with the record that it names just when its counter is fresh and its hardware isn't different. Otherwise it ends up in another machine, isn't told to `keep` its identity, and leaves the original's record as it was.
+- It's filed once, with its counter, nonce and clues, under the record in the answer. That record then shows its time and its clues.
+- It stays with the record that it names just when its counter is fresh and its hardware isn't different. Otherwise it ends up in another machine, isn't told to `keep` its identity, and leaves the original's record as it was. A clue that three machines have reported can't make a replaced disk pass for a repair.
 - A new record is resumed, gets a case or is left alone just as "How it decides" says. The scores are the table's, no clue or close rival is missed, and a case has every machine that scores 40. Each candidate lists the objections that apply to it, and no others. Two things that go into that are only tested: turning `REINSTALL_TIME` into a time, and telling a certain clone, whose original isn't a candidate.
 - So if a record has reported one of the newcomer's serial numbers and one of its disks, no other machine has, and no disk was replaced, that machine is resumed on any dock. Only a close rival, an objection other than `other_address`, or being a certain clone of that record can stop it.
 
@@ -120,4 +126,4 @@ The proofs take the store library's word for what it does with rows. They start 
 
 **Checked on every change,** but not proved: only a technician merges by hand, undoes or settles; the merges on file match the records; and no report is filed twice.
 
-**Only tested:** the rest of which action and finding an agent gets; which of a machine's records is its candidate in a tie; what a ruling does; the lists and histories that technicians see; that an agent's answers don't give away clues that it hasn't guessed; and retries, races and crashes. src/ledger.tests is a plain version of the service, which works out every answer, resume and case for generated fleets. There are also imaging benches of generated PCs, and test/run.py drives the built server.
+**Only tested:** the rest of which action and finding an agent gets; which of a machine's records is its candidate in a tie; what a ruling does; the lists and histories that technicians see; that an agent's answers don't give away clues that it hasn't guessed; and retries, races and crashes. src/ledger.tests is a plain version of the service, which works out every answer, resume and case for generated fleets. There are also imaging benches of generated PCs, and test/run.py drives the built server. slow/run.sh, which the gate doesn't run, adds an undo in a machine with 1,400 large records.

@@ -18,7 +18,7 @@ pub fn add_routes(edit router: http.Router<Text>) {
 // The id of a merged record leads to the machine that it's now part of.
 fn find_machine(state: State, id: Text) -> Text { error.found(state.records.get(id)).machine(id) }
 
-// The hostname and the hardware are the latest that are known.
+// The hostname and the hardware are those of the record that checked in last.
 data MachineView { id: Text, hostname: Text?, hardware: Hardware, last_seen: Moment, records: Int }
 MachineView is Json { writes_null = true }
 
