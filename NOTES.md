@@ -2,25 +2,15 @@
 
 ## Open questions about the spec
 
-- **What are a machine's "own" serial number and disks, in rule 6?** Those that no other machine has
-  reported. A disk that another machine once had earns half, and excuses a replaced address only if
-  the record that matches best has reported it. Otherwise the reinstall needs a technician.
 - **Should records with an open case make a clue look shared?** They do, as machines of their own.
   So a laptop with two unsettled duplicates scores 0, and each later reinstall is `new`, with no
   case. Settling the two doesn't stop that once there are two more. Not counting them would change
   the answers that the owner gave for a bench. A case for any exact match of hardware would not.
-- **Should merged records count as one machine for a clue?** They do, so twenty PCs that report only
-  a bench's dock, and its USB stick beside their own disk, become one machine on two clues that all
-  twenty share. Objecting to a replaced disk unless a serial number earns points would stop that.
-- **Should a counter have to rise by exactly one?** Any higher one is fresh. So clones with one
-  serial number whose agents use the time as their counter share a record unnoticed.
 - **Should a machine keep its last known clues and hostname through a reinstall that omits them?**
   It shows only its latest record's. So after a reinstall with no serial number, a newcomer with
   another one meets no `other_serial` if it matches that record best.
 - **Should `same` pin a resume to the machine that was named?** It only closes the case. If the
   record was merged into another resume, ruling that one `different` takes both away.
-- **How long a history must one machine hold?** There's no quota, and README.md has the sizes at
-  which merges fail. Lifting those takes a new layout of the saved records.
 
 ## Rules that must always hold
 
@@ -31,7 +21,8 @@
 4. A clone never hides behind the original's identity by reusing its counter.
 5. Only a technician can see the inventory, settle a case or undo a merge.
 6. A machine that's reinstalled with its own serial number and disks resumes on any dock, unless it
-   has a close rival, or meets an objection other than `other_address`.
+   has a close rival, or meets an objection other than `other_address`. Its own parts are those that
+   no other machine has reported.
 7. The service never adds to a machine on its own while one of that machine's resumes is in question.
 
 ## Other rules that a user would notice
