@@ -2,7 +2,7 @@
 import tasks
 import server/access_test { Customer }
 import server/request_search
-import server/scenarios { anonymous, day, kill, start, wait }
+import server/scenarios { anonymous, day, kill, move_clock, start, wait }
 import server/two_worlds
 import ./bench { Job }
 import ./clues { Hardware }
@@ -695,6 +695,85 @@ test "a twenty-first PC stays apart once twenty that looked alike have checked i
     expect machines() == ["1"] and listed("/cases", "id").size == 19
     expect install("21", parts(" / D21, stick / dock")) == "keep doubtful 21"
     expect candidates("21") == [`1 70 ["in_question"]`]
+  })
+}
+
+// ## Duplicates
+
+test "a laptop that's imaged again and again gets a case each time, and resumes once they're settled" {
+  scenarios.run(main, settings: token_settings() + ["REINSTALL_TIME=1h"], () => {
+    hardware = parts("S / D / wifi")
+    for record in ["a", "b", "c", "d", "e"] {
+      var agent = Agent { record, hardware }
+      expect agent.enroll() == if record == "a" { "keep new" } else { "keep doubtful" }
+    }
+
+    expect candidates("b") == [`a 120 ["still_active"]`]
+    expect candidates("c") == [`a 60 ["still_active"]`, `b 60 ["still_active"]`]
+    for case in ["d", "e"] {
+      expect candidates(case) == [`a 0 ["still_active"]`]
+      expect technician().get("/cases/{case}").json_at("candidates.0.evidence") == "[]"
+    }
+
+    expect machines().size == 5 and listed("/cases", "id").size == 4
+    expect listed("/merges", "id") == []
+
+    for case in ["b", "c", "d", "e"] { expect settle(case, "a").status() == 200 }
+    expect machines() == ["a"]
+    start(["REINSTALL_TIME=0s"])
+    var f = Agent { record: "f", hardware }
+    expect f.enroll() == "resume reinstalled" and f.machine == "a"
+  })
+}
+
+test "a virtual machine gets a case each time that it's reverted to a snapshot" {
+  with_no_reinstall_time(() => {
+    snapshot = enrolled("vm", parts("S / D / nic"))
+    for night in 0..=9 {
+      var vm = copy snapshot
+      expect vm.check_in() == if night == 0 { "keep unchanged" } else { "replace doubtful" }
+      if night > 2 { expect candidates(vm.record) == [`vm 0 ["copied"]`] }
+    }
+
+    expect machines().size == 10 and listed("/cases", "id").size == 9
+  })
+}
+
+test "shared clues get no case if the hardware differs at all, or is of one kind" {
+  scenarios.run(main, settings: token_settings() + ["REINSTALL_TIME=1h"], () => {
+    for record in ["a", "b", "c"] { _ = enrolled(record, parts("S / D / wifi")) }
+    var d = Agent { record: "d", hardware: parts(each("S / D / wifi, dock", "S / D / ")) }
+    expect d.enroll() == "keep new"
+    for i in 0..4 {
+      var pc = Agent { record: "{i}", hardware: parts(" / / hub") }
+      expect pc.enroll() == "keep new"
+    }
+
+    expect listed("/cases", "id") == ["b", "c"]
+  })
+}
+
+test "a duplicate's candidate is the record that was made first, whatever its id or the clock says" {
+  hardware = parts(each("S / D / ", "S / / nic", " / D / nic"))
+  with_server(() => {
+    var first = enrolled("z", hardware)
+    move_clock(each(0s, -1h))
+    for record in ["y", "x"] { _ = enrolled(record, hardware) }
+    _ = first.check_in()
+    expect install("w", hardware) == "keep doubtful w" and candidates("w") == ["z 0 []"]
+  })
+}
+
+test "a duplicate's candidate shows that hardware now, though it may be merged, and keeps its score" {
+  with_server(() => {
+    var a = enrolled("a", parts("S / D / wifi"))
+    _ = (enrolled("b", a.hardware), enrolled("c", parts("S / D / other")), merge("b", "c"))
+    _ = enrolled("d", parts("S / D / another"))
+    a.hardware.addresses = ["dock"]
+    _ = a.check_in()
+    expect install("e", parts("S / D / wifi")) == "keep doubtful e"
+    expect candidates("e") == [`c 15 ["other_address"]`]
+    expect technician().get("/cases/e").text_at("candidates.0.record") == "b"
   })
 }
 
