@@ -190,6 +190,17 @@ fn Ledger.objections(self, newcomer: Newcomer, record: Text, evidence: [Evidence
   found
 }
 
+fn Ledger.candidate(
+  self,
+  newcomer: Newcomer,
+  record: Text,
+  rare: [(Evidence, Set<Text>)],
+) -> Candidate {
+  evidence = rare.filter(clue => clue.1.has(record)).map(clue => clue.0)
+  objections = @objections(newcomer, record, evidence)
+  Candidate { record, score: score(evidence), evidence, objections }
+}
+
 // The record that matches best in each machine, highest score first.
 pub fn Ledger.candidates(self, newcomer: Newcomer, ruled_out: Text?) -> List<Candidate> {
   rare = @rare_clues(newcomer.hardware)
@@ -197,13 +208,7 @@ pub fn Ledger.candidates(self, newcomer: Newcomer, ruled_out: Text?) -> List<Can
   for (_, records) in rare {
     for record in records.keys().sorted() {
       if record == ruled_out or all.any(other => other.record == record) { continue }
-      evidence = rare.filter(clue => clue.1.has(record)).map(clue => clue.0)
-      all.push(Candidate {
-        record,
-        score: score(evidence),
-        evidence,
-        objections: @objections(newcomer, record, evidence),
-      })
+      all.push(@candidate(newcomer, record, rare))
     }
   }
 
@@ -211,11 +216,17 @@ pub fn Ledger.candidates(self, newcomer: Newcomer, ruled_out: Text?) -> List<Can
   all.group_by(candidate => @machine_of(candidate.record)).values().map(group => group[0])
 }
 
-pub fn verdict(candidates: [Candidate]) -> Verdict {
-  best = candidates.first() else return :new
-  lead = best.score - (candidates.get(1)?.score else 0)
-  if best.score >= 70 and lead >= 30 and best.objections.is_empty() { return :resume(best) }
-  if best.score < 40 { :new } else { :doubtful(candidates.filter(one => one.score >= 40)) }
+pub fn Ledger.verdict(self, newcomer: Newcomer, candidates: [Candidate]) -> Verdict {
+  if candidates.first() is some(best) {
+    lead = best.score - (candidates.get(1)?.score else 0)
+    if best.score >= 70 and lead >= 30 and best.objections.is_empty() { return :resume(best) }
+    if best.score >= 40 { return :doubtful(candidates.filter(one => one.score >= 40)) }
+  }
+
+  sent = newcomer.hardware
+  if Kind.all.count(kind => of_kind(sent, kind).size > 0) < 2 { return :new }
+  twin = @filed.first_where(filed => @known_hardware(filed.record) == sent) else return :new
+  :doubtful([@candidate(newcomer, twin.record, @rare_clues(sent))])
 }
 
 // ## Check-ins

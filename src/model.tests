@@ -171,7 +171,7 @@ fn World.check_own_parts_resume(self, sent: Hardware, candidates: [Candidate], v
 // Works out what should become of a new record, and returns the finding.
 fn World.place_newcomer(edit self, record: Text, newcomer: Newcomer, ruled_out: Text?) -> Text {
   candidates = @ledger.candidates(newcomer, ruled_out)
-  verdict = ledger.verdict(candidates)
+  verdict = @ledger.verdict(newcomer, candidates)
   @check_own_parts_resume(newcomer.hardware, candidates, verdict)
   match verdict {
     :new => if newcomer.copied_from is none { "new" } else { "cloned" }

@@ -113,6 +113,24 @@ pub proof fn sightings_speak_for_check_ins(before: State, now: State, newcomer: 
   }
 }
 
+// ## Duplicates
+
+// A new record with exactly a known one's hardware is either resumed or given a case.
+pub spec fn duplicates_are_noticed(before: State, after: State) -> Bool {
+  every id: Text {
+    every twin: Text {
+      if before.records.row(id) is none
+          and after.records.row(id) is some(newcomer)
+          and rulebook.has_two_kinds_of_clue(newcomer.hardware)
+          and before.records.row(twin) is some(known)
+          and known.hardware == newcomer.hardware {
+        lineage.owner(after.records, id) != id
+          or (after.cases.row(id) is some(case) and case.settled is none)
+      }
+    }
+  }
+}
+
 // ## Questions about resumes
 
 // Whether the service has resumed `newer` into the machine of `older` since that last checked in.

@@ -95,6 +95,12 @@ pub spec fn is_different(state: State, known: Hardware, reported: Hardware) -> B
       and not has_rare_in_common(state, :serial, known.serials, reported.serials))
 }
 
+pub spec fn has_two_kinds_of_clue(hardware: Hardware) -> Bool {
+  (hardware.serials.size > 0 and hardware.disks.size > 0)
+    or (hardware.serials.size > 0 and hardware.addresses.size > 0)
+    or (hardware.disks.size > 0 and hardware.addresses.size > 0)
+}
+
 // ## Scores
 
 // Whether the hardware has a clue of this kind that the record has reported, and no other machine.

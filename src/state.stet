@@ -309,6 +309,8 @@ pub State is saved_state.Stored {
       proved require if promises.is_valid(before) {
         promises.overlaps_are_questioned(before, after)
       }
+
+      proved require if promises.is_valid(before) { promises.duplicates_are_noticed(before, after) }
     }
 
     if tx.role < technician_role {
