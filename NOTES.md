@@ -2,10 +2,6 @@
 
 ## Open questions about the spec
 
-- **Should records with an open case make a clue look shared?** They do, as machines of their own.
-  So a laptop with two unsettled duplicates scores 0, and each later reinstall is `new`, with no
-  case. Settling the two doesn't stop that once there are two more. Not counting them would change
-  the answers that the owner gave for a bench. A case for any exact match of hardware would not.
 - **Should a machine keep its last known clues and hostname through a reinstall that omits them?**
   It shows only its latest record's. So after a reinstall with no serial number, a newcomer with
   another one meets no `other_serial` if it matches that record best.
@@ -24,6 +20,8 @@
    has a close rival, or meets an objection other than `other_address`. Its own parts are those that
    no other machine has reported.
 7. The service never adds to a machine on its own while one of that machine's resumes is in question.
+8. A newcomer whose hardware, of two kinds or more, is exactly that of a known record is either
+   resumed or given a case.
 
 ## Other rules that a user would notice
 
@@ -40,8 +38,8 @@
   change freely between an installation's check-ins.
 - A report without some kind of clue, or a hostname, leaves its record's last known ones in place.
 - A new mainboard looks like a clone that called first, and a restored backup like an exact clone.
-  Each gets a new record, and a case if it scores 40. A used counter on different hardware is
-  certainly a clone, so that record isn't a candidate.
+  Each gets a new record, and a case if it scores 40 or rule 8 calls for one. A used counter on
+  different hardware is certainly a clone, so that record isn't a candidate.
 - If a clone's hardware doesn't differ, whichever sends a counter first keeps the identity.
 - The agent makes the counter, and its nonce tells a retry from an exact clone.
 - A report with the same record, counter, nonce and clues is a retry, however late. It's answered

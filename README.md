@@ -83,7 +83,15 @@ It resumes a machine that scores 70, leads by 30 and meets no objection. Failing
 
 A clue was replaced if one has gone and another has come, compared with the hardware that the inventory shows. Just adding or just dropping some isn't that. So a laptop that comes back with a new disk and on another dock needs a technician.
 
+Unmerged duplicates make a machine's own clues look shared. So a newcomer that would get neither a resume nor a case still gets a case, if it reports clues of at least two kinds and a known record shows exactly the same serial numbers, disks and addresses. The one candidate is the first such record that was made. Its score, evidence and objections are worked out as usual, so it may score 0.
+
 If an older installation checks in after its machine was resumed, that opens a case too, where `different` undoes the resume. Until all such cases of a machine are settled, only a technician can add to it.
+
+### Which duplicates still get no case
+
+A duplicate gets no case if no record scores 40, as when three machines have reported its clues, and either:
+- **It reports fewer than two kinds of clue,** such as only addresses. Placeholders don't count.
+- **No record shows exactly its hardware.** One clue more, less or changed is enough, such as a dock's address or a serial number that wasn't read. What a record used to show doesn't count.
 
 ### Which different machines still look like one
 
@@ -97,7 +105,7 @@ A technician hears of it when an older one of those installations checks in agai
 
 ### Very long histories
 
-Matching reads every record that has reported a clue, until it finds three machines, and other writes wait meanwhile. A machine's 4,000th reinstall takes about 35 ms, and with the largest reports its 600th takes 0.3 s.
+Matching reads every record that has reported a clue, until it finds three machines, and other writes wait meanwhile. A machine's 4,000th reinstall takes about 35 ms, and with the largest reports its 600th takes 0.3 s. Finding a duplicate's candidate reads every record with that hardware, which takes about 20 ms for 4,000.
 
 A merge or an undo rewrites each record that it moves, and gets 413 if those come to 64 MiB. That takes some 1,300 records with the largest reports, or 2,000 that were each merged into the one before. Undo that machine's later resumes first.
 
@@ -107,6 +115,7 @@ The proofs take the store library's word for what it does with rows. They start 
 
 **Proved of every change, on any route** (`State.rules` in src/state.stet, and src/promises.stet):
 - The service only merges on its own when the newcomer and the known record have clues of two kinds in common, and neither is in the check-ins of three machines. Merged records count as one machine. Spelling clues alike and dropping placeholders are only tested.
+- A new record whose hardware, of two kinds or more, is exactly that of a known record is either merged into another machine or has an open case.
 - The table of sightings has each clue of each check-in, and no other.
 - Each check-in is filed under one record, and is never changed, moved or removed. Each record is part of exactly one machine.
 - A record never accepts a counter twice, and the service never merges a copy on its own into the machine that it was copied from.
@@ -117,7 +126,7 @@ The proofs take the store library's word for what it does with rows. They start 
 **Proved of a report that isn't a retry** (src/intake.stet, with the rules spelled out in src/rulebook.stet). Reading the report from the request, and telling a retry from a new one, are only tested.
 - It's filed once, with its counter, nonce and clues, under the record in the answer. That record then shows its time and its clues.
 - It stays with the record that it names just when its counter is fresh and its hardware isn't different. Otherwise it ends up in another machine, isn't told to `keep` its identity, and leaves the original's record as it was. A clue that three machines have reported can't make a replaced disk pass for a repair.
-- A new record is resumed, gets a case or is left alone just as "How it decides" says. The scores are the table's, no clue or close rival is missed, and a case has every machine that scores 40. Each candidate lists the objections that apply to it, and no others. Two things that go into that are only tested: turning `REINSTALL_TIME` into a time, and telling a certain clone, whose original isn't a candidate.
+- A new record is resumed, gets a case or is left alone just as "How it decides" says. The scores are the table's, no clue or close rival is missed, and a case has every machine that scores 40. If none does, it has the exact match whose first check-in has the lowest id. Each candidate lists the objections that apply to it, and no others. Two things that go into that are only tested: turning `REINSTALL_TIME` into a time, and telling a certain clone, whose original isn't a candidate.
 - So if a record has reported one of the newcomer's serial numbers and one of its disks, no other machine has, and no disk was replaced, that machine is resumed on any dock. Only a close rival, an objection other than `other_address`, or being a certain clone of that record can stop it.
 
 **Also proved:**

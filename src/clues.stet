@@ -38,6 +38,10 @@ pub fn Hardware.clues(self) -> List<Clue> {
     + @addresses.map(value => Clue { kind: :address, value })
 }
 
+pub fn Hardware.has_several_kinds(self) -> Bool {
+  [@serials.size, @disks.size, @addresses.size].count(size => size > 0) >= 2
+}
+
 pub fn RawHardware.cleaned(self) -> Hardware {
   Hardware {
     serials: clean(:serial, @serials),

@@ -140,28 +140,33 @@ fn assign_record(
       and state.records.row(report.record) == (old state.records).row(report.record)
   }
 
-  var newcomer = Newcomer { hardware: report.hardware, quiet_since: tx.now - policy.reinstall_time }
-  var id = report.record
+  var newcomer = Newcomer {
+    record: report.record,
+    hardware: report.hardware,
+    quiet_since: tx.now - policy.reinstall_time,
+  }
+
   if state.records.get(report.record) is some(named) {
     hardware = matching.compare(state, named.hardware, report.hardware)
     found = continuity(report.counter > named.counter, hardware)
     if found is :unchanged | :repaired {
-      question_resumes(edit state, id, named, tx.now)
-      state.records.put(id, updated_record(named, report, check_in, tx.now))
-      return (id, if found == :repaired { :repaired } else { :unchanged })
+      question_resumes(edit state, report.record, named, tx.now)
+      state.records.put(report.record, updated_record(named, report, check_in, tx.now))
+      return (report.record, if found == :repaired { :repaired } else { :unchanged })
     }
 
-    id = tx.new_id()
+    newcomer.record = tx.new_id()
     newcomer.copied_from = report.record
     newcomer.is_clone = found == :cloned
   }
 
+  id = newcomer.record
   state.records.insert(id, new_record(report, check_in, tx.now, newcomer.copied_from))
   proof if promises.is_valid(old state) {
     promises.sightings_speak_for_check_ins(old state, state, id)
   }
 
-  (id, place_newcomer(edit state, edit tx, id, newcomer))
+  (id, place_newcomer(edit state, edit tx, newcomer))
 }
 
 spec fn is_carried_out(
@@ -187,19 +192,19 @@ spec fn is_carried_out(
 }
 
 // Merges a new record with the machine that it matches, or opens a case if that's in doubt.
-fn place_newcomer(edit state: State, edit tx: Tx, id: Text, newcomer: Newcomer) -> Finding {
-  proved require state.records.row(id) is some(record)
+fn place_newcomer(edit state: State, edit tx: Tx, newcomer: Newcomer) -> Finding {
+  proved require state.records.row(newcomer.record) is some(record)
     and record.hardware == newcomer.hardware
     and record.copied_from == newcomer.copied_from
   claim any decision: Decision {
     rulebook.is_right(decision, old state, newcomer)
-      and is_carried_out(decision, id, old state, state, result)
+      and is_carried_out(decision, newcomer.record, old state, state, result)
   }
 
   claim if lineage.is_forest(old state.records) { lineage.is_forest(state.records) }
   claim every made: Text {
     if (old state.merges).row(made) is none and state.merges.row(made) is some(merge) {
-      merge.from == id
+      merge.from == newcomer.record
         and scoring.has_two_kinds(merge.evidence)
         and rulebook.is_sound(old state, newcomer.hardware, merge.into, merge.evidence)
         and not rulebook.is_in_question(old state, merge.into)
@@ -211,12 +216,12 @@ fn place_newcomer(edit state: State, edit tx: Tx, id: Text, newcomer: Newcomer) 
   match matching.identify(state, newcomer) {
     :new => if newcomer.copied_from is none { :new } else { :cloned }
     :doubtful(candidates) => {
-      state.cases.insert(id, Case { opened: tx.now, candidates })
+      state.cases.insert(newcomer.record, Case { opened: tx.now, candidates })
       :doubtful
     }
     :resume(chosen) => {
       known = state.latest_record(state.machine_of(chosen.record)).hardware
-      merging.resume(edit state, edit tx, id, chosen)
+      merging.resume(edit state, edit tx, newcomer.record, chosen)
       if matching.compare(state, known, newcomer.hardware) == :same {
         :reinstalled
       } else {

@@ -9,8 +9,9 @@ import ./scoring { Candidate, Decision, Evidence, Objection }
 import ./sightings { is_sighted }
 import ./state { State }
 
-// An installation that needs a new record.
+// An installation that has just been given a new record.
 pub data Newcomer {
+  record: Text,
   hardware: Hardware,
   copied_from: Text? = none,  // the record whose identity it came with
   is_clone: Bool = false,  // whether it's certain to be on other hardware than that record
@@ -32,7 +33,27 @@ pub fn identify(state: State, newcomer: Newcomer) -> Decision {
     the_winner_is_due(state, newcomer, all, one)
   }
 
-  scoring.decide(all)
+  decision = scoring.decide(all)
+
+  // A machine's duplicates make its own clues look shared, so the next one may score nothing.
+  if decision is :new and first_twin(state, newcomer) is some(twin) { return :doubtful([twin]) }
+  decision
+}
+
+// Of the known records that show exactly the newcomer's hardware, returns the one made first.
+fn first_twin(state: State, newcomer: Newcomer) -> Candidate? {
+  claim if result is some(twin) {
+    rulebook.is_first_twin(state, newcomer, twin)
+  } else {
+    not rulebook.has_twin(state, newcomer)
+  }
+
+  if not newcomer.hardware.has_several_kinds() { return none }
+  twins = state.records_showing(newcomer.hardware).filter(id => id != newcomer.record)
+  prove every id: Text { twins.has(id) == rulebook.is_twin(state, newcomer, id) }
+  record = try state.made_first(twins)
+  evidence = evidence_by_record(state, newcomer.hardware).get(record) else []
+  with_objections(state, newcomer, Candidate { record, evidence })
 }
 
 // Whether there's a fair candidate for each machine that scores at all, and only one.

@@ -252,12 +252,46 @@ pub spec fn are_the_doubts(state: State, newcomer: Newcomer, listed: [Candidate]
     }
 }
 
+// Whether another record shows exactly the newcomer's hardware, and that has clues of two kinds.
+pub spec fn is_twin(state: State, newcomer: Newcomer, record: Text) -> Bool {
+  record != newcomer.record
+    and has_two_kinds_of_clue(newcomer.hardware)
+    and state.records.row(record)?.hardware == newcomer.hardware
+}
+
+pub spec fn has_twin(state: State, newcomer: Newcomer) -> Bool {
+  any record: Text { is_twin(state, newcomer, record) }
+}
+
+// Whether the record has a check-in that none of the other's came before.
+pub spec fn is_no_newer(state: State, record: Text, other: Text) -> Bool {
+  any first: Text {
+    state.check_ins.row((record, first)) is not none and every id: Text {
+      if state.check_ins.row((other, id)) is not none { first <= id }
+    }
+  }
+}
+
+// Whether this is the twin that was made first, and all that it lists is right.
+pub spec fn is_first_twin(state: State, newcomer: Newcomer, candidate: Candidate) -> Bool {
+  is_twin(state, newcomer, candidate.record)
+    and is_exact(state, newcomer.hardware, candidate.record, candidate.evidence)
+    and has_right_objections(state, newcomer, candidate)
+    and every other: Text {
+      if is_twin(state, newcomer, other) { is_no_newer(state, candidate.record, other) }
+    }
+}
+
 pub spec fn is_right(decision: Decision, state: State, newcomer: Newcomer) -> Bool {
   match decision {
     :resume(chosen) =>
       is_fair(state, newcomer, chosen) and is_due_to_resume(state, newcomer, chosen)
-    :doubtful(listed) => listed.size > 0 and are_the_doubts(state, newcomer, listed)
-    :new => are_the_doubts(state, newcomer, [])
+    :doubtful(listed) => if are_the_doubts(state, newcomer, []) {
+      listed.size == 1 and is_first_twin(state, newcomer, listed[0])
+    } else {
+      are_the_doubts(state, newcomer, listed)
+    }
+    :new => are_the_doubts(state, newcomer, []) and not has_twin(state, newcomer)
   }
 }
 

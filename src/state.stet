@@ -31,10 +31,16 @@ pub fn Record.is_machine(self) -> Bool { @ancestors.is_empty() }
 // Returns the machine that the record with this id is part of.
 pub fn Record.machine(self, id: Text) -> Text { @ancestors.last() else id }
 
+type Fingerprint = [u8; 32]
+
+// Hardware may be too long for an index's key.
+fn fingerprint(hardware: Hardware) -> Fingerprint { sha256.sha256(json.encode(hardware)) }
+
 pub data RecordIndexes {
   is_machine: store.Index<Bool>,
   machine: store.Index<Text>,
   activity: store.Index<(Text, Text)>,  // by machine, and then by last check-in
+  hardware: store.Index<Fingerprint>,
 }
 
 pub RecordIndexes is store.Indexes<Text, Record> {
@@ -42,6 +48,7 @@ pub RecordIndexes is store.Indexes<Text, Record> {
     @is_machine.add(record.is_machine())
     @machine.add(record.machine(id))
     @activity.add((record.machine(id), record.last_check_in))
+    @hardware.add(fingerprint(record.hardware))
   }
 }
 
@@ -190,6 +197,47 @@ pub fn State.records_active_since(self, machine: Text, check_in: Text) -> List<T
   }
 
   ids
+}
+
+// Returns the records that show exactly this hardware.
+pub fn State.records_showing(self, hardware: Hardware) -> List<Text> {
+  claim every id: Text { result.has(id) == (@records.row(id)?.hardware == hardware) }
+
+  ids = @records.all_with_key(it => it.hardware, fingerprint(hardware)).keys()
+  ids.filter(id => @records.read(id, record => record.hardware == hardware) == true)
+}
+
+// Goes by the ids of check-ins, since times may tie or go back.
+pub fn State.made_first(self, records: [Text]) -> Text? {
+  claim if result is some(first) {
+    records.has(first) and every other in records { rulebook.is_no_newer(self, first, other) }
+  } else {
+    records.size == 0
+  }
+
+  starts = records.map(id => @first_check_in(id))
+  at = try starts.find_min_by(start => start[..])
+  prove every i in 0..records.size { rulebook.is_no_newer(self, records[at], records[i]) } by {
+    prove starts[at] <= starts[i]
+    prove @check_ins.row((records[at], starts[at])) is not none
+    prove every id: Text {
+      if @check_ins.row((records[i], id)) is not none { starts[i] <= id }
+    }
+  }
+
+  records[at]
+}
+
+// Returns the id of the check-in that made this record.
+fn State.first_check_in(self, record: Text) -> Text {
+  claim @check_ins.row((record, result)) is not none
+  claim every id: Text {
+    if @check_ins.row((record, id)) is not none { result <= id }
+  }
+
+  keys = @check_ins.all().under(record).limit(1).keys()
+  (_, id) = keys.first() else panic("a record is made by a check-in")
+  id
 }
 
 // Returns the merge that made this record part of another machine, with its id.

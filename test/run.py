@@ -1,6 +1,7 @@
 #!/usr/bin/env python3
 # Drives the built server over real sockets: a fleet that reports all at once, the largest reports
-# that are allowed, a machine with a long history, and a crash. Set FLEET or REINSTALLS for more.
+# that are allowed, a machine with a long history, a crash, and a pile of duplicates. Set FLEET or
+# REINSTALLS for more.
 import http.client
 import json
 import os
@@ -139,6 +140,15 @@ try:
         held = enroll(largest)
     [candidate] = call(TECHNICIAN, "GET", f"/cases/{held['record']}")["candidates"]
     assert (held["action"], candidate["machine"], candidate["objections"]) == ("keep", machine, ["in_question"])
+
+    snapshot = {kind: [value.replace("x", "z") for value in values] for kind, values in largest.items()}
+    vm = enroll(snapshot)
+    for _ in range(REINSTALLS):
+        check_in(vm, 1, snapshot)
+    with timed(f"duplicate number {REINSTALLS} of a machine with the most and the longest clues"):
+        duplicate = check_in(vm, 1, snapshot)
+    [candidate] = call(TECHNICIAN, "GET", f"/cases/{duplicate['record']}")["candidates"]
+    assert (candidate["record"], candidate["score"], candidate["objections"]) == (vm["record"], 0, ["copied"])
 
     if os.environ.get("SLOW"):
         undo_in_a_bulky_machine()
