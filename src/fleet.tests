@@ -36,11 +36,18 @@ pub fn laptop(name: Str) -> Hardware {
 }
 
 // Copying one of these is like cloning its disk.
-pub data Agent { record: Text, hardware: Hardware, machine: Text = "", counter: Int = 0 }
+pub data Agent {
+  record: Text,
+  hardware: Hardware,
+  hostname: Text? = none,
+  machine: Text = "",
+  counter: Int = 0,
+}
 
 // Sends the current report, without taking in the answer.
 pub fn Agent.send(self, nonce: Str) -> Reply {
-  body = json.object().put("record", @record).put("nonce", nonce).put("hardware", @hardware)
+  var body = json.object().put("record", @record).put("nonce", nonce).put("hardware", @hardware)
+  if @hostname is some(hostname) { body = body.put("hostname", hostname) }
   if @counter == 0 { return agent_client().post("/enrollments", body.finish()) }
   agent_client().post("/check-ins", body.put("machine", @machine).put("counter", @counter).finish())
 }
@@ -61,8 +68,8 @@ pub fn Agent.check_in(edit self) -> Text {
 
 fn new_nonce() -> Text { "{Random.below(1 << 60)}" }
 
-pub fn enrolled(record: Str, hardware: Hardware) -> Agent {
-  var agent = Agent { record, hardware }
+pub fn enrolled(record: Str, hardware: Hardware, hostname: Text? = none) -> Agent {
+  var agent = Agent { record, hardware, hostname }
   _ = agent.enroll()
   agent
 }

@@ -1,4 +1,5 @@
 // These tests run the real server on a simulated network, disk and clock.
+import json { Json }
 import tasks
 import server/access_test { Customer }
 import server/request_search
@@ -774,6 +775,81 @@ test "a duplicate's candidate shows that hardware now, though it may be merged, 
     expect install("e", parts("S / D / wifi")) == "keep doubtful e"
     expect candidates("e") == [`c 15 ["other_address"]`]
     expect technician().get("/cases/e").text_at("candidates.0.record") == "b"
+  })
+}
+
+// ## What a machine shows
+
+data Entry is Json { hostname: Text?, hardware: Hardware }
+
+// Writes a machine or a record as "hostname: serials / disks / addresses".
+fn described(entry_json: Str) -> Text {
+  Entry { hostname, hardware } = json.decode<Entry>(entry_json)
+  kinds = [hardware.serials, hardware.disks, hardware.addresses].map(values => values.join(", "))
+  "{hostname else "unnamed"}: {kinds.join(" / ")}"
+}
+
+fn shown_machine(id: Str) -> Text { described(technician().get("/machines/{id}").body) }
+
+fn shown_record(machine: Str, at: Int) -> Text {
+  described(technician().get("/machines/{machine}/records").json_at("items.{at}"))
+}
+
+test "a machine keeps the serial number and hostname that a reinstall omits, until that's undone" {
+  with_no_reinstall_time(() => {
+    var a = enrolled("a", parts("S / D / n1"), "ann")
+    var b = Agent { record: "b", hardware: parts(" / D / n1") }
+    expect b.enroll() == "resume reinstalled" and b.machine == "a"
+    b.hardware = parts(" / D / n2")
+    expect b.check_in() == "keep unchanged"
+    expect shown_machine("a") == "ann: s / d / n2" and shown_record("a", 1) == "unnamed:  / d / n2"
+
+    expect install("c", parts("S2 / D / n2")) == "keep doubtful c"
+    expect candidates("c") == [`a 70 ["other_serial"]`]
+    expect technician().get("/cases/c").text_at("candidates.0.record") == "b"
+
+    expect undo(listed("/merges", "id")[0]).status() == 200
+    expect shown_machine("a") == "ann: s / d / n1" and shown_machine("b") == "unnamed:  / d / n2"
+    a.hostname = ""
+    expect a.check_in() == "keep unchanged" and shown_machine("a") == "ann: s / d / n1"
+  })
+}
+
+test "each detail comes from the record that checked in last, of those that have it" {
+  with_server(() => {
+    var a = enrolled("a", parts("S1 / D1 / "), "ann")
+    _ = (enrolled("b", parts("S2, S3 / / n2"), "bo"), enrolled("c", parts(" / / n3")))
+    _ = (merge("b", "a"), merge("c", "b"))
+    expect shown_machine("a") == "bo: s2, s3 / d1 / n3"
+
+    // It's the record's last check-in that counts, and not when it last sent that detail.
+    (a.hostname, a.hardware) = (none, Hardware {})
+    _ = a.check_in()
+    expect described(technician().get("/machines").json_at("items.0")) == "ann: s1 / d1 / n3"
+  })
+}
+
+test "a newcomer is compared with the disks and addresses that a reinstall omitted" {
+  (omitting, newcomer, outcome) = each(
+    ("S / / n1", "S / D2 / n1", "resume repaired a"),
+    ("S / / n1", "S / D / n2", "resume reinstalled a"),
+    ("S / D2 / ", "S / D / n2", "keep doubtful c"),
+  )
+
+  with_server(() => {
+    _ = (install("a", parts("S / D / n1")), install("b", parts(omitting)))
+    expect machines() == ["a"] and install("c", parts(newcomer)) == outcome
+  })
+}
+
+test "an empty hostname is as if none was sent" {
+  with_no_reinstall_time(() => {
+    var a = enrolled("a", parts("S / D / n"), "ann")
+    a.hostname = ""
+    _ = a.check_in()
+    expect shown_record("a", 0) == "ann: s / d / n"
+    _ = enrolled("b", a.hardware, "")
+    expect shown_machine("a") == "ann: s / d / n" and shown_record("a", 1) == "unnamed: s / d / n"
   })
 }
 
