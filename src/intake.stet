@@ -63,6 +63,15 @@ fn file(edit state: State, edit tx: Tx, report: Report, policy: Policy) -> Answe
     and record.last_seen == old tx.now
     and shows_latest_clues(record.hardware, (old state.records).row(result.record), report.hardware)
 
+  // An empty hostname is as if none was sent.
+  claim state.records.row(result.record) is some(record)
+    and record.hostname
+      == if report.hostname is none or report.hostname == "" {
+        (old state.records).row(result.record)?.hostname
+      } else {
+        report.hostname
+      }
+
   // A copy ends up in another machine, is told so, and leaves the original as it was.
   claim if promises.is_valid(old state) and is_copy(old state, report) {
     lineage.owner(state.records, report.record) != result.machine

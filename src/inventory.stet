@@ -5,6 +5,7 @@ import server/http { Request, Staff }
 import server/verbs { Verbs }
 import ./clues { Hardware, Kind, Reported }
 import ./paging { Listing, PageSize, Wanted }
+import ./rulebook
 import ./state { Finding, Record, State, database }
 
 pub fn add_routes(edit router: http.Router<Text>) {
@@ -23,6 +24,9 @@ data MachineView { id: Text, hostname: Text?, hardware: Hardware, last_seen: Mom
 MachineView is Json { writes_null = true }
 
 fn machine_view(state: State, id: Text) -> MachineView {
+  claim rulebook.shows_hostname(state.records, id, result.hostname)
+  claim rulebook.shows_hardware(state.records, id, result.hardware)
+
   latest = state.latest_record(id)
   MachineView {
     id,

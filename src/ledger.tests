@@ -4,7 +4,14 @@
 import json { Json }
 import ./clues { Hardware, Kind }
 
-pub data Filed { id: Text, record: Text, counter: Int, hardware: Hardware, minute: Int }
+pub data Filed {
+  id: Text,
+  record: Text,
+  counter: Int,
+  hostname: Text?,
+  hardware: Hardware,
+  minute: Int,
+}
 
 pub data Link {
   id: Text = "",
@@ -69,8 +76,28 @@ pub fn Ledger.known_hardware(self, record: Text) -> Hardware {
   known
 }
 
+// The last hostname that this record reported, leaving out empty ones.
+pub fn Ledger.known_hostname(self, record: Text) -> Text? {
+  @filed.last_where(filed => filed.record == record and (filed.hostname else "") != "")?.hostname
+}
+
+// A machine's records, starting with the one that checked in last.
+fn Ledger.records_of(self, machine: Text) -> List<Text> {
+  newest_first = Set.of(@filed.map(filed => filed.record).reversed())
+  newest_first.keys().filter(record => @machine_of(record) == machine)
+}
+
 pub fn Ledger.shown_hardware(self, machine: Text) -> Hardware {
-  @known_hardware(@latest_report(machine).record)
+  known = @records_of(machine).map(record => @known_hardware(record))
+  Hardware {
+    serials: known.first_where(one => one.serials.size > 0)?.serials else [],
+    disks: known.first_where(one => one.disks.size > 0)?.disks else [],
+    addresses: known.first_where(one => one.addresses.size > 0)?.addresses else [],
+  }
+}
+
+pub fn Ledger.shown_hostname(self, machine: Text) -> Text? {
+  @records_of(machine).filter_map(record => @known_hostname(record)).first()
 }
 
 // Whether one clue of this kind has gone, and another has come.

@@ -233,7 +233,9 @@ fn World.next_nonce(edit self, agent: Agent) -> Text {
 
 // Sends an agent's report twice, as if the first answer were lost.
 fn World.report(edit self, at: Int) {
-  agent = @agents[at]
+  // Reports take turns at having a new hostname, an empty one or none.
+  hostnames: List<Text?> = ["pc-{@sent.size}", none, "", none, none]
+  agent = Agent { ..@agents[at], hostname: hostnames[@sent.size % 5] }
   nonce = @next_nonce(agent)
   answer = agent.send(nonce)
   expect agent.send(nonce).body == answer.body
@@ -248,6 +250,7 @@ fn World.report(edit self, at: Int) {
     id: answer.text_at("check_in"),
     record,
     counter: agent.counter,
+    hostname: agent.hostname,
     hardware: agent.hardware,
     minute: @ledger.minute,
   })
@@ -360,14 +363,26 @@ fn World.compare_cases(self, status: Str) {
   expect shown.sorted_by(case => case.id[..]) == expected.sorted_by(case => case.id[..])
 }
 
-data ShownMachine is Json { id: Text, hardware: Hardware }
+// A machine or a record.
+data Entry is Json { id: Text, hostname: Text?, hardware: Hardware }
+
+fn World.compare_machines(self) {
+  for machine in fetch<Entry>("/machines") {
+    expect machine.hostname == @ledger.shown_hostname(machine.id)
+    expect machine.hardware == @ledger.shown_hardware(machine.id)
+  }
+}
+
+fn World.compare_records(self) {
+  for record in machines().flat_map(machine => fetch<Entry>("/machines/{machine}/records")) {
+    expect record.hostname == @ledger.known_hostname(record.id)
+    expect record.hardware == @ledger.known_hardware(record.id)
+  }
+}
+
 data ShownSighting is Json { record: Text }
 
 fn World.compare_clues(self) {
-  for machine in fetch<ShownMachine>("/machines") {
-    expect machine.hardware == @ledger.shown_hardware(machine.id)
-  }
-
   for kind in Kind.all {
     for value in Set.of(@ledger.filed.flat_map(filed => ledger.of_kind(filed.hardware, kind))) {
       shown = fetch<ShownSighting>("/sightings?kind={kind}&value={value}")
@@ -381,10 +396,15 @@ pub fn follow(steps: [Step]) {
   for step in steps {
     world.take_step(step)
     world.compare_cases("open")
-    if step is :undo(_) | :settle(_, _) { world.compare_histories() }
+    if step is :undo(_) | :settle(_, _) {
+      world.compare_histories()
+      world.compare_machines()
+    }
   }
 
   world.compare_histories()
+  world.compare_machines()
+  world.compare_records()
   world.compare_cases("settled")
   world.compare_clues()
   expect fetch<ShownMerge>("/merges").size == world.ledger.links.size

@@ -5,7 +5,7 @@ import ./lineage { owner }
 import ./matching { Newcomer }
 import ./scoring { Candidate, Decision, Evidence, Objection }
 import ./sightings { is_sighted }
-import ./state { Record, Records, State }
+import ./state { Detail, Record, Records, State }
 
 pub spec fn is_same_machine(state: State, a: Text, b: Text) -> Bool {
   owner(state.records, a) == owner(state.records, b)
@@ -147,7 +147,7 @@ pub spec fn is_eligible(newcomer: Newcomer, record: Text) -> Bool {
   not (newcomer.is_clone and newcomer.copied_from == record)
 }
 
-// ## Objections
+// ## What a machine shows
 
 // Whether `latest` is a record of this machine, and no other has checked in after it.
 pub spec fn is_latest(records: Records, machine: Text?, latest: Record) -> Bool {
@@ -158,6 +158,45 @@ pub spec fn is_latest(records: Records, machine: Text?, latest: Record) -> Bool 
       }
     }
 }
+
+// An empty hostname isn't one.
+spec fn values_of(record: Record, detail: Detail) -> [Text] {
+  match detail {
+    :hostname => if record.hostname is some(name) and name != "" { [name] } else { [] }
+    :serials => record.hardware.serials
+    :disks => record.hardware.disks
+    :addresses => record.hardware.addresses
+  }
+}
+
+// Whether `shown` is from the machine's record that checked in last, of those that have this
+// detail. It's empty just if none has.
+spec fn shows(records: Records, machine: Text?, detail: Detail, shown: [Text]) -> Bool {
+  any source: Text {
+    records.row(source) is some(latest)
+      and owner(records, source) == machine
+      and values_of(latest, detail) == shown
+      and every id: Text {
+        if records.row(id) is some(other)
+            and owner(records, id) == machine
+            and values_of(other, detail).size > 0 {
+          shown.size > 0 and other.last_check_in <= latest.last_check_in
+        }
+      }
+  }
+}
+
+pub spec fn shows_hardware(records: Records, machine: Text?, shown: Hardware) -> Bool {
+  shows(records, machine, :serials, shown.serials)
+    and shows(records, machine, :disks, shown.disks)
+    and shows(records, machine, :addresses, shown.addresses)
+}
+
+pub spec fn shows_hostname(records: Records, machine: Text?, shown: Text?) -> Bool {
+  shows(records, machine, :hostname, if shown is some(name) { [name] } else { [] })
+}
+
+// ## Objections
 
 // Whether a record of the same machine as `record` has an open case about its resume.
 pub spec fn is_in_question(state: State, record: Text) -> Bool {
@@ -173,15 +212,17 @@ pub spec fn has_rare_clue(evidence: [Evidence], kind: Kind) -> Bool {
   any clue in evidence { clue.kind == kind and clue.machines < 3 }
 }
 
-// `latest` is the record that the inventory shows for the candidate's machine.
+// `latest` is the last record of the candidate's machine to check in, and `shown` is the hardware
+// that the inventory shows for it.
 pub spec fn applies(
   objection: Objection,
   state: State,
   newcomer: Newcomer,
   candidate: Candidate,
   latest: Record,
+  shown: Hardware,
 ) -> Bool {
-  (shown, sent) = (latest.hardware, newcomer.hardware)
+  sent = newcomer.hardware
   match objection {
     :other_serial => is_replaced(shown.serials, sent.serials)
       or (state.records.row(candidate.record) is some(matched)
@@ -199,12 +240,16 @@ pub spec fn applies(
 
 // Whether the candidate lists each objection that applies to it, and no other.
 pub spec fn has_right_objections(state: State, newcomer: Newcomer, candidate: Candidate) -> Bool {
+  machine = owner(state.records, candidate.record)
   any latest: Record {
-    is_latest(state.records, owner(state.records, candidate.record), latest)
-      and every objection: Objection {
-        candidate.objections.has(objection)
-          == applies(objection, state, newcomer, candidate, latest)
-      }
+    any shown: Hardware {
+      is_latest(state.records, machine, latest)
+        and shows_hardware(state.records, machine, shown)
+        and every objection: Objection {
+          candidate.objections.has(objection)
+            == applies(objection, state, newcomer, candidate, latest, shown)
+        }
+    }
   }
 }
 
@@ -306,9 +351,9 @@ pub proof fn own_parts_resume_on_any_dock(
   require is_eligible(newcomer, record), has_clear_lead(state, newcomer, record)
   require has_own_clue(state, newcomer.hardware, record, :serial)
   require has_own_clue(state, newcomer.hardware, record, :disk)
-  require every latest: Record {
-    if is_latest(state.records, owner(state.records, record), latest) {
-      not is_replaced(latest.hardware.disks, newcomer.hardware.disks)
+  require every shown: Hardware {
+    if shows_hardware(state.records, owner(state.records, record), shown) {
+      not is_replaced(shown.disks, newcomer.hardware.disks)
     }
   }
 

@@ -31,6 +31,9 @@ pub fn Record.is_machine(self) -> Bool { @ancestors.is_empty() }
 // Returns the machine that the record with this id is part of.
 pub fn Record.machine(self, id: Text) -> Text { @ancestors.last() else id }
 
+// What a report, and so a record, may be without.
+pub type Detail = hostname | serials | disks | addresses
+
 type Fingerprint = [u8; 32]
 
 // Hardware may be too long for an index's key.
