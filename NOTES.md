@@ -2,9 +2,6 @@
 
 ## Open questions about the spec
 
-- **Should a machine keep its last known clues and hostname through a reinstall that omits them?**
-  It shows only its latest record's. So after a reinstall with no serial number, a newcomer with
-  another one meets no `other_serial` if it matches that record best.
 - **Should `same` pin a resume to the machine that was named?** It only closes the case. If the
   record was merged into another resume, ruling that one `different` takes both away.
 
@@ -22,6 +19,8 @@
 7. The service never adds to a machine on its own while one of that machine's resumes is in question.
 8. A newcomer whose hardware, of two kinds or more, is exactly that of a known record is either
    resumed or given a case.
+9. A machine shows a hostname, and each kind of clue, whenever one of its records has one. It shows
+   nothing that none of them has.
 
 ## Other rules that a user would notice
 

@@ -33,7 +33,7 @@ Once it says `ready`, enroll a laptop, check in, reinstall it, and undo the merg
 
 | Route | Body |
 |-|-|
-| `POST /enrollments` | `record` (an id that the agent makes up, such as a UUID), `nonce`, `hardware`, and optionally `hostname` |
+| `POST /enrollments` | `record` (an id that the agent makes up, such as a UUID), `nonce`, `hardware`, and optionally `hostname`. An empty one is as if none was sent |
 | `POST /check-ins` | The same, with `machine` and a `counter` that's higher than the last, from 1 to 2^53 - 1. Add one each time, since clones that use a clock never repeat a counter |
 
 Make a new random `nonce` for each report, save the report, and repeat it unchanged until it's answered. Then save the answer's `record` and `machine` for the next one. After a 404 `not_enrolled`, enroll again. Ids and nonces are 1 to 64 letters, digits, `-` or `_`. `hardware` has up to 64 each of `serials`, `disks` and `addresses`, of up to 256 bytes. A body may take 64 KiB, counting JSON's escapes.
@@ -58,6 +58,8 @@ Its `finding` says what the report showed: `new`, `unchanged`, `reinstalled`, `r
 | `GET /merges`, `/merges/:id` | Every merge, newest first. `technician` is null if the service made it |
 | `POST /merges` | `{"from": MACHINE, "into": MACHINE}` |
 | `POST /merges/:id/undo` | Separates them again. Merges can be undone in any order |
+
+A record shows only what it has reported itself. For the hostname, and for each kind of clue, a machine shows what's in the record that checked in last among those of its records that have any.
 
 A list is `{"items": […], "next": …}`, and takes a `limit` of up to 200 and the last `next` as its `cursor`. An error is `{"error": CODE, "message": …}`. `GET /healthz` needs no token.
 
@@ -124,15 +126,16 @@ The proofs take the store library's word for what it does with rows. They start 
 - A case only ever changes by being settled. A merge is undone, and a case is settled, at most once.
 
 **Proved of a report that isn't a retry** (src/intake.stet, with the rules spelled out in src/rulebook.stet). Reading the report from the request, and telling a retry from a new one, are only tested.
-- It's filed once, with its counter, nonce and clues, under the record in the answer. That record then shows its time and its clues.
+- It's filed once, with its counter, nonce and clues, under the record in the answer. That record then has its time, its clues and its hostname, and keeps the earlier ones of any kind that wasn't sent.
 - It stays with the record that it names just when its counter is fresh and its hardware isn't different. Otherwise it ends up in another machine, isn't told to `keep` its identity, and leaves the original's record as it was. A clue that three machines have reported can't make a replaced disk pass for a repair.
 - A new record is resumed, gets a case or is left alone just as "How it decides" says. The scores are the table's, no clue or close rival is missed, and a case has every machine that scores 40. If none does, it has the exact match whose first check-in has the lowest id. Each candidate lists the objections that apply to it, and no others. Two things that go into that are only tested: turning `REINSTALL_TIME` into a time, and telling a certain clone, whose original isn't a candidate.
 - So if a record has reported one of the newcomer's serial numbers and one of its disks, no other machine has, and no disk was replaced, that machine is resumed on any dock. Only a close rival, an objection other than `other_address`, or being a certain clone of that record can stop it.
 
 **Also proved:**
+- For the hostname and each kind of clue, a machine shows what's in the last of its records to check in that has any, and nothing if none has. Objections go by the same hardware. Looking up the machine that a request names, and telling `reinstalled` from `repaired`, are only tested.
 - Undoing a merge straight away restores every record exactly. Undoing it later gives back just the records that are still under the merged one, with their check-ins, and later merges never take one away. That a route undoes the merge it was asked to is only tested.
 - Every route asks for a technician, except `GET /healthz` and the agents' two, which ask for a token. Which token has which role is only tested.
 
 **Checked on every change,** but not proved: only a technician merges by hand, undoes or settles; the merges on file match the records; and no report is filed twice.
 
-**Only tested:** the rest of which action and finding an agent gets; which of a machine's records is its candidate in a tie; what a ruling does; the lists and histories that technicians see; that an agent's answers don't give away clues that it hasn't guessed; and retries, races and crashes. src/ledger.tests is a plain version of the service, which works out every answer, resume and case for generated fleets. There are also imaging benches of generated PCs, and test/run.py drives the built server. slow/run.sh, which the gate doesn't run, adds an undo in a machine with 1,400 large records.
+**Only tested:** the rest of which action and finding an agent gets; which of a machine's records is its candidate in a tie; what a ruling does; the lists and histories that technicians see; that an agent's answers don't give away clues that it hasn't guessed; and retries, races and crashes. src/ledger.tests is a plain version of the service, which works out every answer, resume, case and inventory entry for generated fleets. There are also imaging benches of generated PCs, and test/run.py drives the built server. slow/run.sh, which the gate doesn't run, adds an undo in a machine with 1,400 large records.

@@ -24,6 +24,10 @@ pub data Report {
   hardware: Hardware,
 }
 
+fn Report.known_hostname(self) -> Text? {
+  if @hostname == "" { none } else { @hostname }
+}
+
 pub type Action = keep | resume | replace
 
 // The agent saves `record` and `machine`, and sends them with its next check-in.
@@ -229,7 +233,7 @@ fn place_newcomer(edit state: State, edit tx: Tx, newcomer: Newcomer) -> Finding
       :doubtful
     }
     :resume(chosen) => {
-      known = state.latest_record(state.machine_of(chosen.record)).hardware
+      known = state.shown_hardware(state.machine_of(chosen.record))
       merging.resume(edit state, edit tx, newcomer.record, chosen)
       if matching.compare(state, known, newcomer.hardware) == :same {
         :reinstalled
@@ -286,7 +290,7 @@ spec fn is_question(row: Case?, older: Text) -> Bool {
 
 fn new_record(report: Report, check_in: Str, now: Moment, copied_from: Text?) -> Record {
   Record {
-    hostname: report.hostname,
+    hostname: report.known_hostname(),
     hardware: report.hardware,
     copied_from,
     counter: report.counter,
@@ -299,7 +303,7 @@ fn new_record(report: Report, check_in: Str, now: Moment, copied_from: Text?) ->
 fn updated_record(record: Record, report: Report, check_in: Str, now: Moment) -> Record {
   Record {
     ..record,
-    hostname: report.hostname else record.hostname,
+    hostname: report.known_hostname() else record.hostname,
     hardware: record.hardware.updated_by(report.hardware),
     counter: report.counter,
     last_seen: now,

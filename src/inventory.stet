@@ -19,7 +19,6 @@ pub fn add_routes(edit router: http.Router<Text>) {
 // The id of a merged record leads to the machine that it's now part of.
 fn find_machine(state: State, id: Text) -> Text { error.found(state.records.get(id)).machine(id) }
 
-// The hostname and the hardware are those of the record that checked in last.
 data MachineView { id: Text, hostname: Text?, hardware: Hardware, last_seen: Moment, records: Int }
 MachineView is Json { writes_null = true }
 
@@ -27,12 +26,11 @@ fn machine_view(state: State, id: Text) -> MachineView {
   claim rulebook.shows_hostname(state.records, id, result.hostname)
   claim rulebook.shows_hardware(state.records, id, result.hardware)
 
-  latest = state.latest_record(id)
   MachineView {
     id,
-    hostname: latest.hostname,
-    hardware: latest.hardware,
-    last_seen: latest.last_seen,
+    hostname: state.shown_hostname(id),
+    hardware: state.shown_hardware(id),
+    last_seen: state.latest_record(id).last_seen,
     records: state.records.count_by(it => it.machine, id),
   }
 }
@@ -65,7 +63,7 @@ RecordView is Json { writes_null = true }
 fn record_view(state: State, id: Text, record: Record) -> RecordView {
   RecordView {
     id,
-    hostname: record.hostname,
+    hostname: record.known_hostname(),
     hardware: record.hardware,
     first_seen: record.first_seen,
     last_seen: record.last_seen,

@@ -833,7 +833,7 @@ test "a newcomer is compared with the disks and addresses that a reinstall omitt
   (omitting, newcomer, outcome) = each(
     ("S / / n1", "S / D2 / n1", "resume repaired a"),
     ("S / / n1", "S / D / n2", "resume reinstalled a"),
-    ("S / D2 / ", "S / D / n2", "keep doubtful c"),
+    ("S / D, D2 / ", "S / D, D3 / n2", "keep doubtful c"),
   )
 
   with_server(() => {

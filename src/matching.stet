@@ -230,16 +230,21 @@ fn with_objections(state: State, newcomer: Newcomer, candidate: Candidate) -> Ca
   claim has_right_objections(state, newcomer, result)
 
   machine = state.machine_of(candidate.record)
-  latest = state.latest_record(machine)
+  (latest, shown) = (state.latest_record(machine), state.shown_hardware(machine))
   objections = Objection.all.filter(objection => match objection {
-    :other_serial => latest.hardware.has_other_serial(newcomer.hardware)
+    :other_serial => shown.has_other_serial(newcomer.hardware)
       or state.record(candidate.record).hardware.has_other_serial(newcomer.hardware)
     :still_active => latest.last_seen > newcomer.quiet_since
     :copied => newcomer.copied_from is some(original) and state.machine_of(original) == machine
-    :other_address => latest.hardware.has_other_address(newcomer.hardware)
-      and not has_same_serial_and_disks(candidate, latest.hardware, newcomer.hardware)
+    :other_address => shown.has_other_address(newcomer.hardware)
+      and not has_same_serial_and_disks(candidate, shown, newcomer.hardware)
     :in_question => has_questioned_resume(state, candidate.record)
   })
+
+  prove every objection: Objection {
+    objections.has(objection)
+      == rulebook.applies(objection, state, newcomer, candidate, latest, shown)
+  }
 
   Candidate { ..candidate, objections }
 }

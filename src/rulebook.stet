@@ -169,18 +169,28 @@ spec fn values_of(record: Record, detail: Detail) -> [Text] {
   }
 }
 
+pub spec fn has_detail(records: Records, machine: Text?, id: Text, detail: Detail) -> Bool {
+  records.row(id) is some(record)
+    and owner(records, id) == machine
+    and values_of(record, detail).size > 0
+}
+
 // Whether `shown` is from the machine's record that checked in last, of those that have this
 // detail. It's empty just if none has.
-spec fn shows(records: Records, machine: Text?, detail: Detail, shown: [Text]) -> Bool {
+pub spec fn shows(records: Records, machine: Text?, detail: Detail, shown: [Text]) -> Bool {
+  opaque
+
+  if shown.size == 0 {
+    return every id: Text { not has_detail(records, machine, id, detail) }
+  }
+
   any source: Text {
     records.row(source) is some(latest)
       and owner(records, source) == machine
       and values_of(latest, detail) == shown
       and every id: Text {
-        if records.row(id) is some(other)
-            and owner(records, id) == machine
-            and values_of(other, detail).size > 0 {
-          shown.size > 0 and other.last_check_in <= latest.last_check_in
+        if has_detail(records, machine, id, detail) and records.row(id) is some(other) {
+          other.last_check_in <= latest.last_check_in
         }
       }
   }

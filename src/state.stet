@@ -34,6 +34,20 @@ pub fn Record.machine(self, id: Text) -> Text { @ancestors.last() else id }
 // What a report, and so a record, may be without.
 pub type Detail = hostname | serials | disks | addresses
 
+// Earlier builds saved empty hostnames.
+pub fn Record.known_hostname(self) -> Text? {
+  if @hostname == "" { none } else { @hostname }
+}
+
+fn Record.values_of(self, detail: Detail) -> List<Text> {
+  match detail {
+    :hostname => if @known_hostname() is some(name) { [name] } else { [] }
+    :serials => @hardware.serials
+    :disks => @hardware.disks
+    :addresses => @hardware.addresses
+  }
+}
+
 type Fingerprint = [u8; 32]
 
 // Hardware may be too long for an index's key.
@@ -44,14 +58,25 @@ pub data RecordIndexes {
   machine: store.Index<Text>,
   activity: store.Index<(Text, Text)>,  // by machine, and then by last check-in
   hardware: store.Index<Fingerprint>,
+
+  // These are like `activity`, but leave out the records that lack a detail.
+  with_hostname: store.Index<(Text, Text)>,
+  with_serials: store.Index<(Text, Text)>,
+  with_disks: store.Index<(Text, Text)>,
+  with_addresses: store.Index<(Text, Text)>,
 }
 
 pub RecordIndexes is store.Indexes<Text, Record> {
   fn add_keys(edit self, id: Text, record: Record) {
+    (machine, last) = (record.machine(id), record.last_check_in)
     @is_machine.add(record.is_machine())
-    @machine.add(record.machine(id))
-    @activity.add((record.machine(id), record.last_check_in))
+    @machine.add(machine)
+    @activity.add((machine, last))
     @hardware.add(fingerprint(record.hardware))
+    if record.known_hostname() is not none { @with_hostname.add((machine, last)) }
+    if record.hardware.serials.size > 0 { @with_serials.add((machine, last)) }
+    if record.hardware.disks.size > 0 { @with_disks.add((machine, last)) }
+    if record.hardware.addresses.size > 0 { @with_addresses.add((machine, last)) }
   }
 }
 
@@ -170,6 +195,46 @@ pub fn State.latest_record(self, machine: Text) -> Record {
   }
 
   latest.first() else panic("a machine has at least its own record")
+}
+
+// Returns what's in the record of this machine that checked in last, of those that have any.
+fn State.shown(self, machine: Text, detail: Detail) -> List<Text> {
+  claim rulebook.shows(@records, machine, detail, result)
+
+  having_it = match detail {
+    :hostname => @records.all_by(it => it.with_hostname)
+    :serials => @records.all_by(it => it.with_serials)
+    :disks => @records.all_by(it => it.with_disks)
+    :addresses => @records.all_by(it => it.with_addresses)
+  }
+
+  latest = having_it.under(machine).reversed().limit(1).values()
+  prove every id: Text {
+    if @records.row(id) is some(other) and rulebook.has_detail(@records, machine, id, detail) {
+      latest.size > 0 and other.last_check_in <= latest[0].last_check_in
+    }
+  } by {
+    cases detail
+  }
+
+  source = latest.first() else return []
+  source.values_of(detail)
+}
+
+pub fn State.shown_hostname(self, machine: Text) -> Text? {
+  claim rulebook.shows_hostname(@records, machine, result)
+
+  @shown(machine, :hostname).first()
+}
+
+pub fn State.shown_hardware(self, machine: Text) -> Hardware {
+  claim rulebook.shows_hardware(@records, machine, result)
+
+  Hardware {
+    serials: @shown(machine, :serials),
+    disks: @shown(machine, :disks),
+    addresses: @shown(machine, :addresses),
+  }
 }
 
 // Returns the records of this machine that have checked in after `check_in`.
