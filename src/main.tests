@@ -699,6 +699,109 @@ test "a twenty-first PC stays apart once twenty that looked alike have checked i
   })
 }
 
+// ## The order of rulings
+
+// Expects `same` to be refused for the sake of the case `first`, with nothing changed.
+fn expect_to_wait(case: Str, machine: Str, first: Str) {
+  paths = ["/cases", "/merges", "/machines"]
+  before = paths.map(path => technician().get(path).body)
+  refusal = settle(case, machine)
+  expect refusal.status() == 409 and refusal.text_at("error") == "settle_first"
+  expect refusal.text_at("message").words().has(first)
+  expect paths.map(path => technician().get(path).body) == before
+}
+
+test "a resume can't be ruled the same while the one that it's merged into is in question" {
+  with_no_reinstall_time(() => {
+    var a = enrolled("a", parts("S / D / n1"))
+    for record in ["b", "c"] {
+      expect install(record, parts("S / D / n2")) == "resume reinstalled a"
+    }
+
+    _ = a.check_in()
+    expect_to_wait("c", "a", first: "b")
+    expect listed("/cases", "id") == ["b", "c"]
+    expect settle("b", none).status() == 200 and listed("/machines/b/records", "id") == ["b", "c"]
+    expect settle("c", "a").text_at("error") == "not_a_candidate"
+    expect settle("c", "b").status() == 200
+  })
+}
+
+test "nor can a newcomer whose candidate is a resume in question" {
+  with_no_reinstall_time(() => {
+    question_a_resume()
+    expect install("c", parts("S / D / nic2")) == "keep doubtful c"
+    expect technician().get("/cases/c").text_at("candidates.0.record") == "b"
+    expect_to_wait("c", "a", first: "b")
+    expect settle("b", "a").status() == 200 and settle("c", "a").status() == 200
+    expect machines() == ["a"]
+  })
+}
+
+// Each of "y", "x", "z" and "w" resumes the one before, and then all are put in question.
+fn question_a_chain() {
+  var a = enrolled("a", parts("S / D / n"))
+  for i, record in ["y", "x", "z", "w"] {
+    _ = install(record, parts("S / D / n{i}"))
+    _ = Agent { record, machine: "a", counter: 1, hardware: parts("S / D / n{i + 1}") }.send("n")
+  }
+
+  _ = a.check_in()
+  expect listed("/merges", "into") == ["z", "x", "y", "a"] and listed("/cases", "id").size == 4
+}
+
+test "of several cases in the way, the one under the fewest merges comes first" {
+  with_server(() => {
+    question_a_chain()
+    for first in ["y", "x", "z"] {
+      expect_to_wait("w", "a", first)
+      expect settle(first, "a").status() == 200
+    }
+
+    expect settle("w", "a").status() == 200 and machines() == ["a"]
+  })
+}
+
+test "a case is in the way even if the candidate's record was merged under it by hand" {
+  with_server(() => {
+    question_a_resume()
+    _ = (enrolled("x", laptop("x")), enrolled("y", laptop("x")))
+    expect merge("x", "b").status() == 201
+    expect_to_wait("y", "a", first: "b")
+  })
+}
+
+test "other refusals come before that one, and it holds up nothing but a ruling of same" {
+  with_server(() => {
+    question_a_chain()
+    expect settle("w", "z").text_at("error") == "not_a_candidate"
+    expect settle("w", none).status() == 200
+    expect settle("w", "a").text_at("error") == "already_settled"
+    expect undo(listed("/merges", "id")[1]).status() == 200 and merge("z", "x").status() == 201
+  })
+}
+
+test "a case isn't in the way if it's on another branch, or isn't about a resume" {
+  with_server(() => {
+    question_a_resume()
+    expect install("c", parts("S / D / nic1")) == "keep doubtful c"
+    expect settle("c", "a").status() == 200
+
+    _ = (enrolled("x", laptop("x")), enrolled("y", laptop("x")), enrolled("z", laptop("x")))
+    expect settle("z", "y").status() == 200 and listed("/cases", "id") == ["b", "y"]
+  })
+}
+
+test "when two technicians rule at once, a ruling of same isn't overturned by the other" {
+  with_server(() => {
+    question_a_resume()
+    _ = install("c", parts("S / D / nic2"))
+    rulings: List<(Text, Text?)> = [("c", "a"), ("b", none)]
+    replies = simulate(only: [], () => tasks.map_index(2, i => settle(rulings[i].0, rulings[i].1)))
+    expect replies.map(reply => reply.status()) == [409, 200] and machines() == ["a", "b", "c"]
+  })
+}
+
 // ## Duplicates
 
 test "a laptop that's imaged again and again gets a case each time, and resumes once they're settled" {
