@@ -4,8 +4,10 @@ import json { Json }
 import server/http { Request, Response, Staff }
 import server/saved_state { Tx }
 import server/verbs { Verbs }
+import ./lineage
 import ./merging
 import ./paging { Listing, PageSize }
+import ./rulebook
 import ./scoring { Candidate, Evidence, Objection }
 import ./state { Case, Settlement, State, database }
 
@@ -87,6 +89,21 @@ fn settle(caller: Staff<Text>, request: Request, id: Text, ruling: Ruling) -> Re
 }
 
 fn settle_as_same(edit state: State, edit tx: Tx, id: Text, case: Case, machine: Text) {
+  // It's accepted just when no case that's open could take the chosen candidate away.
+  spec named = case.candidates.first_where(
+    candidate => lineage.owner(old state.records, candidate.record) == machine
+  )
+  claim if succeeds {
+    named is some(one) and not rulebook.may_be_ruled_out(old state, one.record)
+  }
+
+  claim if named is some(one)
+      and not rulebook.may_be_ruled_out(old state, one.record)
+      and (old state.records).row(id) is some(record)
+      and (record.is_machine() or record.machine(id) == machine) {
+    succeeds
+  }
+
   chosen = case.candidates.first_where(candidate => state.machine_of(candidate.record) == machine)
     else fail error.conflict("That machine isn't one of the candidates.", code: "not_a_candidate")
   if state.machine_of(id) != machine { _ = merging.merge(edit state, edit tx, id, chosen.record) }

@@ -130,6 +130,14 @@ pub fn Ledger.is_in_question(self, machine: Text) -> Bool {
   )
 }
 
+// Of the resumes with open cases that this record is, or is merged into, the one nearest the top.
+pub fn Ledger.case_in_the_way(self, record: Text) -> Text? {
+  link = try @links.first_where(link => link.from == record and not link.is_undone)
+  if @case_in_the_way(link.into) is some(higher) { return higher }
+  is_open = @cases.any(case => case.id == record and case.settled is none)
+  if link.resumed_at is not none and is_open { record } else { none }
+}
+
 // A record that checks in again questions each resume of its machine since it last did.
 pub fn Ledger.question_resumes(edit self, record: Text) {
   last = @filed.find_last_where(filed => filed.record == record) else return

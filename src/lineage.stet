@@ -22,7 +22,7 @@ pub spec fn owner(records: Records, id: Text) -> Text? {
 }
 
 // Whether the record `id` is `top`, or is merged into it directly or through others.
-spec fn is_under(records: Records, id: Text, top: Text) -> Bool {
+pub spec fn is_under(records: Records, id: Text, top: Text) -> Bool {
   records.row(id) is some(record) and (id == top or record.ancestors.has(top))
 }
 

@@ -977,6 +977,12 @@ test "it agrees about machines whose parts change a few at a time" {
   with_server(() => model.follow(steps))
 }
 
+test "it agrees about rulings on resumes that are merged into each other" {
+  set_time_limit(5m)
+  steps = model.tangled_steps(each(0..12), rounds: 2)
+  with_server(() => model.follow(steps))
+}
+
 // Passes through a resume, an overlap, a doubtful match, a ruling, a merge and an undo.
 fn set_up_fleet(name: Str) -> Customer {
   var first = enrolled("{name}-1", laptop(name))

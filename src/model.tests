@@ -84,6 +84,26 @@ pub fn lifelike_steps(seed: Int, count: Size) -> List<Step> {
   steps
 }
 
+// Here one laptop keeps changing docks, so its resumes are merged into each other. Then an older
+// installation may question them, and there are rulings in any order.
+pub fn tangled_steps(seed: Int, rounds: Size) -> List<Step> {
+  var rng = random.new(seed), steps = List<Step>(), newest = 0
+  for _ in 0..rounds {
+    for _ in 0..4 {
+      one = if rng.below(4) == 0 { rng.below(32) } else { newest }
+      steps += [:refit(one, :address, :in_place_of_all, :own), :check_in(one), :reinstall(one)]
+      newest += 1
+    }
+
+    steps.push(:check_in(rng.below(2)))
+    steps.push(:reinstall(newest))
+    newest += 1
+    for _ in 0..8 { steps.push(:settle(rng.below(32), rng.below(8) > 0)) }
+  }
+
+  steps
+}
+
 fn World.clues_of(edit self, part: Part) -> List<Text> {
   if part == :absent { return [] }
   if part != :own { return [part.name] }
@@ -283,11 +303,31 @@ fn World.undo(edit self, at: Int) {
   @ledger.links[at].is_undone = true
 }
 
+// Whatever the rule for refusing is, a ruling of same outlasts any on the cases that are open.
+fn World.check_ruling_stands(self, record: Text) {
+  var after = copy @ledger
+  for edit link in after.links {
+    if @ledger.cases.any(case => case.id == link.from and case.settled is none) {
+      link.is_undone = true
+    }
+  }
+
+  expect after.machine_of(record) == @machine_of(record)
+}
+
 fn World.settle_as_same(edit self, case: Case) {
   best = case.candidates[0].record
-  expect settle(case.id, @machine_of(best)).status() == 200
+  reply = settle(case.id, @machine_of(best))
+  if @ledger.case_in_the_way(best) is some(first) {
+    expect reply.status() == 409 and reply.text_at("error") == "settle_first"
+    expect reply.text_at("message").words().has(first)
+    return
+  }
+
+  expect reply.status() == 200
   if @machine_of(case.id) != @machine_of(best) { @note_merge(Link { from: case.id, into: best }) }
   @ledger.close_case(case.id, "same")
+  @check_ruling_stands(case.id)
 }
 
 fn World.settle_as_different(edit self, case: Case) {

@@ -208,13 +208,15 @@ pub spec fn shows_hostname(records: Records, machine: Text?, shown: Text?) -> Bo
 
 // ## Objections
 
-// Whether a record of the same machine as `record` has an open case about its resume.
+// Whether this record has an open case about its resume.
+pub spec fn is_questioned(state: State, id: Text) -> Bool {
+  state.cases.row(id) is some(case) and case.overlaps is not none and case.settled is none
+}
+
+// Whether a record of the same machine as `record` has such a case.
 pub spec fn is_in_question(state: State, record: Text) -> Bool {
   any id: Text {
-    is_same_machine(state, id, record)
-      and state.cases.row(id) is some(case)
-      and case.overlaps is not none
-      and case.settled is none
+    is_same_machine(state, id, record) and is_questioned(state, id)
   }
 }
 
@@ -399,4 +401,13 @@ proof fn ninety_takes_a_serial_and_a_disk(state: State, hardware: Hardware, cand
 
   prove points(state, hardware, candidate.record, :serial) > 0
   prove points(state, hardware, candidate.record, :disk) > 0
+}
+
+// ## Rulings
+
+// Whether ruling `different` on an open case could take this record out of its machine.
+pub spec fn may_be_ruled_out(state: State, record: Text) -> Bool {
+  any id: Text {
+    lineage.is_under(state.records, record, id) and is_questioned(state, id)
+  }
 }
