@@ -2,8 +2,7 @@
 
 ## Open questions about the spec
 
-- **Should `same` pin a resume to the machine that was named?** It only closes the case. If the
-  record was merged into another resume, ruling that one `different` takes both away.
+None.
 
 ## Rules that must always hold
 
@@ -53,6 +52,7 @@
   A record only ever has one case.
 - A resume that's in question follows its record through merges and undos, so `in_question` applies
   to whichever machine has that record now.
+- If several of a case's candidates are now one machine, `same` chooses the first that's listed.
 - A case keeps the objections that it was opened with. Settling others doesn't change or close it.
 - An agent can tell from its answers whether a record's id is in use, and whether the clues that it
   sent match a machine. So it can test a guess at a clue, though it's never shown one.

@@ -89,6 +89,8 @@ Unmerged duplicates make a machine's own clues look shared. So a newcomer that w
 
 If an older installation checks in after its machine was resumed, that opens a case too, where `different` undoes the resume. Until all such cases of a machine are settled, only a technician can add to it.
 
+Rulings on those come in order, since `different` takes along all that's merged into the resume. So `same` gets 409 `settle_first` while the chosen candidate's record is a resume with an open case, or is merged into one, directly or through others. Its message has that case's id, or if there are several, that of the one under the fewest merges. The other refusals come before it. It doesn't hold up `different`, `POST /merges` or an undo, and a resume that's only questioned after a ruling of `same` can still take that record away.
+
 ### Which duplicates still get no case
 
 A duplicate gets no case if no record scores 40, as when three machines have reported its clues, and either:
@@ -134,6 +136,7 @@ The proofs take the store library's word for what it does with rows. They start 
 **Also proved:**
 - For the hostname and each kind of clue, a machine shows what's in the last of its records to check in that has any, and nothing if none has. Objections go by the same hardware. Looking up the machine that a request names, and telling `reinstalled` from `repaired`, are only tested.
 - Undoing a merge straight away restores every record exactly. Undoing it later gives back just the records that are still under the merged one, with their check-ins, and later merges never take one away. That a route undoes the merge it was asked to is only tested.
+- `same` is refused while an open case about a resume could take the chosen candidate's record out of its machine. Otherwise it's accepted, if the case's own record is a machine or is already part of the one that was named. The refusal's code, which case it names and that it changes nothing are only tested.
 - Every route asks for a technician, except `GET /healthz` and the agents' two, which ask for a token. Which token has which role is only tested.
 
 **Checked on every change,** but not proved: only a technician merges by hand, undoes or settles; the merges on file match the records; and no report is filed twice.

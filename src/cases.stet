@@ -106,8 +106,22 @@ fn settle_as_same(edit state: State, edit tx: Tx, id: Text, case: Case, machine:
 
   chosen = case.candidates.first_where(candidate => state.machine_of(candidate.record) == machine)
     else fail error.conflict("That machine isn't one of the candidates.", code: "not_a_candidate")
+  if case_in_the_way(state, chosen.record) is some(first) {
+    // An agent chose that id, but it has only letters, digits, - and _.
+    fail error.conflict(error.any_text("Settle case {first} first."), code: "settle_first")
+  }
+
   if state.machine_of(id) != machine { _ = merging.merge(edit state, edit tx, id, chosen.record) }
   state.close_case(tx, id, :same)
+}
+
+// Of the questioned resumes that this record is or is merged into, returns the one nearest the top.
+// Ruling it `different` would take the record out of its machine.
+fn case_in_the_way(state: State, record: Text) -> Text? {
+  claim (result is not none) == rulebook.may_be_ruled_out(state, record)
+
+  path: List<Text> = [record] + state.record(record).ancestors
+  path.last_where(id => state.cases.read(id, case => case.questions_a_resume()) == true)
 }
 
 fn settle_as_different(edit state: State, tx: Tx, id: Text, case: Case) {

@@ -762,6 +762,15 @@ test "of several cases in the way, the one under the fewest merges comes first" 
   })
 }
 
+test "the refusal has all of the longest id" {
+  with_server(() => {
+    (a, longest) = (enrolled("a", parts("S / D / n1")), "Az_-09".pad_end(64, 'x'))
+    for record in [longest, "c"] { _ = install(record, parts("S / D / n2")) }
+    _ = Agent { ..a, counter: 1 }.send("n")
+    expect settle("c", "a").text_at("message").contains(longest)
+  })
+}
+
 test "a case is in the way even if the candidate's record was merged under it by hand" {
   with_server(() => {
     question_a_resume()

@@ -255,7 +255,7 @@ fn has_questioned_resume(state: State, record: Text) -> Bool {
   machine = state.machine_of(record)
   ids = state.records.all_with_key(it => it.machine, machine).keys()
   prove every id: Text { ids.has(id) == (lineage.owner(state.records, id) == machine) }
-  ids.any(id => state.cases.read(id, case => case.is_open() and case.overlaps is not none) == true)
+  ids.any(id => state.cases.read(id, case => case.questions_a_resume()) == true)
 }
 
 // A disk in common isn't enough if another was replaced, since it may be a bench's USB stick.

@@ -147,6 +147,8 @@ pub data Case {
 
 pub fn Case.is_open(self) -> Bool { @settled is none }
 
+pub fn Case.questions_a_resume(self) -> Bool { @is_open() and @overlaps is not none }
+
 pub data CaseIndexes { queue: store.Index<(Bool, Moment)> }
 
 CaseIndexes is store.Indexes<Text, Case> {
