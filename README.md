@@ -119,7 +119,7 @@ The proofs take the store library's word for what it does with rows. They start 
 
 **Proved of every change, on any route** (`State.rules` in src/state.stet, and src/promises.stet):
 - The service only merges on its own when the newcomer and the known record have clues of two kinds in common, and neither is in the check-ins of three machines. Merged records count as one machine. Spelling clues alike and dropping placeholders are only tested.
-- A new record whose hardware, of two kinds or more, is exactly that of a known record is either merged into another machine or has an open case.
+- When a record is made with hardware, of two kinds or more, that's exactly a known record's, it's either merged into another machine or given an open case.
 - The table of sightings has each clue of each check-in, and no other.
 - Each check-in is filed under one record, and is never changed, moved or removed. Each record is part of exactly one machine.
 - A record never accepts a counter twice, and the service never merges a copy on its own into the machine that it was copied from.
@@ -136,7 +136,7 @@ The proofs take the store library's word for what it does with rows. They start 
 **Also proved:**
 - For the hostname and each kind of clue, a machine shows what's in the last of its records to check in that has any, and nothing if none has. Objections go by the same hardware. Looking up the machine that a request names, and telling `reinstalled` from `repaired`, are only tested.
 - Undoing a merge straight away restores every record exactly. Undoing it later gives back just the records that are still under the merged one, with their check-ins, and later merges never take one away. That a route undoes the merge it was asked to is only tested.
-- `same` is refused while an open case about a resume could take the chosen candidate's record out of its machine. Otherwise it's accepted, if the case's own record is a machine or is already part of the one that was named. The refusal's code, which case it names and that it changes nothing are only tested.
+- `same` is refused while an open case about a resume could take the chosen candidate's record out of its machine. Otherwise a candidate's machine is accepted, if the case's own record is a machine or is already part of that one. Finding the open case that a request names is only tested, as are the refusal's code, the id in its message and its changing nothing.
 - Every route asks for a technician, except `GET /healthz` and the agents' two, which ask for a token. Which token has which role is only tested.
 
 **Checked on every change,** but not proved: only a technician merges by hand, undoes or settles; the merges on file match the records; and no report is filed twice.

@@ -24,6 +24,7 @@ pub data Report {
   hardware: Hardware,
 }
 
+// An empty hostname is as if none was sent.
 fn Report.known_hostname(self) -> Text? {
   if @hostname == "" { none } else { @hostname }
 }

@@ -35,7 +35,7 @@ pub type Objection =
   | other_address  // An address was replaced, so it may be the next machine on the same bench.
   | in_question    // One of its resumes has an open case, so it may really be several machines.
 
-// The record that matches best in one machine.
+// The record that matches best in one machine, or else the first with just the newcomer's hardware.
 pub data Candidate { record: Text, evidence: List<Evidence>, objections: List<Objection> = [] }
 
 // Only the best clue of each kind counts, so a dock with several addresses is still one clue.
