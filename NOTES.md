@@ -2,7 +2,9 @@
 
 ## Open questions about the spec
 
-None.
+- If an older installation questions a resume after one of its clues was marked, should that case
+  leave the clue out? It shows the evidence and score that the merge recorded, as it does for a clue
+  that three machines have reported since. Only a case that a mark opens leaves out marked clues.
 
 ## Rules that must always hold
 
@@ -11,15 +13,19 @@ None.
 2. Each check-in belongs to exactly one machine. None is lost, changed or counted twice.
 3. Undoing a merge returns every earlier check-in to its original record.
 4. A clone never hides behind the original's identity by reusing its counter.
-5. Only a technician can see the inventory, settle a case or undo a merge.
+5. Only a technician can see the inventory, settle a case, undo a merge, or make, see or lift a mark.
 6. A machine that's reinstalled with its own serial number and disks resumes on any dock, unless it
    has a close rival, or meets an objection other than `other_address`. Its own parts are those that
-   no other machine has reported.
+   no other machine has reported, and that aren't marked.
 7. The service never adds to a machine on its own while one of that machine's resumes is in question.
 8. A newcomer whose hardware, of two kinds or more, is exactly that of a known record is either
    resumed or given a case.
 9. A machine shows a hostname, and each kind of clue, whenever one of its records has one. It shows
    nothing that none of them has.
+10. While a clue is marked, it never helps a newcomer to resume a machine.
+11. Every standing resume that needs a marked clue to reach 70 has a case, open or settled.
+12. Marking and lifting never move a record or a check-in to another machine.
+13. Marking and separating each happen wholly or not at all.
 
 ## Other rules that a user would notice
 
@@ -32,8 +38,8 @@ None.
   Placeholders such as "To be filled by O.E.M." and all zeros are dropped. A hostname isn't a clue.
 - A clue counts against every machine that has ever reported it. Merged records count as one.
 - Hardware is different if a serial number was replaced, or if a disk was and no serial number or
-  disk remains but those that many machines share. Any other replaced disk is a repair. Addresses may
-  change freely between an installation's check-ins.
+  disk remains but those that are marked or that many machines share. Any other replaced disk is a
+  repair. Addresses may change freely between an installation's check-ins.
 - A report without some kind of clue, or a hostname, leaves its record's last known ones in place.
 - A new mainboard looks like a clone that called first, and a restored backup like an exact clone.
   Each gets a new record, and a case if it scores 40 or rule 8 calls for one. A used counter on
@@ -54,6 +60,8 @@ None.
   to whichever machine has that record now.
 - If several of a case's candidates are now one machine, `same` chooses the first that's listed.
 - A case keeps the objections that it was opened with. Settling others doesn't change or close it.
+- A mark is for one kind of clue, so a serial number and a disk with the same value are marked apart.
+- A case belongs to the mark that took its resume under 70, though earlier marks may have helped.
 - An agent can tell from its answers whether a record's id is in use, and whether the clues that it
   sent match a machine. So it can test a guess at a clue, though it's never shown one.
 - A technician's token also works on the agents' routes. One that's in both lists is an agent's.
