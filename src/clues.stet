@@ -51,11 +51,16 @@ pub fn RawHardware.cleaned(self) -> Hardware {
 }
 
 fn clean(kind: Kind, reported: [Reported]) -> List<Text> {
-  var values = reported.map(value => standard_spelling(kind, value))
-  values.retain(value => not is_placeholder(value))
+  var values = reported.filter_map(value => cleaned_value(kind, value))
   values.sort()
   values.dedup()
   values
+}
+
+// Returns a clue in its standard spelling, or none if it's blank or a placeholder.
+pub fn cleaned_value(kind: Kind, reported: Str) -> Text? {
+  value = standard_spelling(kind, reported)
+  if is_placeholder(value) { none } else { value }
 }
 
 // Operating systems differ in the case of a clue, and in how they punctuate a MAC address.

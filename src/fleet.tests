@@ -1,7 +1,7 @@
 // A well-behaved agent and a technician, for the scenes in main.tests.
 import json
 import server/scenarios { Reply, TestClient, as_user }
-import ./clues { Hardware }
+import ./clues { Hardware, Kind }
 
 pub const agent_token = "agent-token-for-tests"
 pub const technician_token = "technician-token-for-tests"
@@ -25,6 +25,12 @@ pub fn settle(case: Str, same_as: Str?) -> Reply {
 
   technician().post("/cases/{case}/settle", ruling)
 }
+
+pub fn mark(kind: Kind, value: Str) -> Reply {
+  technician().post("/marks", json.object().put("kind", kind.name).put("value", value).finish())
+}
+
+pub fn lift(mark_id: Str) -> Reply { technician().post("/marks/{mark_id}/lift", "") }
 
 pub fn agent_client() -> TestClient {
   as_user("fleet").with_header("authorization", "Bearer {agent_token}")

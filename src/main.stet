@@ -14,6 +14,7 @@ import ./cases
 import ./intake { Policy }
 import ./inventory
 import ./lineage
+import ./marks
 import ./merges
 import ./merging
 import ./state { database, technician_role }
@@ -35,6 +36,7 @@ fn add_routes(edit router: http.Router<Text>) {
   agents.add_routes(edit router)
   cases.add_routes(edit router)
   inventory.add_routes(edit router)
+  marks.add_routes(edit router)
   merges.add_routes(edit router)
   router.health("/healthz", () => true)
 }

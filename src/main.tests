@@ -8,8 +8,8 @@ import server/two_worlds
 import ./bench { Job }
 import ./clues { Hardware }
 import ./fleet {
-  Agent, agent_client, agent_token, enrolled, history, laptop, listed, machines, merge, settle,
-  technician, technician_token, undo,
+  Agent, agent_client, agent_token, enrolled, history, laptop, lift, listed, machines, mark, merge,
+  settle, technician, technician_token, undo,
 }
 import ./model { Step }
 
@@ -965,6 +965,73 @@ test "an empty hostname is as if none was sent" {
   })
 }
 
+// ## Marks
+
+test "a mark is spelled like a reported clue, is made once, and outlasts a restart" {
+  with_no_reinstall_time(() => {
+    made = mark(:disk, " STICK ")
+    expect made.status() == 201 and made.text_at("kind") == "disk"
+    expect made.text_at("value") == "stick" and made.text_at("technician") == "tess"
+    expect made.json_at("lifted") == "null"
+    expect technician().get("/marks/{made.text_at("id")}").body == made.body
+
+    again = mark(:disk, "stick")
+    expect again.status() == 409 and again.text_at("error") == "already_marked"
+    expect mark(:serial, "stick").status() == 201
+    expect mark(:address, "AA-BB-CC-00-00-01").text_at("value") == "aa:bb:cc:00:00:01"
+    for bad in ["To be filled by O.E.M.", ""] { expect mark(:serial, bad).status() == 400 }
+
+    kill()
+    start([])
+    expect listed("/marks", "kind") == ["address", "serial", "disk"]
+    expect mark(:disk, "stick").text_at("error") == "already_marked"
+  })
+}
+
+test "a mark has a reported clue's limits, and an unknown one gets 404" {
+  with_server(() => {
+    for bad in ["x".repeat(257), " ", "00-00-00-00-00-00"] {
+      expect mark(:address, bad).status() == 400
+    }
+
+    expect technician().post("/marks", `{"kind":"hostname","value":"ann"}`).status() == 400
+    expect listed("/marks", "id") == [] and mark(:disk, "x".repeat(256)).status() == 201
+    expect technician().get("/marks/x").status() == 404 and lift("x").status() == 404
+  })
+}
+
+test "an agent can't make, see or lift a mark" {
+  with_server(() => {
+    path = "/marks/{mark(:disk, "stick").text_at("id")}"
+    expect agent_client().post("/marks", `{"kind":"disk","value":"d"}`).status() == 403
+    expect agent_client().get("/marks").status() == 403 and agent_client().get(path).status() == 403
+    expect agent_client().post("{path}/lift", "").status() == 403
+  })
+}
+
+test "a mark is lifted once, and marking its clue again makes a new one" {
+  with_server(() => {
+    var ids = List<Text>()
+    for _ in 0..4 {
+      id = mark(:disk, "stick").text_at("id")
+      expect ids.all(earlier => lift(earlier).text_at("error") == "already_lifted")
+      lifted = lift(id)
+      expect lifted.status() == 200 and lifted.text_at("lifted.technician") == "tess"
+      expect lift(id).status() == 409
+      ids.push(id)
+    }
+
+    expect listed("/marks", "id") == ids.reversed()
+  })
+}
+
+test "when two technicians mark a clue at once, only one succeeds" {
+  with_server(() => {
+    replies = simulate(only: [], () => tasks.map_index(2, _ => mark(:disk, "stick")))
+    expect replies.map(reply => reply.status()).sorted() == [201, 409]
+  })
+}
+
 // ## The whole service
 
 type Steps = List<Step> where it.size <= 24
@@ -992,7 +1059,7 @@ test "it agrees about rulings on resumes that are merged into each other" {
   with_server(() => model.follow(steps))
 }
 
-// Passes through a resume, an overlap, a doubtful match, a ruling, a merge and an undo.
+// Passes through a resume, an overlap, a doubtful match, a ruling, a merge, an undo and a mark.
 fn set_up_fleet(name: Str) -> Customer {
   var first = enrolled("{name}-1", laptop(name))
   wait(10m)
@@ -1002,10 +1069,12 @@ fn set_up_fleet(name: Str) -> Customer {
   _ = undo(merge("{name}-3", "{name}-1").text_at("id"))
   _ = merge("{name}-3", "{name}-1")
   _ = technician().get("/sightings?kind=serial&value=serial-{name}")
+  _ = lift(mark(:serial, "serial-{name}").text_at("id"))
+  _ = mark(:disk, "disk-{name}")
   Customer {
     people: [agent_client()],
     staff: [technician()],
-    staff_only: ["/machines/*", "/sightings", "/merges/*", "/cases/*"],
+    staff_only: ["/machines/*", "/sightings", "/merges/*", "/cases/*", "/marks/*"],
   }
 }
 

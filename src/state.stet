@@ -3,7 +3,7 @@ import json { Json }
 import sha256
 import server/saved_state { Tx }
 import server/store
-import ./clues { Hardware }
+import ./clues { Hardware, Kind }
 import ./lineage
 import ./promises
 import ./rulebook
@@ -155,10 +155,25 @@ CaseIndexes is store.Indexes<Text, Case> {
   fn add_keys(edit self, _record: Text, case: Case) { @queue.add((case.is_open(), case.opened)) }
 }
 
+// A technician's word that a clue is shared, however few machines seem to have reported it.
+pub data Mark { kind: Kind, value: Text, at: Moment, technician: Text, lifted: Signature? = none }
+
+// A clue has at most one mark that hasn't been lifted.
+pub data MarkIndexes { standing: store.Index<(Text, Text)> }
+
+MarkIndexes is store.Indexes<Text, Mark> {
+  fn add_keys(edit self, _id: Text, mark: Mark) {
+    if mark.lifted is none { @standing.add_unique((mark.kind.name, mark.value)) }
+  }
+}
+
+pub type Marks = store.Table<Text, Mark, store.InMemory, MarkIndexes>
+
 pub type State {
   pub records: Records = store.Table(),
   pub merges: store.Table<Text, Merge, store.InMemory, MergeIndexes> = store.Table(),
   pub cases: store.Table<Text, Case, store.InMemory, CaseIndexes> = store.Table(),  // by record
+  pub marks: Marks = store.Table(),
 
   // By record, and then by an id that sorts in the order of arrival.
   pub check_ins: store.Table<(Text, Text), CheckIn, store.OnDisk, CheckInIndexes> = store.Table(),
@@ -325,6 +340,10 @@ pub fn State.standing_merge(self, record: Text) -> (Text, Merge)? {
   @merges.find(it => it.standing, record)
 }
 
+pub fn State.is_marked(self, kind: Kind, value: Text) -> Bool {
+  @marks.find(it => it.standing, (kind.name, value)) is not none
+}
+
 fn State.link_matches_merge(self, id: Text) -> Bool {
   record = @records.get(id) else return false
   standing = @merges.all_with_key(it => it.standing, id).values()
@@ -343,7 +362,7 @@ pub proof fn new_state_is_a_forest() { claim lineage.is_forest(State {}.records)
 
 pub State is saved_state.Stored {
   fn rules(before: State, after: State, edit tx: Tx) {
-    State { records, merges, cases, check_ins, sightings: _ } = after
+    State { records, merges, cases, marks, check_ins, sightings: _ } = after
 
     records_stay = records.all_changes(before.records, (_, _, record) => record is not none)
     kept_records_stay = tx.keeps_rule("a record is never removed", records_stay)
@@ -421,6 +440,20 @@ pub State is saved_state.Stored {
     kept_cases = tx.keeps_rule("a case only changes by being settled", cases_are_fixed)
     proved require kept_cases
 
+    marks_stay = marks.all_changes(before.marks, (_, old_mark, new_mark) => {
+      was = old_mark else return true
+      was.lifted is none and new_mark is some(now) and Mark { ..now, lifted: none } == was
+    })
+
+    kept_marks = tx.keeps_rule("a mark can only be lifted, and only once", marks_stay)
+    proved require kept_marks
+
+    // A check-in never leaves its record, so that stays in its machine too.
+    has_same_marks = marks.all_changes(before.marks, (_, _, _) => false)
+    nothing_moves = has_same_marks or records.all_changes(before.records, (_, _, _) => false)
+    kept_in_place = tx.keeps_rule("marking and lifting change no record", nothing_moves)
+    proved require kept_in_place
+
     if not tx.skips_proof {
       proved require if promises.is_valid(before) { promises.is_valid(after) }
       proved require if promises.is_valid(before) { promises.resumes_are_safe(before, after) }
@@ -436,6 +469,7 @@ pub State is saved_state.Stored {
         and merges.all_new_values(before.merges, merge => merge.technician, name => name is none)
         and cases.all_new_values(before.cases, case => case.settled, settled => settled is none)
       tx.guard_rule("only a technician merges by hand, undoes or settles", is_automatic)
+      tx.guard_rule("only a technician marks or lifts", has_same_marks)
     }
   }
 }

@@ -33,6 +33,12 @@ fn sample_case(is_settled: Bool) -> Case {
   }
 }
 
+fn sample_mark(is_lifted: Bool) -> Mark {
+  signature = Signature { at: Moment.epoch(), technician: "tess" }
+  lifted = if is_lifted { some(signature) } else { none }
+  Mark { kind: :disk, value: "d", at: Moment.epoch(), technician: "tess", lifted }
+}
+
 // Returns the name of the rule that this edit breaks, if any.
 fn broken_by(make_edit: fn(edit State), role: Int = 0) -> Text? {
   var before = State {}
@@ -44,6 +50,8 @@ fn broken_by(make_edit: fn(edit State), role: Int = 0) -> Text? {
   before.merges.insert("undone", sample_merge(is_undone: true))
   before.cases.insert("open", sample_case(is_settled: false))
   before.cases.insert("settled", sample_case(is_settled: true))
+  before.marks.insert("standing", sample_mark(is_lifted: false))
+  before.marks.insert("lifted", sample_mark(is_lifted: true))
   var after = copy before, tx = saved_state.fake_tx("someone", Moment.epoch(), role)
   make_edit(edit after)
   saved_state.run_rules(before, after, edit tx)
@@ -141,4 +149,34 @@ test "only a technician merges by hand, undoes or settles" {
 
   rule = "only a technician merges by hand, undoes or settles"
   expect if role == technician_role { broken is none } else { broken == rule }
+}
+
+test "a mark can only be lifted, and only once" {
+  rule = "a mark can only be lifted, and only once"
+  reworded = Mark { ..sample_mark(false), value: "e" }
+  relifted = Mark { ..sample_mark(true), lifted: Signature { at: Moment.epoch(), technician: "x" } }
+  expect broken_by(state => state.marks.remove("standing"), technician_role) == rule
+  expect broken_by(state => state.marks.put("standing", reworded), technician_role) == rule
+  expect broken_by(state => state.marks.put("lifted", relifted), technician_role) == rule
+}
+
+test "marking and lifting change no record" {
+  id = each("another", "standing")
+  broken = broken_by(state => {
+    state.marks.put(id, sample_mark(is_lifted: true))
+    state.merges.put("standing", sample_merge(is_undone: true))
+    state.records.put("b", sample_record(1))
+  }, technician_role)
+
+  expect broken == "marking and lifting change no record"
+}
+
+test "only a technician marks or lifts" {
+  (id, mark) = each(
+    ("another", Mark { ..sample_mark(is_lifted: false), value: "e" }),
+    ("standing", sample_mark(is_lifted: true)),
+  )
+
+  expect broken_by(state => state.marks.put(id, mark)) == "only a technician marks or lifts"
+  expect broken_by(state => state.marks.put(id, mark), technician_role) is none
 }

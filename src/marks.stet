@@ -1,0 +1,85 @@
+// The routes by which technicians mark a clue as shared.
+import error
+import json { Json }
+import server/http { Created, Reply, Request, Response, Staff }
+import server/saved_state { Tx }
+import server/verbs { Verbs }
+import ./clues { Kind, Reported }
+import ./paging { Listing, Wanted }
+import ./state { Mark, Signature, State, database }
+
+pub fn add_routes(edit router: http.Router<Text>) {
+  router.read("GET /marks", list)
+  router.read("GET /marks/:id", show)
+  router.write("POST /marks", add)
+  router.write("POST /marks/:id/lift", lift)
+}
+
+data MarkView {
+  id: Text,
+  kind: Kind,
+  value: Text,
+  at: Moment,
+  technician: Text,
+  lifted: Signature?,
+}
+
+MarkView is Json { writes_null = true }
+
+fn view(id: Text, mark: Mark) -> MarkView {
+  MarkView {
+    id,
+    kind: mark.kind,
+    value: mark.value,
+    at: mark.at,
+    technician: mark.technician,
+    lifted: mark.lifted,
+  }
+}
+
+fn find(state: State, id: Text) -> MarkView { view(id, error.found(state.marks.get(id))) }
+
+fn list(_: Staff<Text>, request: Request, wanted: Wanted) -> Listing<MarkView> {
+  database.read(request, state => {
+    newest_first = state.marks.all().reversed()
+    paging.listing(newest_first.page(wanted.cursor, wanted.limit, (id, mark) => view(id, mark)))
+  })
+}
+
+fn show(_: Staff<Text>, request: Request, id: Text) -> MarkView {
+  database.read(request, state => find(state, id))
+}
+
+data NewMark is Json { kind: Kind, value: Reported }
+
+fn add(caller: Staff<Text>, request: Request, new: NewMark) -> Response {
+  cleaned = clues.cleaned_value(new.kind, new.value)
+  value = error.check_field("value", cleaned, "must not be blank or a placeholder")
+  database.write(request, caller, (state, tx) => {
+    id = mark_clue(edit state, edit tx, new.kind, value)
+    Created(find(state, id)).respond()
+  })
+}
+
+// Returns the new mark's id.
+fn mark_clue(edit state: State, edit tx: Tx, kind: Kind, value: Text) -> Text {
+  if state.is_marked(kind, value) {
+    fail error.conflict("That clue is already marked.", code: "already_marked")
+  }
+
+  id = tx.new_id()
+  state.marks.insert(id, Mark { kind, value, at: tx.now, technician: tx.user_id })
+  id
+}
+
+fn lift(caller: Staff<Text>, request: Request, id: Text) -> Response {
+  database.write(request, caller, (state, tx) => {
+    mark = error.found(state.marks.get(id))
+    if mark.lifted is not none {
+      fail error.conflict("That mark has already been lifted.", code: "already_lifted")
+    }
+
+    state.marks.put(id, Mark { ..mark, lifted: Signature { at: tx.now, technician: tx.user_id } })
+    http.json_of(200, find(state, id))
+  })
+}
