@@ -32,10 +32,13 @@ pub data Case is Json {
   settled: Ruling? = none,
 }
 
+pub data Mark { id: Text, kind: Kind, value: Text, is_lifted: Bool = false }
+
 pub data Ledger {
   filed: List<Filed> = [],
   links: List<Link> = [],
   cases: List<Case> = [],
+  marks: List<Mark> = [],
   minute: Int = 0,
 }
 
@@ -111,13 +114,14 @@ pub fn Ledger.reporters(self, kind: Kind, value: Text) -> Set<Text> {
   Set.of(@filed.filter(filed => of_kind(filed.hardware, kind).has(value)).map(one => one.record))
 }
 
-// Whether these are the serial numbers and disks of the machine's latest report, and no other
-// machine has reported any of them.
+// Whether these are the serial numbers and disks of the machine's latest report, and none is marked
+// or was reported by another machine.
 pub fn Ledger.has_own_parts(self, machine: Text, sent: Hardware) -> Bool {
   [Kind.serial, :disk].all(kind => {
     values = of_kind(sent, kind)
     values.size > 0
       and values == of_kind(@latest_report(machine).hardware, kind)
+      and not values.any(value => @is_marked(kind, value))
       and values.all(value => @reporters(kind, value).all(record => @machine_of(record) == machine))
   })
 }
@@ -162,6 +166,12 @@ pub fn Ledger.close_case(edit self, record: Text, outcome: Text) {
   }
 }
 
+// ## Marks
+
+pub fn Ledger.is_marked(self, kind: Kind, value: Text) -> Bool {
+  @marks.any(mark => mark.kind == kind and mark.value == value and not mark.is_lifted)
+}
+
 // ## Newcomers
 
 pub data Newcomer { hardware: Hardware, copied_from: Text? }
@@ -192,11 +202,12 @@ fn best_points(evidence: [Evidence], kind: Kind) -> Int {
 
 fn score(evidence: [Evidence]) -> Int { Kind.all.sum(kind => best_points(evidence, kind)) }
 
-// Each clue that was sent and isn't shared, with the records that have reported it.
+// Each clue that was sent and isn't shared or marked, with the records that have reported it.
 fn Ledger.rare_clues(self, sent: Hardware) -> List<(Evidence, Set<Text>)> {
   var rare = List<(Evidence, Set<Text>)>()
   for kind in Kind.all {
     for value in of_kind(sent, kind) {
+      if @is_marked(kind, value) { continue }
       records = @reporters(kind, value)
       machines = Set.of(records.keys().map(record => @machine_of(record))).size
       if machines < 3 { rare.push((Evidence { kind, value, machines }, records)) }

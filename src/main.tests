@@ -1032,6 +1032,55 @@ test "when two technicians mark a clue at once, only one succeeds" {
   })
 }
 
+// A PC on a bench with one USB stick and one dock.
+fn bench_pc(number: Int) -> Hardware { parts(" / D{number}, stick / dock") }
+
+test "a marked stick keeps a bench's PCs apart, and is still shown and found" {
+  with_no_reinstall_time(() => {
+    _ = mark(:disk, "stick")
+    for i in 1..=5 { expect install("p{i}", bench_pc(i)) == "keep new p{i}" }
+    expect machines().size == 5 and listed("/cases", "id") == []
+    expect listed("/sightings?kind=disk&value=stick", "record") == ["p1", "p2", "p3", "p4", "p5"]
+    expect shown_machine("p2") == "unnamed:  / d2, stick / dock"
+    expect install("q", bench_pc(2)) == "keep doubtful q" and candidates("q") == ["p2 40 []"]
+  })
+}
+
+test "a marked clue doesn't make a clone pass for a repair, until it's lifted" {
+  with_no_reinstall_time(() => {
+    a = enrolled("a", parts(" / D1, stick / n1"))
+    id = mark(:disk, "stick").text_at("id")
+    var clone = Agent { ..a, hardware: parts(" / D2, stick / n2") }
+    expect clone.check_in() == "replace cloned"
+
+    expect lift(id).status() == 200
+    var repaired = Agent { ..a, hardware: parts(" / D3, stick / n1") }
+    expect repaired.check_in() == "keep repaired"
+  })
+}
+
+test "a template's marked clues keep its machines apart, and still count in an exact match" {
+  with_no_reinstall_time(() => {
+    _ = (mark(:serial, "T"), mark(:disk, "Q"))
+    for i in 1..=3 {
+      expect install("v{i}", parts("T / Q / n{i}")) == "keep new v{i}"
+    }
+
+    expect install("w", parts("T / Q / n2")) == "keep doubtful w"
+    expect candidates("w") == ["v2 30 []"]
+  })
+}
+
+test "a marked clue still counts in telling whether one was replaced, and only for its own kind" {
+  with_no_reinstall_time(() => {
+    _ = (install("a", parts("S / D / dock")), mark(:address, "dock"), mark(:serial, "D"))
+    expect install("b", parts("S / D2 / other")) == "keep doubtful b"
+    expect candidates("b") == [`a 50 ["other_address"]`]
+    expect install("c", parts(" / D / dock")) == "keep doubtful c"
+      and candidates("c") == ["a 40 []"]
+  })
+}
+
 // ## The whole service
 
 type Steps = List<Step> where it.size <= 24
@@ -1057,6 +1106,13 @@ test "it agrees about rulings on resumes that are merged into each other" {
   set_time_limit(5m)
   steps = model.tangled_steps(each(0..12), rounds: 2)
   with_server(() => model.follow(steps))
+}
+
+test "it agrees while clues are marked and lifted" {
+  set_time_limit(5m)
+  seed = each(0..8)
+  others = each(model.lifelike_steps(seed, 80), model.tangled_steps(seed, rounds: 2))
+  with_server(() => model.follow(model.with_marks(seed, others)))
 }
 
 // Passes through a resume, an overlap, a doubtful match, a ruling, a merge, an undo and a mark.

@@ -182,7 +182,7 @@ spec fn is_credited(found: Map<Text, List<Evidence>>, record: Text, clue: Clue) 
 
 data Holders { records: List<Text> = [], machines: List<Text> = [] }
 
-// Returns all who have ever reported this clue, or none if many machines have.
+// Returns all who have ever reported this clue, or none if many machines have or it's marked.
 fn holders_unless_shared(state: State, clue: Clue) -> Holders? {
   claim (result is none) == is_shared(state, clue.kind, clue.value)
   claim if result is some(found) {
@@ -194,6 +194,8 @@ fn holders_unless_shared(state: State, clue: Clue) -> Holders? {
   claim if result is some(found) and found.records.size > 0 {
     found.machines.size == if is_contested(state, clue.kind, clue.value) { 2 } else { 1 }
   }
+
+  if state.is_marked(clue.kind, clue.value) { return none }
 
   var holders = Holders {}
   for row in state.sightings.all().under((clue.kind.name, clue.value)) {

@@ -4,14 +4,14 @@ import json { Json }
 import random
 import server/scenarios { Reply, kill, start, wait }
 import ./clues { Hardware, Kind }
-import ./fleet { Agent, history, machines, merge, settle, technician, undo }
-import ./ledger { Candidate, Case, Evidence, Filed, Ledger, Link, Newcomer, Verdict }
+import ./fleet { Agent, history, lift, machines, mark, merge, settle, technician, undo }
+import ./ledger { Candidate, Case, Evidence, Filed, Ledger, Link, Mark, Newcomer, Verdict }
 
 // There are so few clues that they're often shared, but no two `own` parts are alike.
 pub type Part = absent | u | v | w | x | y | z | own
 pub data Parts { serial: Part, disk: Part, address: Part }
 
-// Chooses one of the agents, merges or cases, wrapping around.
+// Chooses one of the agents, merges, cases or marks, wrapping around.
 pub type Pick = Int where 0 <= it < 32
 
 pub type Step =
@@ -29,6 +29,8 @@ pub type Step =
   | enroll_copy(Pick)
   | move_counter(Pick, Shift)
   | pause
+  | mark(Pick, Kind)  // It's one of that agent's clues.
+  | lift(Pick)
 
 pub type Fitting = beside | in_place_of_one | in_place_of_all
 pub type Shift = Int where -2 <= it <= 2
@@ -104,6 +106,21 @@ pub fn tangled_steps(seed: Int, rounds: Size) -> List<Step> {
   steps
 }
 
+// Puts a technician's work on marks between other steps.
+pub fn with_marks(seed: Int, others: [Step]) -> List<Step> {
+  var rng = random.new(seed), steps = List<Step>()
+  for step in others {
+    steps.push(step)
+    match rng.below(20) {
+      0 | 1 => steps.push(:mark(rng.below(32), Kind.all[rng.below(3)]))
+      2 | 3 => steps.push(:lift(rng.below(32)))
+      else => {}
+    }
+  }
+
+  steps
+}
+
 fn World.clues_of(edit self, part: Part) -> List<Text> {
   if part == :absent { return [] }
   if part != :own { return [part.name] }
@@ -167,11 +184,12 @@ fn World.note_merge(edit self, link: Link) {
   @ledger.links.push(Link { ..link, id: latest.id })
 }
 
-// Whatever the weights are, a resume takes two kinds of clue that aren't shared, and doesn't add to
-// a machine that's in question or that the newcomer is a copy of.
+// Whatever the weights are, a resume takes two kinds of clue that aren't shared or marked, and
+// doesn't add to a machine that's in question or that the newcomer is a copy of.
 fn World.check_resume_is_safe(self, newcomer: Newcomer, chosen: Candidate) {
   machine = @machine_of(chosen.record)
   expect Set.of(chosen.evidence.filter(clue => clue.machines < 3).map(clue => clue.kind)).size >= 2
+  expect not chosen.evidence.any(clue => @ledger.is_marked(clue.kind, clue.value))
   expect not @ledger.is_in_question(machine)
   expect newcomer.copied_from.map(original => @machine_of(original)) != machine
 }
@@ -339,6 +357,20 @@ fn World.settle_as_different(edit self, case: Case) {
   @ledger.close_case(case.id, "different")
 }
 
+fn World.mark(edit self, kind: Kind, value: Text) {
+  reply = mark(kind, value)
+  expect reply.status() == if @ledger.is_marked(kind, value) { 409 } else { 201 }
+  if reply.status() == 201 {
+    @ledger.marks.push(Mark { id: reply.text_at("id"), kind, value })
+  }
+}
+
+fn World.lift(edit self, at: Int) {
+  edit chosen = @ledger.marks[at]
+  expect lift(chosen.id).status() == if chosen.is_lifted { 409 } else { 200 }
+  chosen.is_lifted = true
+}
+
 fn World.take_step(edit self, step: Step) {
   if @agents.is_empty() {
     @install(@hardware(Parts { serial: :x, disk: :x, address: :x }))
@@ -385,6 +417,11 @@ fn World.take_step(edit self, step: Step) {
     }
     // Every wait is an even number of minutes, so none ends just at REINSTALL_TIME.
     :pause => @wait(6)
+    :mark(pick, kind) => {
+      values = ledger.of_kind(@agents[pick % count].hardware, kind)
+      if not values.is_empty() { @mark(kind, values[pick % values.size]) }
+    }
+    :lift(pick) => if not @ledger.marks.is_empty() { @lift(pick % @ledger.marks.size) }
   }
 }
 
@@ -436,7 +473,7 @@ pub fn follow(steps: [Step]) {
   for step in steps {
     world.take_step(step)
     world.compare_cases("open")
-    if step is :undo(_) | :settle(_, _) {
+    if step is :undo(_) | :settle(_, _) | :mark(_, _) | :lift(_) {
       world.compare_histories()
       world.compare_machines()
     }

@@ -62,8 +62,8 @@ pub spec fn is_widely_reported(state: State, kind: Kind, value: Text) -> Bool {
   }
 }
 
-// Whether `merge` is of a new record, on the strength of two kinds of clue that aren't shared, and
-// into a machine that isn't in question, and that the record wasn't copied from.
+// Whether `merge` is of a new record, on the strength of two kinds of clue that aren't shared or
+// marked, and into a machine that isn't in question, and that the record wasn't copied from.
 pub spec fn is_safe_resume(before: State, after: State, merge: Merge) -> Bool {
   before.records.row(merge.from) is none
     and after.records.row(merge.from) is some(newcomer)
@@ -72,6 +72,7 @@ pub spec fn is_safe_resume(before: State, after: State, merge: Merge) -> Bool {
       has_clue(newcomer.hardware, clue.kind, clue.value)
         and has_reported(before, merge.into, clue.kind, clue.value)
         and not is_widely_reported(before, clue.kind, clue.value)
+        and not rulebook.is_marked(before.marks, clue.kind, clue.value)
     })
     and not rulebook.is_in_question(before, merge.into)
     and not (newcomer.copied_from is some(original)

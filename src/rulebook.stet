@@ -5,7 +5,7 @@ import ./lineage { owner }
 import ./matching { Newcomer }
 import ./scoring { Candidate, Decision, Evidence, Objection }
 import ./sightings { is_sighted }
-import ./state { Detail, Record, Records, State }
+import ./state { Detail, Marks, Record, Records, State }
 
 pub spec fn is_same_machine(state: State, a: Text, b: Text) -> Bool {
   owner(state.records, a) == owner(state.records, b)
@@ -24,9 +24,19 @@ pub spec fn is_contested(state: State, kind: Kind, value: Text) -> Bool {
   }
 }
 
-// Whether three different machines have reported this clue.
+// Whether this clue has a mark that hasn't been lifted.
+pub spec fn is_marked(marks: Marks, kind: Kind, value: Text) -> Bool {
+  any id: Text {
+    marks.row(id) is some(mark)
+      and mark.kind == kind
+      and mark.value == value
+      and mark.lifted is none
+  }
+}
+
+// Whether this clue is marked, or three different machines have reported it.
 pub spec fn is_shared(state: State, kind: Kind, value: Text) -> Bool {
-  any a: Text {
+  is_marked(state.marks, kind, value) or any a: Text {
     any b: Text {
       any c: Text {
         is_sighted(state, a, kind, value)

@@ -161,7 +161,7 @@ pub data Mark { kind: Kind, value: Text, at: Moment, technician: Text, lifted: S
 // A clue has at most one mark that hasn't been lifted.
 pub data MarkIndexes { standing: store.Index<(Text, Text)> }
 
-MarkIndexes is store.Indexes<Text, Mark> {
+pub MarkIndexes is store.Indexes<Text, Mark> {
   fn add_keys(edit self, _id: Text, mark: Mark) {
     if mark.lifted is none { @standing.add_unique((mark.kind.name, mark.value)) }
   }
@@ -341,6 +341,8 @@ pub fn State.standing_merge(self, record: Text) -> (Text, Merge)? {
 }
 
 pub fn State.is_marked(self, kind: Kind, value: Text) -> Bool {
+  claim result == rulebook.is_marked(@marks, kind, value)
+
   @marks.find(it => it.standing, (kind.name, value)) is not none
 }
 
