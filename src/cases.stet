@@ -42,6 +42,7 @@ data CaseView {
   opened: Moment,
   candidates: List<CandidateView>,
   overlaps: Text?,
+  mark: Text?,
   settled: Settlement?,
 }
 
@@ -49,7 +50,14 @@ CaseView is Json { writes_null = true }
 
 fn view(state: State, id: Text, case: Case) -> CaseView {
   candidates = case.candidates.map(candidate => candidate_view(state, candidate))
-  CaseView { id, opened: case.opened, candidates, overlaps: case.overlaps, settled: case.settled }
+  CaseView {
+    id,
+    opened: case.opened,
+    candidates,
+    overlaps: case.overlaps,
+    mark: case.mark,
+    settled: case.settled,
+  }
 }
 
 fn find(state: State, id: Text) -> CaseView { view(state, id, error.found(state.cases.get(id))) }

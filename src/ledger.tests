@@ -29,6 +29,7 @@ pub data Case is Json {
   id: Text,
   candidates: List<Candidate>,
   overlaps: Text? = none,
+  mark: Text? = none,
   settled: Ruling? = none,
 }
 
@@ -129,9 +130,10 @@ pub fn Ledger.has_own_parts(self, machine: Text, sent: Hardware) -> Bool {
 // ## Cases
 
 pub fn Ledger.is_in_question(self, machine: Text) -> Bool {
-  @cases.any(
-    case => case.overlaps is not none and case.settled is none and @machine_of(case.id) == machine
-  )
+  @cases.any(case => {
+    is_about_a_resume = case.overlaps is not none or case.mark is not none
+    is_about_a_resume and case.settled is none and @machine_of(case.id) == machine
+  })
 }
 
 // Of the resumes with open cases that this record is, or is merged into, the one nearest the top.
@@ -170,6 +172,22 @@ pub fn Ledger.close_case(edit self, record: Text, outcome: Text) {
 
 pub fn Ledger.is_marked(self, kind: Kind, value: Text) -> Bool {
   @marks.any(mark => mark.kind == kind and mark.value == value and not mark.is_lifted)
+}
+
+// Marks a clue, and then looks at every resume that stands.
+pub fn Ledger.add_mark(edit self, mark: Mark) {
+  @marks.push(mark)
+  for link in copy @links {
+    if link.resumed_at is none or link.is_undone { continue }
+    evidence = link.evidence.filter(clue => not @is_marked(clue.kind, clue.value))
+    if score(evidence) >= 70 or @cases.any(case => case.id == link.from) { continue }
+    candidate = Candidate { record: link.into, score: score(evidence), evidence, objections: [] }
+    @cases.push(Case { id: link.from, candidates: [candidate], mark: mark.id })
+  }
+}
+
+pub fn Ledger.open_cases(self, mark: Text) -> List<Case> {
+  @cases.filter(case => case.mark == mark and case.settled is none)
 }
 
 // ## Newcomers

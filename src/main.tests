@@ -972,7 +972,7 @@ test "a mark is spelled like a reported clue, is made once, and outlasts a resta
     made = mark(:disk, " STICK ")
     expect made.status() == 201 and made.text_at("kind") == "disk"
     expect made.text_at("value") == "stick" and made.text_at("technician") == "tess"
-    expect made.json_at("lifted") == "null"
+    expect made.json_at("lifted") == "null" and made.int_at("open_cases") == 0
     expect technician().get("/marks/{made.text_at("id")}").body == made.body
 
     again = mark(:disk, "stick")
@@ -1078,6 +1078,137 @@ test "a marked clue still counts in telling whether one was replaced, and only f
     expect candidates("b") == [`a 50 ["other_address"]`]
     expect install("c", parts(" / D / dock")) == "keep doubtful c"
       and candidates("c") == ["a 40 []"]
+  })
+}
+
+// ## The cases that a mark opens
+
+fn open_cases(mark_id: Str) -> Int { technician().get("/marks/{mark_id}").int_at("open_cases") }
+
+// "p2", "p3" and "p4" resume "p1", and then their stick is marked. Returns the mark's id.
+fn mark_a_merged_bench() -> Text {
+  expect install("p1", bench_pc(1)) == "keep new p1"
+  for i in 2..=4 { expect install("p{i}", bench_pc(i)) == "resume repaired p1" }
+  made = mark(:disk, "stick")
+  expect made.int_at("open_cases") == 3
+  made.text_at("id")
+}
+
+test "marking a clue questions each resume that needed it, and moves nothing" {
+  with_no_reinstall_time(() => {
+    id = mark_a_merged_bench()
+    expect machines() == ["p1"] and listed("/cases", "id") == ["p2", "p3", "p4"]
+    for record in ["p2", "p3", "p4"] {
+      case = technician().get("/cases/{record}")
+      expect case.text_at("mark") == id and case.json_at("overlaps") == "null"
+      expect candidates(record) == ["p1 30 []"]
+      expect case.json_at("candidates.0.evidence")
+        == `[{"kind":"address","value":"dock","machines":1}]`
+    }
+
+    expect settle("p2", "p1").status() == 200 and settle("p3", none).status() == 200
+    expect machines() == ["p1", "p3"] and open_cases(id) == 1
+  })
+}
+
+test "marks add up, and a case outlasts them and keeps its machine in question" {
+  with_no_reinstall_time(() => {
+    hardware = parts("S / D / dock")
+    _ = install("a", hardware)
+    expect install("b", hardware) == "resume reinstalled a"
+    of_dock = mark(:address, "dock").text_at("id")
+    expect listed("/cases", "id") == []
+    of_disk = mark(:disk, "D").text_at("id")
+    expect candidates("b") == ["a 50 []"] and (open_cases(of_dock), open_cases(of_disk)) == (0, 1)
+
+    expect lift(of_dock).status() == 200 and lift(of_disk).int_at("open_cases") == 1
+    expect listed("/cases", "id") == ["b"] and lift(of_disk).text_at("error") == "already_lifted"
+    expect install("c", hardware) == "keep doubtful c"
+    expect candidates("c") == [`a 120 ["in_question"]`]
+    expect technician().get("/cases/c").json_at("mark") == "null"
+
+    expect settle("b", "a").status() == 200
+    for made in [mark(:serial, "S"), mark(:disk, "D")] {
+      expect made.status() == 201 and made.int_at("open_cases") == 0
+    }
+  })
+}
+
+test "a mark's cases are settled in order, and a resume that still has 70 gets none" {
+  with_no_reinstall_time(() => {
+    _ = install("a", parts("T / D1 / dock"))
+    _ = (install("b", parts("T / D2 / dock")), install("c", parts("T / D2 / dock")))
+    _ = install("d", parts("T / D2 / "))
+    expect machines() == ["a"] and listed("/merges", "into") == ["b", "b", "a"]
+    _ = mark(:serial, "T")
+    expect listed("/cases", "id") == ["b", "d"]
+    expect candidates("b") == ["a 30 []"] and candidates("d") == ["a 40 []"]
+
+    expect_to_wait("d", "a", first: "b")
+    expect settle("b", none).status() == 200 and settle("d", "b").status() == 200
+    expect listed("/machines/a/records", "id") == ["a"]
+    expect listed("/machines/b/records", "id") == ["b", "c", "d"]
+  })
+}
+
+test "a record keeps the case that it has, whether a check-in or a mark came first" {
+  with_no_reinstall_time(() => {
+    var p1 = enrolled("p1", bench_pc(1))
+    _ = (enrolled("p2", bench_pc(2)), p1.check_in(), enrolled("x", laptop("x")))
+    overlap = technician().get("/cases/p2").body
+    expect mark(:disk, "stick").int_at("open_cases") == 0
+    case = technician().get("/cases/p2")
+    expect case.body == overlap and case.int_at("candidates.0.score") == 70
+    expect case.text_at("overlaps") == "p1" and case.json_at("mark") == "null"
+
+    _ = (install("y", laptop("x")), mark(:serial, "serial-x"), mark(:disk, "disk-x"))
+    _ = Agent { record: "x", machine: "x", counter: 1, hardware: Hardware {} }.send("n")
+    expect technician().get("/cases/y").json_at("overlaps") == "null"
+    expect candidates("y") == ["x 30 []"]
+  })
+}
+
+test "looking back goes by the points that a clue had then" {
+  (sharers_before, sharers_after, cases) = each((1, 0, 1), (0, 2, 0))
+  with_no_reinstall_time(() => {
+    _ = install("a", parts("S / D / dock"))
+    for i in 0..sharers_before { _ = install("{i}", parts(" / / dock")) }
+    expect install("b", parts("S / D / dock")) == "resume reinstalled a"
+    for i in 0..sharers_after { _ = install("{i}", parts(" / / dock")) }
+    expect mark(:serial, "S").int_at("open_cases") == cases
+  })
+}
+
+test "a merge that was undone, or made by hand, gets no case" {
+  with_no_reinstall_time(() => {
+    for i in 1..=3 { _ = install("p{i}", bench_pc(i)) }
+    for id in listed("/merges", "id") { _ = undo(id) }
+    expect merge("p3", "p1").status() == 201
+    expect mark(:disk, "stick").status() == 201 and listed("/cases", "id") == []
+  })
+}
+
+test "an enrollment that races a mark either stays apart or is questioned" {
+  with_no_reinstall_time(() => {
+    _ = enrolled("p1", bench_pc(1))
+    p2 = Agent { record: "p2", hardware: bench_pc(2) }
+    replies = simulate(only: [], () => tasks.map_index(2, i => if i == 0 {
+      p2.send("n")
+    } else {
+      mark(:disk, "stick")
+    }))
+
+    is_resumed = replies[0].text_at("action") == "resume"
+    expect is_resumed == (replies[0].text_at("check_in") < replies[1].text_at("id"))
+    expect listed("/cases", "id").size == if is_resumed { 1 } else { 0 }
+  })
+}
+
+test "whatever fails, a mark comes with all of its cases or not at all" {
+  with_no_reinstall_time(() => {
+    for i in 1..=4 { _ = enrolled("p{i}", bench_pc(i)) }
+    _ = simulate(() => mark(:disk, "stick"))
+    expect listed("/cases", "id").size == 3 * listed("/marks", "id").size
   })
 }
 

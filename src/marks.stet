@@ -6,7 +6,8 @@ import server/saved_state { Tx }
 import server/verbs { Verbs }
 import ./clues { Kind, Reported }
 import ./paging { Listing, Wanted }
-import ./state { Mark, Signature, State, database }
+import ./scoring { Candidate }
+import ./state { Case, Mark, Signature, State, database }
 
 pub fn add_routes(edit router: http.Router<Text>) {
   router.read("GET /marks", list)
@@ -22,11 +23,12 @@ data MarkView {
   at: Moment,
   technician: Text,
   lifted: Signature?,
+  open_cases: Int,
 }
 
 MarkView is Json { writes_null = true }
 
-fn view(id: Text, mark: Mark) -> MarkView {
+fn view(state: State, id: Text, mark: Mark) -> MarkView {
   MarkView {
     id,
     kind: mark.kind,
@@ -34,15 +36,17 @@ fn view(id: Text, mark: Mark) -> MarkView {
     at: mark.at,
     technician: mark.technician,
     lifted: mark.lifted,
+    open_cases: state.cases.count_by(it => it.open_by_mark, id),
   }
 }
 
-fn find(state: State, id: Text) -> MarkView { view(id, error.found(state.marks.get(id))) }
+fn find(state: State, id: Text) -> MarkView { view(state, id, error.found(state.marks.get(id))) }
 
 fn list(_: Staff<Text>, request: Request, wanted: Wanted) -> Listing<MarkView> {
   database.read(request, state => {
     newest_first = state.marks.all().reversed()
-    paging.listing(newest_first.page(wanted.cursor, wanted.limit, (id, mark) => view(id, mark)))
+    page = newest_first.page(wanted.cursor, wanted.limit, (id, mark) => view(state, id, mark))
+    paging.listing(page)
   })
 }
 
@@ -69,7 +73,29 @@ fn mark_clue(edit state: State, edit tx: Tx, kind: Kind, value: Text) -> Text {
 
   id = tx.new_id()
   state.marks.insert(id, Mark { kind, value, at: tx.now, technician: tx.user_id })
+
+  // A resume's evidence is all from its own record's first report, so no other loses any points.
+  reporters = state.sightings.all().under((kind.name, value)).keys().map(((_, _, record)) => record)
+  question_resumes(edit state, reporters, id, tx.now)
   id
+}
+
+// Opens a case about each of these records whose resume needs a marked clue, unless it has one.
+fn question_resumes(edit state: State, records: [Text], mark: Text, now: Moment) {
+  for record in records {
+    if state.cases.has(record) { continue }
+    candidate = weakened_resume(state, record) else continue
+    state.cases.insert(record, Case { opened: now, candidates: [candidate], mark })
+  }
+}
+
+// If the service resumed this record, returns what's left of its evidence, unless that's enough.
+fn weakened_resume(state: State, record: Text) -> Candidate? {
+  (_, merge) = try state.standing_merge(record)
+  if merge.technician is not none { return none }
+  evidence = merge.evidence.filter(clue => not state.is_marked(clue.kind, clue.value))
+  candidate = Candidate { record: merge.into, evidence }
+  if candidate.score() < scoring.points_to_resume { candidate } else { none }
 }
 
 fn lift(caller: Staff<Text>, request: Request, id: Text) -> Response {

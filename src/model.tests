@@ -361,7 +361,7 @@ fn World.mark(edit self, kind: Kind, value: Text) {
   reply = mark(kind, value)
   expect reply.status() == if @ledger.is_marked(kind, value) { 409 } else { 201 }
   if reply.status() == 201 {
-    @ledger.marks.push(Mark { id: reply.text_at("id"), kind, value })
+    @ledger.add_mark(Mark { id: reply.text_at("id"), kind, value })
   }
 }
 
@@ -440,6 +440,14 @@ fn World.compare_cases(self, status: Str) {
   expect shown.sorted_by(case => case.id[..]) == expected.sorted_by(case => case.id[..])
 }
 
+data ShownMark is Json { id: Text, open_cases: Int }
+
+fn World.compare_marks(self) {
+  expected =
+    @ledger.marks.map(one => ShownMark { id: one.id, open_cases: @ledger.open_cases(one.id).size })
+  expect fetch<ShownMark>("/marks") == expected.reversed()
+}
+
 // A machine or a record.
 data Entry is Json { id: Text, hostname: Text?, hardware: Hardware }
 
@@ -476,6 +484,7 @@ pub fn follow(steps: [Step]) {
     if step is :undo(_) | :settle(_, _) | :mark(_, _) | :lift(_) {
       world.compare_histories()
       world.compare_machines()
+      world.compare_marks()
     }
   }
 

@@ -24,13 +24,13 @@ pub spec fn rows_have_records(state: State) -> Bool {
     }
 }
 
-// A case about a record that the service resumed has the mark that puts its machine in question.
-pub spec fn questions_are_marked(state: State) -> Bool {
+// A case about a record that the service resumed is one that puts its machine in question.
+pub spec fn resumes_have_only_questions(state: State) -> Bool {
   every id: Text {
     if state.merges.row(id) is some(merge)
         and merge.technician is none
         and state.cases.row(merge.from) is some(case) {
-      case.overlaps is not none
+      rulebook.is_about_a_resume(case)
     }
   }
 }
@@ -39,7 +39,7 @@ pub spec fn is_valid(state: State) -> Bool {
   lineage.is_forest(state.records)
     and sightings.match_check_ins(state)
     and rows_have_records(state)
-    and questions_are_marked(state)
+    and resumes_have_only_questions(state)
 }
 
 pub proof fn new_state_is_valid() { claim is_valid(State {}) }
@@ -160,7 +160,7 @@ pub spec fn overlaps_are_questioned(before: State, after: State) -> Bool {
             and after.check_ins.row((older, check_in)) is not none
             and overlaps(before, older, newer) {
           after.cases.row(newer) is some(case)
-            and case.overlaps is not none
+            and rulebook.is_about_a_resume(case)
             and (case.settled is none or before.cases.row(newer) == case)
         }
       }

@@ -5,7 +5,7 @@ import ./lineage { owner }
 import ./matching { Newcomer }
 import ./scoring { Candidate, Decision, Evidence, Objection }
 import ./sightings { is_sighted }
-import ./state { Detail, Marks, Record, Records, State }
+import ./state { Case, Detail, Marks, Record, Records, State }
 
 pub spec fn is_same_machine(state: State, a: Text, b: Text) -> Bool {
   owner(state.records, a) == owner(state.records, b)
@@ -218,9 +218,14 @@ pub spec fn shows_hostname(records: Records, machine: Text?, shown: Text?) -> Bo
 
 // ## Objections
 
+// Whether an older installation's check-in opened this case, or else a mark did.
+pub spec fn is_about_a_resume(case: Case) -> Bool {
+  case.overlaps is not none or case.mark is not none
+}
+
 // Whether this record has an open case about its resume.
 pub spec fn is_questioned(state: State, id: Text) -> Bool {
-  state.cases.row(id) is some(case) and case.overlaps is not none and case.settled is none
+  state.cases.row(id) is some(case) and is_about_a_resume(case) and case.settled is none
 }
 
 // Whether a record of the same machine as `record` has such a case.

@@ -7,7 +7,7 @@ pub const many = 3
 
 // No one clue is worth enough to resume a machine, since it may be shared with machines that
 // haven't enrolled yet. If they were merged, it would never be seen to be shared.
-const points_to_resume = 70
+pub const points_to_resume = 70
 const points_to_doubt = 40
 const lead_to_resume = 30
 

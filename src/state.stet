@@ -142,17 +142,23 @@ pub data Case {
   opened: Moment,
   candidates: List<Candidate>,
   overlaps: Text? = none,  // If it was resumed, an older record that went on checking in.
+  mark: Text? = none,      // If it was resumed, the mark that left too little evidence for that.
   settled: Settlement? = none,
 }
 
 pub fn Case.is_open(self) -> Bool { @settled is none }
 
-pub fn Case.questions_a_resume(self) -> Bool { @is_open() and @overlaps is not none }
+pub fn Case.questions_a_resume(self) -> Bool {
+  @is_open() and (@overlaps is not none or @mark is not none)
+}
 
-pub data CaseIndexes { queue: store.Index<(Bool, Moment)> }
+pub data CaseIndexes { queue: store.Index<(Bool, Moment)>, open_by_mark: store.Index<Text> }
 
 CaseIndexes is store.Indexes<Text, Case> {
-  fn add_keys(edit self, _record: Text, case: Case) { @queue.add((case.is_open(), case.opened)) }
+  fn add_keys(edit self, _record: Text, case: Case) {
+    @queue.add((case.is_open(), case.opened))
+    if case.is_open() and case.mark is some(mark) { @open_by_mark.add(mark) }
+  }
 }
 
 // A technician's word that a clue is shared, however few machines seem to have reported it.

@@ -121,6 +121,7 @@ test "a case only changes by being settled" {
   case = sample_case(is_settled: each(false, true))
   changed = each(
     Case { ..case, overlaps: none },
+    Case { ..case, mark: "standing" },
     Case { ..case, opened: Moment.epoch() + 1s },
     Case { ..case, candidates: [Candidate { record: "a", evidence: [] }] },
   )
