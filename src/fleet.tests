@@ -32,6 +32,8 @@ pub fn mark(kind: Kind, value: Str) -> Reply {
 
 pub fn lift(mark_id: Str) -> Reply { technician().post("/marks/{mark_id}/lift", "") }
 
+pub fn separate(mark_id: Str) -> Reply { technician().post("/marks/{mark_id}/separate", "") }
+
 pub fn agent_client() -> TestClient {
   as_user("fleet").with_header("authorization", "Bearer {agent_token}")
 }

@@ -168,6 +168,12 @@ pub fn Ledger.close_case(edit self, record: Text, outcome: Text) {
   }
 }
 
+pub fn Ledger.rule_different(edit self, record: Text) {
+  resume = @links.find_where(link => link.from == record and not link.is_undone)
+  if resume is some(at) { @links[at].is_undone = true }
+  @close_case(record, "different")
+}
+
 // ## Marks
 
 pub fn Ledger.is_marked(self, kind: Kind, value: Text) -> Bool {

@@ -9,7 +9,7 @@ import ./bench { Job }
 import ./clues { Hardware }
 import ./fleet {
   Agent, agent_client, agent_token, enrolled, history, laptop, lift, listed, machines, mark, merge,
-  settle, technician, technician_token, undo,
+  separate, settle, technician, technician_token, undo,
 }
 import ./model { Step }
 
@@ -997,15 +997,16 @@ test "a mark has a reported clue's limits, and an unknown one gets 404" {
     expect technician().post("/marks", `{"kind":"hostname","value":"ann"}`).status() == 400
     expect listed("/marks", "id") == [] and mark(:disk, "x".repeat(256)).status() == 201
     expect technician().get("/marks/x").status() == 404 and lift("x").status() == 404
+    expect separate("x").status() == 404
   })
 }
 
-test "an agent can't make, see or lift a mark" {
+test "an agent can't make, see, lift or separate a mark" {
   with_server(() => {
     path = "/marks/{mark(:disk, "stick").text_at("id")}"
     expect agent_client().post("/marks", `{"kind":"disk","value":"d"}`).status() == 403
     expect agent_client().get("/marks").status() == 403 and agent_client().get(path).status() == 403
-    expect agent_client().post("{path}/lift", "").status() == 403
+    expect agent_client().post("{path}/{each("lift", "separate")}", "").status() == 403
   })
 }
 
@@ -1140,12 +1141,13 @@ test "a mark's cases are settled in order, and a resume that still has 70 gets n
     _ = (install("b", parts("T / D2 / dock")), install("c", parts("T / D2 / dock")))
     _ = install("d", parts("T / D2 / "))
     expect machines() == ["a"] and listed("/merges", "into") == ["b", "b", "a"]
-    _ = mark(:serial, "T")
+    id = mark(:serial, "T").text_at("id")
     expect listed("/cases", "id") == ["b", "d"]
     expect candidates("b") == ["a 30 []"] and candidates("d") == ["a 40 []"]
 
     expect_to_wait("d", "a", first: "b")
     expect settle("b", none).status() == 200 and settle("d", "b").status() == 200
+    expect_nothing_to_separate(id)
     expect listed("/machines/a/records", "id") == ["a"]
     expect listed("/machines/b/records", "id") == ["b", "c", "d"]
   })
@@ -1156,10 +1158,13 @@ test "a record keeps the case that it has, whether a check-in or a mark came fir
     var p1 = enrolled("p1", bench_pc(1))
     _ = (enrolled("p2", bench_pc(2)), p1.check_in(), enrolled("x", laptop("x")))
     overlap = technician().get("/cases/p2").body
-    expect mark(:disk, "stick").int_at("open_cases") == 0
+    made = mark(:disk, "stick")
+    expect made.int_at("open_cases") == 0
     case = technician().get("/cases/p2")
     expect case.body == overlap and case.int_at("candidates.0.score") == 70
     expect case.text_at("overlaps") == "p1" and case.json_at("mark") == "null"
+    expect_nothing_to_separate(made.text_at("id"))
+    expect listed("/cases", "id") == ["p2"] and machines() == ["p1", "x"]
 
     _ = (install("y", laptop("x")), mark(:serial, "serial-x"), mark(:disk, "disk-x"))
     _ = Agent { record: "x", machine: "x", counter: 1, hardware: Hardware {} }.send("n")
@@ -1212,6 +1217,75 @@ test "whatever fails, a mark comes with all of its cases or not at all" {
   })
 }
 
+// ## Separating
+
+fn expect_nothing_to_separate(mark_id: Str) {
+  paths = ["/cases", "/cases?status=settled", "/merges", "/machines", "/marks"]
+  before = paths.map(path => technician().get(path).body)
+  expect separate(mark_id).status() == 200
+  expect paths.map(path => technician().get(path).body) == before
+}
+
+test "separating gives each of a bench's PCs its own machine, even once the mark is lifted" {
+  with_no_reinstall_time(() => {
+    id = mark_a_merged_bench()
+    if each(true, false) { _ = lift(id) }
+    separated = separate(id)
+    expect separated.status() == 200 and separated.int_at("open_cases") == 0
+    expect machines() == ["p1", "p2", "p3", "p4"] and machines().all(pc => history(pc).size == 1)
+    expect listed("/merges", "undone.technician") == ["tess", "tess", "tess"]
+    for field, value in Map.of_pairs([("outcome", "different"), ("technician", "tess")]) {
+      expect listed("/cases?status=settled", "settled.{field}") == [value, value, value]
+    }
+
+    var p2 = Agent { record: "p2", machine: "p1", hardware: bench_pc(2) }
+    expect p2.check_in() == "replace unchanged" and p2.machine == "p2"
+    expect_nothing_to_separate(id)
+  })
+}
+
+test "separating takes along what's under a resume, and leaves other cases as they are" {
+  with_no_reinstall_time(() => {
+    _ = install("a", parts("T / D1 / dock"))
+    _ = (install("b", parts("T / D2 / dock")), install("c", parts("T / D2 / dock")))
+    _ = (install("d", parts("T / D2 / ")), install("x", laptop("x")), install("y", laptop("x")))
+    _ = (merge("x", "d"), mark(:serial, "serial-x"), mark(:disk, "disk-x"))
+    id = mark(:serial, "T").text_at("id")
+    _ = mark(:address, "dock")
+    expect listed("/cases", "id") == ["y", "b", "d", "c"]
+
+    expect separate(id).status() == 200 and listed("/cases", "id") == ["y", "c"]
+    records = machines().map(machine => listed("/machines/{machine}/records", "id").join(" "))
+    expect records == ["a", "b c", "d x y"]
+  })
+}
+
+test "a ruling of same that races a separation either stands or is refused" {
+  with_no_reinstall_time(() => {
+    id = mark_a_merged_bench()
+    replies = simulate(only: [], () => tasks.map_index(2, i => if i == 0 {
+      settle("p3", "p1")
+    } else {
+      separate(id)
+    }))
+
+    expect replies[1].status() == 200 and listed("/cases", "id") == []
+    if replies[0].status() == 200 {
+      expect machines() == ["p1", "p2", "p4"]
+    } else {
+      expect replies[0].text_at("error") == "already_settled" and machines().size == 4
+    }
+  })
+}
+
+test "whatever fails, all of a mark's cases are separated or none is" {
+  with_no_reinstall_time(() => {
+    id = mark_a_merged_bench()
+    _ = simulate(() => separate(id))
+    expect (machines().size, open_cases(id)) is (1, 3) | (4, 0)
+  })
+}
+
 // ## The whole service
 
 type Steps = List<Step> where it.size <= 24
@@ -1257,7 +1331,7 @@ fn set_up_fleet(name: Str) -> Customer {
   _ = merge("{name}-3", "{name}-1")
   _ = technician().get("/sightings?kind=serial&value=serial-{name}")
   _ = lift(mark(:serial, "serial-{name}").text_at("id"))
-  _ = mark(:disk, "disk-{name}")
+  _ = separate(mark(:disk, "disk-{name}").text_at("id"))
   Customer {
     people: [agent_client()],
     staff: [technician()],

@@ -1,10 +1,11 @@
-// The routes by which technicians mark a clue as shared.
+// The routes by which technicians mark a clue as shared, and take back what it merged.
 import error
 import json { Json }
 import server/http { Created, Reply, Request, Response, Staff }
 import server/saved_state { Tx }
 import server/verbs { Verbs }
 import ./clues { Kind, Reported }
+import ./merging
 import ./paging { Listing, Wanted }
 import ./scoring { Candidate }
 import ./state { Case, Mark, Signature, State, database }
@@ -14,6 +15,7 @@ pub fn add_routes(edit router: http.Router<Text>) {
   router.read("GET /marks/:id", show)
   router.write("POST /marks", add)
   router.write("POST /marks/:id/lift", lift)
+  router.write("POST /marks/:id/separate", separate)
 }
 
 data MarkView {
@@ -106,6 +108,18 @@ fn lift(caller: Staff<Text>, request: Request, id: Text) -> Response {
     }
 
     state.marks.put(id, Mark { ..mark, lifted: Signature { at: tx.now, technician: tx.user_id } })
+    http.json_of(200, find(state, id))
+  })
+}
+
+fn separate(caller: Staff<Text>, request: Request, id: Text) -> Response {
+  database.write(request, caller, (state, tx) => {
+    // Undoing a resume settles its case as `different`.
+    for record in state.cases.all_with_key(it => it.open_by_mark, id).keys() {
+      (merge_id, _) = state.standing_merge(record) else panic("an undo settles its record's case")
+      merging.undo(edit state, tx, merge_id)
+    }
+
     http.json_of(200, find(state, id))
   })
 }

@@ -4,7 +4,7 @@ import json { Json }
 import random
 import server/scenarios { Reply, kill, start, wait }
 import ./clues { Hardware, Kind }
-import ./fleet { Agent, history, lift, machines, mark, merge, settle, technician, undo }
+import ./fleet { Agent, history, lift, machines, mark, merge, separate, settle, technician, undo }
 import ./ledger { Candidate, Case, Evidence, Filed, Ledger, Link, Mark, Newcomer, Verdict }
 
 // There are so few clues that they're often shared, but no two `own` parts are alike.
@@ -31,6 +31,7 @@ pub type Step =
   | pause
   | mark(Pick, Kind)  // It's one of that agent's clues.
   | lift(Pick)
+  | separate(Pick)
 
 pub type Fitting = beside | in_place_of_one | in_place_of_all
 pub type Shift = Int where -2 <= it <= 2
@@ -114,6 +115,7 @@ pub fn with_marks(seed: Int, others: [Step]) -> List<Step> {
     match rng.below(20) {
       0 | 1 => steps.push(:mark(rng.below(32), Kind.all[rng.below(3)]))
       2 | 3 => steps.push(:lift(rng.below(32)))
+      4 | 5 => steps.push(:separate(rng.below(32)))
       else => {}
     }
   }
@@ -349,12 +351,9 @@ fn World.settle_as_same(edit self, case: Case) {
 }
 
 fn World.settle_as_different(edit self, case: Case) {
-  resume = @ledger.links.find_where(link => link.from == case.id and not link.is_undone)
   is_merged_since = case.candidates.any(candidate => @machine_of(candidate.record) == case.id)
   expect settle(case.id, none).status() == if is_merged_since { 409 } else { 200 }
-  if is_merged_since { return }
-  if resume is some(at) { @ledger.links[at].is_undone = true }
-  @ledger.close_case(case.id, "different")
+  if not is_merged_since { @ledger.rule_different(case.id) }
 }
 
 fn World.mark(edit self, kind: Kind, value: Text) {
@@ -369,6 +368,12 @@ fn World.lift(edit self, at: Int) {
   edit chosen = @ledger.marks[at]
   expect lift(chosen.id).status() == if chosen.is_lifted { 409 } else { 200 }
   chosen.is_lifted = true
+}
+
+// The ledger settles the cases one by one.
+fn World.separate(edit self, mark_id: Text) {
+  expect separate(mark_id).int_at("open_cases") == 0
+  for case in @ledger.open_cases(mark_id) { @ledger.rule_different(case.id) }
 }
 
 fn World.take_step(edit self, step: Step) {
@@ -422,6 +427,12 @@ fn World.take_step(edit self, step: Step) {
       if not values.is_empty() { @mark(kind, values[pick % values.size]) }
     }
     :lift(pick) => if not @ledger.marks.is_empty() { @lift(pick % @ledger.marks.size) }
+    :separate(pick) => {
+      // It prefers a mark that has something to separate.
+      busy = @ledger.marks.filter(one => not @ledger.open_cases(one.id).is_empty())
+      choices = if busy.is_empty() { @ledger.marks } else { busy }
+      if not choices.is_empty() { @separate(choices[pick % choices.size].id) }
+    }
   }
 }
 
@@ -481,7 +492,7 @@ pub fn follow(steps: [Step]) {
   for step in steps {
     world.take_step(step)
     world.compare_cases("open")
-    if step is :undo(_) | :settle(_, _) | :mark(_, _) | :lift(_) {
+    if step is :undo(_) | :settle(_, _) | :mark(_, _) | :lift(_) | :separate(_) {
       world.compare_histories()
       world.compare_machines()
       world.compare_marks()
