@@ -79,43 +79,62 @@ pub spec fn is_detached(after: Records, before: Records, from: Text) -> Bool {
   }
 }
 
-// Makes `from` a machine again, along with every record under it.
-pub fn detach(edit records: Records, from: Text) {
-  claim is_detached(records, old records, from)
+// Whether the record `id` is one of `tops`, or is merged into one directly or through others.
+pub spec fn is_under_any(records: Records, id: Text, tops: [Text]) -> Bool {
+  any top in tops { is_under(records, id, top) }
+}
 
-  // One change can only write so much, so it leaves the rest of the machine's rows alone.
-  claim before Records.update(_, id, _) { is_under(old records, id, from) }
+spec fn ancestors_through_nearest(record: Record, id: Text, tops: [Text]) -> [Text] {
+  if tops.has(id) { return [] }
+  nearest = record.ancestors.find_where(above => tops.has(above))
+  if nearest is some(at) { record.ancestors[..at + 1] } else { record.ancestors }
+}
 
-  top = records.get(from) else panic("a record is never removed")
-  members = records.all_with_key(it => it.machine, top.machine(from)).keys()
-  prove every id: Text {
-    members.has(id) == (owner(records, id) == owner(records, from))
-  }
+spec fn is_in_machine_of_any(records: Records, id: Text, tops: [Text]) -> Bool {
+  any top in tops { owner(records, id) == owner(records, top) }
+}
 
-  ids = members.filter(id => id == from or records.read(id, row => row.ancestors.has(from)) == true)
-  prove every id: Text {
-    ids.has(id) == (members.has(id) and is_under(records, id, from))
-  }
-
-  for done, id in ids {
-    invariant every other: Text {
-      if (old records).row(other) is some(was) and ids[..done].has(other) {
-        is_relinked(records.row(other), was, ancestors_through(was, other, from))
-      } else {
-        records.row(other) == (old records).row(other)
-      }
+pub spec fn are_detached(after: Records, before: Records, tops: [Text]) -> Bool {
+  (every top in tops { before.row(top) is not none }) and every id: Text {
+    if before.row(id) is some(was) and is_in_machine_of_any(before, id, tops) {
+      is_relinked(after.row(id), was, ancestors_through_nearest(was, id, tops))
+    } else {
+      after.row(id) == before.row(id)
     }
-
-    _ = records.update(id, record => cut_above(edit record, id, from))
   }
 }
 
-fn cut_above(edit record: Record, id: Text, top: Text) {
-  claim is_relinked(record, old record, ancestors_through(old record, id, top))
+// Makes each of `tops` a machine again. A record that's under some of them goes with the nearest.
+// It reads each machine once, since thousands of them may be leaving the same one.
+pub fn detach(edit records: Records, tops: [Text]) {
+  claim are_detached(records, old records, tops)
 
-  if id == top {
+  // One change can only write so much, so it leaves the rest of a machine's rows alone.
+  claim before Records.update(_, id, _) { is_under_any(old records, id, tops) }
+
+  leaving = Set.of(tops)
+  ids = machine_members(records, tops).filter(id => {
+    leaving.has(id) or records.read(id, row => row.ancestors.any(up => leaving.has(up))) == true
+  })
+
+  for id in ids {
+    _ = records.update(id, record => cut_above(edit record, id, leaving))
+  }
+}
+
+// Returns every record of the machines that these are part of.
+fn machine_members(records: Records, ids: [Text]) -> List<Text> {
+  machines = Set.of(ids.map(id => {
+    records.read(id, record => record.machine(id)) else panic("a record is never removed")
+  }))
+
+  machines.keys().flat_map(machine => records.all_with_key(it => it.machine, machine).keys())
+}
+
+fn cut_above(edit record: Record, id: Text, tops: Set<Text>) {
+  if tops.has(id) {
     record.ancestors.clear()
-  } else if record.ancestors.find(top) is some(at) {
+  } else if record.ancestors.find_where(above => tops.has(above)) is some(at) {
     record.ancestors.truncate(at + 1)
   }
 }

@@ -114,12 +114,9 @@ fn lift(caller: Staff<Text>, request: Request, id: Text) -> Response {
 
 fn separate(caller: Staff<Text>, request: Request, id: Text) -> Response {
   database.write(request, caller, (state, tx) => {
-    // Undoing a resume settles its case as `different`.
-    for record in state.cases.all_with_key(it => it.open_by_mark, id).keys() {
-      (merge_id, _) = state.standing_merge(record) else panic("an undo settles its record's case")
-      merging.undo(edit state, tx, merge_id)
-    }
-
+    // Undoing a resume settles its case as `different`, so each open one still has its resume.
+    questioned = state.cases.all_with_key(it => it.open_by_mark, id).keys()
+    merging.undo_all(edit state, tx, questioned)
     http.json_of(200, find(state, id))
   })
 }

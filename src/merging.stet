@@ -65,13 +65,25 @@ pub fn undo(edit state: State, tx: Tx, id: Text) {
     lineage.is_detached(state.records, old state.records, made.from)
   }
 
-  var undone = error.found(state.merges.get(id))
-  if undone.undone is not none {
+  standing = error.found(state.merges.get(id))
+  if standing.undone is not none {
     fail error.conflict("That merge has already been undone.", code: "already_undone")
   }
 
-  lineage.detach(edit state.records, undone.from)
-  undone.undone = Signature { at: tx.now, technician: tx.user_id }
-  state.merges.put(id, undone)
-  state.close_case(tx, undone.from, :different)
+  lineage.detach(edit state.records, [standing.from])
+  note_undo(edit state, tx, id, standing)
+}
+
+// Undoes the standing merge of each of these records.
+pub fn undo_all(edit state: State, tx: Tx, records: [Text]) {
+  lineage.detach(edit state.records, records)
+  for record in records {
+    (id, made) = state.standing_merge(record) else panic("each of the records is merged")
+    note_undo(edit state, tx, id, made)
+  }
+}
+
+fn note_undo(edit state: State, tx: Tx, id: Text, made: Merge) {
+  state.merges.put(id, Merge { ..made, undone: Signature { at: tx.now, technician: tx.user_id } })
+  state.close_case(tx, made.from, :different)
 }

@@ -1,7 +1,7 @@
 #!/usr/bin/env python3
 # Drives the built server over real sockets: a fleet that reports all at once, the largest reports
-# that are allowed, a machine with a long history, a crash, and a pile of duplicates. Set FLEET or
-# REINSTALLS for more.
+# that are allowed, a machine with a long history, a crash, a pile of duplicates, and a bench's PCs
+# merged by one stick. Set FLEET, REINSTALLS or BENCH for more.
 import http.client
 import json
 import os
@@ -16,6 +16,7 @@ from contextlib import contextmanager
 PORT = int(os.environ["PORT"])
 FLEET = int(os.environ.get("FLEET", 500))
 REINSTALLS = int(os.environ.get("REINSTALLS", 100))
+BENCH = int(os.environ.get("BENCH", 2000))
 AGENT, TECHNICIAN = "agent-token-for-tests", "technician-token-for-tests"
 local = threading.local()
 
@@ -85,6 +86,23 @@ def live_a_life(number):
     return first["machine"]
 
 
+def separate_a_bench():
+    """Marks the stick that merged a bench's PCs, and separates them within the ten seconds allowed."""
+    with timed(f"{BENCH} PCs enroll with one stick and dock"):
+        pcs = [enroll({"disks": [f"bench-{i}", "stick"], "addresses": ["bench-dock"]}) for i in range(BENCH)]
+    assert {pc["machine"] for pc in pcs} == {pcs[0]["record"]}
+
+    began = time.monotonic()
+    with timed("marking the stick"):
+        mark = call(TECHNICIAN, "POST", "/marks", {"kind": "disk", "value": "stick"}, status=201)
+    with timed("separating them"):
+        separated = call(TECHNICIAN, "POST", f"/marks/{mark['id']}/separate")
+    assert time.monotonic() - began < 10
+    assert (mark["open_cases"], separated["open_cases"]) == (BENCH - 1, 0)
+    sizes = {machine["id"]: machine["records"] for machine in listed("/machines")}
+    assert all(sizes[pc["record"]] == 1 for pc in pcs)
+
+
 def undo_in_a_bulky_machine():
     """Undoes a resume in a machine whose records come to more than the 64 MiB that one change may write."""
     # Three machines whose ids sort first share the long clues, so that matching is quick to drop them.
@@ -149,6 +167,8 @@ try:
         duplicate = check_in(vm, 1, snapshot)
     [candidate] = call(TECHNICIAN, "GET", f"/cases/{duplicate['record']}")["candidates"]
     assert (candidate["record"], candidate["score"], candidate["objections"]) == (vm["record"], 0, ["copied"])
+
+    separate_a_bench()
 
     if os.environ.get("SLOW"):
         undo_in_a_bulky_machine()
