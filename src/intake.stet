@@ -221,6 +221,7 @@ fn place_newcomer(edit state: State, edit tx: Tx, newcomer: Newcomer) -> Finding
       merge.from == newcomer.record
         and scoring.has_two_kinds(merge.evidence)
         and rulebook.is_sound(old state, newcomer.hardware, merge.into, merge.evidence)
+        and rulebook.score_left(old state.marks, merge.evidence) >= 70
         and not rulebook.is_in_question(old state, merge.into)
         and not (newcomer.copied_from is some(original)
           and rulebook.is_same_machine(old state, original, merge.into))

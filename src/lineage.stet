@@ -108,6 +108,7 @@ pub spec fn are_detached(after: Records, before: Records, tops: [Text]) -> Bool 
 // It reads each machine once, since thousands of them may be leaving the same one.
 pub fn detach(edit records: Records, tops: [Text]) {
   claim are_detached(records, old records, tops)
+  claim if is_forest(old records) { is_forest(records) }
 
   // One change can only write so much, so it leaves the rest of a machine's rows alone.
   claim before Records.update(_, id, _) { is_under_any(old records, id, tops) }
@@ -117,18 +118,52 @@ pub fn detach(edit records: Records, tops: [Text]) {
     leaving.has(id) or records.read(id, row => row.ancestors.any(up => leaving.has(up))) == true
   })
 
-  for id in ids {
+  prove every id: Text {
+    ids.has(id) == (is_in_machine_of_any(records, id, tops) and is_under_any(records, id, tops))
+  }
+
+  for done, id in ids {
+    invariant every other: Text {
+      if (old records).row(other) is some(was) and ids[..done].has(other) {
+        is_relinked(records.row(other), was, ancestors_through_nearest(was, other, tops))
+      } else {
+        records.row(other) == (old records).row(other)
+      }
+    }
+
     _ = records.update(id, record => cut_above(edit record, id, leaving))
   }
+
+  proof if is_forest(old records) { detaching_several_keeps_a_forest(records, old records, tops) }
 }
 
 // Returns every record of the machines that these are part of.
 fn machine_members(records: Records, ids: [Text]) -> List<Text> {
-  machines = Set.of(ids.map(id => {
-    records.read(id, record => record.machine(id)) else panic("a record is never removed")
-  }))
+  claim every id in ids { records.row(id) is not none }
+  claim every id: Text { result.has(id) == is_in_machine_of_any(records, id, ids) }
 
-  machines.keys().flat_map(machine => records.all_with_key(it => it.machine, machine).keys())
+  var machines = Set<Text>(), members = List<Text>()
+  for done, id in ids {
+    invariant every one in ids[..done] { owner(records, one) is some(top) and machines.has(top) }
+    invariant every top: Text {
+      if machines.has(top) {
+        any one in ids[..done] { owner(records, one) == top }
+      }
+    }
+
+    invariant every one: Text {
+      members.has(one) == (owner(records, one) is some(top) and machines.has(top))
+    }
+
+    machine = records.read(id, row => row.machine(id)) else panic("a record is never removed")
+    if machines.has(machine) { continue }
+    machines.add(machine)
+    found = records.all_with_key(it => it.machine, machine).keys()
+    prove every one: Text { found.has(one) == (owner(records, one) == machine) }
+    members += found
+  }
+
+  members
 }
 
 fn cut_above(edit record: Record, id: Text, tops: Set<Text>) {
@@ -159,6 +194,25 @@ pub proof fn attaching_keeps_a_forest(after: Records, before: Records, from: Tex
 pub proof fn detaching_keeps_a_forest(after: Records, before: Records, from: Text) {
   require is_forest(before), is_detached(after, before, from)
   claim is_forest(after)
+}
+
+pub proof fn detaching_several_keeps_a_forest(after: Records, before: Records, tops: [Text]) {
+  require is_forest(before), are_detached(after, before, tops)
+  claim is_forest(after)
+}
+
+// Detaching several at once comes to the same as detaching them one by one, in any order.
+pub proof fn detaching_one_more(
+  last: Records,
+  middle: Records,
+  first: Records,
+  tops: [Text],
+  from: Text,
+  all: [Text],
+) {
+  require is_forest(first), are_detached(middle, first, tops), is_detached(last, middle, from)
+  require every id: Text { all.has(id) == (tops.has(id) or id == from) }
+  claim are_detached(last, first, all)
 }
 
 // A merge leaves all of the machine's records under `from`, and no later merge takes one out.

@@ -7,7 +7,10 @@ import server/verbs { Verbs }
 import ./clues { Kind, Reported }
 import ./merging
 import ./paging { Listing, Wanted }
-import ./scoring { Candidate }
+import ./promises
+import ./rulebook
+import ./scoring { Candidate, Evidence }
+import ./sightings
 import ./state { Case, Mark, Signature, State, database }
 
 pub fn add_routes(edit router: http.Router<Text>) {
@@ -69,22 +72,97 @@ fn add(caller: Staff<Text>, request: Request, new: NewMark) -> Response {
 
 // Returns the new mark's id.
 fn mark_clue(edit state: State, edit tx: Tx, kind: Kind, value: Text) -> Text {
+  claim succeeds == not rulebook.is_marked(old state.marks, kind, value)
+  claim if succeeds { rulebook.is_marked(state.marks, kind, value) }
+  claim if succeeds and promises.is_valid(old state) { promises.weakened_resumes_have_cases(state) }
+
+  // It opens no case but those, and leaves each earlier one as it was.
+  claim every record: Text {
+    state.cases.row(record) == (old state.cases).row(record)
+      or (succeeds and (old state.cases).row(record) is none and is_question(state, record, result))
+  }
+
   if state.is_marked(kind, value) {
     fail error.conflict("That clue is already marked.", code: "already_marked")
   }
 
   id = tx.new_id()
   state.marks.insert(id, Mark { kind, value, at: tx.now, technician: tx.user_id })
+  prove every clue: Evidence {
+    rulebook.is_left(state.marks, clue)
+      == (rulebook.is_left(old state.marks, clue)
+        and not (clue.kind == kind and clue.value == value))
+  }
 
   // A resume's evidence is all from its own record's first report, so no other loses any points.
-  reporters = state.sightings.all().under((kind.name, value)).keys().map(((_, _, record)) => record)
+  reporters = sightings.reporters(state, kind, value)
+  prove every made: Text {
+    if state.merges.row(made) is some(merge)
+        and merge.technician is none
+        and promises.evidence_is_sighted(old state)
+        and not reporters.has(merge.from) {
+      rulebook.score_left(state.marks, merge.evidence)
+        >= rulebook.score_left(old state.marks, merge.evidence)
+    }
+  } by {
+    if state.merges.row(made) is some(merge) {
+      prove every clue in merge.evidence { not (clue.kind == kind and clue.value == value) }
+      rulebook.only_its_own_marks_weaken(old state.marks, state.marks, merge.evidence)
+    }
+  }
+
   question_resumes(edit state, reporters, id, tx.now)
   id
 }
 
+// Whether the record has an open case from this mark, about a resume that needs a marked clue.
+spec fn is_question(state: State, record: Text, mark: Text) -> Bool {
+  state.cases.row(record) is some(case)
+    and case.mark == mark
+    and case.overlaps is none
+    and case.settled is none
+    and case.candidates.size == 1
+    and is_weakened_to(state, record, case.candidates[0])
+}
+
+spec fn is_weakened_to(state: State, record: Text, candidate: Candidate) -> Bool {
+  any id: Text {
+    state.merges.row(id) is some(merge)
+      and merge.from == record
+      and rulebook.is_weakened(state.marks, merge)
+      and rulebook.is_remainder(state.marks, merge, candidate)
+  }
+}
+
+spec fn is_weakened(state: State, record: Text) -> Bool {
+  any id: Text {
+    state.merges.row(id) is some(merge)
+      and merge.from == record
+      and rulebook.is_weakened(state.marks, merge)
+  }
+}
+
 // Opens a case about each of these records whose resume needs a marked clue, unless it has one.
 fn question_resumes(edit state: State, records: [Text], mark: Text, now: Moment) {
-  for record in records {
+  claim every id: Text {
+    if (old state.cases).row(id) is none and records.has(id) and is_weakened(old state, id) {
+      is_question(state, id, mark)
+    } else {
+      state.cases.row(id) == (old state.cases).row(id)
+    }
+  }
+
+  for done, record in records {
+    invariant every id: Text {
+      if (old state.cases).row(id) is none
+          and records[..done].has(id)
+          and is_weakened(old state, id) {
+        is_question(state, id, mark)
+      } else {
+        state.cases.row(id) == (old state.cases).row(id)
+      }
+    }
+
     if state.cases.has(record) { continue }
     candidate = weakened_resume(state, record) else continue
     state.cases.insert(record, Case { opened: now, candidates: [candidate], mark })
@@ -93,23 +171,49 @@ fn question_resumes(edit state: State, records: [Text], mark: Text, now: Moment)
 
 // If the service resumed this record, returns what's left of its evidence, unless that's enough.
 fn weakened_resume(state: State, record: Text) -> Candidate? {
+  claim if result is some(left) {
+    is_weakened_to(state, record, left)
+  } else {
+    not is_weakened(state, record)
+  }
+
   (_, merge) = try state.standing_merge(record)
+  spec recorded = merge.evidence
   if merge.technician is not none { return none }
   evidence = merge.evidence.filter(clue => not state.is_marked(clue.kind, clue.value))
   candidate = Candidate { record: merge.into, evidence }
+  proof rulebook.what_is_left_gives_the_score(state.marks, recorded, candidate)
   if candidate.score() < scoring.points_to_resume { candidate } else { none }
 }
 
 fn lift(caller: Staff<Text>, request: Request, id: Text) -> Response {
   database.write(request, caller, (state, tx) => {
-    mark = error.found(state.marks.get(id))
-    if mark.lifted is not none {
-      fail error.conflict("That mark has already been lifted.", code: "already_lifted")
-    }
-
-    state.marks.put(id, Mark { ..mark, lifted: Signature { at: tx.now, technician: tx.user_id } })
+    lift_mark(edit state, tx, id)
     http.json_of(200, find(state, id))
   })
+}
+
+fn lift_mark(edit state: State, tx: Tx, id: Text) {
+  claim if promises.weakened_resumes_have_cases(old state) {
+    promises.weakened_resumes_have_cases(state)
+  }
+
+  mark = error.found(state.marks.get(id))
+  if mark.lifted is not none {
+    fail error.conflict("That mark has already been lifted.", code: "already_lifted")
+  }
+
+  state.marks.put(id, Mark { ..mark, lifted: Signature { at: tx.now, technician: tx.user_id } })
+  prove every made: Text {
+    if state.merges.row(made) is some(merge) {
+      rulebook.score_left(state.marks, merge.evidence)
+        >= rulebook.score_left(old state.marks, merge.evidence)
+    }
+  } by {
+    if state.merges.row(made) is some(merge) {
+      rulebook.only_its_own_marks_weaken(old state.marks, state.marks, merge.evidence)
+    }
+  }
 }
 
 fn separate(caller: Staff<Text>, request: Request, id: Text) -> Response {

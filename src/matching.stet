@@ -24,6 +24,7 @@ pub fn identify(state: State, newcomer: Newcomer) -> Decision {
     scoring.has_two_kinds(chosen.evidence)
       and is_sound(state, newcomer.hardware, chosen.record, chosen.evidence)
       and not is_in_question(state, chosen.record)
+      and rulebook.score_left(state.marks, chosen.evidence) >= 70
   }
 
   all = candidates(state, newcomer)
@@ -34,6 +35,9 @@ pub fn identify(state: State, newcomer: Newcomer) -> Decision {
   }
 
   decision = scoring.decide(all)
+  proof if decision is :resume(chosen) {
+    rulebook.what_is_left_gives_the_score(state.marks, chosen.evidence, chosen)
+  }
 
   // A machine's duplicates make its own clues look shared, so the next one may score nothing.
   if decision is :new and first_twin(state, newcomer) is some(twin) { return :doubtful([twin]) }
@@ -221,10 +225,27 @@ fn holders_unless_shared(state: State, clue: Clue) -> Holders? {
     (_, _, record) = row.key()
     holders.records.push(record)
     holders.machines.push_unique(state.machine_of(record))
-    if holders.machines.size >= scoring.many { return none }
+    if holders.machines.size >= scoring.many {
+      proof three_holders_share(state, clue, holders)
+      return none
+    }
   }
 
   holders
+}
+
+proof fn three_holders_share(state: State, clue: Clue, holders: Holders) {
+  require holders.machines.size == 3
+  require holders.machines[0] != holders.machines[1],
+    holders.machines[0] != holders.machines[2],
+    holders.machines[1] != holders.machines[2]
+  require every machine in holders.machines {
+    any id: Text {
+      is_sighted(state, id, clue.kind, clue.value) and lineage.owner(state.records, id) == machine
+    }
+  }
+
+  claim is_shared(state, clue.kind, clue.value)
 }
 
 fn with_objections(state: State, newcomer: Newcomer, candidate: Candidate) -> Candidate {

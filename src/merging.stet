@@ -4,7 +4,7 @@ import server/saved_state { Tx }
 import ./lineage
 import ./rulebook
 import ./scoring { Candidate }
-import ./state { Merge, Signature, State }
+import ./state { Case, Merge, Signature, State }
 
 // Merges the machine `from` with the one that has the record `into`, and returns the merge's id.
 pub fn merge(edit state: State, edit tx: Tx, from: Text, into: Text) -> Text {
@@ -39,6 +39,9 @@ pub fn resume(edit state: State, edit tx: Tx, newcomer: Text, chosen: Candidate)
   proved require scoring.has_two_kinds(chosen.evidence)
   proved require state.records.row(newcomer) is some(record)
     and rulebook.is_sound(state, record.hardware, chosen.record, chosen.evidence)
+
+  // It reaches 70 without any marked clue.
+  proved require rulebook.score_left(state.marks, chosen.evidence) >= 70
 
   // A machine that may really be several doesn't grow until a technician has looked at it.
   proved require not rulebook.is_in_question(state, chosen.record)
@@ -76,11 +79,41 @@ pub fn undo(edit state: State, tx: Tx, id: Text) {
 
 // Undoes the standing merge of each of these records.
 pub fn undo_all(edit state: State, tx: Tx, records: [Text]) {
+  claim lineage.are_detached(state.records, old state.records, records)
+  claim have_been_undone(old state, state, tx, records)
+
   lineage.detach(edit state.records, records)
-  for record in records {
+  for done, record in records {
+    invariant have_been_undone(old state, state, tx, records[..done])
+
     (id, made) = state.standing_merge(record) else panic("each of the records is merged")
     note_undo(edit state, tx, id, made)
   }
+}
+
+// Whether just these records' standing merges were undone, and just their open cases were settled
+// as `different`, in the caller's name.
+spec fn have_been_undone(before: State, after: State, tx: Tx, records: [Text]) -> Bool {
+  (every id: Text {
+    if before.merges.row(id) is some(was) and was.undone is none and records.has(was.from) {
+      after.merges.row(id) is some(now)
+        and now.undone?.technician == tx.user_id
+        and Merge { ..now, undone: none } == was
+    } else {
+      after.merges.row(id) == before.merges.row(id)
+    }
+  })
+    and every id: Text {
+      if before.cases.row(id) is some(was) and was.settled is none and records.has(id) {
+        after.cases.row(id) is some(now)
+          and now.settled is some(ruling)
+          and ruling.outcome == :different
+          and ruling.technician == tx.user_id
+          and Case { ..now, settled: none } == was
+      } else {
+        after.cases.row(id) == before.cases.row(id)
+      }
+    }
 }
 
 fn note_undo(edit state: State, tx: Tx, id: Text, made: Merge) {

@@ -35,11 +35,33 @@ pub spec fn resumes_have_only_questions(state: State) -> Bool {
   }
 }
 
+// The evidence for a resume is all among the clues that the resumed record has reported.
+pub spec fn evidence_is_sighted(state: State) -> Bool {
+  every id: Text {
+    if state.merges.row(id) is some(merge) and merge.technician is none {
+      every clue in merge.evidence {
+        sightings.is_sighted(state, merge.from, clue.kind, clue.value)
+      }
+    }
+  }
+}
+
+// Every standing resume that needs a marked clue to reach 70 has a case, open or settled.
+pub spec fn weakened_resumes_have_cases(state: State) -> Bool {
+  every id: Text {
+    if state.merges.row(id) is some(merge) and rulebook.is_weakened(state.marks, merge) {
+      state.cases.row(merge.from) is not none
+    }
+  }
+}
+
 pub spec fn is_valid(state: State) -> Bool {
   lineage.is_forest(state.records)
     and sightings.match_check_ins(state)
     and rows_have_records(state)
     and resumes_have_only_questions(state)
+    and evidence_is_sighted(state)
+    and weakened_resumes_have_cases(state)
 }
 
 pub proof fn new_state_is_valid() { claim is_valid(State {}) }
@@ -74,6 +96,7 @@ pub spec fn is_safe_resume(before: State, after: State, merge: Merge) -> Bool {
         and not is_widely_reported(before, clue.kind, clue.value)
         and not rulebook.is_marked(before.marks, clue.kind, clue.value)
     })
+    and rulebook.score_left(before.marks, merge.evidence) >= 70
     and not rulebook.is_in_question(before, merge.into)
     and not (newcomer.copied_from is some(original)
       and is_same_machine(before, original, merge.into))

@@ -5,7 +5,7 @@ import ./lineage { owner }
 import ./matching { Newcomer }
 import ./scoring { Candidate, Decision, Evidence, Objection }
 import ./sightings { is_sighted }
-import ./state { Case, Detail, Marks, Record, Records, State }
+import ./state { Case, Detail, Marks, Merge, Record, Records, State }
 
 pub spec fn is_same_machine(state: State, a: Text, b: Text) -> Bool {
   owner(state.records, a) == owner(state.records, b)
@@ -416,6 +416,79 @@ proof fn ninety_takes_a_serial_and_a_disk(state: State, hardware: Hardware, cand
 
   prove points(state, hardware, candidate.record, :serial) > 0
   prove points(state, hardware, candidate.record, :disk) > 0
+}
+
+// ## Marks
+
+pub spec fn is_left(marks: Marks, clue: Evidence) -> Bool {
+  not is_marked(marks, clue.kind, clue.value)
+}
+
+spec fn points_left(marks: Marks, evidence: [Evidence], kind: Kind) -> Int {
+  claim 0 <= result <= 50
+
+  full = match kind {
+    :serial => 50
+    :disk => 40
+    :address => 30
+  }
+
+  if any clue in evidence {
+    clue.kind == kind and clue.machines == 1 and is_left(marks, clue)
+  } {
+    return full
+  }
+
+  if any clue in evidence {
+    clue.kind == kind and clue.machines < 3 and is_left(marks, clue)
+  } {
+    full / 2
+  } else {
+    0
+  }
+}
+
+// The score of recorded evidence, at the points that it had then, without any marked clue.
+pub spec fn score_left(marks: Marks, evidence: [Evidence]) -> Int {
+  opaque
+
+  points_left(marks, evidence, :serial)
+    + points_left(marks, evidence, :disk)
+    + points_left(marks, evidence, :address)
+}
+
+// Whether `left` has each clue of `recorded` that isn't marked, and no other.
+pub spec fn is_what_is_left(marks: Marks, recorded: [Evidence], left: [Evidence]) -> Bool {
+  (every clue in left { recorded.has(clue) and is_left(marks, clue) })
+    and every clue in recorded { left.has(clue) or not is_left(marks, clue) }
+}
+
+pub proof fn what_is_left_gives_the_score(
+  marks: Marks,
+  recorded: [Evidence],
+  candidate: Candidate,
+) {
+  require is_what_is_left(marks, recorded, candidate.evidence)
+  claim candidate.score() == score_left(marks, recorded)
+}
+
+// Evidence only loses points by the marking of one of its own clues.
+pub proof fn only_its_own_marks_weaken(before: Marks, after: Marks, evidence: [Evidence]) {
+  claim if every clue in evidence { is_left(after, clue) or not is_left(before, clue) } {
+    score_left(after, evidence) >= score_left(before, evidence)
+  }
+}
+
+// Whether the service made this merge, it stands, and it scores under 70 without marked clues.
+pub spec fn is_weakened(marks: Marks, merge: Merge) -> Bool {
+  merge.technician is none and merge.undone is none and score_left(marks, merge.evidence) < 70
+}
+
+// Whether this is the one candidate that a mark's case about that merge should have.
+pub spec fn is_remainder(marks: Marks, merge: Merge, candidate: Candidate) -> Bool {
+  candidate.record == merge.into
+    and candidate.objections.size == 0
+    and is_what_is_left(marks, merge.evidence, candidate.evidence)
 }
 
 // ## Rulings

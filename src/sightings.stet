@@ -27,6 +27,20 @@ pub spec fn match_check_ins(state: State) -> Bool {
 
 pub proof fn new_state_has_no_sightings() { claim match_check_ins(State {}) }
 
+// Returns the records that have ever reported this clue.
+pub fn reporters(state: State, kind: Kind, value: Text) -> List<Text> {
+  claim every id: Text {
+    if is_sighted(state, id, kind, value) { result.has(id) }
+  }
+
+  keys = state.sightings.all().under((kind.name, value)).keys()
+  prove every id: Text {
+    if is_sighted(state, id, kind, value) { keys.has((kind.name, value, id)) }
+  }
+
+  keys.map(((_, _, record)) => record)
+}
+
 // Notes each clue that the record hasn't reported before.
 pub fn note(edit state: State, record: Text, hardware: Hardware, now: Moment) {
   claim every id: Text {
