@@ -9,7 +9,7 @@ import ./merging
 import ./paging { Listing, Wanted }
 import ./promises
 import ./rulebook
-import ./scoring { Candidate, Evidence }
+import ./scoring { Candidate }
 import ./sightings
 import ./state { Case, Mark, Signature, State, database }
 
@@ -88,11 +88,6 @@ fn mark_clue(edit state: State, edit tx: Tx, kind: Kind, value: Text) -> Text {
 
   id = tx.new_id()
   state.marks.insert(id, Mark { kind, value, at: tx.now, technician: tx.user_id })
-  prove every clue: Evidence {
-    rulebook.is_left(state.marks, clue)
-      == (rulebook.is_left(old state.marks, clue)
-        and not (clue.kind == kind and clue.value == value))
-  }
 
   // A resume's evidence is all from its own record's first report, so no other loses any points.
   reporters = sightings.reporters(state, kind, value)
@@ -103,11 +98,6 @@ fn mark_clue(edit state: State, edit tx: Tx, kind: Kind, value: Text) -> Text {
         and not reporters.has(merge.from) {
       rulebook.score_left(state.marks, merge.evidence)
         >= rulebook.score_left(old state.marks, merge.evidence)
-    }
-  } by {
-    if state.merges.row(made) is some(merge) {
-      prove every clue in merge.evidence { not (clue.kind == kind and clue.value == value) }
-      rulebook.only_its_own_marks_weaken(old state.marks, state.marks, merge.evidence)
     }
   }
 
@@ -152,17 +142,7 @@ fn question_resumes(edit state: State, records: [Text], mark: Text, now: Moment)
     }
   }
 
-  for done, record in records {
-    invariant every id: Text {
-      if (old state.cases).row(id) is none
-          and records[..done].has(id)
-          and is_weakened(old state, id) {
-        is_question(state, id, mark)
-      } else {
-        state.cases.row(id) == (old state.cases).row(id)
-      }
-    }
-
+  for record in records {
     if state.cases.has(record) { continue }
     candidate = weakened_resume(state, record) else continue
     state.cases.insert(record, Case { opened: now, candidates: [candidate], mark })
@@ -204,16 +184,6 @@ fn lift_mark(edit state: State, tx: Tx, id: Text) {
   }
 
   state.marks.put(id, Mark { ..mark, lifted: Signature { at: tx.now, technician: tx.user_id } })
-  prove every made: Text {
-    if state.merges.row(made) is some(merge) {
-      rulebook.score_left(state.marks, merge.evidence)
-        >= rulebook.score_left(old state.marks, merge.evidence)
-    }
-  } by {
-    if state.merges.row(made) is some(merge) {
-      rulebook.only_its_own_marks_weaken(old state.marks, state.marks, merge.evidence)
-    }
-  }
 }
 
 fn separate(caller: Staff<Text>, request: Request, id: Text) -> Response {

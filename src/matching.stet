@@ -231,6 +231,9 @@ fn holders_unless_shared(state: State, clue: Clue) -> Holders? {
     }
   }
 
+  // These keep the search for the count's proof short.
+  prove if holders.machines.size == 2 { is_contested(state, clue.kind, clue.value) }
+  prove if holders.machines.size < 2 { not is_contested(state, clue.kind, clue.value) }
   holders
 }
 

@@ -472,13 +472,6 @@ pub proof fn what_is_left_gives_the_score(
   claim candidate.score() == score_left(marks, recorded)
 }
 
-// Evidence only loses points by the marking of one of its own clues.
-pub proof fn only_its_own_marks_weaken(before: Marks, after: Marks, evidence: [Evidence]) {
-  claim if every clue in evidence { is_left(after, clue) or not is_left(before, clue) } {
-    score_left(after, evidence) >= score_left(before, evidence)
-  }
-}
-
 // Whether the service made this merge, it stands, and it scores under 70 without marked clues.
 pub spec fn is_weakened(marks: Marks, merge: Merge) -> Bool {
   merge.technician is none and merge.undone is none and score_left(marks, merge.evidence) < 70

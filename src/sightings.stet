@@ -33,12 +33,7 @@ pub fn reporters(state: State, kind: Kind, value: Text) -> List<Text> {
     if is_sighted(state, id, kind, value) { result.has(id) }
   }
 
-  keys = state.sightings.all().under((kind.name, value)).keys()
-  prove every id: Text {
-    if is_sighted(state, id, kind, value) { keys.has((kind.name, value, id)) }
-  }
-
-  keys.map(((_, _, record)) => record)
+  state.sightings.all().under((kind.name, value)).keys().map(((_, _, record)) => record)
 }
 
 // Notes each clue that the record hasn't reported before.
