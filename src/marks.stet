@@ -16,9 +16,13 @@ import ./state { Case, Mark, Signature, State, database }
 pub fn add_routes(edit router: http.Router<Text>) {
   router.read("GET /marks", list)
   router.read("GET /marks/:id", show)
-  router.write("POST /marks", add)
   router.write("POST /marks/:id/lift", lift)
-  router.write("POST /marks/:id/separate", separate)
+
+  // Each of these is one change, however many records it's about, and may take ten seconds.
+  router.with(http.Options { cpu: 10s }, group => {
+    group.write("POST /marks", add)
+    group.write("POST /marks/:id/separate", separate)
+  })
 }
 
 data MarkView {
