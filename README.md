@@ -1,6 +1,6 @@
 # One Record per Machine
 
-An HTTP enrollment service that tells new machines from reinstalled, repaired and cloned ones, by their hardware clues and check-in histories. Technicians settle the doubtful cases, and can undo any merge.
+An HTTP enrollment service that tells new machines from reinstalled, repaired and cloned ones, by their hardware clues and check-in histories. Technicians settle the doubtful cases, mark the clues that they know are shared, and can undo any merge.
 
 Each installation of the agent has a **record**, which keeps its check-ins for good. A **machine** is a record together with all that are merged into it, and has that record's id. Resuming a machine after a reinstall is a merge too, so it can be undone like any other.
 
@@ -58,6 +58,10 @@ Its `finding` says what the report showed: `new`, `unchanged`, `reinstalled`, `r
 | `GET /merges`, `/merges/:id` | Every merge, newest first. `technician` is null if the service made it |
 | `POST /merges` | `{"from": MACHINE, "into": MACHINE}` |
 | `POST /merges/:id/undo` | Separates them again. Merges can be undone in any order |
+| `POST /marks` | `{"kind": KIND, "value": TEXT}` marks a `serial`, `disk` or `address` as shared, even if nobody has reported it. A blank or a placeholder gets 400, and a clue that's marked now gets 409 `already_marked` |
+| `GET /marks`, `/marks/:id` | Every mark, lifted or not, newest first. `open_cases` counts the cases that it opened which are still open |
+| `POST /marks/:id/separate` | Settles all of those as `different`, even if the mark was lifted |
+| `POST /marks/:id/lift` | Makes the clue count by its sightings again, or gets 409 `already_lifted`. It closes no case and restores no merge |
 
 A record shows only what it has reported itself. For the hostname, and for each kind of clue, a machine shows what's in the record that checked in last among those of its records that have any.
 
@@ -67,7 +71,7 @@ A list is `{"items": […], "next": …}`, and takes a `limit` of up to 200 and 
 
 A check-in stays with its record if its counter is fresh and the hardware is the same or repaired. Otherwise it comes from a copy, which gets a new record. Each new record is scored against the known ones:
 
-| Best matching clue of each kind | One machine has reported it | Two have | Three or more |
+| Best matching clue of each kind | One machine has reported it | Two have | Three or more have, or it's marked |
 |-|-:|-:|-:|
 | Serial number | 50 | 25 | 0 |
 | Disk | 40 | 20 | 0 |
@@ -81,19 +85,19 @@ It resumes a machine that scores 70, leads by 30 and meets no objection. Failing
 | `still_active` | was heard from too recently |
 | `copied` | is the one that the newcomer was copied from |
 | `other_address` | had an address replaced. That's excused if a serial number and a disk both earn points, and no disk was replaced |
-| `in_question` | has a record with an open case that was opened because an older installation checked in again |
+| `in_question` | has a record with an open case about its resume, which a mark or an older installation's check-in opened |
 
 A clue was replaced if one has gone and another has come, compared with the hardware that the inventory shows. Just adding or just dropping some isn't that. So a laptop that comes back with a new disk and on another dock needs a technician.
 
 Unmerged duplicates make a machine's own clues look shared. So a newcomer that would get neither a resume nor a case still gets a case, if it reports clues of at least two kinds and a known record shows exactly the same serial numbers, disks and addresses. The one candidate is the first such record that was made. Its score, evidence and objections are worked out as usual, so it may score 0.
 
-If an older installation checks in after its machine was resumed, that opens a case too, where `different` undoes the resume. Until all such cases of a machine are settled, only a technician can add to it.
+If an older installation checks in after its machine was resumed, that opens a case too, where `different` undoes the resume. So does marking a clue that the resume needed. Until all such cases of a machine are settled, only a technician can add to it.
 
 Rulings on those come in order, since `different` takes along all that's merged into the resume. So `same` gets 409 `settle_first` while the chosen candidate's record is a resume with an open case, or is merged into one, directly or through others. Its message has that case's id, or if there are several, that of the one under the fewest merges. The other refusals come before it. It doesn't hold up `different`, `POST /merges` or an undo, and a resume that's only questioned after a ruling of `same` can still take that record away.
 
 ### Which duplicates still get no case
 
-A duplicate gets no case if no record scores 40, as when three machines have reported its clues, and either:
+A duplicate gets no case if no record scores 40, as when its clues are marked or three machines have reported them, and either:
 - **It reports fewer than two kinds of clue,** such as only addresses. Placeholders don't count.
 - **No record shows exactly its hardware.** One clue more, less or changed is enough, such as a dock's address or a serial number that wasn't read. What a record used to show doesn't count.
 
@@ -103,9 +107,39 @@ Two machines that have clues worth 70 in common are taken for one at enrollment,
 - **No address was replaced.** They report the same addresses, or one's are all among the other's, or one reports none. An example is PCs with a bench's USB stick that report only the bench's dock.
 - **They share a serial number and a disk that both earn points, and no disk was replaced,** whatever their addresses are. An example is virtual machines with their template's serial number and disk id.
 
-Merged records count as one machine, so those clues don't come to look shared, however many more such machines enroll.
+Merged records count as one machine, so those clues don't come to look shared, however many more such machines enroll. The way out is to mark them, as below.
 
-A technician hears of it when an older one of those installations checks in again. That opens a case for each resume since its last report, and `in_question` keeps further newcomers out. A newcomer also gets a case if the machine was heard from within `REINSTALL_TIME`. Until one of those happens there's no case, and the mistake only shows in `GET /merges` and the machine's records.
+Without a mark, a technician hears of it when an older one of those installations checks in again. That opens a case for each resume since its last report, and `in_question` keeps further newcomers out. A newcomer also gets a case if the machine was heard from within `REINSTALL_TIME`. Until one of those happens there's no case, and the mistake only shows in `GET /merges` and the machine's records.
+
+### Marking a shared stick, dock or template
+
+Mark a bench's stick and dock, or a template's serial number and disk id, before you use them if you can. A marked clue is treated as one that three machines have reported: it earns no points, isn't evidence, and can't make a replaced disk pass for a repair. It's still shown and found in sightings, and still counts in telling whether a clue was replaced and whether hardware is exactly a known record's.
+
+Marking also looks back. Each standing resume is scored by its recorded evidence, at the points that it had then, without any clue that's now marked. If that's under 70, its record gets a case, unless it has ever had one. The case has the mark's id as its `mark`, which is null in other cases, and one candidate with the remaining evidence. Nothing moves until you rule: settle any true reinstalls as `same`, and then separate the rest at once.
+
+    pc() { agent /enrollments '{"record": "p'$1'", "nonce": "n", "hardware": {"disks": ["D'$1'", "stick"], "addresses": ["dock"]}}'; }
+    pc 1; pc 2; pc 3                  # p2 and p3 wrongly resume p1
+    mark=$(curl -s -H "Authorization: Bearer $TECHNICIAN" 127.0.0.1:8080/marks \
+      --json '{"kind": "disk", "value": "stick"}' | cut -d'"' -f4)
+    tech GET /cases                   # p2 and p3, which score 30 without the stick
+    tech POST "/marks/$mark/separate" # three machines, whose agents are told at their next check-in
+    pc 4                              # keep
+
+Marks still can't put these right:
+- **A wrong resume that has 70 without them.** Mark its other shared clues too, or undo it.
+- **A merge by hand, or a resume that already has a case.** Separating only settles the mark's own cases, so settle the others one by one, and undo a merge that was wrongly ruled `same`.
+- **A clone that passed for a repair before the mark.** It never got a record of its own, so its check-ins stay in the original's.
+- **A PC that was installed twice on the bench.** Separating doesn't match records again, so the two may become two machines with no case. Merge them by hand.
+- **A machine that has too little else.** If its unmarked clues can't reach 70, it's no longer resumed after a reinstall.
+
+Marking and separating each happen wholly or not at all, and other writes wait meanwhile. Either gets 413 if it would write 64 MiB or take 256 MiB of memory, and 422 after ten seconds of CPU time. These were measured:
+
+| Records merged by one stick | Marking | Separating |
+|-|-|-|
+| Ordinary PCs | 0.03 s for 2,000, and 1 s for 100,000 | 0.2 s for 2,000, and 6 s for 50,000. Refused at 100,000 |
+| The largest reports, with 64 long addresses as evidence | 0.5 s for 3,800. Refused at 4,200 | 0.5 s for 800. Refused at 1,000 |
+
+More evidence lowers those sizes. If separating is refused, settle some of the cases one by one and try again. If marking is, undo some of the resumes first.
 
 ### Very long histories
 
@@ -118,27 +152,32 @@ A merge or an undo rewrites each record that it moves, and gets 413 if those com
 The proofs take the store library's word for what it does with rows. They start from an empty store and cover every change from there on. Data that an earlier build saved is taken to be as sound, and isn't checked at startup.
 
 **Proved of every change, on any route** (`State.rules` in src/state.stet, and src/promises.stet):
-- The service only merges on its own when the newcomer and the known record have clues of two kinds in common, and neither is in the check-ins of three machines. Merged records count as one machine. Spelling clues alike and dropping placeholders are only tested.
+- The service only merges on its own when the newcomer and the known record have clues of two kinds in common, and neither is marked or in the check-ins of three machines. Merged records count as one machine. Spelling clues alike and dropping placeholders are only tested.
 - When a record is made with hardware, of two kinds or more, that's exactly a known record's, it's either merged into another machine or given an open case.
 - The table of sightings has each clue of each check-in, and no other.
 - Each check-in is filed under one record, and is never changed, moved or removed. Each record is part of exactly one machine.
 - A record never accepts a counter twice, and the service never merges a copy on its own into the machine that it was copied from.
-- When a record checks in, each resume of its machine since its last report has an open case about that, unless a technician has already ruled on it. "Since" goes by the ids of check-ins and merges. Keeping those in the order of arrival is only tested.
+- When a record checks in, each resume of its machine since its last report has an open case about it, unless a technician has already ruled on it. "Since" goes by the ids of check-ins and merges. Keeping those in the order of arrival is only tested.
 - The service never merges a newcomer on its own into a machine that has such a case open.
-- A case only ever changes by being settled. A merge is undone, and a case is settled, at most once.
+- No marked clue is among the evidence for a new resume, and that evidence scores 70.
+- Every standing resume whose recorded evidence scores under 70 without marked clues has a case, open or settled.
+- A change that makes or lifts a mark changes no record, and so moves no record or check-in to another machine.
+- A case only ever changes by being settled. A merge is undone, a case is settled, and a mark is lifted, at most once.
 
 **Proved of a report that isn't a retry** (src/intake.stet, with the rules spelled out in src/rulebook.stet). Reading the report from the request, and telling a retry from a new one, are only tested.
 - It's filed once, with its counter, nonce and clues, under the record in the answer. That record then has its time, its clues and its hostname, and keeps the earlier ones of any kind that wasn't sent.
-- It stays with the record that it names just when its counter is fresh and its hardware isn't different. Otherwise it ends up in another machine, isn't told to `keep` its identity, and leaves the original's record as it was. A clue that three machines have reported can't make a replaced disk pass for a repair.
+- It stays with the record that it names just when its counter is fresh and its hardware isn't different. Otherwise it ends up in another machine, isn't told to `keep` its identity, and leaves the original's record as it was. A clue that's marked, or that three machines have reported, can't make a replaced disk pass for a repair.
 - A new record is resumed, gets a case or is left alone just as "How it decides" says. The scores are the table's, no clue or close rival is missed, and a case has every machine that scores 40. If none does, it has the exact match whose first check-in has the lowest id. Each candidate lists the objections that apply to it, and no others. Two things that go into that are only tested: turning `REINSTALL_TIME` into a time, and telling a certain clone, whose original isn't a candidate.
-- So if a record has reported one of the newcomer's serial numbers and one of its disks, no other machine has, and no disk was replaced, that machine is resumed on any dock. Only a close rival, an objection other than `other_address`, or being a certain clone of that record can stop it.
+- So if a record has reported one of the newcomer's serial numbers and one of its disks, no other machine has, neither is marked, and no disk was replaced, that machine is resumed on any dock. Only a close rival, an objection other than `other_address`, or being a certain clone of that record can stop it.
 
 **Also proved:**
 - For the hostname and each kind of clue, a machine shows what's in the last of its records to check in that has any, and nothing if none has. Objections go by the same hardware. Looking up the machine that a request names, and telling `reinstalled` from `repaired`, are only tested.
 - Undoing a merge straight away restores every record exactly. Undoing it later gives back just the records that are still under the merged one, with their check-ins, and later merges never take one away. That a route undoes the merge it was asked to is only tested.
 - `same` is refused while an open case about a resume could take the chosen candidate's record out of its machine. Otherwise a candidate's machine is accepted, if the case's own record is a machine or is already part of that one. Finding the open case that a request names is only tested, as are the refusal's code, the id in its message and its changing nothing.
+- Marking succeeds just when the clue isn't marked now, and changes no earlier case. Each case that it opens is about a standing resume that's under 70 without marked clues, and has the mark's id and one candidate: the record that it was merged into, with the remaining evidence and no objections. Spelling the value and refusing placeholders are only tested.
+- Separating undoes the merges of just the records that it's given, settles just their open cases, as `different` and in the caller's name, and leaves every record where undoing them one by one would. That it's given the records of the mark's open cases is only tested, as is `open_cases`.
 - Every route asks for a technician, except `GET /healthz` and the agents' two, which ask for a token. Which token has which role is only tested.
 
-**Checked on every change,** but not proved: only a technician merges by hand, undoes or settles; the merges on file match the records; and no report is filed twice.
+**Checked on every change,** but not proved: only a technician merges by hand, undoes, settles, marks or lifts; a clue has one mark at a time; the merges on file match the records; and no report is filed twice.
 
-**Only tested:** the rest of which action and finding an agent gets; which of a machine's records is its candidate in a tie; what a ruling does; the lists and histories that technicians see; that an agent's answers don't give away clues that it hasn't guessed; and retries, races and crashes. src/ledger.tests is a plain version of the service, which works out every answer, resume, case and inventory entry for generated fleets. There are also imaging benches of generated PCs, and test/run.py drives the built server. slow/run.sh, which the gate doesn't run, adds an undo in a machine with 1,400 large records.
+**Only tested:** the rest of which action and finding an agent gets; which of a machine's records is its candidate in a tie; what a ruling does; that lifting lifts the mark that was named, and closes no case; the lists and histories that technicians see; that an agent's answers don't give away clues that it hasn't guessed; and retries, races and crashes. src/ledger.tests is a plain version of the service, which works out every answer, resume, case, mark and inventory entry for generated fleets. There are also imaging benches of generated PCs, and test/run.py drives the built server, with 2,000 PCs merged by one stick among its loads. slow/run.sh, which the gate doesn't run, adds an undo in a machine with 1,400 large records.

@@ -1260,6 +1260,14 @@ test "separating takes along what's under a resume, and leaves other cases as th
   })
 }
 
+test "separating doesn't match records again, so a PC that was installed twice may become two" {
+  with_no_reinstall_time(() => {
+    _ = (install("p1", bench_pc(1)), install("p2", bench_pc(2)), install("again", bench_pc(2)))
+    _ = separate(mark(:disk, "stick").text_at("id"))
+    expect machines() == ["again", "p1", "p2"] and listed("/cases", "id") == []
+  })
+}
+
 test "a ruling of same that races a separation either stands or is refused" {
   with_no_reinstall_time(() => {
     id = mark_a_merged_bench()
