@@ -13,7 +13,7 @@
 2. Each check-in belongs to exactly one machine. None is lost, changed or counted twice.
 3. Undoing a merge returns every earlier check-in to its original record.
 4. A clone never hides behind the original's identity by reusing its counter.
-5. Only a technician can see the inventory, settle a case, undo a merge, or make, see or lift a mark.
+5. Only a technician can see the inventory, settle a case, undo a merge, or see or use marks.
 6. A machine that's reinstalled with its own serial number and disks resumes on any dock, unless it
    has a close rival, or meets an objection other than `other_address`. Its own parts are those that
    no other machine has reported, and that aren't marked.
@@ -60,7 +60,7 @@
   to whichever machine has that record now.
 - If several of a case's candidates are now one machine, `same` chooses the first that's listed.
 - A case keeps the objections that it was opened with. Settling others doesn't change or close it.
-- A mark is for one kind of clue, so a serial number and a disk with the same value are marked apart.
+- A mark is for one kind of clue, so marking a disk leaves a serial number with that value alone.
 - A case belongs to the mark that took its resume under 70, though earlier marks may have helped.
 - An agent can tell from its answers whether a record's id is in use, and whether the clues that it
   sent match a machine. So it can test a guess at a clue, though it's never shown one.

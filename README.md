@@ -158,7 +158,7 @@ The proofs take the store library's word for what it does with rows. They start 
 - Each check-in is filed under one record, and is never changed, moved or removed. Each record is part of exactly one machine.
 - A record never accepts a counter twice, and the service never merges a copy on its own into the machine that it was copied from.
 - When a record checks in, each resume of its machine since its last report has an open case about it, unless a technician has already ruled on it. "Since" goes by the ids of check-ins and merges. Keeping those in the order of arrival is only tested.
-- The service never merges a newcomer on its own into a machine that has such a case open.
+- The service never merges a newcomer on its own into a machine that has an open case about a resume, whether a check-in or a mark opened it.
 - No marked clue is among the evidence for a new resume, and that evidence scores 70.
 - Every standing resume whose recorded evidence scores under 70 without marked clues has a case, open or settled.
 - A change that makes or lifts a mark changes no record, and so moves no record or check-in to another machine.
