@@ -1328,6 +1328,12 @@ test "it agrees while clues are marked and lifted" {
   with_server(() => model.follow(model.with_marks(seed, others)))
 }
 
+test "it agrees that separating many cases at once is like settling them one by one" {
+  set_time_limit(5m)
+  steps = model.template_steps(each(0..16))
+  with_server(() => model.follow(steps))
+}
+
 // Passes through a resume, an overlap, a doubtful match, a ruling, a merge, an undo and a mark.
 fn set_up_fleet(name: Str) -> Customer {
   var first = enrolled("{name}-1", laptop(name))

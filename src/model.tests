@@ -123,6 +123,26 @@ pub fn with_marks(seed: Int, others: [Step]) -> List<Step> {
   steps
 }
 
+// Here machines resume each other on a common serial number, as their other parts change. Marking
+// that questions many resumes at once, in several machines and under each other.
+pub fn template_steps(seed: Int) -> List<Step> {
+  var rng = random.new(seed), steps = List<Step>()
+  steps.push(:install(Parts { serial: :u, disk: :own, address: :own }))
+  for newest in 1..=14 {
+    one = if rng.below(3) == 0 { rng.below(32) } else { newest }
+    kind = if rng.below(2) == 0 { Kind.disk } else { :address }
+    steps += [:refit(one, kind, :in_place_of_all, :own), :reinstall(one)]
+  }
+
+  steps += [:merge(0, rng.below(32)), :mark(rng.below(32), :disk), :mark(0, :serial)]
+  steps += [:mark(1, :serial), :settle(rng.below(32), true), :undo(rng.below(32))]
+  for _ in 0..3 {
+    steps += [:separate(rng.below(32)), :check_in(rng.below(32))]
+  }
+
+  steps
+}
+
 fn World.clues_of(edit self, part: Part) -> List<Text> {
   if part == :absent { return [] }
   if part != :own { return [part.name] }
