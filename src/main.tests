@@ -1389,5 +1389,6 @@ test "neither an agent nor a stranger can tell what another machine has reported
 }
 
 test "no sequence of requests breaks a rule" (seed: request_search.Seed) {
+  set_time_limit(5m)
   request_search.run(with_server, seed, set_up_fleet)
 }
