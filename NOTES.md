@@ -2,9 +2,9 @@
 
 ## Open questions about the spec
 
-- If an older installation questions a resume after one of its clues was marked, should that case
-  leave the clue out? It shows the evidence and score that the merge recorded, as it does for a clue
-  that three machines have reported since. Only a case that a mark opens leaves out marked clues.
+- Should a check-in that's 1 to 10 behind be late even if its record already has that counter? The
+  ticket on late check-ins makes no exception, but an exact clone or a restored backup would then
+  keep the original's identity, against rule 4. So it isn't late, and is taken for a copy.
 
 ## Rules that must always hold
 
@@ -26,6 +26,7 @@
 11. Every standing resume that needs a marked clue to reach 70 has a case, open or settled.
 12. Marking and lifting never move a record or a check-in to another machine.
 13. Marking and separating each happen wholly or not at all.
+14. A late check-in never changes its record's counter, hostname or hardware.
 
 ## Other rules that a user would notice
 
@@ -40,10 +41,14 @@
 - Hardware is different if a serial number was replaced, or if a disk was and no serial number or
   disk remains but those that are marked or that many machines share. Any other replaced disk is a
   repair. Addresses may change freely between an installation's check-ins.
+- A check-in is late if its counter is 1 to 10 below its record's highest, no check-in of that
+  record has it, and its hardware isn't different. A counter that only a copy sent isn't used up.
+- A late check-in makes its record the one that checked in last, so its machine then shows that
+  record's hostname and hardware, even if a newer installation has others.
 - A report without some kind of clue, or a hostname, leaves its record's last known ones in place.
 - A new mainboard looks like a clone that called first, and a restored backup like an exact clone.
-  Each gets a new record, and a case if it scores 40 or rule 8 calls for one. A used counter on
-  different hardware is certainly a clone, so that record isn't a candidate.
+  Each gets a new record, and a case if it scores 40 or rule 8 calls for one. Different hardware
+  whose counter isn't above the record's is certainly a clone, so that record isn't a candidate.
 - If a clone's hardware doesn't differ, whichever sends a counter first keeps the identity.
 - The agent makes the counter, and its nonce tells a retry from an exact clone.
 - A report with the same record, counter, nonce and clues is a retry, however late. It's answered
@@ -61,6 +66,8 @@
 - If several of a case's candidates are now one machine, `same` chooses the first that's listed.
 - A case keeps the objections that it was opened with. Settling others doesn't change or close it.
 - A mark is for one kind of clue, so marking a disk leaves a serial number with that value alone.
+- Only a mark's own cases leave marked clues out of a merge's recorded evidence. One that an older
+  installation opens shows the evidence and score that the merge recorded.
 - A case belongs to the mark that took its resume under 70, though earlier marks may have helped.
 - An agent can tell from its answers whether a record's id is in use, and whether the clues that it
   sent match a machine. So it can test a guess at a clue, though it's never shown one.
