@@ -126,15 +126,30 @@ fn action(report: Report, record: Text, machine: Text) -> Action {
   if machine == record { :replace } else { :resume }
 }
 
-// Whether a report comes from the installation that its record is about.
-type Continuity = unchanged | repaired | replayed | moved | cloned
+// How far a late check-in's counter may be below its record's.
+const max_lateness = 10
 
-table continuity(has_fresh_counter: Bool, hardware: Comparison) -> Continuity {
-  true  | :same              => :unchanged
-  true  | :repaired          => :repaired
-  true  | :different         => :moved     // a new mainboard, or a clone that called first
-  false | :same or :repaired => :replayed  // a restored backup, or an exact clone
-  false | :different         => :cloned
+// How a report's counter stands to those that its record has.
+type Timing = fresh | overtaken | stale
+
+fn timing(state: State, report: Report, named: Record) -> Timing {
+  if report.counter > named.counter { return :fresh }
+  if report.counter == 0 or named.counter - report.counter > max_lateness { return :stale }
+
+  // A clone mustn't pass for late by reusing a counter.
+  if state.has_used_counter(report.record, report.counter) { :stale } else { :overtaken }
+}
+
+// Whether a report comes from the installation that its record is about.
+type Continuity = stays(Finding) | replayed | moved | cloned
+
+table continuity(counter: Timing, hardware: Comparison) -> Continuity {
+  :fresh               | :same              => :stays(:unchanged)
+  :fresh               | :repaired          => :stays(:repaired)
+  :fresh               | :different         => :moved  // a new mainboard, or a clone that's first
+  :overtaken           | :same or :repaired => :stays(:late)
+  :stale               | :same or :repaired => :replayed  // a restored backup, or an exact clone
+  :overtaken or :stale | :different         => :cloned
 }
 
 // Updates the record that the report names, or else starts another. A copy never touches the
@@ -162,11 +177,17 @@ fn assign_record(
 
   if state.records.get(report.record) is some(named) {
     hardware = matching.compare(state, named.hardware, report.hardware)
-    found = continuity(report.counter > named.counter, hardware)
-    if found is :unchanged | :repaired {
+    found = continuity(timing(state, report, named), hardware)
+    if found is :stays(finding) {
       question_resumes(edit state, report.record, named, tx.now)
-      state.records.put(report.record, updated_record(named, report, check_in, tx.now))
-      return (report.record, if found == :repaired { :repaired } else { :unchanged })
+      latest = if finding == :late { named } else { updated_record(named, report) }
+      state.records.put(report.record, Record {
+        ..latest,
+        last_seen: tx.now,
+        last_check_in: check_in,
+      })
+
+      return (report.record, finding)
     }
 
     newcomer.record = tx.new_id()
@@ -302,13 +323,11 @@ fn new_record(report: Report, check_in: Str, now: Moment, copied_from: Text?) ->
   }
 }
 
-fn updated_record(record: Record, report: Report, check_in: Str, now: Moment) -> Record {
+fn updated_record(record: Record, report: Report) -> Record {
   Record {
     ..record,
     hostname: report.known_hostname() else record.hostname,
     hardware: record.hardware.updated_by(report.hardware),
     counter: report.counter,
-    last_seen: now,
-    last_check_in: check_in,
   }
 }

@@ -11,6 +11,7 @@ pub data Filed {
   hostname: Text?,
   hardware: Hardware,
   minute: Int,
+  is_late: Bool,
 }
 
 pub data Link {
@@ -67,11 +68,15 @@ pub fn of_kind(hardware: Hardware, kind: Kind) -> List<Text> {
   }
 }
 
+// A record's reports, without the late ones.
+fn Ledger.news(self, record: Text) -> List<Filed> {
+  @filed.filter(filed => filed.record == record and not filed.is_late)
+}
+
 // The last clues of each kind that this record reported.
 pub fn Ledger.known_hardware(self, record: Text) -> Hardware {
   var known = Hardware {}
-  for filed in @filed {
-    if filed.record != record { continue }
+  for filed in @news(record) {
     if filed.hardware.serials.size > 0 { known.serials = filed.hardware.serials }
     if filed.hardware.disks.size > 0 { known.disks = filed.hardware.disks }
     if filed.hardware.addresses.size > 0 { known.addresses = filed.hardware.addresses }
@@ -82,7 +87,7 @@ pub fn Ledger.known_hardware(self, record: Text) -> Hardware {
 
 // The last hostname that this record reported, leaving out empty ones.
 pub fn Ledger.known_hostname(self, record: Text) -> Text? {
-  @filed.last_where(filed => filed.record == record and (filed.hostname else "") != "")?.hostname
+  @news(record).last_where(filed => (filed.hostname else "") != "")?.hostname
 }
 
 // A machine's records, starting with the one that checked in last.
@@ -115,13 +120,15 @@ pub fn Ledger.reporters(self, kind: Kind, value: Text) -> Set<Text> {
   Set.of(@filed.filter(filed => of_kind(filed.hardware, kind).has(value)).map(one => one.record))
 }
 
-// Whether these are the serial numbers and disks of the machine's latest report, and none is marked
-// or was reported by another machine.
+// Whether these are the serial numbers and disks of the machine's latest report, or of its record
+// if that was late, and none is marked or was reported by another machine.
 pub fn Ledger.has_own_parts(self, machine: Text, sent: Hardware) -> Bool {
+  latest = @latest_report(machine)
+  parts = if latest.is_late { @known_hardware(latest.record) } else { latest.hardware }
   [Kind.serial, :disk].all(kind => {
     values = of_kind(sent, kind)
     values.size > 0
-      and values == of_kind(@latest_report(machine).hardware, kind)
+      and values == of_kind(parts, kind)
       and not values.any(value => @is_marked(kind, value))
       and values.all(value => @reporters(kind, value).all(record => @machine_of(record) == machine))
   })
@@ -312,6 +319,19 @@ pub fn Ledger.change(self, known: Hardware, sent: Hardware) -> Change {
 }
 
 pub fn Ledger.has_record(self, record: Text) -> Bool { @filed.any(filed => filed.record == record) }
+
+pub fn Ledger.counters(self, record: Text) -> List<Int> {
+  @filed.filter(filed => filed.record == record).map(filed => filed.counter)
+}
+
+pub fn Ledger.is_late(self, record: Text, counter: Int, sent: Hardware) -> Bool {
+  used = @counters(record)
+  highest = used.max() else return false
+  counter != 0
+    and highest - counter is 1..=10
+    and not used.has(counter)
+    and @change(@known_hardware(record), sent) != :different
+}
 
 pub fn Ledger.is_fresh(self, record: Text, counter: Int) -> Bool {
   @filed.all(filed => filed.record != record or filed.counter < counter)

@@ -269,11 +269,13 @@ fn World.receive(edit self, agent: Agent, record: Text) -> Text {
 
   is_fresh = @ledger.is_fresh(agent.record, agent.counter)
   change = @ledger.change(@ledger.known_hardware(agent.record), agent.hardware)
-  if is_fresh and change != :different {
+  is_late = @ledger.is_late(agent.record, agent.counter, agent.hardware)
+  if is_late or (is_fresh and change != :different) {
     expect record == agent.record
     @ledger.question_resumes(record)
-    if @machine_of(record) == agent.machine { return "keep {change}" }
-    return "{if @machine_of(record) == record { "replace" } else { "resume" }} {change}"
+    finding = if is_late { "late" } else { change.name }
+    if @machine_of(record) == agent.machine { return "keep {finding}" }
+    return "{if @machine_of(record) == record { "replace" } else { "resume" }} {finding}"
   }
 
   expect not @ledger.has_record(record)
@@ -302,7 +304,7 @@ fn World.report(edit self, at: Int) {
 
   expect not @ledger.filed.any(filed => filed.id == answer.text_at("check_in"))
   record = answer.text_at("record")
-  expect @ledger.is_fresh(record, agent.counter)
+  expect not @ledger.counters(record).has(agent.counter)
   due = @receive(agent, record)
   expect @agents[at].obey(answer) == due
   expect answer.text_at("machine") == @machine_of(record)
@@ -313,6 +315,7 @@ fn World.report(edit self, at: Int) {
     hostname: agent.hostname,
     hardware: agent.hardware,
     minute: @ledger.minute,
+    is_late: due.ends_with(" late"),
   })
 }
 

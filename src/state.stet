@@ -17,7 +17,7 @@ pub data Record {
   hostname: Text?,
   hardware: Hardware,
   copied_from: Text?,  // the record whose identity it came with
-  counter: Int,
+  counter: Int,        // the highest of its check-ins'
   first_seen: Moment,
   last_seen: Moment,
   last_check_in: Text,
@@ -83,7 +83,7 @@ pub RecordIndexes is store.Indexes<Text, Record> {
 pub type Records = store.Table<Text, Record, store.InMemory, RecordIndexes>
 
 // What the service made of a check-in.
-pub type Finding = new | unchanged | reinstalled | repaired | cloned | doubtful
+pub type Finding = new | unchanged | reinstalled | repaired | cloned | doubtful | late
 
 // An enrollment is stored as a check-in too, with the counter 0.
 pub data CheckIn {
@@ -331,6 +331,19 @@ fn State.first_check_in(self, record: Text) -> Text {
   id
 }
 
+// Whether one of this record's check-ins has this counter. It reads back only as far as it has to.
+pub fn State.has_used_counter(self, record: Text, counter: Int) -> Bool {
+  for row in @check_ins.all().under(record).reversed() {
+    check_in = row.value()
+    if check_in.counter == counter { return true }
+
+    // Unless it was late, a check-in has a higher counter than all that came before it.
+    if check_in.counter < counter and check_in.finding != :late { return false }
+  }
+
+  false
+}
+
 // Returns the merge that made this record part of another machine, with its id.
 pub fn State.standing_merge(self, record: Text) -> (Text, Merge)? {
   claim if result is some((id, merge)) {
@@ -388,16 +401,17 @@ pub State is saved_state.Stored {
     are_filed = check_ins.all_changes(before.check_ins, ((record_id, id), _, check_in) => {
       records.get(record_id) is some(record)
         and record.last_check_in == id
-        and check_in?.counter == record.counter
+        and (check_in?.counter == record.counter or check_in?.finding == :late)
     })
 
     kept_filed = tx.keeps_rule("a new check-in is the latest of its record", are_filed)
     proved require kept_filed
 
-    // With the rule above, this means that a record never has two check-ins with one counter.
+    // With the rules above and below, this means that a record never has two check-ins with one
+    // counter.
     are_fresh = check_ins.all_changes(before.check_ins, ((record_id, _), _, new_row) => {
       (some(record), some(check_in)) = (before.records.get(record_id), new_row) else return true
-      check_in.counter > record.counter
+      check_in.counter > record.counter or check_in.finding == :late
     })
 
     none_fall = records.all_changes(before.records, (_, old_record, new_record) => {
@@ -407,6 +421,31 @@ pub State is saved_state.Stored {
 
     kept_counters = tx.keeps_rule("a record never accepts a used counter", are_fresh and none_fall)
     proved require kept_counters
+
+    fill_gaps = check_ins.all_changes(before.check_ins, ((record_id, _), _, new_row) => {
+      some(CheckIn { finding: :late, counter, .. }) = new_row else return true
+      before.records.get(record_id) is some(record)
+        and counter < record.counter
+        and not before.has_used_counter(record_id, counter)
+    })
+
+    tx.guard_rule("a late check-in has a counter that its record skipped", fill_gaps)
+
+    are_old_news = check_ins.all_changes(before.check_ins, ((record_id, _), _, check_in) => {
+      if check_in?.finding != :late { return true }
+      before.records.get(record_id) is some(was)
+        and records.get(record_id) is some(now)
+        and now.counter == was.counter
+        and now.hostname == was.hostname
+        and now.hardware == was.hardware
+    })
+
+    kept_details = tx.keeps_rule(
+      "a late check-in never changes its record's counter, hostname or hardware",
+      are_old_news,
+    )
+
+    proved require kept_details
 
     sightings_stay = after.sightings.all_old_rows(before.sightings, _ => false)
     kept_sightings = tx.keeps_rule("a sighting is never changed or removed", sightings_stay)

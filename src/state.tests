@@ -45,6 +45,11 @@ fn broken_by(make_edit: fn(edit State), role: Int = 0) -> Text? {
   before.records.insert("a", sample_record(1))
   before.records.insert("b", Record { ..sample_record(1), ancestors: ["a"] })
   before.check_ins.insert(("a", "c1"), sample_check_in(1))
+  before.records.insert("gappy", sample_record(3))
+  for counter in [1, 3] {
+    before.check_ins.insert(("gappy", "c{counter}"), sample_check_in(counter, "gappy"))
+  }
+
   before.sightings.insert(("disk", "d", "a"), Moment.epoch())
   before.merges.insert("standing", sample_merge(is_undone: false))
   before.merges.insert("undone", sample_merge(is_undone: true))
@@ -85,6 +90,30 @@ test "a record never accepts a used counter" {
     state.records.put("a", Record { ..sample_record(1), last_check_in: "c2" })
     state.check_ins.put(("a", "c2"), sample_check_in(1, "m"))
   }) == rule
+}
+
+// Files a late check-in under the record "gappy", which then becomes `record`.
+fn file_late(edit state: State, counter: Int, record: Record = sample_record(3)) {
+  state.records.put("gappy", Record { ..record, last_check_in: "c4" })
+  late = CheckIn { ..sample_check_in(counter, "late"), finding: :late }
+  state.check_ins.put(("gappy", "c4"), late)
+}
+
+test "a late check-in has a counter that its record skipped" {
+  rule = "a late check-in has a counter that its record skipped"
+  expect broken_by(state => file_late(edit state, each(1, 3, 4))) == rule
+  expect broken_by(state => file_late(edit state, 2)) is none
+}
+
+test "a late check-in never changes its record's counter, hostname or hardware" {
+  changed = each(
+    sample_record(4),
+    Record { ..sample_record(3), hostname: "old" },
+    Record { ..sample_record(3), hardware: Hardware { addresses: ["old"] } },
+  )
+
+  broken = broken_by(state => file_late(edit state, 2, changed))
+  expect broken == "a late check-in never changes its record's counter, hostname or hardware"
 }
 
 test "a sighting is never changed or removed" {
