@@ -1406,6 +1406,36 @@ test "a copy's record has used the counter that made it, and an enrollment is ne
   })
 }
 
+test "a late check-in makes its record the one that its machine shows" {
+  with_no_reinstall_time(() => {
+    a = enrolled_as_old()
+    _ = (arrive(a, 2), enrolled("b", parts("S / D2 / n1"), "new"))
+    expect shown_machine("a") == "new: s / d2 / n1"
+    expect arrive(Agent { ..a, hostname: "older" }, 1) == "keep late a"
+    expect shown_machine("a") == "old: s / d / n1"
+  })
+}
+
+test "check-ins that race all stay with their record, but for one of two with the same counter" {
+  with_no_reinstall_time(() => {
+    a = enrolled_as_old()
+    senders = [1, 1, 2].map(counter => Agent { ..a, counter })
+    answers = simulate(only: [], () => tasks.map_index(3, i => senders[i].send("n{i}")))
+    expect answers.count(answer => answer.text_at("action") == "keep") == 2
+    expect counters("a").sorted() == [0, 1, 2] and machines().size == 2
+  })
+}
+
+test "whatever fails, a late check-in that's retried is filed once" {
+  with_no_reinstall_time(() => {
+    late = Agent { ..enrolled_as_old(), counter: 1 }
+    _ = arrive(late, 2)
+    _ = simulate(() => late.send("n"))
+    expect late.send("n").text_at("finding") == "late"
+    expect machines() == ["a"] and counters("a") == [1, 2, 0]
+  })
+}
+
 // ## The whole service
 
 type Steps = List<Step> where it.size <= 24
@@ -1444,6 +1474,13 @@ test "it agrees that separating many cases at once is like settling them one by 
   set_time_limit(5m)
   steps = model.template_steps(each(0..16))
   with_server(() => model.follow(steps))
+}
+
+test "it agrees while a relay forwards check-ins out of order" {
+  set_time_limit(5m)
+  seed = each(0..6)
+  others = each(model.lifelike_steps(seed, 50), model.tangled_steps(seed, rounds: 1))
+  with_server(() => model.follow(model.with_a_relay(seed, others)))
 }
 
 // Passes through a resume, an overlap, a doubtful match, a ruling, a merge, an undo and a mark.

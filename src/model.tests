@@ -32,9 +32,12 @@ pub type Step =
   | mark(Pick, Kind)  // It's one of that agent's clues.
   | lift(Pick)
   | separate(Pick)
+  | hold(Pick, Backlog)  // A relay keeps that many of an agent's check-ins for later.
+  | forward(Pick)
 
 pub type Fitting = beside | in_place_of_one | in_place_of_all
 pub type Shift = Int where -2 <= it <= 2
+pub type Backlog = Int where 1 <= it <= 12
 
 // Generated lists of steps are mostly short, and seldom build deep trees or long histories.
 pub fn busy_steps(seed: Int, count: Size) -> List<Step> {
@@ -123,6 +126,23 @@ pub fn with_marks(seed: Int, others: [Step]) -> List<Step> {
   steps
 }
 
+// Puts a relay's work between other steps. What it holds is overtaken by the agent's next check-in.
+pub fn with_a_relay(seed: Int, others: [Step]) -> List<Step> {
+  var rng = random.new(seed), steps = List<Step>()
+  for step in others {
+    steps.push(step)
+    one = rng.below(32)
+    match rng.below(12) {
+      0 => steps += [:hold(one, [1, 2, 3, 12][rng.below(4)]), :check_in(one)]
+      1 => steps += [:hold(one, 1), :refit(one, :disk, :in_place_of_all, :own), :check_in(one)]
+      2..=6 => steps.push(:forward(one))
+      else => {}
+    }
+  }
+
+  steps
+}
+
 // Here machines resume each other on a common serial number, as their other parts change. Marking
 // that questions many resumes at once, in several machines and under each other.
 pub fn template_steps(seed: Int) -> List<Step> {
@@ -177,6 +197,7 @@ data World {
   ledger: Ledger = Ledger {},
   parts_made: Int = 0,
   sent: List<(Text, Int, Hardware)> = [],
+  held: List<Agent> = [],  // the agents as they were when they made the check-ins that a relay has
 }
 
 fn World.machine_of(self, record: Text) -> Text { @ledger.machine_of(record) }
@@ -456,6 +477,15 @@ fn World.take_step(edit self, step: Step) {
       choices = if busy.is_empty() { @ledger.marks } else { busy }
       if not choices.is_empty() { @separate(choices[pick % choices.size].id) }
     }
+    :hold(pick, backlog) => for _ in 0..backlog {
+      @agents[pick % count].counter += 1
+      @held.push(@agents[pick % count])
+    }
+    // The sender stays in the fleet, like a restored backup, so it may go on to reuse counters.
+    :forward(pick) => if not @held.is_empty() {
+      @agents.push(@held.remove(pick % @held.size))
+      @report(count)
+    }
   }
 }
 
@@ -482,8 +512,8 @@ fn World.compare_marks(self) {
   expect fetch<ShownMark>("/marks") == expected.reversed()
 }
 
-// A machine or a record.
-data Entry is Json { id: Text, hostname: Text?, hardware: Hardware }
+// A machine or a record, which also has a counter.
+data Entry is Json { id: Text, hostname: Text?, hardware: Hardware, counter: Int? }
 
 fn World.compare_machines(self) {
   for machine in fetch<Entry>("/machines") {
@@ -496,6 +526,7 @@ fn World.compare_records(self) {
   for record in machines().flat_map(machine => fetch<Entry>("/machines/{machine}/records")) {
     expect record.hostname == @ledger.known_hostname(record.id)
     expect record.hardware == @ledger.known_hardware(record.id)
+    expect record.counter == @ledger.counters(record.id).max()
   }
 }
 
