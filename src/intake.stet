@@ -59,19 +59,36 @@ fn file(edit state: State, edit tx: Tx, report: Report, policy: Policy) -> Answe
     and filed.counter == report.counter
     and filed.nonce == report.nonce
     and filed.hardware == report.hardware
+    and filed.finding == result.finding
 
   claim lineage.owner(state.records, result.record) == result.machine
-  claim (result.record == report.record) == not is_copy(old state, report)
+  claim if promises.is_valid(old state) {
+    (result.record == report.record) == not is_copy(old state, report)
+      and (result.finding == :late) == is_late(old state, report)
+  }
+
+  // A late check-in only counts as hearing from its record.
+  claim if result.finding == :late {
+    (old state.records).row(report.record) is some(was)
+      and state.records.row(report.record)
+        == Record { ..was, last_seen: old tx.now, last_check_in: result.check_in }
+  }
 
   // Objections and later check-ins are judged by what the record says.
   claim state.records.row(result.record) is some(record)
     and record.last_seen == old tx.now
-    and shows_latest_clues(record.hardware, (old state.records).row(result.record), report.hardware)
+    and (result.finding == :late
+      or (record.counter == report.counter
+        and shows_latest_clues(
+          record.hardware,
+          (old state.records).row(result.record),
+          report.hardware,
+        )))
 
   // An empty hostname is as if none was sent.
   claim state.records.row(result.record) is some(record)
     and record.hostname
-      == if report.hostname is none or report.hostname == "" {
+      == if report.hostname is none or report.hostname == "" or result.finding == :late {
         (old state.records).row(result.record)?.hostname
       } else {
         report.hostname
@@ -108,10 +125,24 @@ spec fn shows_latest_clues(shown: Hardware, earlier: Record?, sent: Hardware) ->
     and shown.addresses == (if sent.addresses.size > 0 { sent.addresses } else { known.addresses })
 }
 
-// Whether the report names a known record, but with a used counter or from different hardware.
+// Whether it's a check-in whose counter is 1 to 10 behind, and hasn't been used.
+spec fn fills_a_recent_gap(state: State, report: Report, named: Record) -> Bool {
+  report.counter != 0
+    and 1 <= named.counter - report.counter <= 10
+    and not rulebook.is_used(state, report.record, report.counter)
+}
+
+spec fn is_late(state: State, report: Report) -> Bool {
+  state.records.row(report.record) is some(named)
+    and fills_a_recent_gap(state, report, named)
+    and not rulebook.is_different(state, named.hardware, report.hardware)
+}
+
+// Whether the report names a known record, but is from different hardware, or has an old counter
+// and isn't late.
 spec fn is_copy(state: State, report: Report) -> Bool {
   state.records.row(report.record) is some(named)
-    and (report.counter <= named.counter
+    and ((report.counter <= named.counter and not is_late(state, report))
       or rulebook.is_different(state, named.hardware, report.hardware))
 }
 
@@ -133,8 +164,14 @@ const max_lateness = 10
 type Timing = fresh | overtaken | stale
 
 fn timing(state: State, report: Report, named: Record) -> Timing {
+  claim (result == :fresh) == (report.counter > named.counter)
+  claim if promises.counters_are_in_order(state) {
+    (result == :overtaken) == fills_a_recent_gap(state, report, named)
+  }
+
   if report.counter > named.counter { return :fresh }
-  if report.counter == 0 or named.counter - report.counter > max_lateness { return :stale }
+  is_just_behind = 1 <= named.counter - report.counter <= max_lateness
+  if report.counter == 0 or not is_just_behind { return :stale }
 
   // A clone mustn't pass for late by reusing a counter.
   if state.has_used_counter(report.record, report.counter) { :stale } else { :overtaken }
@@ -163,7 +200,12 @@ fn assign_record(
 ) -> (Text, Finding) {
   claim if lineage.is_forest(old state.records) { lineage.is_forest(state.records) }
   claim if promises.is_valid(old state) { promises.resumes_are_safe(old state, state) }
-  claim (result.0 == report.record) == not is_copy(old state, report)
+  claim if promises.is_valid(old state) {
+    (result.0 == report.record) == not is_copy(old state, report)
+  }
+
+  claim if promises.is_valid(old state) { (result.1 == :late) == is_late(old state, report) }
+
   claim if promises.is_valid(old state) and is_copy(old state, report) {
     not rulebook.is_same_machine(state, result.0, report.record)
       and state.records.row(report.record) == (old state.records).row(report.record)
@@ -179,6 +221,8 @@ fn assign_record(
     hardware = matching.compare(state, named.hardware, report.hardware)
     found = continuity(timing(state, report, named), hardware)
     if found is :stays(finding) {
+      // Looking for a used counter relies on this.
+      if check_in <= named.last_check_in { panic("ids sort in the order that they were made") }
       question_resumes(edit state, report.record, named, tx.now)
       latest = if finding == :late { named } else { updated_record(named, report) }
       state.records.put(report.record, Record {
@@ -236,6 +280,7 @@ fn place_newcomer(edit state: State, edit tx: Tx, newcomer: Newcomer) -> Finding
       and is_carried_out(decision, newcomer.record, old state, state, result)
   }
 
+  claim result != :late
   claim if lineage.is_forest(old state.records) { lineage.is_forest(state.records) }
   claim every made: Text {
     if (old state.merges).row(made) is none and state.merges.row(made) is some(merge) {

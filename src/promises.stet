@@ -55,6 +55,34 @@ pub spec fn weakened_resumes_have_cases(state: State) -> Bool {
   }
 }
 
+// A record never has two check-ins with one counter, and only a late one is below an earlier one.
+pub spec fn counters_are_in_order(state: State) -> Bool {
+  every record: Text {
+    every earlier: Text {
+      every later: Text {
+        if earlier < later
+            and state.check_ins.row((record, earlier)) is some(first)
+            and state.check_ins.row((record, later)) is some(second) {
+          first.counter < second.counter
+            or (first.counter > second.counter and second.finding == :late)
+        }
+      }
+    }
+  }
+}
+
+// No check-in has a higher counter than its record, or came after the one that that names as last.
+pub spec fn records_are_up_to_date(state: State) -> Bool {
+  every record: Text {
+    every id: Text {
+      if state.check_ins.row((record, id)) is some(check_in)
+          and state.records.row(record) is some(known) {
+        check_in.counter <= known.counter and id <= known.last_check_in
+      }
+    }
+  }
+}
+
 pub spec fn is_valid(state: State) -> Bool {
   lineage.is_forest(state.records)
     and sightings.match_check_ins(state)
@@ -62,6 +90,8 @@ pub spec fn is_valid(state: State) -> Bool {
     and resumes_have_only_questions(state)
     and evidence_is_sighted(state)
     and weakened_resumes_have_cases(state)
+    and counters_are_in_order(state)
+    and records_are_up_to_date(state)
 }
 
 pub proof fn new_state_is_valid() { claim is_valid(State {}) }

@@ -111,6 +111,15 @@ pub spec fn has_two_kinds_of_clue(hardware: Hardware) -> Bool {
     or (hardware.disks.size > 0 and hardware.addresses.size > 0)
 }
 
+// ## Counters
+
+// Whether one of the record's check-ins has this counter.
+pub spec fn is_used(state: State, record: Text, counter: Int) -> Bool {
+  any id: Text {
+    state.check_ins.row((record, id)) is some(check_in) and check_in.counter == counter
+  }
+}
+
 // ## Scores
 
 // Whether the hardware has a clue of this kind that the record has reported, and no other machine.

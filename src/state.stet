@@ -333,7 +333,18 @@ fn State.first_check_in(self, record: Text) -> Text {
 
 // Whether one of this record's check-ins has this counter. It reads back only as far as it has to.
 pub fn State.has_used_counter(self, record: Text, counter: Int) -> Bool {
+  claim if promises.counters_are_in_order(self) {
+    result == rulebook.is_used(self, record, counter)
+  }
+
   for row in @check_ins.all().under(record).reversed() {
+    invariant every id: Text {
+      if @check_ins.row((record, id)) is some(seen)
+          and _rest.rows_left().get((record, id)) is none {
+        seen.counter != counter
+      }
+    }
+
     check_in = row.value()
     if check_in.counter == counter { return true }
 
@@ -430,6 +441,9 @@ pub State is saved_state.Stored {
     })
 
     tx.guard_rule("a late check-in has a counter that its record skipped", fill_gaps)
+    if not tx.skips_proof {
+      proved require if promises.is_valid(before) { fill_gaps }
+    }
 
     are_old_news = check_ins.all_changes(before.check_ins, ((record_id, _), _, check_in) => {
       if check_in?.finding != :late { return true }
