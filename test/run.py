@@ -1,7 +1,7 @@
 #!/usr/bin/env python3
 # Drives the built server over real sockets: a fleet that reports all at once, the largest reports
-# that are allowed, a machine with a long history, a crash, a pile of duplicates, and a bench's PCs
-# merged by one stick. Set FLEET, REINSTALLS or BENCH for more.
+# that are allowed, a machine with a long history, a crash, a pile of duplicates, late check-ins, and
+# a bench's PCs merged by one stick. Set FLEET, REINSTALLS, CHECK_INS or BENCH for more.
 import http.client
 import json
 import os
@@ -16,6 +16,7 @@ from contextlib import contextmanager
 PORT = int(os.environ["PORT"])
 FLEET = int(os.environ.get("FLEET", 500))
 REINSTALLS = int(os.environ.get("REINSTALLS", 100))
+CHECK_INS = int(os.environ.get("CHECK_INS", 200))
 BENCH = int(os.environ.get("BENCH", 2000))
 AGENT, TECHNICIAN = "agent-token-for-tests", "technician-token-for-tests"
 local = threading.local()
@@ -84,6 +85,17 @@ def live_a_life(number):
     assert (second["action"], second["machine"]) == ("resume", first["machine"]), second
     assert check_in(second, 1, hardware)["action"] == "keep"
     return first["machine"]
+
+
+def check_in_late(hardware):
+    """Fills the last ten gaps below the highest counter there is, after a long history."""
+    laptop, highest = enroll(hardware), 2**53 - 1
+    for counter in [*range(1, CHECK_INS + 1), highest]:
+        check_in(laptop, counter, hardware)
+    with timed(f"ten late check-ins after {CHECK_INS} others, with the most and the longest clues"):
+        findings = [check_in(laptop, highest - behind, hardware)["finding"] for behind in range(1, 11)]
+    assert findings == ["late"] * 10, findings
+    assert check_in(laptop, highest - 1, hardware)["action"] == "replace"
 
 
 def separate_a_bench():
@@ -168,6 +180,7 @@ try:
     [candidate] = call(TECHNICIAN, "GET", f"/cases/{duplicate['record']}")["candidates"]
     assert (candidate["record"], candidate["score"], candidate["objections"]) == (vm["record"], 0, ["copied"])
 
+    check_in_late({kind: [value.replace("x", "w") for value in values] for kind, values in largest.items()})
     separate_a_bench()
 
     if os.environ.get("SLOW"):
