@@ -34,9 +34,11 @@ Once it says `ready`, enroll a laptop, check in, reinstall it, and undo the merg
 | Route | Body |
 |-|-|
 | `POST /enrollments` | `record` (an id that the agent makes up, such as a UUID), `nonce`, `hardware`, and optionally `hostname`. An empty one is as if none was sent |
-| `POST /check-ins` | The same, with `machine` and a `counter` that's higher than the last, from 1 to 2^53 - 1. Add one each time, since clones that use a clock never repeat a counter |
+| `POST /check-ins` | The same, with `machine` and a `counter` that's higher than the last one you made, from 1 to 2^53 - 1. Add one each time, since clones that use a clock never repeat a counter |
 
 Make a new random `nonce` for each report, save the report, and repeat it unchanged until it's answered. Then save the answer's `record` and `machine` for the next one. After a 404 `not_enrolled`, enroll again. Ids and nonces are 1 to 64 letters, digits, `-` or `_`. `hardware` has up to 64 each of `serials`, `disks` and `addresses`, of up to 256 bytes. A body may take 64 KiB, counting JSON's escapes.
+
+**A check-in may arrive up to 10 counters late,** as when a relay forwards its queue out of order. If its counter is 1 to 10 below the highest that its record has, and its hardware is the same as the record's or passes for a repair, it's filed with the finding `late`. One that's further behind is taken for a copy, and so is a new report with a counter that its record already has. An enrollment is never late.
 
 | The answer's `action` | Means |
 |-|-|
@@ -44,7 +46,7 @@ Make a new random `nonce` for each report, save the report, and repeat it unchan
 | `resume` | You're a machine that's already known, so take its id |
 | `replace` | The identity that you sent is another machine's, so take this one of your own |
 
-Its `finding` says what the report showed: `new`, `unchanged`, `reinstalled`, `repaired`, `cloned` or `doubtful`.
+Its `finding` says what the report showed: `new`, `unchanged`, `reinstalled`, `repaired`, `late`, `cloned` or `doubtful`.
 
 ## For technicians
 
@@ -63,13 +65,13 @@ Its `finding` says what the report showed: `new`, `unchanged`, `reinstalled`, `r
 | `POST /marks/:id/separate` | Settles all of those as `different`, even if the mark was lifted |
 | `POST /marks/:id/lift` | Makes the clue count by its sightings again, or gets 409 `already_lifted`. It closes no case and restores no merge |
 
-A record shows only what it has reported itself. For the hostname, and for each kind of clue, a machine shows what's in the record that checked in last among those of its records that have any.
+A record shows only what it has reported itself. A late check-in leaves its counter, hostname and hardware as they were. Otherwise it's like any other: it's in the history in its order of arrival and in sightings, moves `last_seen`, and questions any resume since that record's last report. For the hostname, and for each kind of clue, a machine shows what's in the record that checked in last among those of its records that have any.
 
 A list is `{"items": […], "next": …}`, and takes a `limit` of up to 200 and the last `next` as its `cursor`. An error is `{"error": CODE, "message": …}`. `GET /healthz` needs no token.
 
 ## How it decides
 
-A check-in stays with its record if its counter is fresh and the hardware is the same or repaired. Otherwise it comes from a copy, which gets a new record. Each new record is scored against the known ones:
+A check-in stays with its record if its counter is fresh or late, and the hardware is the same or repaired. Otherwise it comes from a copy, which gets a new record. Each new record is scored against the known ones:
 
 | Best matching clue of each kind | One machine has reported it | Two have | Three or more have, or it's marked |
 |-|-:|-:|-:|
@@ -145,6 +147,8 @@ More evidence lowers those sizes. If separating is refused, settle some of the c
 
 Matching reads every record that has reported a clue, until it finds three machines, and other writes wait meanwhile. A machine's 4,000th reinstall takes about 35 ms, and with the largest reports its 600th takes 0.3 s. Finding a duplicate's candidate reads every record with that hardware, which takes about 20 ms for 4,000.
 
+A late check-in reads back only to the last one that came in order with a lower counter, so it's as quick in a long history as in a short one.
+
 A merge or an undo rewrites each record that it moves, and gets 413 if those come to 64 MiB. That takes some 1,300 records with the largest reports, or 2,000 that were each merged into the one before. Undo that machine's later resumes first.
 
 ## What's proved, and what isn't
@@ -156,7 +160,8 @@ The proofs take the store library's word for what it does with rows. They start 
 - When a record is made with hardware, of two kinds or more, that's exactly a known record's, it's either merged into another machine or given an open case.
 - The table of sightings has each clue of each check-in, and no other.
 - Each check-in is filed under one record, and is never changed, moved or removed. Each record is part of exactly one machine.
-- A record never accepts a counter twice, and the service never merges a copy on its own into the machine that it was copied from.
+- A record never accepts a counter twice, even late, and the service never merges a copy on its own into the machine that it was copied from. The first rests on a record's check-ins having rising ids, which is checked at each check-in.
+- A late check-in never changes its record's counter, hostname or hardware.
 - When a record checks in, each resume of its machine since its last report has an open case about it, unless a technician has already ruled on it. "Since" goes by the ids of check-ins and merges. Keeping those in the order of arrival is only tested.
 - The service never merges a newcomer on its own into a machine that has an open case about a resume, whether a check-in or a mark opened it.
 - No marked clue is among the evidence for a new resume, and that evidence scores 70.
@@ -165,8 +170,9 @@ The proofs take the store library's word for what it does with rows. They start 
 - A case only ever changes by being settled. A merge is undone, a case is settled, and a mark is lifted, at most once.
 
 **Proved of a report that isn't a retry** (src/intake.stet, with the rules spelled out in src/rulebook.stet). Reading the report from the request, and telling a retry from a new one, are only tested.
-- It's filed once, with its counter, nonce and clues, under the record in the answer. That record then has its time, its clues and its hostname, and keeps the earlier ones of any kind that wasn't sent.
-- It stays with the record that it names just when its counter is fresh and its hardware isn't different. Otherwise it ends up in another machine, isn't told to `keep` its identity, and leaves the original's record as it was. A clue that's marked, or that three machines have reported, can't make a replaced disk pass for a repair.
+- It's filed once, with its counter, nonce and clues, under the record in the answer. That record then has its time. Unless it's late, the record also has its counter, its clues and its hostname, and keeps the earlier ones of any kind that wasn't sent.
+- It's `late` just when it's a check-in whose counter is 1 to 10 below its record's, none of that record's check-ins has that counter, and its hardware isn't different.
+- It stays with the record that it names just when it's late, or its counter is fresh and its hardware isn't different. Otherwise it ends up in another machine, isn't told to `keep` its identity, and leaves the original's record as it was. A clue that's marked, or that three machines have reported, can't make a replaced disk pass for a repair.
 - A new record is resumed, gets a case or is left alone just as "How it decides" says. The scores are the table's, no clue or close rival is missed, and a case has every machine that scores 40. If none does, it has the exact match whose first check-in has the lowest id. Each candidate lists the objections that apply to it, and no others. Two things that go into that are only tested: turning `REINSTALL_TIME` into a time, and telling a certain clone, whose original isn't a candidate.
 - So if a record has reported one of the newcomer's serial numbers and one of its disks, no other machine has, neither is marked, and no disk was replaced, that machine is resumed on any dock. Only a close rival, an objection other than `other_address`, or being a certain clone of that record can stop it.
 
@@ -180,4 +186,4 @@ The proofs take the store library's word for what it does with rows. They start 
 
 **Checked on every change,** but not proved: only a technician merges by hand, undoes, settles, marks or lifts; a clue has one mark at a time; the merges on file match the records; and no report is filed twice.
 
-**Only tested:** the rest of which action and finding an agent gets; which of a machine's records is its candidate in a tie; what a ruling does; that lifting lifts the mark that was named, and closes no case; the lists and histories that technicians see; that an agent's answers don't give away clues that it hasn't guessed; and retries, races and crashes. src/ledger.tests is a plain version of the service, which works out every answer, resume, case, mark and inventory entry for generated fleets. There are also imaging benches of generated PCs, and test/run.py drives the built server, with 2,000 PCs merged by one stick among its loads. slow/run.sh, which the gate doesn't run, adds an undo in a machine with 1,400 large records.
+**Only tested:** the rest of which action and finding an agent gets; which of a machine's records is its candidate in a tie; what a ruling does; that lifting lifts the mark that was named, and closes no case; the lists and histories that technicians see; that an agent's answers don't give away clues that it hasn't guessed; and retries, races and crashes. src/ledger.tests is a plain version of the service, which works out every answer, resume, case, mark and inventory entry for generated fleets, some with a relay that reorders check-ins. There are also imaging benches of generated PCs, and test/run.py drives the built server, with 2,000 PCs merged by one stick among its loads. slow/run.sh, which the gate doesn't run, adds an undo in a machine with 1,400 large records.
