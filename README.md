@@ -155,33 +155,43 @@ A merge or an undo rewrites each record that it moves, and gets 413 if those com
 
 The proofs take the store library's word for what it does with rows. They start from an empty store and cover every change from there on. Data that an earlier build saved is taken to be as sound, and isn't checked at startup.
 
+Several of the rules below share these gaps:
+- **Spelling.** The proofs start from clues that are already spelled alike, with placeholders dropped. That step is only tested, and two spellings that it misses count as two clues.
+- **Order.** "First", "last" and "since" go by the ids of check-ins and merges. That those follow the order of arrival is only tested.
+- **Requests.** Reading a request, and finding the machine, merge, case or mark that it names, are only tested.
+- **Size.** Where a rule says that something is accepted, it may still be refused as too large or too slow.
+
 **Proved of every change, on any route** (`State.rules` in src/state.stet, and src/promises.stet):
-- The service only merges on its own when the newcomer and the known record have clues of two kinds in common, and neither is marked or in the check-ins of three machines. Merged records count as one machine. Spelling clues alike and dropping placeholders are only tested.
+- The service only merges on its own when the newcomer and the known record have clues of two kinds in common that aren't marked, and that fewer than three machines have reported. Merged records count as one machine.
 - When a record is made with hardware, of two kinds or more, that's exactly a known record's, it's either merged into another machine or given an open case.
 - The table of sightings has each clue of each check-in, and no other.
 - Each check-in is filed under one record, and is never changed, moved or removed. Each record is part of exactly one machine.
-- A record never accepts a counter twice, even late, and the service never merges a copy on its own into the machine that it was copied from. The first rests on a record's check-ins having rising ids, which is checked at each check-in.
-- A late check-in never changes its record's counter, hostname or hardware.
-- When a record checks in, each resume of its machine since its last report has an open case about it, unless a technician has already ruled on it. "Since" goes by the ids of check-ins and merges. Keeping those in the order of arrival is only tested.
+- A record never accepts a counter twice, even late. This rests on its check-ins having rising ids, which is checked at each check-in.
+- The service never merges a copy on its own into the machine that it was copied from.
+- A late check-in never changes its record's counter, hostname or hardware. It can change what the machine shows, since its record is then the last to have checked in.
+- When a record checks in, each resume of its machine since its last report is left with an open case, unless a technician has already ruled on that resume.
 - The service never merges a newcomer on its own into a machine that has an open case about a resume, whether a check-in or a mark opened it.
-- No marked clue is among the evidence for a new resume, and that evidence scores 70.
+- No marked clue is among the evidence for a new resume, and that evidence scores at least 70.
 - Every standing resume whose recorded evidence scores under 70 without marked clues has a case, open or settled.
 - A change that makes or lifts a mark changes no record, and so moves no record or check-in to another machine.
 - A case only ever changes by being settled. A merge is undone, a case is settled, and a mark is lifted, at most once.
 
-**Proved of a report that isn't a retry** (src/intake.stet, with the rules spelled out in src/rulebook.stet). Reading the report from the request, and telling a retry from a new one, are only tested.
-- It's filed once, with its counter, nonce and clues, under the record in the answer. That record then has its time. Unless it's late, the record also has its counter, its clues and its hostname, and keeps the earlier ones of any kind that wasn't sent.
+**Proved of a report that isn't a retry** (src/intake.stet, with the rules spelled out in src/rulebook.stet). Telling a retry from a new report is only tested.
+- It's filed once, with its counter, nonce and clues, under the record in the answer. It sets that record's `last_seen`. Unless it's late, it also sets the record's counter, and its hostname and each kind of clue if they were sent.
 - It's `late` just when it's a check-in whose counter is 1 to 10 below its record's, none of that record's check-ins has that counter, and its hardware isn't different.
 - It stays with the record that it names just when it's late, or its counter is fresh and its hardware isn't different. Otherwise it ends up in another machine, isn't told to `keep` its identity, and leaves the original's record as it was. A clue that's marked, or that three machines have reported, can't make a replaced disk pass for a repair.
-- A new record is resumed, gets a case or is left alone just as "How it decides" says. The scores are the table's, no clue or close rival is missed, and a case has every machine that scores 40. If none does, it has the exact match whose first check-in has the lowest id. Each candidate lists the objections that apply to it, and no others. Two things that go into that are only tested: turning `REINSTALL_TIME` into a time, and telling a certain clone, whose original isn't a candidate.
-- So if a record has reported one of the newcomer's serial numbers and one of its disks, no other machine has, neither is marked, and no disk was replaced, that machine is resumed on any dock. Only a close rival, an objection other than `other_address`, or being a certain clone of that record can stop it.
+
+**Proved of matching a new record** (src/intake.stet and src/matching.stet). That every new record is put through matching is only tested. So are turning `REINSTALL_TIME` into a time, and recognizing a certain clone, whose original isn't a candidate. A certain clone is a copy with different hardware and a counter that isn't above its original's.
+- The record is resumed, gets a case or is left alone just as "How it decides" says. The scores are the table's, and no clue or close rival is missed.
+- Its case has every machine that scores 40 or more, or if there's none, the first record with exactly its hardware. Each candidate lists the objections that apply to it, and no others.
+- A machine is resumed on any dock if one and the same record of it has reported a serial number and a disk of the newcomer's, no other machine has, and neither is marked. Only these can stop it: a close rival, an objection other than `other_address`, being a certain clone of that record, or a disk that was replaced, compared with what the inventory shows now.
 
 **Also proved:**
-- For the hostname and each kind of clue, a machine shows what's in the last of its records to check in that has any, and nothing if none has. Objections go by the same hardware. Looking up the machine that a request names, and telling `reinstalled` from `repaired`, are only tested.
-- Undoing a merge straight away restores every record exactly. Undoing it later gives back just the records that are still under the merged one, with their check-ins, and later merges never take one away. That a route undoes the merge it was asked to is only tested.
-- `same` is refused while an open case about a resume could take the chosen candidate's record out of its machine. Otherwise a candidate's machine is accepted, if the case's own record is a machine or is already part of that one. Finding the open case that a request names is only tested, as are the refusal's code, the id in its message and its changing nothing.
-- Marking succeeds just when the clue isn't marked now, and changes no earlier case. Each case that it opens is about a standing resume that's under 70 without marked clues, and has the mark's id and one candidate: the record that it was merged into, with the remaining evidence and no objections. Spelling the value and refusing placeholders are only tested.
-- Separating undoes the merges of just the records that it's given, settles just their open cases, as `different` and in the caller's name, and leaves every record where undoing them one by one would. That it's given the records of the mark's open cases is only tested, as is `open_cases`.
+- For the hostname and each kind of clue, a machine shows what's in the last of its records to check in that has any, and nothing if none has. Objections go by the same hardware. Telling `reinstalled` from `repaired` is only tested.
+- Undoing a merge straight away restores every record exactly. Undoing it later gives back just the records that are still under the merged one, with their check-ins, and later merges never take one away.
+- `same` is refused while an open case about a resume could take the chosen candidate's record out of its machine. Otherwise a candidate's machine is accepted, if the case's own record is a machine or is already part of that one. The refusal's code and message, and that it changes nothing, are only tested.
+- Marking succeeds just when the clue isn't marked now, and changes no earlier case. Each case that it opens is about a standing resume that's under 70 without marked clues, and has the mark's id and one candidate: the record that it was merged into, with the remaining evidence and no objections.
+- Separating leaves every record where undoing its resumes one by one would. It settles their open cases as `different`, in the caller's name, and touches no other merge or case. That it picks the resumes of the mark's open cases is only tested, as is `open_cases`.
 - Every route asks for a technician, except `GET /healthz` and the agents' two, which ask for a token. Which token has which role is only tested.
 
 **Checked on every change,** but not proved: only a technician merges by hand, undoes, settles, marks or lifts; a clue has one mark at a time; the merges on file match the records; and no report is filed twice.
