@@ -1436,6 +1436,31 @@ test "whatever fails, a late check-in that's retried is filed once" {
   })
 }
 
+// ## Spelling
+
+test "an unset disk id doesn't merge two PCs, and can't be marked" {
+  unset = each(
+    "eui.0000000000000000",
+    "0x0000000000000000",
+    "NAA.0000000000000000",
+    "0xFFFFFFFF",
+    `{00000000-0000-0000-0000-000000000000}`,
+  )
+
+  with_no_reinstall_time(() => {
+    _ = install("p1", parts(" / D1, {unset} / dock"))
+    expect install("p2", parts(" / D2, {unset} / dock")) == "keep new p2"
+    expect shown_machine("p2") == "unnamed:  / d2 / dock" and mark(:disk, unset).status() == 400
+  })
+}
+
+test "a disk id that's nearly all zeros still counts" {
+  with_no_reinstall_time(() => {
+    _ = install("p1", parts(" / D1, eui.0000000000000001 / dock"))
+    expect install("p2", parts(" / D2, eui.0000000000000001 / dock")) == "resume repaired p1"
+  })
+}
+
 // ## The whole service
 
 type Steps = List<Step> where it.size <= 24
