@@ -54,6 +54,54 @@ test "placeholders and repeats are dropped" {
   expect raw.cleaned() == Hardware { serials: ["s1", "s2"], addresses: ["00:00:00:00:00:0f"] }
 }
 
+// Writes digits in groups of this size.
+fn in_groups(digits: Str, size: Int, between: Str) -> Text {
+  count = digits.size.ceil_div(size)
+  List.filled_by(count, i => "{digits[i * size..].first_bytes(size)}").join(between)
+}
+
+type Prefix = bare | hex | eui | naa
+type Gap = joined | colon | dash | dot | space
+
+table gap_text(gap: Gap) -> Str {
+  :joined => ""
+  :colon  => ":"
+  :dash   => "-"
+  :dot    => "."
+  :space  => " "
+}
+
+type GroupSize = Int where 1 <= it <= 12
+
+// How a tool may print a hardware id.
+data Notation { prefix: Prefix, group: GroupSize, gap: Gap, has_braces: Bool, is_upper: Bool }
+
+fn Notation.write(self, digits: Str) -> Text {
+  prefix = match @prefix {
+    :bare => ""
+    :hex => "0x"
+    :eui => "eui."
+    :naa => "naa."
+  }
+
+  id = prefix + in_groups(digits, @group, gap_text(@gap))
+  cased = if @is_upper { id.upper_ascii() } else { id }
+  if @has_braces { " \{{cased}} " } else { " {cased} " }
+}
+
+type DigitCount = Int where 0 <= it <= 20
+
+test "an id is dropped just if its digits are all 0 or all f, however it's written" (
+  kind: Kind,
+  notation: Notation,
+  ahead: DigitCount,
+  behind: DigitCount,
+) {
+  (filler, middle) = (each("0", "f"), each("0", "f", "1", "e"))
+  digits = filler.repeat(ahead + 1) + middle + filler.repeat(behind)
+  expect (cleaned_value(kind, notation.write(digits)) is none) == (middle == filler)
+}
+
 test "a kind that isn't reported keeps its last known clues" {
   known = Hardware { serials: ["s"], disks: ["d"], addresses: ["a"] }
   expect known.updated_by(Hardware {}) == known
