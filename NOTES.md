@@ -36,7 +36,9 @@
 - Agents are trusted to report their hardware honestly, so whoever has an agent's token and a
   machine's clues can pose as that machine.
 - Clues are compared without case or surrounding spaces, and MAC addresses without punctuation.
-  Placeholders such as "To be filled by O.E.M." and all zeros are dropped. A hostname isn't a clue.
+  A hostname isn't a clue.
+- Placeholders such as "To be filled by O.E.M." are dropped. So is a clue that's all zeros or all
+  `f`s, even after `0x`, `eui.` or `naa.`, or in braces, and one that's only such a prefix or braces.
 - A clue counts against every machine that has ever reported it. Merged records count as one.
 - Hardware is different if a serial number was replaced, or if a disk was and no serial number or
   disk remains but those that are marked or that many machines share. Any other replaced disk is a

@@ -36,6 +36,7 @@ fn enroll(caller: SignedIn<Text>, request: Request, sent: Enrollment) -> Respons
     nonce: sent.nonce,
     hostname: sent.hostname,
     hardware: sent.hardware.cleaned(),
+    former_hardware: sent.hardware.as_formerly_cleaned(),
   }
 
   receive(caller, request, report)
@@ -58,6 +59,7 @@ fn check_in(caller: SignedIn<Text>, request: Request, sent: NewCheckIn) -> Respo
     nonce: sent.nonce,
     hostname: sent.hostname,
     hardware: sent.hardware.cleaned(),
+    former_hardware: sent.hardware.as_formerly_cleaned(),
   }
 
   receive(caller, request, report)

@@ -42,16 +42,20 @@ pub fn Hardware.has_several_kinds(self) -> Bool {
   [@serials.size, @disks.size, @addresses.size].count(size => size > 0) >= 2
 }
 
-pub fn RawHardware.cleaned(self) -> Hardware {
+pub fn RawHardware.cleaned(self) -> Hardware { @cleaned_by(cleaned_value) }
+
+// Returns what earlier builds saved of these clues, which is how they knew a retry.
+pub fn RawHardware.as_formerly_cleaned(self) -> Hardware { @cleaned_by(former_value) }
+
+fn RawHardware.cleaned_by(self, clean_one: fn(Kind, Str) -> Text?) -> Hardware {
   Hardware {
-    serials: clean(:serial, @serials),
-    disks: clean(:disk, @disks),
-    addresses: clean(:address, @addresses),
+    serials: sorted_set(@serials.filter_map(value => clean_one(:serial, value))),
+    disks: sorted_set(@disks.filter_map(value => clean_one(:disk, value))),
+    addresses: sorted_set(@addresses.filter_map(value => clean_one(:address, value))),
   }
 }
 
-fn clean(kind: Kind, reported: [Reported]) -> List<Text> {
-  var values = reported.filter_map(value => cleaned_value(kind, value))
+fn sorted_set(take values: List<Text>) -> List<Text> {
   values.sort()
   values.dedup()
   values
@@ -59,6 +63,12 @@ fn clean(kind: Kind, reported: [Reported]) -> List<Text> {
 
 // Returns a clue in its standard spelling, or none if it's blank or a placeholder.
 pub fn cleaned_value(kind: Kind, reported: Str) -> Text? {
+  value = standard_spelling(kind, reported)
+  if is_placeholder(value) or is_unset(bare_id(value)) { none } else { value }
+}
+
+// Saved reports were cleaned this way. If what it returns changes, their retries look like copies.
+fn former_value(kind: Kind, reported: Str) -> Text? {
   value = standard_spelling(kind, reported)
   if is_placeholder(value) { none } else { value }
 }
@@ -106,8 +116,16 @@ const placeholders: List<Text> = [
 const zeros = ascii_set("0 :.-_")
 const ones = ascii_set("f :.-_")
 
-fn is_placeholder(value: Text) -> Bool {
-  placeholders.has(value) or value.bytes.all(c => zeros.has(c)) or value.bytes.all(c => ones.has(c))
+fn is_placeholder(value: Text) -> Bool { placeholders.has(value) or is_unset(value) }
+
+fn is_unset(id: Str) -> Bool {
+  id.bytes.all(c => zeros.has(c)) or id.bytes.all(c => ones.has(c))
+}
+
+// Returns an id without the braces and the prefix that some tools print it with.
+fn bare_id(value: Str) -> Str {
+  id = value.strip_prefix("\{")?.strip_suffix("}") else value
+  id.strip_prefix("0x") else id.strip_prefix("eui.") else id.strip_prefix("naa.") else id
 }
 
 // A report that has no clue of some kind, as when the agent couldn't read it, doesn't erase the

@@ -22,11 +22,18 @@ pub data Report {
   nonce: Text,
   hostname: Text?,
   hardware: Hardware,
+  former_hardware: Hardware,  // as an earlier build would have saved it
 }
 
 // An empty hostname is as if none was sent.
 fn Report.known_hostname(self) -> Text? {
   if @hostname == "" { none } else { @hostname }
+}
+
+// Returns the hardware that this report may have been filed with. The former comes first, since two
+// reports that an earlier build told apart may be alike today, and each has its own answer.
+fn Report.spellings(self) -> List<Hardware> {
+  if @former_hardware == @hardware { [@hardware] } else { [@former_hardware, @hardware] }
 }
 
 pub type Action = keep | resume | replace
@@ -42,9 +49,11 @@ pub data Answer is Json {
 
 pub fn receive(edit state: State, edit tx: Tx, report: Report, policy: Policy) -> Answer {
   // A retry isn't filed again. Without this, its used counter would make it look like a clone.
-  key = report_key(report.record, report.counter, report.nonce, report.hardware)
-  if state.check_ins.find(it => it.report, key) is some(((record, id), check_in)) {
-    return answer(state, report, record, id, check_in.finding)
+  for hardware in report.spellings() {
+    key = report_key(report.record, report.counter, report.nonce, hardware)
+    if state.check_ins.find(it => it.report, key) is some(((record, id), check_in)) {
+      return answer(state, report, record, id, check_in.finding)
+    }
   }
 
   file(edit state, edit tx, report, policy)

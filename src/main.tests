@@ -7,6 +7,7 @@ import server/scenarios { anonymous, day, kill, move_clock, start, wait }
 import server/two_worlds
 import ./bench { Job }
 import ./clues { Hardware }
+import ./earlier
 import ./fleet {
   Agent, agent_client, agent_token, enrolled, history, laptop, lift, listed, machines, mark, merge,
   separate, settle, technician, technician_token, undo,
@@ -1454,10 +1455,41 @@ test "an unset disk id doesn't merge two PCs, and can't be marked" {
   })
 }
 
+test "a report with an unset id is a retry if it's sent again" {
+  with_server(() => {
+    agent = Agent { record: "a", hardware: parts("S / D, eui.0000 / n") }
+    first = agent.send("n")
+    expect agent.send("n").body == first.body and history("a").size == 1
+  })
+}
+
 test "a disk id that's nearly all zeros still counts" {
   with_no_reinstall_time(() => {
     _ = install("p1", parts(" / D1, eui.0000000000000001 / dock"))
     expect install("p2", parts(" / D2, eui.0000000000000001 / dock")) == "resume repaired p1"
+  })
+}
+
+// ## Data from an earlier build
+
+fn main_after_an_earlier_build() -> u8 {
+  earlier.save_data() catch _ { return 1 }
+  main()
+}
+
+fn with_earlier_data(scene: fn()) {
+  settings = token_settings() + ["REINSTALL_TIME=0s"]
+  scenarios.run(main_after_an_earlier_build, settings: settings, scene)
+}
+
+test "a report that was filed with an unset id is still a retry, and has its own answer" {
+  with_earlier_data(() => {
+    before = machines()
+    original = Agent { record: "unset", hardware: parts("U / U1, EUI.0000 / ") }
+    expect original.send("n").text_at("finding") == "new"
+    expect Agent { ..original, hardware: parts("U / U1 / ") }.send("n").text_at("action")
+      == "replace"
+    expect machines() == before and history("unset").size == 1
   })
 }
 

@@ -1,0 +1,35 @@
+// Data as an earlier build saved it, for the scenes in main.tests.
+import server/rules
+import server/saved_state
+import server/saved_state_disk
+import ./clues { Hardware }
+import ./intake { Policy, Report }
+import ./state { database }
+
+// Files a report with its clues spelled just as they're given.
+fn file(record: Text, counter: Int, hardware: Hardware, hostname: Text? = none) {
+  report = Report {
+    record,
+    machine: record,
+    counter,
+    nonce: "n",
+    hostname,
+    hardware,
+    former_hardware: hardware,
+  }
+
+  database.change(rules.no_caller(), (state, tx) => {
+    _ = intake.receive(edit state, edit tx, report, Policy { reinstall_time: 0s })
+  })
+}
+
+// It does nothing if there's data already.
+pub fn save_data() {
+  with saved_state.Store = saved_state_disk.open(database) {
+    if database.state().records.size() > 0 { return }
+
+    // The second differed only by an unset id, and was taken for a copy.
+    file("unset", 0, Hardware { serials: ["u"], disks: ["eui.0000", "u1"] })
+    file("unset", 0, Hardware { serials: ["u"], disks: ["u1"] })
+  }
+}
