@@ -1470,6 +1470,25 @@ test "a disk id that's nearly all zeros still counts" {
   })
 }
 
+test "a marked MAC address doesn't help a newcomer, however either is spelled" {
+  with_no_reinstall_time(() => {
+    expect mark(:address, "3c22fb-104e01").text_at("value") == "3c:22:fb:10:4e:01"
+    for again in ["3C22-FB10-4E01", "3c 22 fb 10 4e 01"] {
+      refusal = mark(:address, again)
+      expect refusal.status() == 409 and refusal.text_at("error") == "already_marked"
+    }
+
+    spelling = each("3c:22:fb:10:4e:01", "3c22fb.104e01")
+    _ = install("p1", parts(" / D1, stick / {spelling}"))
+    expect install("p2", parts(" / D2, stick / {spelling}")) == "keep doubtful p2"
+    expect candidates("p2") == ["p1 40 []"]
+    expect listed("/sightings?kind=address&value=3c22-fb10-4e01", "record") == ["p1", "p2"]
+
+    _ = install("p3", parts(" / / 192.168.100.200"))
+    expect shown_machine("p3") == "unnamed:  /  / 192.168.100.200"
+  })
+}
+
 // ## Data from an earlier build
 
 fn main_after_an_earlier_build() -> u8 {
