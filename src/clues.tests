@@ -102,6 +102,34 @@ test "an id is dropped just if its digits are all 0 or all f, however it's writt
   expect (cleaned_value(kind, notation.write(digits)) is none) == (middle == filler)
 }
 
+test "twelve hexadecimal digits are one MAC address just if they're whole, or in twos, fours or sixes" (
+  octets: [u8; 6],
+  is_upper: Bool,
+) {
+  pairs = octets.map(octet => Int(octet).hex(2))
+  (size, gap) = (each(1..=12), each(Gap.all))
+  written = in_groups(pairs.join(""), size, gap_text(gap))
+  expected = if gap == :joined or size is 2 | 4 | 6 | 12 { pairs.join(":") } else { written }
+  sent = if is_upper { written.upper_ascii() } else { written }
+  expect standard_spelling(:address, sent) == expected
+  expect standard_spelling(each(Kind.serial, :disk), sent) == written
+}
+
+test "an address that's nearly a MAC address keeps its spelling" {
+  (size, gap) = (each(2, 4, 6), gap_text(each(Gap.colon, :dash, :dot, :space)))
+  mac = in_groups("3c22fb104e01", size, gap)
+  nearly = each(
+    in_groups(each("3c22fb104e", "3c22fb104e0g", "3c22fb104e0102"), size, gap),
+    in_groups("3c22fb104e01", size, each("_", gap.repeat(2))),
+    "3c22{gap}fb10{if gap == ":" { "-" } else { ":" }}4e01",
+    "3c{gap}22fb{gap}104e01",
+    "{mac}:",
+    "0x{mac}",
+  )
+
+  expect standard_spelling(:address, nearly) == nearly
+}
+
 test "a kind that isn't reported keeps its last known clues" {
   known = Hardware { serials: ["s"], disks: ["d"], addresses: ["a"] }
   expect known.updated_by(Hardware {}) == known
