@@ -22,7 +22,8 @@
    resumed or given a case.
 9. A machine shows a hostname, and each kind of clue, whenever one of its records has one. It shows
    nothing that none of them has.
-10. While a clue is marked, it never helps a newcomer to resume a machine.
+10. While a clue is marked, it never helps a newcomer to resume a machine, in any of the spellings
+    that README.md gives.
 11. Every standing resume that needs a marked clue to reach 70 has a case, open or settled.
 12. Marking and lifting never move a record or a check-in to another machine.
 13. Marking and separating each happen wholly or not at all.
@@ -35,10 +36,8 @@
 - Check-ins that arrive between a merge and its undoing go with the installation that sent them.
 - Agents are trusted to report their hardware honestly, so whoever has an agent's token and a
   machine's clues can pose as that machine.
-- Clues are compared without case or surrounding spaces, and MAC addresses without punctuation.
-  A hostname isn't a clue.
-- Placeholders such as "To be filled by O.E.M." are dropped. So is a clue that's all zeros or all
-  `f`s, even after `0x`, `eui.` or `naa.`, or in braces, and one that's only such a prefix or braces.
+- A hostname isn't a clue.
+- A clue that's only `0x`, `eui.`, `naa.` or braces is dropped too, like an unset id.
 - A clue counts against every machine that has ever reported it. Merged records count as one.
 - Hardware is different if a serial number was replaced, or if a disk was and no serial number or
   disk remains but those that are marked or that many machines share. Any other replaced disk is a

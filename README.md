@@ -69,6 +69,20 @@ A record shows only what it has reported itself. A late check-in leaves its coun
 
 A list is `{"items": […], "next": …}`, and takes a `limit` of up to 200 and the last `next` as its `cursor`. An error is `{"error": CODE, "message": …}`. `GET /healthz` needs no token.
 
+## How clues are spelled
+
+Reports, marks and searches for sightings are all read in the same way:
+- **ASCII letters are compared without case, and ASCII spaces around a clue are trimmed.** Others are kept, so `ÄB1` and `äB1` are two clues, and a pasted no-break space makes a mark miss.
+- **An address is a MAC address** if it's twelve hexadecimal digits, either whole, or in equal groups of two, four or six with the same one of `:`, `-`, `.` or a space between them. It's shown as `3c:22:fb:10:4e:01`.
+- **Placeholders are dropped from reports, and can't be marked.** Those are texts such as "To be filled by O.E.M.", and ids that are all zeros or all `f`s, even after `0x`, `eui.` or `naa.`, or in braces.
+
+### Clues that an earlier build saved
+
+Earlier builds kept an unset id that had a prefix or braces. They knew a MAC address only if it was whole, in twos with `:` or `-`, or in fours with `.`. What they saved keeps its spelling, and their reports are still known as retries.
+- **Make a mark again if `GET /marks` shows a MAC address in any form but `3c:22:fb:10:4e:01`.** The old mark no longer matches any report.
+- A record shows such a clue until it next reports one of that kind. Until then its address earns no points and isn't found in sightings, and either may look replaced.
+- A resume that rested on such a clue stands, and marking the clue now doesn't question it. Look for it in the evidence in `GET /merges`, and undo it if it was wrong.
+
 ## How it decides
 
 A check-in stays with its record if its counter is fresh or late, and the hardware is the same or repaired. Otherwise it comes from a copy, which gets a new record. Each new record is scored against the known ones:

@@ -69,28 +69,33 @@ pub fn cleaned_value(kind: Kind, reported: Str) -> Text? {
 
 // Saved reports were cleaned this way. If what it returns changes, their retries look like copies.
 fn former_value(kind: Kind, reported: Str) -> Text? {
-  value = standard_spelling(kind, reported)
+  value = spelling(kind, reported, former_mac_layouts)
   if is_placeholder(value) { none } else { value }
 }
 
 // Operating systems differ in the case of a clue, and in how they punctuate a MAC address.
 pub fn standard_spelling(kind: Kind, reported: Str) -> Text {
+  spelling(kind, reported, mac_layouts)
+}
+
+fn spelling(kind: Kind, reported: Str, layouts: [Text]) -> Text {
   value = reported.trim().lower_ascii()
-  if kind == :address and mac_address(value) is some(mac) { mac } else { value }
+  if kind == :address and mac_address(value, layouts) is some(mac) { mac } else { value }
 }
 
 // The places of the punctuation matter, since an IP address may have twelve digits too.
-const mac_layouts: List<Text> = [
+const mac_layouts: List<Text> = ["00:00:00:00:00:00", "0000:0000:0000", "000000:000000"].flat_map(
+  layout => [":", "-", ".", " ", ""].map(between => layout.replace(":", between))
+)
+
+const former_mac_layouts: List<Text> = [
   "00:00:00:00:00:00", "00-00-00-00-00-00", "0000.0000.0000", "000000000000",
 ]
 
-fn has_layout(text: Str, layout: Str) -> Bool {
-  text.bytes.map(c => if c.to_digit(16) is none { c } else { '0' }) == layout.bytes
-}
-
-fn mac_address(text: Str) -> Text? {
-  if not mac_layouts.any(layout => has_layout(text, layout)) { return none }
-  digits = text.replace(":", "").replace("-", "").replace(".", "")
+fn mac_address(text: Str, layouts: [Text]) -> Text? {
+  shape = text.bytes.map(c => if c.to_digit(16) is none { c } else { '0' })
+  if not layouts.any(layout => shape == layout.bytes) { return none }
+  digits = text.replace(":", "").replace("-", "").replace(".", "").replace(" ", "")
   List.filled_by(6, pair => "{digits[pair * 2..pair * 2 + 2]}").join(":")
 }
 

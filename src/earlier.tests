@@ -31,5 +31,7 @@ pub fn save_data() {
     // The second differed only by an unset id, and was taken for a copy.
     file("unset", 0, Hardware { serials: ["u"], disks: ["eui.0000", "u1"] })
     file("unset", 0, Hardware { serials: ["u"], disks: ["u1"] })
+
+    file("switch", 0, Hardware { addresses: ["3c22fb-104e01", "aa:bb:cc:00:11:22"] })
   }
 }

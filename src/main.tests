@@ -1512,6 +1512,16 @@ test "a report that was filed with an unset id is still a retry, and has its own
   })
 }
 
+test "so is one with a MAC address that's now spelled another way" {
+  formerly_known = each("AA-BB-CC-00-11-22", "aa:bb:cc:00:11:22", "aabb.cc00.1122", "aabbcc001122")
+  with_earlier_data(() => {
+    var agent = Agent { record: "switch", hardware: parts(" / / 3C22FB-104E01, {formerly_known}") }
+    expect agent.obey(agent.send("n")) == "keep new" and history("switch").size == 1
+    expect agent.check_in() == "keep unchanged"
+    expect shown_machine("switch") == "unnamed:  /  / 3c:22:fb:10:4e:01, aa:bb:cc:00:11:22"
+  })
+}
+
 // ## The whole service
 
 type Steps = List<Step> where it.size <= 24
