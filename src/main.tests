@@ -1407,13 +1407,44 @@ test "a copy's record has used the counter that made it, and an enrollment is ne
   })
 }
 
-test "a late check-in makes its record the one that its machine shows" {
+test "a late check-in doesn't bring back what a new mainboard replaced" {
   with_no_reinstall_time(() => {
     a = enrolled_as_old()
-    _ = (arrive(a, 2), enrolled("b", parts("S / D2 / n1"), "new"))
-    expect shown_machine("a") == "new: s / d2 / n1"
+    _ = (arrive(a, 2), enrolled("b", parts("S2 / D / n1"), "new"))
+    expect settle("b", "a").status() == 200
+    wait(1m)
+    expect arrive(a, 1) == "keep late a" and shown_machine("a") == "new: s2 / d / n1"
+    kill()
+    start([])
+    expect shown_machine("a") == "new: s2 / d / n1"
+    expect technician().get("/machines/a").text_at("last_seen")
+      == technician().get("/machines/a/check-ins").text_at("items.0.at")
+    expect install("c", parts("S2 / D / n1")) == "resume reinstalled a"
+  })
+}
+
+test "a late check-in doesn't bring back a replaced disk, but one that's in order does" {
+  with_no_reinstall_time(() => {
+    a = enrolled_as_old()
+    _ = arrive(a, 2)
+    expect enrolled("b", parts("S / D2 / n1"), "new").machine == "a"
     expect arrive(Agent { ..a, hostname: "older" }, 1) == "keep late a"
-    expect shown_machine("a") == "old: s / d / n1"
+    expect shown_machine("a") == "new: s / d2 / n1"
+    expect listed("/cases", "id") == ["b"] and settle("b", "a").status() == 200
+    expect install("c", parts("S / D2 / n2")) == "resume reinstalled a"
+    expect arrive(a, 3) == "keep unchanged a" and shown_machine("a") == "old: s / d / n1"
+  })
+}
+
+test "late check-ins don't count in what a later merge shows, but do keep a machine active" {
+  with_server(() => {
+    a = enrolled_as_old()
+    _ = (arrive(a, 3), enrolled("b", parts("S2 / D2 / n2"), "new"))
+    wait(1h)
+    _ = (arrive(a, 1), arrive(a, 2), merge("b", "a"))
+    expect shown_machine("a") == "new: s2 / d2 / n2"
+    _ = enrolled("c", parts("S2 / D2 / n2"))
+    expect candidates("c") == [`a 120 ["still_active"]`]
   })
 }
 
