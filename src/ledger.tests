@@ -90,9 +90,9 @@ pub fn Ledger.known_hostname(self, record: Text) -> Text? {
   @news(record).last_where(filed => (filed.hostname else "") != "")?.hostname
 }
 
-// A machine's records, starting with the one that checked in last.
+// A machine's records, starting with the one that last sent a report that wasn't late.
 fn Ledger.records_of(self, machine: Text) -> List<Text> {
-  newest_first = Set.of(@filed.map(filed => filed.record).reversed())
+  newest_first = Set.of(@filed.filter(one => not one.is_late).map(one => one.record).reversed())
   newest_first.keys().filter(record => @machine_of(record) == machine)
 }
 
@@ -120,11 +120,11 @@ pub fn Ledger.reporters(self, kind: Kind, value: Text) -> Set<Text> {
   Set.of(@filed.filter(filed => of_kind(filed.hardware, kind).has(value)).map(one => one.record))
 }
 
-// Whether these are the serial numbers and disks of the machine's latest report, or of its record
-// if that was late, and none is marked or was reported by another machine.
+// Whether these are the serial numbers and disks of the machine's latest report that wasn't late,
+// and none is marked or was reported by another machine.
 pub fn Ledger.has_own_parts(self, machine: Text, sent: Hardware) -> Bool {
-  latest = @latest_report(machine)
-  parts = if latest.is_late { @known_hardware(latest.record) } else { latest.hardware }
+  latest = @filed.last_where(filed => @machine_of(filed.record) == machine and not filed.is_late)
+  parts = latest?.hardware else panic("no such machine")
   [Kind.serial, :disk].all(kind => {
     values = of_kind(sent, kind)
     values.size > 0

@@ -484,7 +484,11 @@ fn World.take_step(edit self, step: Step) {
     // The sender stays in the fleet, like a restored backup, so it may go on to reuse counters.
     :forward(pick) => if not @held.is_empty() {
       @agents.push(@held.remove(pick % @held.size))
+      inventory = fetch<Entry>("/machines")
       @report(count)
+
+      // This holds whatever the rule for what a machine shows is.
+      if @ledger.filed.last()?.is_late == true { expect fetch<Entry>("/machines") == inventory }
     }
   }
 }

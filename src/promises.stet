@@ -5,7 +5,7 @@ import ./lineage
 import ./rulebook { is_same_machine }
 import ./scoring
 import ./sightings { has_reported }
-import ./state { Merge, State }
+import ./state { Detail, Merge, Records, State }
 
 // ## Valid states
 
@@ -180,6 +180,31 @@ pub spec fn duplicates_are_noticed(before: State, after: State) -> Bool {
           and known.hardware == newcomer.hardware {
         lineage.owner(after.records, id) != id
           or (after.cases.row(id) is some(case) and case.settled is none)
+      }
+    }
+  }
+}
+
+// ## Late check-ins
+
+pub spec fn show_the_same(before: Records, after: Records) -> Bool {
+  every machine: Text {
+    every detail: Detail {
+      every shown: List<Text> {
+        rulebook.shows(after, machine, detail, shown)
+          == rulebook.shows(before, machine, detail, shown)
+      }
+    }
+  }
+}
+
+// A late check-in never changes the hostname or hardware that any machine shows.
+pub spec fn old_news_is_not_shown(before: State, after: State) -> Bool {
+  every record: Text {
+    every id: Text {
+      if before.check_ins.row((record, id)) is none
+          and after.check_ins.row((record, id))?.finding == :late {
+        show_the_same(before.records, after.records)
       }
     }
   }
