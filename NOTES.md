@@ -27,7 +27,8 @@
 11. Every standing resume that needs a marked clue to reach 70 has a case, open or settled.
 12. Marking and lifting never move a record or a check-in to another machine.
 13. Marking and separating each happen wholly or not at all.
-14. A late check-in never changes its record's counter, hostname or hardware.
+14. A late check-in never changes its record's counter, hostname or hardware, nor the hostname or
+    hardware that any machine shows.
 
 ## Other rules that a user would notice
 
@@ -44,8 +45,6 @@
   repair. Addresses may change freely between an installation's check-ins.
 - A check-in is late if its counter is 1 to 10 below its record's highest, no check-in of that
   record has it, and its hardware isn't different. A counter that only a copy sent isn't used up.
-- A late check-in makes its record the one that checked in last, so its machine then shows that
-  record's hostname and hardware, even if a newer installation has others.
 - A report without some kind of clue, or a hostname, leaves its record's last known ones in place.
 - A new mainboard looks like a clone that called first, and a restored backup like an exact clone.
   Each gets a new record, and a case if it scores 40 or rule 8 calls for one. Different hardware

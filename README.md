@@ -65,7 +65,7 @@ Its `finding` says what the report showed: `new`, `unchanged`, `reinstalled`, `r
 | `POST /marks/:id/separate` | Settles all of those as `different`, even if the mark was lifted |
 | `POST /marks/:id/lift` | Makes the clue count by its sightings again, or gets 409 `already_lifted`. It closes no case and restores no merge |
 
-A record shows only what it has reported itself. A late check-in leaves its counter, hostname and hardware as they were. Otherwise it's like any other: it's in the history in its order of arrival and in sightings, moves `last_seen`, and questions any resume since that record's last report. For the hostname, and for each kind of clue, a machine shows what's in the record that checked in last among those of its records that have any.
+A record shows only what it has reported itself. A late check-in leaves its counter, hostname and hardware as they were. Otherwise it's like any other: it's in the history in its order of arrival and in sightings, moves `last_seen`, and questions any resume since that record's last report. For the hostname, and for each kind of clue, a machine shows what's in the record that checked in last among those of its records that have any. Late check-ins don't count in that, so they never change what it shows, or what a newcomer is compared with.
 
 A list is `{"items": […], "next": …}`, and takes a `limit` of up to 200 and the last `next` as its `cursor`. An error is `{"error": CODE, "message": …}`. `GET /healthz` needs no token.
 

@@ -23,6 +23,9 @@ fn file(record: Text, counter: Int, hardware: Hardware, hostname: Text? = none) 
   })
 }
 
+// This is more than the upgrade takes in one change.
+pub const repaired = 101
+
 // It does nothing if there's data already.
 pub fn save_data() {
   with saved_state.Store = saved_state_disk.open(database) {
@@ -33,5 +36,19 @@ pub fn save_data() {
     file("unset", 0, Hardware { serials: ["u"], disks: ["u1"] })
 
     file("switch", 0, Hardware { addresses: ["3c22fb-104e01", "aa:bb:cc:00:11:22"] })
+
+    // Each of these machines was repaired and reinstalled, and then had two late check-ins.
+    for i in 0..repaired {
+      was = Hardware { serials: ["s{i}"], disks: ["d{i}"], addresses: ["n{i}"] }
+      for counter in [0, 3] { file("old-{i}", counter, was, "old") }
+      file("new-{i}", 0, Hardware { ..was, disks: ["e{i}"] }, "new")
+      for counter in [1, 2] { file("old-{i}", counter, was, "old") }
+    }
+
+    database.change(rules.no_caller(), (state, _) => {
+      for id in state.records.all().keys() {
+        _ = state.records.update(id, record => record.last_before_late = none)
+      }
+    })
   }
 }

@@ -79,8 +79,12 @@ fn file(edit state: State, edit tx: Tx, report: Report, policy: Policy) -> Answe
   // A late check-in only counts as hearing from its record.
   claim if result.finding == :late {
     (old state.records).row(report.record) is some(was)
-      and state.records.row(report.record)
-        == Record { ..was, last_seen: old tx.now, last_check_in: result.check_in }
+      and state.records.row(report.record) == Record {
+        ..was,
+        last_seen: old tx.now,
+        last_check_in: result.check_in,
+        last_before_late: rulebook.last_news(was),
+      }
   }
 
   // Objections and later check-ins are judged by what the record says.
@@ -233,7 +237,12 @@ fn assign_record(
       // Looking for a used counter relies on this.
       if check_in <= named.last_check_in { panic("ids sort in the order that they were made") }
       question_resumes(edit state, report.record, named, tx.now)
-      latest = if finding == :late { named } else { updated_record(named, report) }
+      latest = if finding == :late {
+        Record { ..named, last_before_late: named.last_news() }
+      } else {
+        updated_record(named, report)
+      }
+
       state.records.put(report.record, Record {
         ..latest,
         last_seen: tx.now,
@@ -383,5 +392,6 @@ fn updated_record(record: Record, report: Report) -> Record {
     hostname: report.known_hostname() else record.hostname,
     hardware: record.hardware.updated_by(report.hardware),
     counter: report.counter,
+    last_before_late: none,
   }
 }

@@ -18,6 +18,7 @@ import ./marks
 import ./merges
 import ./merging
 import ./state { database, technician_role }
+import ./upgrade
 
 // `merge` is for technicians, and `resume` has to prove that no shared clue is behind it, and that
 // the machine isn't in question.
@@ -67,6 +68,7 @@ fn main() {
   // Check the settings first, since opening the data may upgrade it, and that can't be undone.
   http_config.validate(host)
   with saved_state.Store = saved_state_disk.open(database), settings.Given = settings.give(policy) {
+    upgrade.run()
     cores.each(config.core_count(port), _ => {
       http.serve(
         host,

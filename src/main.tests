@@ -1553,6 +1553,20 @@ test "so is one with a MAC address that's now spelled another way" {
   })
 }
 
+test "a late check-in that an earlier build filed doesn't decide what its machine shows" {
+  with_earlier_data(() => {
+    for _ in 0..2 {
+      for i in 0..earlier.repaired { expect shown_machine("old-{i}") == "new: s{i} / e{i} / n{i}" }
+      kill()
+      start([])
+    }
+
+    first = Agent { record: "old-0", machine: "old-0", hardware: parts("s0 / d0 / n0") }
+    expect arrive(first, 4) == "keep unchanged old-0"
+      and shown_machine("old-0") == "old: s0 / d0 / n0"
+  })
+}
+
 // ## The whole service
 
 type Steps = List<Step> where it.size <= 24

@@ -83,6 +83,21 @@ pub spec fn records_are_up_to_date(state: State) -> Bool {
   }
 }
 
+// Whether this check-in of the record wasn't late, and any that came after it were.
+pub spec fn is_last_news(state: State, record: Text, id: Text) -> Bool {
+  state.check_ins.row((record, id)) is some(news) and news.finding != :late and every other: Text {
+    if state.check_ins.row((record, other)) is some(check_in) and check_in.finding != :late {
+      other <= id
+    }
+  }
+}
+
+pub spec fn records_know_their_news(state: State) -> Bool {
+  every id: Text {
+    if state.records.row(id) is some(record) { is_last_news(state, id, rulebook.last_news(record)) }
+  }
+}
+
 pub spec fn is_valid(state: State) -> Bool {
   lineage.is_forest(state.records)
     and sightings.match_check_ins(state)
@@ -92,6 +107,7 @@ pub spec fn is_valid(state: State) -> Bool {
     and weakened_resumes_have_cases(state)
     and counters_are_in_order(state)
     and records_are_up_to_date(state)
+    and records_know_their_news(state)
 }
 
 pub proof fn new_state_is_valid() { claim is_valid(State {}) }

@@ -194,7 +194,12 @@ pub spec fn has_detail(records: Records, machine: Text?, id: Text, detail: Detai
     and values_of(record, detail).size > 0
 }
 
-// Whether `shown` is from the machine's record that checked in last, of those that have this
+// The record's last check-in that wasn't late, as `promises.records_know_their_news` says.
+pub spec fn last_news(record: Record) -> Text {
+  if record.last_before_late is some(id) { id } else { record.last_check_in }
+}
+
+// Whether `shown` is from the machine's record with the latest news, of those that have this
 // detail. It's empty just if none has.
 pub spec fn shows(records: Records, machine: Text?, detail: Detail, shown: [Text]) -> Bool {
   opaque
@@ -209,7 +214,7 @@ pub spec fn shows(records: Records, machine: Text?, detail: Detail, shown: [Text
       and values_of(latest, detail) == shown
       and every id: Text {
         if has_detail(records, machine, id, detail) and records.row(id) is some(other) {
-          other.last_check_in <= latest.last_check_in
+          last_news(other) <= last_news(latest)
         }
       }
   }

@@ -21,6 +21,7 @@ pub data Record {
   first_seen: Moment,
   last_seen: Moment,
   last_check_in: Text,
+  last_before_late: Text? = none,  // If its last check-in was late, the last one that wasn't.
 
   // The record that this one is merged into, then the one that that's merged into, and so on.
   ancestors: List<Text> = [],
@@ -30,6 +31,9 @@ pub fn Record.is_machine(self) -> Bool { @ancestors.is_empty() }
 
 // Returns the machine that the record with this id is part of.
 pub fn Record.machine(self, id: Text) -> Text { @ancestors.last() else id }
+
+// Returns the id of its last check-in that wasn't late.
+pub fn Record.last_news(self) -> Text { @last_before_late else @last_check_in }
 
 // What a report, and so a record, may be without.
 pub type Detail = hostname | serials | disks | addresses
@@ -59,7 +63,7 @@ pub data RecordIndexes {
   activity: store.Index<(Text, Text)>,  // by machine, and then by last check-in
   hardware: store.Index<Fingerprint>,
 
-  // These are like `activity`, but leave out the records that lack a detail.
+  // These are by machine, and then by last news. Each leaves out the records that lack its detail.
   with_hostname: store.Index<(Text, Text)>,
   with_serials: store.Index<(Text, Text)>,
   with_disks: store.Index<(Text, Text)>,
@@ -68,15 +72,15 @@ pub data RecordIndexes {
 
 pub RecordIndexes is store.Indexes<Text, Record> {
   fn add_keys(edit self, id: Text, record: Record) {
-    (machine, last) = (record.machine(id), record.last_check_in)
+    (machine, news) = (record.machine(id), record.last_news())
     @is_machine.add(record.is_machine())
     @machine.add(machine)
-    @activity.add((machine, last))
+    @activity.add((machine, record.last_check_in))
     @hardware.add(fingerprint(record.hardware))
-    if record.known_hostname() is not none { @with_hostname.add((machine, last)) }
-    if record.hardware.serials.size > 0 { @with_serials.add((machine, last)) }
-    if record.hardware.disks.size > 0 { @with_disks.add((machine, last)) }
-    if record.hardware.addresses.size > 0 { @with_addresses.add((machine, last)) }
+    if record.known_hostname() is not none { @with_hostname.add((machine, news)) }
+    if record.hardware.serials.size > 0 { @with_serials.add((machine, news)) }
+    if record.hardware.disks.size > 0 { @with_disks.add((machine, news)) }
+    if record.hardware.addresses.size > 0 { @with_addresses.add((machine, news)) }
   }
 }
 
@@ -186,6 +190,9 @@ pub type State {
 
   // When a record first reported a clue, by the clue's kind, its value and the record.
   pub sightings: store.Table<(Text, Text, Text), Moment, store.OnDisk> = store.Table(),
+
+  // Whether `last_before_late` has been filled in for the records that earlier builds saved.
+  pub is_upgraded: Bool = false,
 }
 
 pub State is store.Tables
@@ -220,7 +227,7 @@ pub fn State.latest_record(self, machine: Text) -> Record {
   latest.first() else panic("a machine has at least its own record")
 }
 
-// Returns what's in the record of this machine that checked in last, of those that have any.
+// Returns what's in the record of this machine that has the latest news, of those that have any.
 fn State.shown(self, machine: Text, detail: Detail) -> List<Text> {
   claim rulebook.shows(@records, machine, detail, result)
 
@@ -234,7 +241,7 @@ fn State.shown(self, machine: Text, detail: Detail) -> List<Text> {
   latest = having_it.under(machine).reversed().limit(1).values()
   prove every id: Text {
     if @records.row(id) is some(other) and rulebook.has_detail(@records, machine, id, detail) {
-      latest.size > 0 and other.last_check_in <= latest[0].last_check_in
+      latest.size > 0 and rulebook.last_news(other) <= rulebook.last_news(latest[0])
     }
   } by {
     cases detail
@@ -394,7 +401,7 @@ pub proof fn new_state_is_a_forest() { claim lineage.is_forest(State {}.records)
 
 pub State is saved_state.Stored {
   fn rules(before: State, after: State, edit tx: Tx) {
-    State { records, merges, cases, marks, check_ins, sightings: _ } = after
+    State { records, merges, cases, marks, check_ins, sightings: _, is_upgraded: _ } = after
 
     records_stay = records.all_changes(before.records, (_, _, record) => record is not none)
     kept_records_stay = tx.keeps_rule("a record is never removed", records_stay)
