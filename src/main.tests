@@ -443,6 +443,21 @@ test "only the resumes that overlap a live installation are questioned" {
   })
 }
 
+test "a PC that also reports its chassis resumes once its new mainboard is ruled the same" {
+  with_no_reinstall_time(() => {
+    _ = (install("a", parts("C, B1 / D / n")), install("b", parts("C, B2 / D / n")))
+    expect settle("b", "a").status() == 200
+    for record in ["c", "d"] {
+      expect install(record, parts("C, B2 / D / n")) == "resume reinstalled a"
+    }
+
+    expect listed("/merges", "into") == ["b", "b", "a"]
+    expect install("e", parts("C, B3 / D / n")) == "keep doubtful e"
+    expect candidates("e") == [`a 120 ["other_serial"]`]
+    expect technician().get("/cases/e").text_at("candidates.0.record") == "a"
+  })
+}
+
 // ## Neighbours on an imaging bench
 
 // Reads hardware that's written as "serials / disks / addresses".
