@@ -289,7 +289,11 @@ pub fn Ledger.candidates(self, newcomer: Newcomer, ruled_out: Text?) -> List<Can
     }
   }
 
-  all.sort_by(candidate => (-candidate.score, @depth(candidate.record)))
+  all.sort_by(candidate => {
+    has_other_serial = is_replaced(:serial, @known_hardware(candidate.record), newcomer.hardware)
+    (-candidate.score, has_other_serial, @depth(candidate.record))
+  })
+
   all.group_by(candidate => @machine_of(candidate.record)).values().map(group => group[0])
 }
 

@@ -1609,6 +1609,12 @@ test "it agrees about rulings on resumes that are merged into each other" {
   with_server(() => model.follow(steps))
 }
 
+test "it agrees about a PC that gets one mainboard after another" {
+  set_time_limit(5m)
+  steps = model.mainboard_steps(each(0..12))
+  with_server(() => model.follow(steps))
+}
+
 test "it agrees while clues are marked and lifted" {
   set_time_limit(5m)
   seed = each(0..8)

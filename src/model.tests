@@ -110,6 +110,26 @@ pub fn tangled_steps(seed: Int, rounds: Size) -> List<Step> {
   steps
 }
 
+// Here a PC with a serial number for its chassis gets new parts, mostly mainboards. It's
+// reinstalled a few times after each, and its cases are mostly ruled the same.
+pub fn mainboard_steps(seed: Int) -> List<Step> {
+  var rng = random.new(seed), steps = List<Step>(), newest = 1
+  steps.push(:install(Parts { serial: :own, disk: :own, address: :own }))
+  steps += [:refit(1, :serial, :beside, :own), :check_in(1)]
+  for _ in 0..5 {
+    kind = [Kind.serial, :serial, :serial, :disk, :address][rng.below(5)]
+    steps.push(:refit(newest, kind, :in_place_of_one, :own))
+    for _ in 0..=rng.below(3) {
+      steps += [:reinstall(newest), :settle(0, rng.below(8) > 0)]
+      newest += 1
+    }
+
+    if rng.below(4) == 0 { steps.push(:check_in(rng.below(32))) }
+  }
+
+  steps
+}
+
 // Puts a technician's work on marks between other steps.
 pub fn with_marks(seed: Int, others: [Step]) -> List<Step> {
   var rng = random.new(seed), steps = List<Step>()
@@ -249,8 +269,27 @@ fn World.check_own_parts_resume(self, sent: Hardware, candidates: [Candidate], v
   }
 }
 
+// Whatever the rule for ties is, a machine doesn't object to the serial numbers that it shows, if
+// one of its records has all of the newcomer's hardware.
+fn World.check_known_serials_pass(self, newcomer: Newcomer, record: Text) {
+  shown = technician().get("/cases/{record}")
+  if shown.status() == 404 or newcomer.copied_from is not none { return }
+  sent = newcomer.hardware
+  for candidate in json.decode<Case>(shown.body).candidates {
+    machine = @machine_of(candidate.record)
+    is_known = @ledger.filed.any(filed => {
+      @machine_of(filed.record) == machine and @ledger.known_hardware(filed.record) == sent
+    })
+
+    if is_known and @ledger.shown_hardware(machine).serials == sent.serials {
+      expect not candidate.objections.has("other_serial")
+    }
+  }
+}
+
 // Works out what should become of a new record, and returns the finding.
 fn World.place_newcomer(edit self, record: Text, newcomer: Newcomer, ruled_out: Text?) -> Text {
+  @check_known_serials_pass(newcomer, record)
   candidates = @ledger.candidates(newcomer, ruled_out)
   verdict = @ledger.verdict(newcomer, candidates)
   @check_own_parts_resume(newcomer.hardware, candidates, verdict)

@@ -253,6 +253,10 @@ pub spec fn has_rare_clue(evidence: [Evidence], kind: Kind) -> Bool {
   any clue in evidence { clue.kind == kind and clue.machines < 3 }
 }
 
+pub spec fn has_other_serial(state: State, record: Text, sent: Hardware) -> Bool {
+  state.records.row(record) is some(known) and is_replaced(known.hardware.serials, sent.serials)
+}
+
 // `latest` is the last record of the candidate's machine to check in, and `shown` is the hardware
 // that the inventory shows for it.
 pub spec fn applies(
@@ -265,9 +269,8 @@ pub spec fn applies(
 ) -> Bool {
   sent = newcomer.hardware
   match objection {
-    :other_serial => is_replaced(shown.serials, sent.serials)
-      or (state.records.row(candidate.record) is some(matched)
-        and is_replaced(matched.hardware.serials, sent.serials))
+    :other_serial =>
+      is_replaced(shown.serials, sent.serials) or has_other_serial(state, candidate.record, sent)
     :still_active => latest.last_seen > newcomer.quiet_since
     :copied =>
       newcomer.copied_from is some(original) and is_same_machine(state, original, candidate.record)
@@ -296,6 +299,14 @@ pub spec fn has_right_objections(state: State, newcomer: Newcomer, candidate: Ca
 
 // ## The decision
 
+// Whether `record` scores more than `other`, or as much without being alone in having a serial
+// number replaced.
+pub spec fn matches_as_well(state: State, sent: Hardware, record: Text, other: Text) -> Bool {
+  score(state, sent, other) < score(state, sent, record)
+    or (score(state, sent, other) == score(state, sent, record)
+      and (has_other_serial(state, other, sent) or not has_other_serial(state, record, sent)))
+}
+
 // Whether this is the record that matches best in its machine, and all that it lists is right.
 pub spec fn is_fair(state: State, newcomer: Newcomer, candidate: Candidate) -> Bool {
   sent = newcomer.hardware
@@ -304,7 +315,7 @@ pub spec fn is_fair(state: State, newcomer: Newcomer, candidate: Candidate) -> B
     and has_right_objections(state, newcomer, candidate)
     and every other: Text {
       if is_eligible(newcomer, other) and is_same_machine(state, other, candidate.record) {
-        score(state, sent, other) <= score(state, sent, candidate.record)
+        matches_as_well(state, sent, candidate.record, other)
       }
     }
 }
