@@ -55,8 +55,9 @@
   with the record's current machine. Agents' idempotency keys are ignored.
 - An enrollment is in the history, as a check-in with the counter 0.
 - A resume is merged into the record that matched best, so undoing that record's own merge takes
-  it along. A tie goes to the record that's under the fewest merges, then to the one with the first
-  matching clue, and then to the lowest id.
+  it along. A tie goes to a record against which the newcomer has no replaced serial number, then to
+  the one that's under the fewest merges, then to the one with the first matching clue, and then to
+  the lowest id.
 - `POST /merges` may also name a merged record as `into`, and undoing that record's merge then takes
   the other along too.
 - Merging a record by hand settles its open case as `same`, and undoing its merge as `different`.

@@ -103,7 +103,7 @@ It resumes a machine that scores 70, leads by 30 and meets no objection. Failing
 | `other_address` | had an address replaced. That's excused if a serial number and a disk both earn points, and no disk was replaced |
 | `in_question` | has a record with an open case about its resume, which a mark or an older installation's check-in opened |
 
-A clue was replaced if one has gone and another has come, compared with the hardware that the inventory shows. Just adding or just dropping some isn't that. So a laptop that comes back with a new disk and on another dock needs a technician.
+A clue was replaced if one has gone and another has come, compared with the hardware that the inventory shows. Just adding or just dropping some isn't that. So a laptop that comes back with a new disk and on another dock needs a technician. So does a new mainboard. If a machine's records tie for its best score, those against which the newcomer has no replaced serial number come first, so a record from before a mainboard that was ruled `same` doesn't hold up the next reinstall.
 
 Unmerged duplicates make a machine's own clues look shared. So a newcomer that would get neither a resume nor a case still gets a case, if it reports clues of at least two kinds and a known record shows exactly the same serial numbers, disks and addresses. The one candidate is the first such record that was made. Its score, evidence and objections are worked out as usual, so it may score 0.
 

@@ -107,7 +107,11 @@ fn best_by_machine(state: State, newcomer: Newcomer) -> Map<Text, Candidate> {
     candidate = Candidate { record, evidence }
     proof rulebook.exact_evidence_gives_the_score(state, newcomer.hardware, candidate)
     machine = state.machine_of(record)
-    if best.get(machine) is some(rival) and not is_better(state, candidate, rival) { continue }
+    if best.get(machine) is some(rival)
+        and rank(state, newcomer.hardware, candidate) <= rank(state, newcomer.hardware, rival) {
+      continue
+    }
+
     best[machine] = candidate
   }
 
@@ -121,7 +125,7 @@ spec fn stands_for(state: State, newcomer: Newcomer, candidate: Candidate, machi
     and candidate.score() == score(state, newcomer.hardware, candidate.record)
 }
 
-// Whether the record is ruled out, or its machine has a candidate that scores at least as much.
+// Whether the record is ruled out, or its machine has a candidate that matches at least as well.
 spec fn is_considered(
   state: State,
   newcomer: Newcomer,
@@ -131,15 +135,16 @@ spec fn is_considered(
   if is_eligible(newcomer, record) {
     lineage.owner(state.records, record) is some(machine)
       and best.get(machine) is some(kept)
-      and score(state, newcomer.hardware, record) <= score(state, newcomer.hardware, kept.record)
+      and rulebook.matches_as_well(state, newcomer.hardware, kept.record, record)
   }
 }
 
-// A tie goes to the record that's nearer the top, so that a machine that's reinstalled every night
-// doesn't grow a long chain of records.
-fn is_better(state: State, candidate: Candidate, rival: Candidate) -> Bool {
-  (candidate.score(), state.record(rival.record).ancestors.size)
-    > (rival.score(), state.record(candidate.record).ancestors.size)
+// Of a machine's records, the one with the highest rank is its candidate. In a tie, one from before
+// a new mainboard would object to it for ever. After that it goes to the record that's nearer the
+// top, so that a machine that's reinstalled every night doesn't grow a long chain of records.
+fn rank(state: State, sent: Hardware, candidate: Candidate) -> (Int, Bool, Int) {
+  record = state.record(candidate.record)
+  (candidate.score(), not record.hardware.has_other_serial(sent), -record.ancestors.size)
 }
 
 fn evidence_by_record(state: State, hardware: Hardware) -> Map<Text, List<Evidence>> {

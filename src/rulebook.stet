@@ -299,12 +299,14 @@ pub spec fn has_right_objections(state: State, newcomer: Newcomer, candidate: Ca
 
 // ## The decision
 
-// Whether `record` scores more than `other`, or as much without being alone in having a serial
-// number replaced.
+// Whether `record` scores at least as much as `other`. If they tie with any points, the newcomer
+// mustn't have a replaced serial number against `record` alone.
 pub spec fn matches_as_well(state: State, sent: Hardware, record: Text, other: Text) -> Bool {
-  score(state, sent, other) < score(state, sent, record)
-    or (score(state, sent, other) == score(state, sent, record)
-      and (has_other_serial(state, other, sent) or not has_other_serial(state, record, sent)))
+  score(state, sent, other) <= score(state, sent, record)
+    and if score(state, sent, other) > 0
+        and score(state, sent, other) == score(state, sent, record) {
+          has_other_serial(state, other, sent) or not has_other_serial(state, record, sent)
+        }
 }
 
 // Whether this is the record that matches best in its machine, and all that it lists is right.
