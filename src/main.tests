@@ -1175,11 +1175,10 @@ test "a record keeps the case that it has, whether a check-in or a mark came fir
     _ = (enrolled("p2", bench_pc(2)), p1.check_in(), enrolled("x", laptop("x")))
     overlap = technician().get("/cases/p2").body
     made = mark(:disk, "stick")
-    expect made.int_at("open_cases") == 0
     case = technician().get("/cases/p2")
     expect case.body == overlap and case.int_at("candidates.0.score") == 70
     expect case.text_at("overlaps") == "p1" and case.json_at("mark") == "null"
-    expect_nothing_to_separate(made.text_at("id"))
+    expect made.int_at("open_cases") == 1
     expect listed("/cases", "id") == ["p2"] and machines() == ["p1", "x"]
 
     _ = (install("y", laptop("x")), mark(:serial, "serial-x"), mark(:disk, "disk-x"))
@@ -1307,6 +1306,92 @@ test "whatever fails, all of a mark's cases are separated or none is" {
     id = mark_a_merged_bench()
     _ = simulate(() => separate(id))
     expect (machines().size, open_cases(id)) is (1, 3) | (4, 0)
+  })
+}
+
+// Twenty PCs and a reinstall of the first resume "p1", which then checks in and questions them all.
+fn question_a_bench() {
+  var p1 = enrolled("p1", bench_pc(1))
+  for i in 2..=20 { expect enrolled("p{i}", bench_pc(i)).machine == "p1" }
+  expect enrolled("q", bench_pc(1)).machine == "p1"
+  p1.hardware = parts(" / D1 / desk")
+  expect p1.check_in() == "keep unchanged" and listed("/cases", "id").size == 20
+}
+
+test "separating also settles the cases that a check-in opened about resumes that needed the clue" {
+  with_no_reinstall_time(() => {
+    question_a_bench()
+    cases = technician().get("/cases").body
+    made = mark(:disk, "stick")
+    expect made.int_at("open_cases") == 19 and technician().get("/cases").body == cases
+    expect technician().get("/marks").int_at("items.0.open_cases") == 19
+
+    expect separate(made.text_at("id")).int_at("open_cases") == 0 and machines().size == 20
+    expect listed("/cases", "id") == ["q"] and listed("/machines/p1/records", "id") == ["p1", "q"]
+    case = technician().get("/cases/p2")
+    expect case.text_at("settled.outcome") == "different" and case.json_at("mark") == "null"
+    expect case.text_at("settled.technician") == "tess"
+  })
+}
+
+test "a mark that's lifted, or isn't in their evidence, leaves those cases alone" {
+  with_no_reinstall_time(() => {
+    question_a_bench()
+    (stick, other) = (mark(:disk, "stick").text_at("id"), mark(:disk, "other").text_at("id"))
+    expect (open_cases(stick), open_cases(other)) == (19, 0)
+    expect_nothing_to_separate(other)
+    expect lift(stick).int_at("open_cases") == 0
+    for id in [stick, other] { expect_nothing_to_separate(id) }
+    expect machines() == ["p1"] and listed("/cases", "id").size == 20
+
+    // A new mark of the clue has them again, and the lifted one still doesn't.
+    expect mark(:disk, "stick").int_at("open_cases") == 19 and open_cases(stick) == 0
+  })
+}
+
+test "such a case counts for each mark in its evidence, once they add up and until it's settled" {
+  with_no_reinstall_time(() => {
+    var a = enrolled("a", parts("S / D / dock"))
+    _ = (enrolled("b", a.hardware), enrolled("c", a.hardware), a.check_in())
+    of_dock = mark(:address, "dock").text_at("id")
+    expect open_cases(of_dock) == 0 and mark(:disk, "dock").int_at("open_cases") == 0
+    of_disk = mark(:disk, "D").text_at("id")
+    expect (open_cases(of_dock), open_cases(of_disk)) == (2, 2)
+
+    expect settle("b", "a").status() == 200 and separate(of_dock).status() == 200
+    expect machines() == ["a", "c"] and open_cases(of_disk) == 0
+  })
+}
+
+// A check-in opens the cases about "p2" and "p3", and the mark opens the one about "y".
+fn mark_a_questioned_bench() -> Text {
+  var p1 = enrolled("p1", bench_pc(1))
+  _ = (enrolled("p2", bench_pc(2)), enrolled("p3", bench_pc(3)), p1.check_in())
+  for record in ["x", "y"] { _ = enrolled(record, parts("S / stick / ")) }
+  made = mark(:disk, "stick")
+  expect made.int_at("open_cases") == 3 and machines() == ["p1", "x"]
+  made.text_at("id")
+}
+
+test "whatever fails, a mark's own cases and a check-in's are all separated or none is" {
+  with_no_reinstall_time(() => {
+    id = mark_a_questioned_bench()
+    _ = simulate(() => separate(id))
+    expect (machines().size, open_cases(id)) is (2, 3) | (5, 0)
+  })
+}
+
+test "a separation that races the mark's lifting takes all of a check-in's cases or none" {
+  with_no_reinstall_time(() => {
+    id = mark_a_questioned_bench()
+    replies = simulate(only: [], () => tasks.map_index(2, i => if i == 0 {
+      lift(id)
+    } else {
+      separate(id)
+    }))
+
+    was_lifted = replies[1].json_at("lifted") != "null"
+    expect machines() == if was_lifted { ["p1", "x", "y"] } else { ["p1", "p2", "p3", "x", "y"] }
   })
 }
 
