@@ -199,8 +199,23 @@ pub fn Ledger.add_mark(edit self, mark: Mark) {
   }
 }
 
+// Whether the mark stands, and this record's resume has its clue and is under 70 without any
+// marked.
+fn Ledger.is_weakened_by(self, mark_id: Text, record: Text) -> Bool {
+  mark = @marks.first_where(one => one.id == mark_id and not one.is_lifted) else return false
+  @links.any(link => {
+    link.from == record
+      and not link.is_undone
+      and link.evidence.any(clue => clue.kind == mark.kind and clue.value == mark.value)
+      and score(link.evidence.filter(clue => not @is_marked(clue.kind, clue.value))) < 70
+  })
+}
+
 pub fn Ledger.open_cases(self, mark: Text) -> List<Case> {
-  @cases.filter(case => case.mark == mark and case.settled is none)
+  @cases.filter(case => {
+    is_taken_on = case.overlaps is not none and @is_weakened_by(mark, case.id)
+    case.settled is none and (case.mark == mark or is_taken_on)
+  })
 }
 
 // ## Newcomers

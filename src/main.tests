@@ -1709,7 +1709,7 @@ test "it agrees while clues are marked and lifted" {
 
 test "it agrees that separating many cases at once is like settling them one by one" {
   set_time_limit(5m)
-  steps = model.template_steps(each(0..16))
+  steps = model.template_steps(each(0..16), is_noticed: each(false, true))
   with_server(() => model.follow(steps))
 }
 

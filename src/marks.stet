@@ -5,6 +5,7 @@ import server/http { Created, Reply, Request, Response, Staff }
 import server/saved_state { Tx }
 import server/verbs { Verbs }
 import ./clues { Kind, Reported }
+import ./lineage
 import ./merging
 import ./paging { Listing, Wanted }
 import ./promises
@@ -192,9 +193,21 @@ fn lift_mark(edit state: State, tx: Tx, id: Text) {
 
 fn separate(caller: Staff<Text>, request: Request, id: Text) -> Response {
   database.write(request, caller, (state, tx) => {
-    // Undoing a resume settles its case as `different`, so each open one still has its resume.
-    questioned = state.cases.all_with_key(it => it.open_by_mark, id).keys()
-    merging.undo_all(edit state, tx, questioned)
+    separate_by(edit state, tx, id)
     http.json_of(200, find(state, id))
   })
+}
+
+fn separate_by(edit state: State, tx: Tx, id: Text) {
+  claim any undone: List<Text> {
+    (every record: Text {
+      undone.has(record) == rulebook.is_separable(old state, id, record)
+    })
+      and lineage.are_detached(state.records, old state.records, undone)
+      and merging.have_been_undone(old state, state, tx, undone)
+  }
+
+  // Undoing a resume settles its case as `different`, so each open one still has its resume.
+  questioned = state.cases.all_with_key(it => it.open_by_mark, id).keys()
+  merging.undo_all(edit state, tx, questioned)
 }

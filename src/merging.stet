@@ -93,7 +93,7 @@ pub fn undo_all(edit state: State, tx: Tx, records: [Text]) {
 
 // Whether just these records' standing merges were undone, and just their open cases were settled
 // as `different`, in the caller's name.
-spec fn have_been_undone(before: State, after: State, tx: Tx, records: [Text]) -> Bool {
+pub spec fn have_been_undone(before: State, after: State, tx: Tx, records: [Text]) -> Bool {
   (every id: Text {
     if before.merges.row(id) is some(was) and was.undone is none and records.has(was.from) {
       after.merges.row(id) is some(now)

@@ -164,8 +164,9 @@ pub fn with_a_relay(seed: Int, others: [Step]) -> List<Step> {
 }
 
 // Here machines resume each other on a common serial number, as their other parts change. Marking
-// that questions many resumes at once, in several machines and under each other.
-pub fn template_steps(seed: Int) -> List<Step> {
+// that questions many resumes at once, in several machines and under each other. If it's noticed,
+// an older installation's check-in has questioned some of them first.
+pub fn template_steps(seed: Int, is_noticed: Bool) -> List<Step> {
   var rng = random.new(seed), steps = List<Step>()
   steps.push(:install(Parts { serial: :u, disk: :own, address: :own }))
   for newest in 1..=14 {
@@ -174,6 +175,7 @@ pub fn template_steps(seed: Int) -> List<Step> {
     steps += [:refit(one, kind, :in_place_of_all, :own), :reinstall(one)]
   }
 
+  if is_noticed { steps.push(:check_in(1 + rng.below(8))) }
   steps += [:merge(0, rng.below(32)), :mark(rng.below(32), :disk), :mark(0, :serial)]
   steps += [:mark(1, :serial), :settle(rng.below(32), true), :undo(rng.below(32))]
   for _ in 0..3 {

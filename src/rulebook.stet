@@ -511,6 +511,24 @@ pub spec fn is_remainder(marks: Marks, merge: Merge, candidate: Candidate) -> Bo
     and is_what_is_left(marks, merge.evidence, candidate.evidence)
 }
 
+// Whether this mark stands, and the record's resume has its clue as evidence and is weakened.
+pub spec fn is_weakened_by(state: State, mark_id: Text, record: Text) -> Bool {
+  state.marks.row(mark_id) is some(mark) and mark.lifted is none and any id: Text {
+    state.merges.row(id) is some(merge)
+      and merge.from == record
+      and is_weakened(state.marks, merge)
+      and mentions(merge.evidence, mark.kind, mark.value)
+  }
+}
+
+// Whether separating by this mark should settle the record's case.
+pub spec fn is_separable(state: State, mark_id: Text, record: Text) -> Bool {
+  state.cases.row(record) is some(case)
+    and case.settled is none
+    and (case.mark == mark_id
+      or (case.overlaps is not none and is_weakened_by(state, mark_id, record)))
+}
+
 // ## Rulings
 
 // Whether ruling `different` on an open case could take this record out of its machine.
