@@ -26,7 +26,8 @@
     that README.md gives.
 11. Every standing resume that needs a marked clue to reach 70 has a case, open or settled.
 12. Marking and lifting never move a record or a check-in to another machine.
-13. Marking and separating each happen wholly or not at all.
+13. Marking and separating each happen wholly or not at all. Separating undoes only resumes that
+    have an open case.
 14. A late check-in never changes its record's counter, hostname or hardware, nor the hostname or
     hardware that any machine shows.
 
@@ -69,7 +70,8 @@
 - A mark is for one kind of clue, so marking a disk leaves a serial number with that value alone.
 - Only a mark's own cases leave marked clues out of a merge's recorded evidence. One that an older
   installation opens shows the evidence and score that the merge recorded.
-- A case belongs to the mark that took its resume under 70, though earlier marks may have helped.
+- A case that a mark opens belongs to the one that took its resume under 70, though earlier marks
+  may have helped. One that a check-in opened may count in several marks' `open_cases`.
 - An agent can tell from its answers whether a record's id is in use, and whether the clues that it
   sent match a machine. So it can test a guess at a clue, though it's never shown one.
 - A technician's token also works on the agents' routes. One that's in both lists is an agent's.

@@ -61,8 +61,8 @@ Its `finding` says what the report showed: `new`, `unchanged`, `reinstalled`, `r
 | `POST /merges` | `{"from": MACHINE, "into": MACHINE}` |
 | `POST /merges/:id/undo` | Separates them again. Merges can be undone in any order |
 | `POST /marks` | `{"kind": KIND, "value": TEXT}` marks a `serial`, `disk` or `address` as shared, even if nobody has reported it. A blank or a placeholder gets 400, and a clue that's marked now gets 409 `already_marked` |
-| `GET /marks`, `/marks/:id` | Every mark, lifted or not, newest first. `open_cases` counts the cases that it opened which are still open |
-| `POST /marks/:id/separate` | Settles all of those as `different`, even if the mark was lifted |
+| `GET /marks`, `/marks/:id` | Every mark, lifted or not, newest first. `open_cases` counts the open cases that separating would settle |
+| `POST /marks/:id/separate` | Settles the mark's own open cases as `different`, even if it was lifted. While it stands, that includes some that a check-in opened, as below |
 | `POST /marks/:id/lift` | Makes the clue count by its sightings again, or gets 409 `already_lifted`. It closes no case and restores no merge |
 
 A record shows only what it has reported itself. A late check-in leaves its counter, hostname and hardware as they were. Otherwise it's like any other: it's in the history in its order of arrival and in sightings, moves `last_seen`, and questions any resume since that record's last report. For the hostname, and for each kind of clue, a machine shows what's in the record that checked in last among those of its records that have any. Late check-ins don't count in that, so they never change what it shows, or what a newcomer is compared with.
@@ -133,6 +133,8 @@ Mark a bench's stick and dock, or a template's serial number and disk id, before
 
 Marking also looks back. Each standing resume is scored by its recorded evidence, at the points that it had then, without any clue that's now marked. If that's under 70, its record gets a case, unless it has ever had one. The case has the mark's id as its `mark`, which is null in other cases, and one candidate with the remaining evidence. Nothing moves until you rule: settle any true reinstalls as `same`, and then separate the rest at once.
 
+If an older installation checked in first, those resumes have cases already. While a mark stands, separating also settles each open case that a check-in opened, if the resume's recorded evidence has the mark's clue and scores under 70 without marked clues. `open_cases` counts those too. Until it's settled such a case is unchanged, so it shows the full evidence, and its `mark` is null. A lifted mark has only its own cases.
+
     pc() { agent /enrollments '{"record": "p'$1'", "nonce": "n", "hardware": {"disks": ["D'$1'", "stick"], "addresses": ["dock"]}}'; }
     pc 1; pc 2; pc 3                  # p2 and p3 wrongly resume p1
     mark=$(curl -s -H "Authorization: Bearer $TECHNICIAN" 127.0.0.1:8080/marks \
@@ -143,7 +145,7 @@ Marking also looks back. Each standing resume is scored by its recorded evidence
 
 Marks still can't put these right:
 - **A wrong resume that has 70 without them.** Mark its other shared clues too, or undo it.
-- **A merge by hand, or a resume that already has a case.** Separating only settles the mark's own cases, so settle the others one by one, and undo a merge that was wrongly ruled `same`.
+- **A merge by hand, or a resume whose case is settled or is another mark's.** Separate by that other mark, and undo a merge that was wrongly made or ruled `same`.
 - **A clone that passed for a repair before the mark.** It never got a record of its own, so its check-ins stay in the original's.
 - **A PC that was installed twice on the bench.** Separating doesn't match records again, so the two may become two machines with no case. Merge them by hand.
 - **A machine that has too little else.** If its unmarked clues can't reach 70, it's no longer resumed after a reinstall.

@@ -38,7 +38,7 @@ data MarkView {
 
 MarkView is Json { writes_null = true }
 
-fn view(state: State, id: Text, mark: Mark) -> MarkView {
+fn view(state: State, id: Text, mark: Mark, overlaps: ByMark) -> MarkView {
   MarkView {
     id,
     kind: mark.kind,
@@ -46,16 +46,20 @@ fn view(state: State, id: Text, mark: Mark) -> MarkView {
     at: mark.at,
     technician: mark.technician,
     lifted: mark.lifted,
-    open_cases: state.cases.count_by(it => it.open_by_mark, id),
+    open_cases: state.cases.count_by(it => it.open_by_mark, id) + (overlaps.get(id)?.size else 0),
   }
 }
 
-fn find(state: State, id: Text) -> MarkView { view(state, id, error.found(state.marks.get(id))) }
+fn find(state: State, id: Text) -> MarkView {
+  mark = error.found(state.marks.get(id))
+  view(state, id, mark, if mark.lifted is none { weakened_overlaps(state) } else { ByMark() })
+}
 
 fn list(_: Staff<Text>, request: Request, wanted: Wanted) -> Listing<MarkView> {
   database.read(request, state => {
-    newest_first = state.marks.all().reversed()
-    page = newest_first.page(wanted.cursor, wanted.limit, (id, mark) => view(state, id, mark))
+    (newest_first, overlaps) = (state.marks.all().reversed(), weakened_overlaps(state))
+    page =
+      newest_first.page(wanted.cursor, wanted.limit, (id, mark) => view(state, id, mark, overlaps))
     paging.listing(page)
   })
 }
@@ -171,6 +175,42 @@ fn weakened_resume(state: State, record: Text) -> Candidate? {
   if candidate.score() < scoring.points_to_resume { candidate } else { none }
 }
 
+type ByMark = Map<Text, List<Text>>
+
+// Returns the open cases that check-ins opened about resumes that need a marked clue, under each
+// standing mark in their evidence. It's one pass for all marks, since a page may list 200.
+fn weakened_overlaps(state: State) -> ByMark {
+  claim every mark: Text {
+    every record: Text {
+      is_listed(result, mark, record)
+        == (rulebook.is_open_overlap(state, record)
+          and rulebook.is_weakened_by(state, mark, record))
+    }
+  }
+
+  var found = ByMark()
+  for record in state.cases.all_by(it => it.open_by_overlap).keys() {
+    for mark in weakening_marks(state, record) { found.get_or_insert(mark, []).push(record) }
+  }
+
+  found
+}
+
+spec fn is_listed(found: ByMark, mark: Text, record: Text) -> Bool {
+  found.get(mark) is some(records) and records.has(record)
+}
+
+// If this record's resume needs a marked clue, returns the standing marks of its evidence.
+fn weakening_marks(state: State, record: Text) -> List<Text> {
+  claim every mark: Text {
+    result.has(mark) == rulebook.is_weakened_by(state, mark, record)
+  }
+
+  if weakened_resume(state, record) is none { return [] }
+  (_, resume) = state.standing_merge(record) else panic("a weakened resume stands")
+  resume.evidence.filter_map(clue => state.standing_mark(clue.kind, clue.value))
+}
+
 fn lift(caller: Staff<Text>, request: Request, id: Text) -> Response {
   database.write(request, caller, (state, tx) => {
     lift_mark(edit state, tx, id)
@@ -208,6 +248,7 @@ fn separate_by(edit state: State, tx: Tx, id: Text) {
   }
 
   // Undoing a resume settles its case as `different`, so each open one still has its resume.
-  questioned = state.cases.all_with_key(it => it.open_by_mark, id).keys()
+  own = state.cases.all_with_key(it => it.open_by_mark, id).keys()
+  questioned = own + (weakened_overlaps(state).get(id) else [])
   merging.undo_all(edit state, tx, questioned)
 }

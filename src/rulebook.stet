@@ -521,12 +521,15 @@ pub spec fn is_weakened_by(state: State, mark_id: Text, record: Text) -> Bool {
   }
 }
 
+// Whether the record has an open case that a check-in opened.
+pub spec fn is_open_overlap(state: State, record: Text) -> Bool {
+  state.cases.row(record) is some(case) and case.settled is none and case.overlaps is not none
+}
+
 // Whether separating by this mark should settle the record's case.
 pub spec fn is_separable(state: State, mark_id: Text, record: Text) -> Bool {
-  state.cases.row(record) is some(case)
-    and case.settled is none
-    and (case.mark == mark_id
-      or (case.overlaps is not none and is_weakened_by(state, mark_id, record)))
+  (state.cases.row(record) is some(case) and case.settled is none and case.mark == mark_id)
+    or (is_open_overlap(state, record) and is_weakened_by(state, mark_id, record))
 }
 
 // ## Rulings

@@ -156,12 +156,17 @@ pub fn Case.questions_a_resume(self) -> Bool {
   @is_open() and (@overlaps is not none or @mark is not none)
 }
 
-pub data CaseIndexes { queue: store.Index<(Bool, Moment)>, open_by_mark: store.Index<Text> }
+pub data CaseIndexes {
+  queue: store.Index<(Bool, Moment)>,
+  open_by_mark: store.Index<Text>,
+  open_by_overlap: store.Index<Text>,
+}
 
 CaseIndexes is store.Indexes<Text, Case> {
   fn add_keys(edit self, _record: Text, case: Case) {
     @queue.add((case.is_open(), case.opened))
     if case.is_open() and case.mark is some(mark) { @open_by_mark.add(mark) }
+    if case.is_open() and case.overlaps is some(older) { @open_by_overlap.add(older) }
   }
 }
 
@@ -380,7 +385,20 @@ pub fn State.standing_merge(self, record: Text) -> (Text, Merge)? {
 pub fn State.is_marked(self, kind: Kind, value: Text) -> Bool {
   claim result == rulebook.is_marked(@marks, kind, value)
 
-  @marks.find(it => it.standing, (kind.name, value)) is not none
+  @standing_mark(kind, value) is not none
+}
+
+// Returns the id of this clue's mark, unless it has none or that's been lifted.
+pub fn State.standing_mark(self, kind: Kind, value: Text) -> Text? {
+  claim every id: Text {
+    (result == id)
+      == (@marks.row(id) is some(mark)
+        and mark.kind == kind
+        and mark.value == value
+        and mark.lifted is none)
+  }
+
+  @marks.find(it => it.standing, (kind.name, value)).map(((id, _)) => id)
 }
 
 fn State.link_matches_merge(self, id: Text) -> Bool {
