@@ -1,7 +1,7 @@
 #!/usr/bin/env python3
 # Drives the built server over real sockets: a fleet that reports all at once, the largest reports
 # that are allowed, a machine with a long history, a crash, a pile of duplicates, late check-ins, and
-# a bench's PCs merged by one stick. Set FLEET, REINSTALLS, CHECK_INS or BENCH for more.
+# benches of PCs merged by one stick. Set FLEET, REINSTALLS, CHECK_INS or BENCH for more.
 import http.client
 import json
 import os
@@ -98,15 +98,21 @@ def check_in_late(hardware):
     assert check_in(laptop, highest - 1, hardware)["action"] == "replace"
 
 
-def separate_a_bench():
+def separate_a_bench(name, is_noticed):
     """Marks the stick that merged a bench's PCs, and separates them within the ten seconds allowed."""
+    stick = f"{name}-stick"
     with timed(f"{BENCH} PCs enroll with one stick and dock"):
-        pcs = [enroll({"disks": [f"bench-{i}", "stick"], "addresses": ["bench-dock"]}) for i in range(BENCH)]
+        pcs = [enroll({"disks": [f"{name}-{i}", stick], "addresses": [f"{name}-dock"]}) for i in range(BENCH)]
     assert {pc["machine"] for pc in pcs} == {pcs[0]["record"]}
+    if is_noticed:
+        with timed("the first checks in, and questions them all"):
+            check_in(pcs[0], 1, {})
 
     began = time.monotonic()
     with timed("marking the stick"):
-        mark = call(TECHNICIAN, "POST", "/marks", {"kind": "disk", "value": "stick"}, status=201)
+        mark = call(TECHNICIAN, "POST", "/marks", {"kind": "disk", "value": stick}, status=201)
+    with timed("listing the marks"):
+        assert listed("/marks")[0] == mark
     with timed("separating them"):
         separated = call(TECHNICIAN, "POST", f"/marks/{mark['id']}/separate")
     assert time.monotonic() - began < 10
@@ -181,7 +187,8 @@ try:
     assert (candidate["record"], candidate["score"], candidate["objections"]) == (vm["record"], 0, ["copied"])
 
     check_in_late({kind: [value.replace("x", "w") for value in values] for kind, values in largest.items()})
-    separate_a_bench()
+    separate_a_bench("quiet", is_noticed=False)
+    separate_a_bench("noticed", is_noticed=True)
 
     if os.environ.get("SLOW"):
         undo_in_a_bulky_machine()
