@@ -87,6 +87,10 @@ fn file(edit state: State, edit tx: Tx, report: Report, policy: Policy) -> Answe
       }
   }
 
+  claim if result.finding == :late { promises.show_the_same(old state.records, state.records) }
+  claim if promises.is_valid(old state) { promises.records_know_their_news(state) }
+  claim if promises.is_valid(old state) { promises.questions_are_about_resumes(state) }
+
   // Objections and later check-ins are judged by what the record says.
   claim state.records.row(result.record) is some(record)
     and record.last_seen == old tx.now
@@ -127,6 +131,10 @@ fn file(edit state: State, edit tx: Tx, report: Report, policy: Policy) -> Answe
 
   state.check_ins.insert((record, id), check_in)
   sightings.note(edit state, record, report.hardware, tx.now)
+  proof if finding == :late {
+    promises.hearing_again_shows_the_same(old state.records, state.records, record)
+  }
+
   answer(state, report, record, id, finding)
 }
 
@@ -342,6 +350,10 @@ fn question_resumes(edit state: State, id: Text, record: Record, now: Moment) {
     }
   }
 
+  claim if promises.questions_are_about_resumes(old state) {
+    promises.questions_are_about_resumes(state)
+  }
+
   active_since = state.records_active_since(record.machine(id), record.last_check_in)
   for done, other in active_since {
     invariant every one: Text {
@@ -352,6 +364,10 @@ fn question_resumes(edit state: State, id: Text, record: Record, now: Moment) {
       } else {
         state.cases.row(one) == (old state.cases).row(one)
       }
+    }
+
+    invariant if promises.questions_are_about_resumes(old state) {
+      promises.questions_are_about_resumes(state)
     }
 
     (merge_id, merge) = state.standing_merge(other) else continue

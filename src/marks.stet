@@ -84,6 +84,7 @@ fn mark_clue(edit state: State, edit tx: Tx, kind: Kind, value: Text) -> Text {
   claim succeeds == not rulebook.is_marked(old state.marks, kind, value)
   claim if succeeds { rulebook.is_marked(state.marks, kind, value) }
   claim if succeeds and promises.is_valid(old state) { promises.weakened_resumes_have_cases(state) }
+  claim if promises.is_valid(old state) { promises.questions_are_about_resumes(state) }
 
   // It opens no case but those, and leaves each earlier one as it was.
   claim every record: Text {
@@ -151,7 +152,15 @@ fn question_resumes(edit state: State, records: [Text], mark: Text, now: Moment)
     }
   }
 
+  claim if promises.questions_are_about_resumes(old state) {
+    promises.questions_are_about_resumes(state)
+  }
+
   for record in records {
+    invariant if promises.questions_are_about_resumes(old state) {
+      promises.questions_are_about_resumes(state)
+    }
+
     if state.cases.has(record) { continue }
     candidate = weakened_resume(state, record) else continue
     state.cases.insert(record, Case { opened: now, candidates: [candidate], mark })
@@ -165,6 +174,8 @@ fn weakened_resume(state: State, record: Text) -> Candidate? {
   } else {
     not is_weakened(state, record)
   }
+
+  claim if result is not none { not promises.is_merged_by_hand(state, record) }
 
   (_, merge) = try state.standing_merge(record)
   spec recorded = merge.evidence
@@ -189,8 +200,28 @@ fn weakened_overlaps(state: State) -> ByMark {
   }
 
   var found = ByMark()
-  for record in state.cases.all_by(it => it.open_by_overlap).keys() {
-    for mark in weakening_marks(state, record) { found.get_or_insert(mark, []).push(record) }
+  records = state.cases.all_by(it => it.open_by_overlap).keys()
+  prove every id: Text { records.has(id) == rulebook.is_open_overlap(state, id) }
+  for done, record in records {
+    invariant every mark: Text {
+      every id: Text {
+        is_listed(found, mark, id)
+          == (records[..done].has(id) and rulebook.is_weakened_by(state, mark, id))
+      }
+    }
+
+    spec before = found
+    marks = weakening_marks(state, record)
+    for at, mark in marks {
+      invariant every other: Text {
+        every id: Text {
+          is_listed(found, other, id)
+            == (is_listed(before, other, id) or (id == record and marks[..at].has(other)))
+        }
+      }
+
+      found.get_or_insert(mark, []).push(record)
+    }
   }
 
   found
@@ -245,6 +276,15 @@ fn separate_by(edit state: State, tx: Tx, id: Text) {
     })
       and lineage.are_detached(state.records, old state.records, undone)
       and merging.have_been_undone(old state, state, tx, undone)
+  }
+
+  // It never undoes a merge by hand, or a resume that has no open case.
+  claim if promises.questions_are_about_resumes(old state) {
+    every made: Text {
+      if (old state.merges).row(made) is some(was) and state.merges.row(made) != was {
+        was.technician is none and rulebook.is_questioned(old state, was.from)
+      }
+    }
   }
 
   // Undoing a resume settles its case as `different`, so each open one still has its resume.

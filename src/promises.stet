@@ -35,6 +35,22 @@ pub spec fn resumes_have_only_questions(state: State) -> Bool {
   }
 }
 
+pub spec fn is_merged_by_hand(state: State, record: Text) -> Bool {
+  any id: Text {
+    state.merges.row(id) is some(merge)
+      and merge.from == record
+      and merge.technician is not none
+      and merge.undone is none
+  }
+}
+
+// A record that's merged by hand has no open case about a resume.
+pub spec fn questions_are_about_resumes(state: State) -> Bool {
+  every id: Text {
+    if is_merged_by_hand(state, id) { not rulebook.is_questioned(state, id) }
+  }
+}
+
 // The evidence for a resume is all among the clues that the resumed record has reported.
 pub spec fn evidence_is_sighted(state: State) -> Bool {
   every id: Text {
@@ -103,6 +119,7 @@ pub spec fn is_valid(state: State) -> Bool {
     and sightings.match_check_ins(state)
     and rows_have_records(state)
     and resumes_have_only_questions(state)
+    and questions_are_about_resumes(state)
     and evidence_is_sighted(state)
     and weakened_resumes_have_cases(state)
     and counters_are_in_order(state)
@@ -212,6 +229,18 @@ pub spec fn show_the_same(before: Records, after: Records) -> Bool {
       }
     }
   }
+}
+
+// What a machine shows doesn't depend on when its records were last heard from.
+pub proof fn hearing_again_shows_the_same(before: Records, after: Records, id: Text) {
+  require after.differs_only_at(before, id)
+  require before.row(id) is some(was)
+    and after.row(id) is some(now)
+    and now.hostname == was.hostname
+    and now.hardware == was.hardware
+    and now.ancestors == was.ancestors
+    and rulebook.last_news(now) == rulebook.last_news(was)
+  claim show_the_same(before, after)
 }
 
 // A late check-in never changes the hostname or hardware that any machine shows.

@@ -196,6 +196,8 @@ pub spec fn has_detail(records: Records, machine: Text?, id: Text, detail: Detai
 
 // The record's last check-in that wasn't late, as `promises.records_know_their_news` says.
 pub spec fn last_news(record: Record) -> Text {
+  opaque
+
   if record.last_before_late is some(id) { id } else { record.last_check_in }
 }
 

@@ -33,7 +33,11 @@ pub fn Record.is_machine(self) -> Bool { @ancestors.is_empty() }
 pub fn Record.machine(self, id: Text) -> Text { @ancestors.last() else id }
 
 // Returns the id of its last check-in that wasn't late.
-pub fn Record.last_news(self) -> Text { @last_before_late else @last_check_in }
+pub fn Record.last_news(self) -> Text {
+  claim result == rulebook.last_news(self)
+
+  @last_before_late else @last_check_in
+}
 
 // What a report, and so a record, may be without.
 pub type Detail = hostname | serials | disks | addresses
@@ -236,24 +240,72 @@ pub fn State.latest_record(self, machine: Text) -> Record {
 fn State.shown(self, machine: Text, detail: Detail) -> List<Text> {
   claim rulebook.shows(@records, machine, detail, result)
 
-  having_it = match detail {
-    :hostname => @records.all_by(it => it.with_hostname)
-    :serials => @records.all_by(it => it.with_serials)
-    :disks => @records.all_by(it => it.with_disks)
-    :addresses => @records.all_by(it => it.with_addresses)
-  }
-
-  latest = having_it.under(machine).reversed().limit(1).values()
-  prove every id: Text {
-    if @records.row(id) is some(other) and rulebook.has_detail(@records, machine, id, detail) {
-      latest.size > 0 and rulebook.last_news(other) <= rulebook.last_news(latest[0])
-    }
-  } by {
-    cases detail
+  latest = match detail {
+    :hostname => @latest_with_hostname(machine)
+    :serials => @latest_with_serials(machine)
+    :disks => @latest_with_disks(machine)
+    :addresses => @latest_with_addresses(machine)
   }
 
   source = latest.first() else return []
   source.values_of(detail)
+}
+
+// Each index is read by a function of its own, since one proof about all four is too long to find.
+fn State.latest_with_hostname(self, machine: Text) -> List<Record> {
+  claim has_member(@records, machine, :hostname, result)
+  claim none_is_newer(@records, machine, :hostname, result)
+
+  @records.all_by(it => it.with_hostname).under(machine).reversed().limit(1).values()
+}
+
+fn State.latest_with_serials(self, machine: Text) -> List<Record> {
+  claim has_member(@records, machine, :serials, result)
+  claim none_is_newer(@records, machine, :serials, result)
+
+  @records.all_by(it => it.with_serials).under(machine).reversed().limit(1).values()
+}
+
+fn State.latest_with_disks(self, machine: Text) -> List<Record> {
+  claim has_member(@records, machine, :disks, result)
+  claim none_is_newer(@records, machine, :disks, result)
+
+  @records.all_by(it => it.with_disks).under(machine).reversed().limit(1).values()
+}
+
+fn State.latest_with_addresses(self, machine: Text) -> List<Record> {
+  claim has_member(@records, machine, :addresses, result)
+  claim none_is_newer(@records, machine, :addresses, result)
+
+  @records.all_by(it => it.with_addresses).under(machine).reversed().limit(1).values()
+}
+
+spec fn is_indexed(record: Record, detail: Detail) -> Bool {
+  match detail {
+    :hostname => record.known_hostname() is not none
+    :serials => record.hardware.serials.size > 0
+    :disks => record.hardware.disks.size > 0
+    :addresses => record.hardware.addresses.size > 0
+  }
+}
+
+// Whether the record that was found, if any, is this machine's and has the detail.
+spec fn has_member(records: Records, machine: Text, detail: Detail, found: [Record]) -> Bool {
+  if found.size > 0 {
+    is_indexed(found[0], detail) and any id: Text {
+      records.row(id) == found[0] and lineage.owner(records, id) == machine
+    }
+  }
+}
+
+spec fn none_is_newer(records: Records, machine: Text, detail: Detail, found: [Record]) -> Bool {
+  every id: Text {
+    if records.row(id) is some(other)
+        and lineage.owner(records, id) == machine
+        and is_indexed(other, detail) {
+      found.size > 0 and rulebook.last_news(other) <= rulebook.last_news(found[0])
+    }
+  }
 }
 
 pub fn State.shown_hostname(self, machine: Text) -> Text? {
