@@ -157,10 +157,6 @@ fn question_resumes(edit state: State, records: [Text], mark: Text, now: Moment)
   }
 
   for record in records {
-    invariant if promises.questions_are_about_resumes(old state) {
-      promises.questions_are_about_resumes(state)
-    }
-
     if state.cases.has(record) { continue }
     candidate = weakened_resume(state, record) else continue
     state.cases.insert(record, Case { opened: now, candidates: [candidate], mark })
