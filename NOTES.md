@@ -2,9 +2,7 @@
 
 ## Open questions about the spec
 
-- Should a check-in that's 1 to 10 behind be late even if its record already has that counter? The
-  ticket on late check-ins makes no exception, but an exact clone or a restored backup would then
-  keep the original's identity, against rule 4. So it isn't late, and is taken for a copy.
+None.
 
 ## Rules that must always hold
 
@@ -14,12 +12,13 @@
 3. Undoing a merge returns every earlier check-in to its original record.
 4. A clone never hides behind the original's identity by reusing its counter.
 5. Only a technician can see the inventory, settle a case, undo a merge, or see or use marks.
-6. A machine that's reinstalled with its own serial number and disks resumes on any dock, unless it
-   has a close rival, or meets an objection other than `other_address`. Its own parts are those that
-   no other machine has reported, and that aren't marked.
+6. A machine that's reinstalled with its own serial number and disk resumes on any dock, if one of
+   its installations has reported both and no disk was replaced, unless it has a close rival, or
+   meets an objection other than `other_address`. Its own parts are those that no other machine has
+   reported, and that aren't marked.
 7. The service never adds to a machine on its own while one of that machine's resumes is in question.
 8. A newcomer whose hardware, of two kinds or more, is exactly that of a known record is either
-   resumed or given a case.
+   resumed or given a case when its record is made.
 9. A machine shows a hostname, and each kind of clue, whenever one of its records has one. It shows
    nothing that none of them has.
 10. While a clue is marked, it never helps a newcomer to resume a machine, in any of the spellings

@@ -29,6 +29,8 @@ Once it says `ready`, enroll a laptop, check in, reinstall it, and undo the merg
     tech POST "/merges/$(tech GET /merges | cut -d'"' -f6)/undo"
     agent /check-ins '{"record": "b", "machine": "a", "counter": 1, "nonce": "n4", '"$hardware}" # replace
 
+The first start on an earlier build's data reads each record's last check-in, and notes those that were late, which adds about a second for 50,000 records. It needs room to write, and earlier builds won't open the data afterwards. See also "Clues that an earlier build saved".
+
 ## For agents
 
 | Route | Body |
@@ -59,7 +61,7 @@ Its `finding` says what the report showed: `new`, `unchanged`, `reinstalled`, `r
 | `POST /cases/:id/settle` | `{"outcome": "same", "machine": ID}` or `{"outcome": "different"}` |
 | `GET /merges`, `/merges/:id` | Every merge, newest first. `technician` is null if the service made it |
 | `POST /merges` | `{"from": MACHINE, "into": MACHINE}` |
-| `POST /merges/:id/undo` | Separates them again. Merges can be undone in any order |
+| `POST /merges/:id/undo` | Separates them again. Merges can be undone in any order, within the sizes under "Very long histories" |
 | `POST /marks` | `{"kind": KIND, "value": TEXT}` marks a `serial`, `disk` or `address` as shared, even if nobody has reported it. A blank or a placeholder gets 400, and a clue that's marked now gets 409 `already_marked` |
 | `GET /marks`, `/marks/:id` | Every mark, lifted or not, newest first. `open_cases` counts the open cases that separating would settle |
 | `POST /marks/:id/separate` | Settles the mark's own open cases as `different`, even if it was lifted. While it stands, that includes some that a check-in opened, as below |
@@ -85,7 +87,7 @@ Earlier builds kept an unset id that had a prefix or braces. They knew a MAC add
 
 ## How it decides
 
-A check-in stays with its record if its counter is fresh or late, and the hardware is the same or repaired. Otherwise it comes from a copy, which gets a new record. Each new record is scored against the known ones:
+A check-in stays with its record if its counter is fresh or late, and the hardware is the same or repaired. Otherwise it comes from a copy, which gets a new record. A record is matched only when it's made, whatever it reports later. It's then scored against the known ones:
 
 | Best matching clue of each kind | One machine has reported it | Two have | Three or more have, or it's marked |
 |-|-:|-:|-:|
@@ -103,7 +105,9 @@ It resumes a machine that scores 70, leads by 30 and meets no objection. Failing
 | `other_address` | had an address replaced. That's excused if a serial number and a disk both earn points, and no disk was replaced |
 | `in_question` | has a record with an open case about its resume, which a mark or an older installation's check-in opened |
 
-A clue was replaced if one has gone and another has come, compared with the hardware that the inventory shows. Just adding or just dropping some isn't that. So a laptop that comes back with a new disk and on another dock needs a technician. So does a new mainboard. If a machine's records tie for its best score, those against which the newcomer has no replaced serial number come first, so a record from before a mainboard that was ruled `same` doesn't hold up the next reinstall.
+A clue was replaced if one has gone and another has come, compared with the hardware that the inventory shows. Just adding or just dropping some isn't that. So resuming on any dock needs one installation to have reported both the serial number and the disk, and no disk to have been replaced. A laptop that comes back with a new disk and on another dock needs a technician.
+
+So does a new mainboard. If a machine's records tie for its best score, those against which the newcomer has no replaced serial number come first. So once the new mainboard is ruled `same`, a record from before it only objects if it scores more than the later ones.
 
 Unmerged duplicates make a machine's own clues look shared. So a newcomer that would get neither a resume nor a case still gets a case, if it reports clues of at least two kinds and a known record shows exactly the same serial numbers, disks and addresses. The one candidate is the first such record that was made. Its score, evidence and objections are worked out as usual, so it may score 0.
 
@@ -115,7 +119,7 @@ Rulings on those come in order, since `different` takes along all that's merged 
 
 A duplicate gets no case if no record scores 40, as when its clues are marked or three machines have reported them, and either:
 - **It reports fewer than two kinds of clue,** such as only addresses. Placeholders don't count.
-- **No record shows exactly its hardware.** One clue more, less or changed is enough, such as a dock's address or a serial number that wasn't read. What a record used to show doesn't count.
+- **No record shows exactly its hardware.** One clue more, less or changed is enough, such as a dock's address or a serial number that wasn't read. What a record used to show doesn't count, and nor does what the duplicate reports later.
 
 ### Which different machines still look like one
 
@@ -159,17 +163,21 @@ Marking and separating each happen wholly or not at all, and other writes wait m
 
 More evidence lowers those sizes. If separating is refused, settle some of the cases one by one and try again. If marking is, undo some of the resumes first.
 
+Showing, making or separating a standing mark, and listing marks, also read every open case that a check-in opened. For 50,000 ordinary ones, that adds 0.2 to 0.4 s.
+
 ### Very long histories
 
 Matching reads every record that has reported a clue, until it finds three machines, and other writes wait meanwhile. A machine's 4,000th reinstall takes about 35 ms, and with the largest reports its 600th takes 0.3 s. Finding a duplicate's candidate reads every record with that hardware, which takes about 20 ms for 4,000.
 
 A late check-in reads back only to the last one that came in order with a lower counter, so it's as quick in a long history as in a short one.
 
-A merge or an undo rewrites each record that it moves, and gets 413 if those come to 64 MiB. That takes some 1,300 records with the largest reports, or 2,000 that were each merged into the one before. Undo that machine's later resumes first.
+A merge or an undo rewrites each record that it moves, and gets 413 if those come to 64 MiB. That takes some 1,300 records with the largest reports, or 2,000 that were each merged into the one before. One that moves tens of thousands of ordinary records may get 422 for its CPU time. Undo that machine's later resumes first.
+
+A check-in that questions very many resumes may get 413 too, as after some 1,500 reinstalls with the largest reports.
 
 ## What's proved, and what isn't
 
-The proofs take the store library's word for what it does with rows. They start from an empty store and cover every change from there on. Data that an earlier build saved is taken to be as sound, and isn't checked at startup.
+The proofs take the store library's word for what it does with rows. They start from an empty store and cover every change from there on. Data that an earlier build saved is taken to be as sound, and isn't checked at startup. That the first start notes its late check-ins is only tested.
 
 Several of the rules below share these gaps:
 - **Spelling.** The proofs start from clues that are already spelled alike, with placeholders dropped. That step is only tested, and two spellings that it misses count as two clues.
@@ -184,7 +192,7 @@ Several of the rules below share these gaps:
 - Each check-in is filed under one record, and is never changed, moved or removed. Each record is part of exactly one machine.
 - A record never accepts a counter twice, even late. This rests on its check-ins having rising ids, which is checked at each check-in.
 - The service never merges a copy on its own into the machine that it was copied from.
-- A late check-in never changes its record's counter, hostname or hardware. It can change what the machine shows, since its record is then the last to have checked in.
+- A late check-in never changes its record's counter, hostname or hardware, nor the hostname or hardware that any machine shows.
 - When a record checks in, each resume of its machine since its last report is left with an open case, unless a technician has already ruled on that resume.
 - The service never merges a newcomer on its own into a machine that has an open case about a resume, whether a check-in or a mark opened it.
 - No marked clue is among the evidence for a new resume, and that evidence scores at least 70.
@@ -198,18 +206,18 @@ Several of the rules below share these gaps:
 - It stays with the record that it names just when it's late, or its counter is fresh and its hardware isn't different. Otherwise it ends up in another machine, isn't told to `keep` its identity, and leaves the original's record as it was. A clue that's marked, or that three machines have reported, can't make a replaced disk pass for a repair.
 
 **Proved of matching a new record** (src/intake.stet and src/matching.stet). That every new record is put through matching is only tested. So are turning `REINSTALL_TIME` into a time, and recognizing a certain clone, whose original isn't a candidate. A certain clone is a copy with different hardware and a counter that isn't above its original's.
-- The record is resumed, gets a case or is left alone just as "How it decides" says. The scores are the table's, and no clue or close rival is missed.
+- The record is resumed, gets a case or is left alone just as "How it decides" says. The scores are the table's, and no clue or close rival is missed. If a machine's records tie for its best score, one against which the newcomer has no replaced serial number comes first.
 - Its case has every machine that scores 40 or more, or if there's none, the first record with exactly its hardware. Each candidate lists the objections that apply to it, and no others.
 - A machine is resumed on any dock if one and the same record of it has reported a serial number and a disk of the newcomer's, no other machine has, and neither is marked. Only these can stop it: a close rival, an objection other than `other_address`, being a certain clone of that record, or a disk that was replaced, compared with what the inventory shows now.
 
 **Also proved:**
-- For the hostname and each kind of clue, a machine shows what's in the last of its records to check in that has any, and nothing if none has. Objections go by the same hardware. Telling `reinstalled` from `repaired` is only tested.
+- For the hostname and each kind of clue, a machine shows what's in the last of its records to check in that has any, leaving out late check-ins, and nothing if none has. Objections go by the same hardware. Telling `reinstalled` from `repaired` is only tested.
 - Undoing a merge straight away restores every record exactly. Undoing it later gives back just the records that are still under the merged one, with their check-ins, and later merges never take one away.
 - `same` is refused while an open case about a resume could take the chosen candidate's record out of its machine. Otherwise a candidate's machine is accepted, if the case's own record is a machine or is already part of that one. The refusal's code and message, and that it changes nothing, are only tested.
 - Marking succeeds just when the clue isn't marked now, and changes no earlier case. Each case that it opens is about a standing resume that's under 70 without marked clues, and has the mark's id and one candidate: the record that it was merged into, with the remaining evidence and no objections.
-- Separating leaves every record where undoing its resumes one by one would. It settles their open cases as `different`, in the caller's name, and touches no other merge or case. That it picks the resumes of the mark's open cases is only tested, as is `open_cases`.
+- Separating picks just the mark's own open cases, and while it stands, those that a check-in opened about a resume that has its clue as evidence and is under 70 without marked clues. It settles them as `different`, in the caller's name, leaves every record where undoing their resumes one by one would, and touches no other merge or case. It never undoes a merge by hand, or a resume that has no open case. That it happens wholly or not at all rests on the store, and is only tested, as is `open_cases`.
 - Every route asks for a technician, except `GET /healthz` and the agents' two, which ask for a token. Which token has which role is only tested.
 
 **Checked on every change,** but not proved: only a technician merges by hand, undoes, settles, marks or lifts; a clue has one mark at a time; the merges on file match the records; and no report is filed twice.
 
-**Only tested:** the rest of which action and finding an agent gets; which of a machine's records is its candidate in a tie; what a ruling does; that lifting lifts the mark that was named, and closes no case; the lists and histories that technicians see; that an agent's answers don't give away clues that it hasn't guessed; and retries, races and crashes. src/ledger.tests is a plain version of the service, which works out every answer, resume, case, mark and inventory entry for generated fleets, some with a relay that reorders check-ins. There are also imaging benches of generated PCs, and test/run.py drives the built server, with 2,000 PCs merged by one stick among its loads. slow/run.sh, which the gate doesn't run, adds an undo in a machine with 1,400 large records.
+**Only tested:** the rest of which action and finding an agent gets; which of a machine's records is its candidate in any other tie; what a ruling does; that lifting lifts the mark that was named, and closes no case; the lists and histories that technicians see; that an agent's answers don't give away clues that it hasn't guessed; and retries, races and crashes. src/ledger.tests is a plain version of the service, which works out every answer, resume, case, mark and inventory entry for generated fleets, some with a relay that reorders check-ins. There are also imaging benches of generated PCs, and test/run.py drives the built server, with benches of 2,000 PCs merged by one stick among its loads. slow/run.sh, which the gate doesn't run, adds an undo in a machine with 1,400 large records.
