@@ -106,13 +106,17 @@ test "twelve hexadecimal digits are one MAC address just if they're whole, or in
   octets: [u8; 6],
   is_upper: Bool,
 ) {
+  set_time_limit(120s)
   pairs = octets.map(octet => Int(octet).hex(2))
-  (size, gap) = (each(1..=12), each(Gap.all))
-  written = in_groups(pairs.join(""), size, gap_text(gap))
-  expected = if gap == :joined or size is 2 | 4 | 6 | 12 { pairs.join(":") } else { written }
-  sent = if is_upper { written.upper_ascii() } else { written }
-  expect standard_spelling(:address, sent) == expected
-  expect standard_spelling(each(Kind.serial, :disk), sent) == written
+  for size in 1..=12 {
+    for gap in Gap.all {
+      written = in_groups(pairs.join(""), size, gap_text(gap))
+      expected = if gap == :joined or size is 2 | 4 | 6 | 12 { pairs.join(":") } else { written }
+      sent = if is_upper { written.upper_ascii() } else { written }
+      expect standard_spelling(:address, sent) == expected
+      for kind in [Kind.serial, :disk] { expect standard_spelling(kind, sent) == written }
+    }
+  }
 }
 
 test "an address that's nearly a MAC address keeps its spelling" {
