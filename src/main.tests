@@ -16,14 +16,16 @@ import ./model { Step }
 
 with scenarios
 
-fn token_settings() -> List<Text> {
-  ["AGENT_TOKENS=fleet:{agent_token}", "TECHNICIAN_TOKENS=tess:{technician_token}"]
+// Without a `reinstall_time`, the server has its default of five minutes.
+fn server_settings(reinstall_time: Duration?, for_agents: Str = agent_token) -> List<Text> {
+  var settings = List<Text>()
+  settings += ["AGENT_TOKENS=fleet:{for_agents}", "TECHNICIAN_TOKENS=tess:{technician_token}"]
+  if reinstall_time is some(time) { settings.push("REINSTALL_TIME={time}") }
+  settings
 }
 
-fn with_server(scene: fn()) { scenarios.run(main, settings: token_settings(), scene) }
-
-fn with_no_reinstall_time(scene: fn()) {
-  scenarios.run(main, settings: token_settings() + ["REINSTALL_TIME=0s"], scene)
+fn with_server(reinstall_time: Duration? = none, for_agents: Str = agent_token, scene: fn()) {
+  scenarios.run(main, settings: server_settings(reinstall_time, for_agents), scene)
 }
 
 // ## Check-ins and clones
@@ -444,7 +446,7 @@ test "only the resumes that overlap a live installation are questioned" {
 }
 
 test "a PC that also reports its chassis resumes once its new mainboard is ruled the same" {
-  with_no_reinstall_time(() => {
+  with_server(reinstall_time: 0s, () => {
     _ = (install("a", parts("C, B1 / D / n")), install("b", parts("C, B2 / D / n")))
     expect settle("b", "a").status() == 200
     for record in ["c", "d"] {
@@ -489,14 +491,14 @@ fn enroll_twenty(hardware: Str, doubtful: [Int]) {
 
 test "twenty machines that share a disk and an address stay apart" {
   hardware = each("Default string / D<i>, stick / nic<i>, dock", " / QM00001 / nic<i>, 10.0.2.15")
-  with_no_reinstall_time(() => {
+  with_server(reinstall_time: 0s, () => {
     enroll_twenty(hardware, doubtful: [2])
     expect candidates("2") == [`1 70 ["other_address"]`]
   })
 }
 
 test "twenty machines that share a serial number and a dock stay apart" {
-  with_no_reinstall_time(() => {
+  with_server(reinstall_time: 0s, () => {
     enroll_twenty("1234567890 / D<i> / nic<i>, dock", doubtful: [2, 3])
     expect candidates("2") == [`1 80 ["other_address"]`]
     expect candidates("3") == [`1 40 ["other_address"]`, `2 40 ["other_address"]`]
@@ -504,7 +506,7 @@ test "twenty machines that share a serial number and a dock stay apart" {
 }
 
 test "neighbours that share a clue of every kind stay apart" {
-  with_no_reinstall_time(() => {
+  with_server(reinstall_time: 0s, () => {
     _ = install("a", parts("1234567890 / D1, stick / nic1, dock"))
     expect install("b", parts("1234567890 / D2, stick / nic2, dock")) == "keep doubtful b"
     expect candidates("b") == [`a 120 ["other_address"]`]
@@ -530,7 +532,7 @@ test "a clue that many machines share doesn't make a clone pass for a repair" {
 }
 
 test "a laptop resumes on another dock, or with a new disk and no dock" {
-  with_no_reinstall_time(() => {
+  with_server(reinstall_time: 0s, () => {
     _ = install("a", parts("S / D / wifi, dock1"))
     expect install("b", parts("S / D / wifi, dock2")) == "resume reinstalled a"
     expect install("c", parts("S / D2 / wifi")) == "resume repaired a"
@@ -538,7 +540,7 @@ test "a laptop resumes on another dock, or with a new disk and no dock" {
 }
 
 test "a laptop with a new disk on another dock needs a technician" {
-  with_no_reinstall_time(() => {
+  with_server(reinstall_time: 0s, () => {
     _ = install("a", parts("S / D / wifi, dock1"))
     var b = Agent { record: "b", hardware: parts("S / D2 / wifi, dock2") }
     expect b.enroll() == "keep doubtful" and candidates("b") == [`a 80 ["other_address"]`]
@@ -613,7 +615,7 @@ test "machines that still look like one come to notice when the older one checks
     ("S / QM00001 / nic1", "S / QM00001 / nic2"),
   )
 
-  with_no_reinstall_time(() => {
+  with_server(reinstall_time: 0s, () => {
     var older = enrolled("a", parts(first)), newer = enrolled("b", parts(second))
     _ = newer.check_in()
     expect machines() == ["a"] and listed("/cases", "id") == []
@@ -641,7 +643,7 @@ fn question_a_resume() {
 }
 
 test "nothing resumes a machine while one of its resumes is in question" {
-  with_no_reinstall_time(() => {
+  with_server(reinstall_time: 0s, () => {
     question_a_resume()
     expect install("c", parts("S / D / nic3")) == "keep doubtful c"
     expect candidates("c") == [`a 90 ["in_question"]`]
@@ -649,7 +651,7 @@ test "nothing resumes a machine while one of its resumes is in question" {
 }
 
 test "a machine can be resumed again once the question is settled" {
-  with_no_reinstall_time(() => {
+  with_server(reinstall_time: 0s, () => {
     question_a_resume()
     expect settle("b", "a").status() == 200
     expect install("c", parts("S / D / nic3")) == "resume reinstalled a"
@@ -694,7 +696,7 @@ test "a copy is kept from a machine in question too, and its objections are in o
 }
 
 test "an enrollment that races the older installation's check-in is questioned either way" {
-  with_no_reinstall_time(() => {
+  with_server(reinstall_time: 0s, () => {
     a = Agent { ..enrolled("a", laptop("a")), counter: 1 }
     _ = enrolled("b", laptop("a"))
     agents = [a, Agent { record: "c", hardware: laptop("a") }]
@@ -706,7 +708,7 @@ test "an enrollment that races the older installation's check-in is questioned e
 }
 
 test "a twenty-first PC stays apart once twenty that looked alike have checked in" {
-  with_no_reinstall_time(() => {
+  with_server(reinstall_time: 0s, () => {
     var pcs = List.filled_by(20, i => enrolled("{i + 1}", parts(" / D{i + 1}, stick / dock")))
     for edit pc in pcs { _ = pc.check_in() }
     expect machines() == ["1"] and listed("/cases", "id").size == 19
@@ -728,7 +730,7 @@ fn expect_to_wait(case: Str, machine: Str, first: Str) {
 }
 
 test "a resume can't be ruled the same while the one that it's merged into is in question" {
-  with_no_reinstall_time(() => {
+  with_server(reinstall_time: 0s, () => {
     var a = enrolled("a", parts("S / D / n1"))
     for record in ["b", "c"] {
       expect install(record, parts("S / D / n2")) == "resume reinstalled a"
@@ -744,7 +746,7 @@ test "a resume can't be ruled the same while the one that it's merged into is in
 }
 
 test "nor can a newcomer whose candidate is a resume in question" {
-  with_no_reinstall_time(() => {
+  with_server(reinstall_time: 0s, () => {
     question_a_resume()
     expect install("c", parts("S / D / nic2")) == "keep doubtful c"
     expect technician().get("/cases/c").text_at("candidates.0.record") == "b"
@@ -830,7 +832,7 @@ test "when two technicians rule at once, a ruling of same isn't overturned by th
 // ## Duplicates
 
 test "a laptop that's imaged again and again gets a case each time, and resumes once they're settled" {
-  scenarios.run(main, settings: token_settings() + ["REINSTALL_TIME=1h"], () => {
+  with_server(reinstall_time: 1h, () => {
     hardware = parts("S / D / wifi")
     for record in ["a", "b", "c", "d", "e"] {
       var agent = Agent { record, hardware }
@@ -856,7 +858,7 @@ test "a laptop that's imaged again and again gets a case each time, and resumes 
 }
 
 test "a virtual machine gets a case each time that it's reverted to a snapshot" {
-  with_no_reinstall_time(() => {
+  with_server(reinstall_time: 0s, () => {
     snapshot = enrolled("vm", parts("S / D / nic"))
     for night in 0..=9 {
       var vm = copy snapshot
@@ -869,7 +871,7 @@ test "a virtual machine gets a case each time that it's reverted to a snapshot" 
 }
 
 test "shared clues get no case if the hardware differs at all, or is of one kind" {
-  scenarios.run(main, settings: token_settings() + ["REINSTALL_TIME=1h"], () => {
+  with_server(reinstall_time: 1h, () => {
     for record in ["a", "b", "c"] { _ = enrolled(record, parts("S / D / wifi")) }
     var d = Agent { record: "d", hardware: parts(each("S / D / wifi, dock", "S / D / ")) }
     expect d.enroll() == "keep new"
@@ -924,7 +926,7 @@ fn shown_record(machine: Str, at: Int) -> Text {
 }
 
 test "a machine keeps the serial number and hostname that a reinstall omits, until that's undone" {
-  with_no_reinstall_time(() => {
+  with_server(reinstall_time: 0s, () => {
     var a = enrolled("a", parts("S / D / n1"), "ann")
     var b = Agent { record: "b", hardware: parts(" / D / n1") }
     expect b.enroll() == "resume reinstalled" and b.machine == "a"
@@ -971,7 +973,7 @@ test "a newcomer is compared with the disks and addresses that a reinstall omitt
 }
 
 test "an empty hostname is as if none was sent" {
-  with_no_reinstall_time(() => {
+  with_server(reinstall_time: 0s, () => {
     var a = enrolled("a", parts("S / D / n"), "ann")
     a.hostname = ""
     _ = a.check_in()
@@ -984,7 +986,7 @@ test "an empty hostname is as if none was sent" {
 // ## Marks
 
 test "a mark is spelled like a reported clue, is made once, and outlasts a restart" {
-  with_no_reinstall_time(() => {
+  with_server(reinstall_time: 0s, () => {
     made = mark(:disk, " STICK ")
     expect made.status() == 201 and made.text_at("kind") == "disk"
     expect made.text_at("value") == "stick" and made.text_at("technician") == "tess"
@@ -1053,7 +1055,7 @@ test "when two technicians mark a clue at once, only one succeeds" {
 fn bench_pc(number: Int) -> Hardware { parts(" / D{number}, stick / dock") }
 
 test "a marked stick keeps a bench's PCs apart, and is still shown and found" {
-  with_no_reinstall_time(() => {
+  with_server(reinstall_time: 0s, () => {
     _ = mark(:disk, "stick")
     for i in 1..=5 { expect install("p{i}", bench_pc(i)) == "keep new p{i}" }
     expect machines().size == 5 and listed("/cases", "id") == []
@@ -1064,7 +1066,7 @@ test "a marked stick keeps a bench's PCs apart, and is still shown and found" {
 }
 
 test "a marked clue doesn't make a clone pass for a repair, until it's lifted" {
-  with_no_reinstall_time(() => {
+  with_server(reinstall_time: 0s, () => {
     a = enrolled("a", parts(" / D1, stick / n1"))
     id = mark(:disk, "stick").text_at("id")
     var clone = Agent { ..a, hardware: parts(" / D2, stick / n2") }
@@ -1077,7 +1079,7 @@ test "a marked clue doesn't make a clone pass for a repair, until it's lifted" {
 }
 
 test "a template's marked clues keep its machines apart, and still count in an exact match" {
-  with_no_reinstall_time(() => {
+  with_server(reinstall_time: 0s, () => {
     _ = (mark(:serial, "T"), mark(:disk, "Q"))
     for i in 1..=3 {
       expect install("v{i}", parts("T / Q / n{i}")) == "keep new v{i}"
@@ -1089,7 +1091,7 @@ test "a template's marked clues keep its machines apart, and still count in an e
 }
 
 test "a marked clue still counts in telling whether one was replaced, and only for its own kind" {
-  with_no_reinstall_time(() => {
+  with_server(reinstall_time: 0s, () => {
     _ = (install("a", parts("S / D / dock")), mark(:address, "dock"), mark(:serial, "D"))
     expect install("b", parts("S / D2 / other")) == "keep doubtful b"
     expect candidates("b") == [`a 50 ["other_address"]`]
@@ -1112,7 +1114,7 @@ fn mark_a_merged_bench() -> Text {
 }
 
 test "marking a clue questions each resume that needed it, and moves nothing" {
-  with_no_reinstall_time(() => {
+  with_server(reinstall_time: 0s, () => {
     id = mark_a_merged_bench()
     expect machines() == ["p1"] and listed("/cases", "id") == ["p2", "p3", "p4"]
     for record in ["p2", "p3", "p4"] {
@@ -1129,7 +1131,7 @@ test "marking a clue questions each resume that needed it, and moves nothing" {
 }
 
 test "marks add up, and a case outlasts them and keeps its machine in question" {
-  with_no_reinstall_time(() => {
+  with_server(reinstall_time: 0s, () => {
     hardware = parts("S / D / dock")
     _ = install("a", hardware)
     expect install("b", hardware) == "resume reinstalled a"
@@ -1152,7 +1154,7 @@ test "marks add up, and a case outlasts them and keeps its machine in question" 
 }
 
 test "a mark's cases are settled in order, and a resume that still has 70 gets none" {
-  with_no_reinstall_time(() => {
+  with_server(reinstall_time: 0s, () => {
     _ = install("a", parts("T / D1 / dock"))
     _ = (install("b", parts("T / D2 / dock")), install("c", parts("T / D2 / dock")))
     _ = install("d", parts("T / D2 / "))
@@ -1170,7 +1172,7 @@ test "a mark's cases are settled in order, and a resume that still has 70 gets n
 }
 
 test "a record keeps the case that it has, whether a check-in or a mark came first" {
-  with_no_reinstall_time(() => {
+  with_server(reinstall_time: 0s, () => {
     var p1 = enrolled("p1", bench_pc(1))
     _ = (enrolled("p2", bench_pc(2)), p1.check_in(), enrolled("x", laptop("x")))
     overlap = technician().get("/cases/p2").body
@@ -1190,7 +1192,7 @@ test "a record keeps the case that it has, whether a check-in or a mark came fir
 
 test "looking back goes by the points that a clue had then" {
   (sharers_before, sharers_after, cases) = each((1, 0, 1), (0, 2, 0))
-  with_no_reinstall_time(() => {
+  with_server(reinstall_time: 0s, () => {
     _ = install("a", parts("S / D / dock"))
     for i in 0..sharers_before { _ = install("{i}", parts(" / / dock")) }
     expect install("b", parts("S / D / dock")) == "resume reinstalled a"
@@ -1200,7 +1202,7 @@ test "looking back goes by the points that a clue had then" {
 }
 
 test "a merge that was undone, or made by hand, gets no case" {
-  with_no_reinstall_time(() => {
+  with_server(reinstall_time: 0s, () => {
     for i in 1..=3 { _ = install("p{i}", bench_pc(i)) }
     for id in listed("/merges", "id") { _ = undo(id) }
     expect merge("p3", "p1").status() == 201
@@ -1209,7 +1211,7 @@ test "a merge that was undone, or made by hand, gets no case" {
 }
 
 test "an enrollment that races a mark either stays apart or is questioned" {
-  with_no_reinstall_time(() => {
+  with_server(reinstall_time: 0s, () => {
     _ = enrolled("p1", bench_pc(1))
     p2 = Agent { record: "p2", hardware: bench_pc(2) }
     replies = simulate(only: [], () => tasks.map_index(2, i => if i == 0 {
@@ -1225,7 +1227,7 @@ test "an enrollment that races a mark either stays apart or is questioned" {
 }
 
 test "whatever fails, a mark comes with all of its cases or not at all" {
-  with_no_reinstall_time(() => {
+  with_server(reinstall_time: 0s, () => {
     for i in 1..=4 { _ = enrolled("p{i}", bench_pc(i)) }
     _ = simulate(() => mark(:disk, "stick"))
     expect listed("/cases", "id").size == 3 * listed("/marks", "id").size
@@ -1242,7 +1244,7 @@ fn expect_nothing_to_separate(mark_id: Str) {
 }
 
 test "separating gives each of a bench's PCs its own machine, even once the mark is lifted" {
-  with_no_reinstall_time(() => {
+  with_server(reinstall_time: 0s, () => {
     id = mark_a_merged_bench()
     if each(true, false) { _ = lift(id) }
     separated = separate(id)
@@ -1260,7 +1262,7 @@ test "separating gives each of a bench's PCs its own machine, even once the mark
 }
 
 test "separating takes along what's under a resume, and leaves other cases as they are" {
-  with_no_reinstall_time(() => {
+  with_server(reinstall_time: 0s, () => {
     _ = install("a", parts("T / D1 / dock"))
     _ = (install("b", parts("T / D2 / dock")), install("c", parts("T / D2 / dock")))
     _ = (install("d", parts("T / D2 / ")), install("x", laptop("x")), install("y", laptop("x")))
@@ -1276,7 +1278,7 @@ test "separating takes along what's under a resume, and leaves other cases as th
 }
 
 test "separating doesn't match records again, so a PC that was installed twice may become two" {
-  with_no_reinstall_time(() => {
+  with_server(reinstall_time: 0s, () => {
     _ = (install("p1", bench_pc(1)), install("p2", bench_pc(2)), install("again", bench_pc(2)))
     _ = separate(mark(:disk, "stick").text_at("id"))
     expect machines() == ["again", "p1", "p2"] and listed("/cases", "id") == []
@@ -1284,7 +1286,7 @@ test "separating doesn't match records again, so a PC that was installed twice m
 }
 
 test "a ruling of same that races a separation either stands or is refused" {
-  with_no_reinstall_time(() => {
+  with_server(reinstall_time: 0s, () => {
     id = mark_a_merged_bench()
     replies = simulate(only: [], () => tasks.map_index(2, i => if i == 0 {
       settle("p3", "p1")
@@ -1302,7 +1304,7 @@ test "a ruling of same that races a separation either stands or is refused" {
 }
 
 test "whatever fails, all of a mark's cases are separated or none is" {
-  with_no_reinstall_time(() => {
+  with_server(reinstall_time: 0s, () => {
     id = mark_a_merged_bench()
     _ = simulate(() => separate(id))
     expect (machines().size, open_cases(id)) is (1, 3) | (4, 0)
@@ -1319,7 +1321,7 @@ fn question_a_bench() {
 }
 
 test "separating also settles the cases that a check-in opened about resumes that needed the clue" {
-  with_no_reinstall_time(() => {
+  with_server(reinstall_time: 0s, () => {
     question_a_bench()
     cases = technician().get("/cases").body
     made = mark(:disk, "stick")
@@ -1335,7 +1337,7 @@ test "separating also settles the cases that a check-in opened about resumes tha
 }
 
 test "a mark that's lifted, or isn't in their evidence, leaves those cases alone" {
-  with_no_reinstall_time(() => {
+  with_server(reinstall_time: 0s, () => {
     question_a_bench()
     (stick, other) = (mark(:disk, "stick").text_at("id"), mark(:disk, "other").text_at("id"))
     expect (open_cases(stick), open_cases(other)) == (19, 0)
@@ -1350,7 +1352,7 @@ test "a mark that's lifted, or isn't in their evidence, leaves those cases alone
 }
 
 test "such a case counts for each mark in its evidence, once they add up and until it's settled" {
-  with_no_reinstall_time(() => {
+  with_server(reinstall_time: 0s, () => {
     var a = enrolled("a", parts("S / D / dock"))
     _ = (enrolled("b", a.hardware), enrolled("c", a.hardware), a.check_in())
     of_dock = mark(:address, "dock").text_at("id")
@@ -1374,7 +1376,7 @@ fn mark_a_questioned_bench() -> Text {
 }
 
 test "whatever fails, a mark's own cases and a check-in's are all separated or none is" {
-  with_no_reinstall_time(() => {
+  with_server(reinstall_time: 0s, () => {
     id = mark_a_questioned_bench()
     _ = simulate(() => separate(id))
     expect (machines().size, open_cases(id)) is (2, 3) | (5, 0)
@@ -1382,7 +1384,7 @@ test "whatever fails, a mark's own cases and a check-in's are all separated or n
 }
 
 test "a separation that races the mark's lifting takes all of a check-in's cases or none" {
-  with_no_reinstall_time(() => {
+  with_server(reinstall_time: 0s, () => {
     id = mark_a_questioned_bench()
     replies = simulate(only: [], () => tasks.map_index(2, i => if i == 0 {
       lift(id)
@@ -1412,7 +1414,7 @@ fn counters(machine: Str) -> List<Int> {
 }
 
 test "a check-in that was overtaken stays with its record" {
-  with_no_reinstall_time(() => {
+  with_server(reinstall_time: 0s, () => {
     a = enrolled_as_old()
     for counter in [1, 3] { _ = arrive(a, counter) }
     expect arrive(a, 2) == "keep late a"
@@ -1425,7 +1427,7 @@ test "a check-in that was overtaken stays with its record" {
 }
 
 test "a late check-in is in the history and the sightings, and leaves what its machine shows" {
-  with_no_reinstall_time(() => {
+  with_server(reinstall_time: 0s, () => {
     a = enrolled_as_old()
     repaired = Agent { ..a, hostname: "new", hardware: parts("S / D2 / n2") }
     expect arrive(repaired, 2) == "keep repaired a"
@@ -1442,7 +1444,7 @@ test "a late check-in is in the history and the sightings, and leaves what its m
 }
 
 test "a check-in may be ten behind, and not eleven" {
-  with_no_reinstall_time(() => {
+  with_server(reinstall_time: 0s, () => {
     a = enrolled_as_old()
     _ = arrive(a, 12)
     expect arrive(a, 2) == "keep late a" and arrive(a, 1) == "replace doubtful as a copy"
@@ -1451,7 +1453,7 @@ test "a check-in may be ten behind, and not eleven" {
 }
 
 test "a check-in from different hardware isn't late" {
-  with_no_reinstall_time(() => {
+  with_server(reinstall_time: 0s, () => {
     a = enrolled_as_old()
     _ = arrive(a, 3)
     expect arrive(Agent { ..a, hardware: parts("S9 / D9 / n9") }, 2) == "replace cloned as a copy"
@@ -1463,7 +1465,7 @@ test "a check-in from different hardware isn't late" {
 }
 
 test "late check-ins come in any order, and one that's retried after a restart is filed once" {
-  with_no_reinstall_time(() => {
+  with_server(reinstall_time: 0s, () => {
     a = enrolled_as_old()
     _ = arrive(a, 5)
     answers = [3, 1, 4, 2].map(counter => Agent { ..a, counter }.send("n{counter}"))
@@ -1475,7 +1477,7 @@ test "late check-ins come in any order, and one that's retried after a restart i
 }
 
 test "a late check-in is told its machine, and questions the resumes since its record's last" {
-  with_no_reinstall_time(() => {
+  with_server(reinstall_time: 0s, () => {
     a = enrolled_as_old()
     _ = arrive(a, 2)
     b = enrolled("b", a.hardware)
@@ -1491,7 +1493,7 @@ test "a late check-in is told its machine, and questions the resumes since its r
 }
 
 test "a clone can't pass for late by reusing a counter, whether or not that came late itself" {
-  with_no_reinstall_time(() => {
+  with_server(reinstall_time: 0s, () => {
     a = enrolled_as_old()
     for counter in [1, 4, 6, 5, 2] { _ = arrive(a, counter) }
     expect arrive(a, each(1, 2, 4, 5, 6)) == "replace doubtful as a copy"
@@ -1500,7 +1502,7 @@ test "a clone can't pass for late by reusing a counter, whether or not that came
 }
 
 test "a copy's record has used the counter that made it, and an enrollment is never late" {
-  with_no_reinstall_time(() => {
+  with_server(reinstall_time: 0s, () => {
     var clone = Agent { ..enrolled_as_old(), counter: 2, hardware: parts("S9 / D9 / n9") }
     expect clone.check_in() == "replace cloned" and clone.check_in() == "keep unchanged"
     expect arrive(clone, each(0, 3)) == "replace doubtful as a copy"
@@ -1508,7 +1510,7 @@ test "a copy's record has used the counter that made it, and an enrollment is ne
 }
 
 test "a late check-in doesn't bring back what a new mainboard replaced" {
-  with_no_reinstall_time(() => {
+  with_server(reinstall_time: 0s, () => {
     a = enrolled_as_old()
     _ = (arrive(a, 2), enrolled("b", parts("S2 / D / n1"), "new"))
     expect settle("b", "a").status() == 200
@@ -1524,7 +1526,7 @@ test "a late check-in doesn't bring back what a new mainboard replaced" {
 }
 
 test "a late check-in doesn't bring back a replaced disk, but one that's in order does" {
-  with_no_reinstall_time(() => {
+  with_server(reinstall_time: 0s, () => {
     a = enrolled_as_old()
     _ = arrive(a, 2)
     expect enrolled("b", parts("S / D2 / n1"), "new").machine == "a"
@@ -1549,7 +1551,7 @@ test "late check-ins don't count in what a later merge shows, but do keep a mach
 }
 
 test "check-ins that race all stay with their record, but for one of two with the same counter" {
-  with_no_reinstall_time(() => {
+  with_server(reinstall_time: 0s, () => {
     a = enrolled_as_old()
     senders = [1, 1, 2].map(counter => Agent { ..a, counter })
     answers = simulate(only: [], () => tasks.map_index(3, i => senders[i].send("n{i}")))
@@ -1559,7 +1561,7 @@ test "check-ins that race all stay with their record, but for one of two with th
 }
 
 test "whatever fails, a late check-in that's retried is filed once" {
-  with_no_reinstall_time(() => {
+  with_server(reinstall_time: 0s, () => {
     late = Agent { ..enrolled_as_old(), counter: 1 }
     _ = arrive(late, 2)
     _ = simulate(() => late.send("n"))
@@ -1579,7 +1581,7 @@ test "an unset disk id doesn't merge two PCs, and can't be marked" {
     `{00000000-0000-0000-0000-000000000000}`,
   )
 
-  with_no_reinstall_time(() => {
+  with_server(reinstall_time: 0s, () => {
     _ = install("p1", parts(" / D1, {unset} / dock"))
     expect install("p2", parts(" / D2, {unset} / dock")) == "keep new p2"
     expect shown_machine("p2") == "unnamed:  / d2 / dock" and mark(:disk, unset).status() == 400
@@ -1595,14 +1597,14 @@ test "a report with an unset id is a retry if it's sent again" {
 }
 
 test "a disk id that's nearly all zeros still counts" {
-  with_no_reinstall_time(() => {
+  with_server(reinstall_time: 0s, () => {
     _ = install("p1", parts(" / D1, eui.0000000000000001 / dock"))
     expect install("p2", parts(" / D2, eui.0000000000000001 / dock")) == "resume repaired p1"
   })
 }
 
 test "a marked MAC address doesn't help a newcomer, however either is spelled" {
-  with_no_reinstall_time(() => {
+  with_server(reinstall_time: 0s, () => {
     expect mark(:address, "3c22fb-104e01").text_at("value") == "3c:22:fb:10:4e:01"
     for again in ["3C22-FB10-4E01", "3c 22 fb 10 4e 01"] {
       refusal = mark(:address, again)
@@ -1628,8 +1630,7 @@ fn main_after_an_earlier_build() -> u8 {
 }
 
 fn with_earlier_data(scene: fn()) {
-  settings = token_settings() + ["REINSTALL_TIME=0s"]
-  scenarios.run(main_after_an_earlier_build, settings: settings, scene)
+  scenarios.run(main_after_an_earlier_build, settings: server_settings(reinstall_time: 0s), scene)
 }
 
 test "a report that was filed with an unset id is still a retry, and has its own answer" {
@@ -1745,8 +1746,7 @@ test "only technicians can use the routes that aren't for agents" {
 }
 
 test "a token that's in both lists is an agent's" {
-  settings = ["AGENT_TOKENS=fleet:{technician_token}", "TECHNICIAN_TOKENS=tess:{technician_token}"]
-  scenarios.run(main, settings: settings, () => {
+  with_server(for_agents: technician_token, () => {
     expect technician().get("/machines").status() == 403
   })
 }
