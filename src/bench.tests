@@ -2,7 +2,7 @@
 // tell a wrong merge from a right one without knowing the rules for matching.
 import server/scenarios { wait }
 import ./clues { Hardware }
-import ./fleet { Agent }
+import ./fleet { enrolled }
 
 // Which clues of one kind a PC reports. The shared one is the same for the whole bench, like a
 // bogus serial number or a USB stick.
@@ -37,9 +37,7 @@ fn install(record: Text, number: Int, pc: Pc, dock: Dock) -> Text {
     addresses,
   }
 
-  var agent = Agent { record, hardware }
-  _ = agent.enroll()
-  agent.machine
+  enrolled(record, hardware).machine
 }
 
 pub fn work_through(jobs: [Job]) {

@@ -50,6 +50,7 @@ pub data Agent {
   hostname: Text? = none,
   machine: Text = "",
   counter: Int = 0,
+  told: Text = "",  // its enrollment's action, finding and machine, as in "resume reinstalled a"
 }
 
 // Sends the current report, without taking in the answer.
@@ -67,8 +68,6 @@ pub fn Agent.obey(edit self, answer: Reply) -> Text {
   "{answer.text_at("action")} {answer.text_at("finding")}"
 }
 
-pub fn Agent.enroll(edit self) -> Text { @obey(@send(new_nonce())) }
-
 pub fn Agent.check_in(edit self) -> Text {
   @counter += 1
   @obey(@send(new_nonce()))
@@ -78,7 +77,8 @@ fn new_nonce() -> Text { "{Random.below(1 << 60)}" }
 
 pub fn enrolled(record: Str, hardware: Hardware, hostname: Text? = none) -> Agent {
   var agent = Agent { record, hardware, hostname }
-  _ = agent.enroll()
+  outcome = agent.obey(agent.send(new_nonce()))
+  agent.told = "{outcome} {agent.machine}"
   agent
 }
 

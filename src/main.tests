@@ -32,8 +32,8 @@ fn with_server(reinstall_time: Duration? = none, for_agents: Str = agent_token, 
 
 test "a new machine keeps its identity, through a crash and a new disk" {
   with_server(() => {
-    var agent = Agent { record: "a", hardware: laptop("a") }
-    expect agent.enroll() == "keep new"
+    var agent = enrolled("a", laptop("a"))
+    expect agent.told == "keep new a"
     kill()
     start([])
     expect agent.check_in() == "keep unchanged"
@@ -74,8 +74,8 @@ test "a clone on other hardware is told to replace its identity, whichever calls
 test "an image that was cloned before it enrolled makes two records" {
   with_server(() => {
     _ = enrolled("a", laptop("a"))
-    var clone = Agent { record: "a", hardware: laptop("b") }
-    expect clone.enroll() == "replace cloned" and clone.record != "a"
+    clone = enrolled("a", laptop("b"))
+    expect clone.told == "replace cloned {clone.record}" and clone.record != "a"
   })
 }
 
@@ -111,22 +111,16 @@ test "a clone isn't taken for a retry, even if it makes the same nonce" {
 
 // ## Matching
 
-// Installs an agent with this id, an hour from now, and returns its answer and its machine.
-fn install(record: Str, hardware: Hardware) -> Text {
-  wait(1h)
-  var agent = Agent { record, hardware }
-  outcome = agent.enroll()
-  "{outcome} {agent.machine}"
-}
-
 test "a reinstalled or repaired machine resumes its identity, however often" {
   with_server(() => {
-    expect install("a", laptop("a")) == "keep new a"
+    expect enrolled("a", laptop("a")).told == "keep new a"
     for i in 0..4 {
-      expect install("again-{i}", laptop("a")) == "resume reinstalled a"
+      wait(1h)
+      expect enrolled("again-{i}", laptop("a")).told == "resume reinstalled a"
     }
 
-    expect install("fixed", Hardware { ..laptop("a"), disks: ["new"] }) == "resume repaired a"
+    wait(1h)
+    expect enrolled("fixed", Hardware { ..laptop("a"), disks: ["new"] }).told == "resume repaired a"
     expect machines() == ["a"] and history("a").size == 6
     expect listed("/merges", "into").all(into => into == "a")
     expect technician().get("/merges").text_at("items.0.evidence.0.value") == "serial-a"
@@ -144,11 +138,12 @@ test "a laptop that's reimaged with another's identity resumes its own" {
 }
 
 test "laptops that share a dock stay apart, even if it's all that they report" {
-  with_server(() => {
+  with_server(reinstall_time: 0s, () => {
     has_other_clues = each(true, false)
     for i in 0..5 {
       own = if has_other_clues { laptop("{i}") } else { Hardware {} }
-      expect install("{i}", Hardware { ..own, addresses: ["dock", "dock-2"] }) == "keep new {i}"
+      expect enrolled("{i}", Hardware { ..own, addresses: ["dock", "dock-2"] }).told
+        == "keep new {i}"
     }
   })
 }
@@ -164,18 +159,21 @@ test "a clue stops counting once other machines report it at their check-ins" {
       _ = other.check_in()
     }
 
-    outcome = install("b", Hardware { ..docked, disks: ["new"] })
+    wait(1h)
+    outcome = enrolled("b", Hardware { ..docked, disks: ["new"] }).told
     expect outcome == if sharers == 0 { "resume repaired a" } else { "keep doubtful b" }
   })
 }
 
 test "machines with one bogus serial number stay apart, and it's soon ignored" {
-  with_server(() => {
+  with_server(reinstall_time: 0s, () => {
     for i, finding in ["new", "doubtful", "new", "new"] {
-      expect install("{i}", Hardware { ..laptop("{i}"), serials: ["oem"] }) == "keep {finding} {i}"
+      expect enrolled("{i}", Hardware { ..laptop("{i}"), serials: ["oem"] }).told
+        == "keep {finding} {i}"
     }
 
-    expect install("x", Hardware { ..laptop("2"), serials: ["oem"] }) == "resume reinstalled 2"
+    expect enrolled("x", Hardware { ..laptop("2"), serials: ["oem"] }).told
+      == "resume reinstalled 2"
   })
 }
 
@@ -184,8 +182,8 @@ test "a machine that has only just checked in can't have been reinstalled" {
     _ = enrolled("a", laptop("a"))
     pause = each(4m, 6m)
     wait(pause)
-    var twin = Agent { record: "b", hardware: laptop("a") }
-    expect twin.enroll() == if pause < 5m { "keep doubtful" } else { "resume reinstalled" }
+    twin = enrolled("b", laptop("a"))
+    expect twin.told == if pause < 5m { "keep doubtful b" } else { "resume reinstalled a" }
   })
 }
 
@@ -198,7 +196,7 @@ test "an exact clone, or a machine with another serial number, isn't merged" {
     if each(true, false) {
       expect clone.check_in() == "replace doubtful"
     } else {
-      expect install("b", Hardware { ..laptop("a"), serials: ["other"] }) == "keep doubtful b"
+      expect enrolled("b", Hardware { ..laptop("a"), serials: ["other"] }).told == "keep doubtful b"
     }
 
     expect machines().size == 2
@@ -206,9 +204,9 @@ test "an exact clone, or a machine with another serial number, isn't merged" {
 }
 
 test "undoing a mistaken resume takes the later reinstalls of that hardware with it" {
-  with_server(() => {
+  with_server(reinstall_time: 0s, () => {
     other = Hardware { ..laptop("a"), disks: ["other"] }
-    _ = (install("a", laptop("a")), install("b", other), install("c", other))
+    _ = (enrolled("a", laptop("a")), enrolled("b", other), enrolled("c", other))
     _ = undo(technician().get("/machines/a/records").text_at("items.1.merge"))
     expect listed("/machines/a/records", "id") == ["a"]
     expect listed("/machines/b/records", "id") == ["b", "c"]
@@ -354,7 +352,8 @@ test "a case shows its evidence, and a technician may rule either way" {
     if each(true, false) {
       expect settle(agent.record, "a").text_at("settled.outcome") == "same"
       expect agent.check_in() == "resume unchanged" and machines() == ["a"]
-      expect install("later", agent.hardware) == "resume reinstalled a"
+      wait(1h)
+      expect enrolled("later", agent.hardware).told == "resume reinstalled a"
     } else {
       expect settle(agent.record, none).text_at("settled.technician") == "tess"
       expect agent.check_in() == "keep unchanged" and machines().size == 2
@@ -434,11 +433,10 @@ test "a resume is questioned if the older installation checks in again" {
 }
 
 test "only the resumes that overlap a live installation are questioned" {
-  with_server(() => {
+  with_server(reinstall_time: 0s, () => {
     _ = enrolled("a", laptop("a"))
-    wait(1h)
     var live = enrolled("b", laptop("a"))
-    _ = (install("c", laptop("a")), install("d", laptop("a")), enrolled("e", laptop("e")))
+    _ = (enrolled("c", laptop("a")), enrolled("d", laptop("a")), enrolled("e", laptop("e")))
     _ = merge("e", "a")
     _ = live.check_in()
     expect listed("/cases", "id") == ["c", "d"]
@@ -447,14 +445,14 @@ test "only the resumes that overlap a live installation are questioned" {
 
 test "a PC that also reports its chassis resumes once its new mainboard is ruled the same" {
   with_server(reinstall_time: 0s, () => {
-    _ = (install("a", parts("C, B1 / D / n")), install("b", parts("C, B2 / D / n")))
+    _ = (enrolled("a", parts("C, B1 / D / n")), enrolled("b", parts("C, B2 / D / n")))
     expect settle("b", "a").status() == 200
     for record in ["c", "d"] {
-      expect install(record, parts("C, B2 / D / n")) == "resume reinstalled a"
+      expect enrolled(record, parts("C, B2 / D / n")).told == "resume reinstalled a"
     }
 
     expect listed("/merges", "into") == ["b", "b", "a"]
-    expect install("e", parts("C, B3 / D / n")) == "keep doubtful e"
+    expect enrolled("e", parts("C, B3 / D / n")).told == "keep doubtful e"
     expect candidates("e") == [`a 120 ["other_serial"]`]
     expect technician().get("/cases/e").text_at("candidates.0.record") == "a"
   })
@@ -482,7 +480,7 @@ fn candidates(case: Str) -> List<Text> {
 fn enroll_twenty(hardware: Str, doubtful: [Int]) {
   for i in 1..=20 {
     finding = if doubtful.has(i) { "doubtful" } else { "new" }
-    expect install("{i}", parts(hardware.replace("<i>", "{i}"))) == "keep {finding} {i}"
+    expect enrolled("{i}", parts(hardware.replace("<i>", "{i}"))).told == "keep {finding} {i}"
   }
 
   expect machines().size == 20 and listed("/merges", "id") == []
@@ -507,16 +505,16 @@ test "twenty machines that share a serial number and a dock stay apart" {
 
 test "neighbours that share a clue of every kind stay apart" {
   with_server(reinstall_time: 0s, () => {
-    _ = install("a", parts("1234567890 / D1, stick / nic1, dock"))
-    expect install("b", parts("1234567890 / D2, stick / nic2, dock")) == "keep doubtful b"
+    _ = enrolled("a", parts("1234567890 / D1, stick / nic1, dock"))
+    expect enrolled("b", parts("1234567890 / D2, stick / nic2, dock")).told == "keep doubtful b"
     expect candidates("b") == [`a 120 ["other_address"]`]
   })
 }
 
 test "neighbours whose IPv6 addresses have the same digits stay apart" {
-  with_server(() => {
-    _ = install("a", parts(" / QM00001 / fd00:10:244:1::23"))
-    expect install("b", parts(" / QM00001 / fd00:10:244:12::3")) == "keep doubtful b"
+  with_server(reinstall_time: 0s, () => {
+    _ = enrolled("a", parts(" / QM00001 / fd00:10:244:1::23"))
+    expect enrolled("b", parts(" / QM00001 / fd00:10:244:12::3")).told == "keep doubtful b"
     expect technician().get("/machines/a").text_at("hardware.addresses.0") == "fd00:10:244:1::23"
   })
 }
@@ -533,27 +531,27 @@ test "a clue that many machines share doesn't make a clone pass for a repair" {
 
 test "a laptop resumes on another dock, or with a new disk and no dock" {
   with_server(reinstall_time: 0s, () => {
-    _ = install("a", parts("S / D / wifi, dock1"))
-    expect install("b", parts("S / D / wifi, dock2")) == "resume reinstalled a"
-    expect install("c", parts("S / D2 / wifi")) == "resume repaired a"
+    _ = enrolled("a", parts("S / D / wifi, dock1"))
+    expect enrolled("b", parts("S / D / wifi, dock2")).told == "resume reinstalled a"
+    expect enrolled("c", parts("S / D2 / wifi")).told == "resume repaired a"
   })
 }
 
 test "a laptop with a new disk on another dock needs a technician" {
   with_server(reinstall_time: 0s, () => {
-    _ = install("a", parts("S / D / wifi, dock1"))
-    var b = Agent { record: "b", hardware: parts("S / D2 / wifi, dock2") }
-    expect b.enroll() == "keep doubtful" and candidates("b") == [`a 80 ["other_address"]`]
+    _ = enrolled("a", parts("S / D / wifi, dock1"))
+    var b = enrolled("b", parts("S / D2 / wifi, dock2"))
+    expect b.told == "keep doubtful b" and candidates("b") == [`a 80 ["other_address"]`]
     expect settle("b", "a").status() == 200
     expect b.check_in() == "resume unchanged" and b.machine == "a"
   })
 }
 
 test "just adding or dropping addresses is no objection" {
-  with_server(() => {
-    _ = install("a", parts("S / D / wifi, dock1"))
+  with_server(reinstall_time: 0s, () => {
+    _ = enrolled("a", parts("S / D / wifi, dock1"))
     added_or_dropped = each("wifi, dock1, dock2", "wifi")
-    expect install("b", parts("S / D2 / {added_or_dropped}")) == "resume repaired a"
+    expect enrolled("b", parts("S / D2 / {added_or_dropped}")).told == "resume repaired a"
   })
 }
 
@@ -562,27 +560,26 @@ test "a serial number or a disk that earns no points doesn't excuse another addr
     ("S / D<i> / nic<i>", `a 70 ["other_address"]`),
     ("S<i> / D / nic<i>", `a 80 ["other_address"]`),
   )
-  with_server(() => {
-    _ = install("a", parts("S / D / wifi, dock1"))
-    for i in 0..2 { _ = install("{i}", parts(common.replace("<i>", "{i}"))) }
-    expect install("b", parts("S / D / wifi, dock2")) == "keep doubtful b"
+  with_server(reinstall_time: 0s, () => {
+    _ = enrolled("a", parts("S / D / wifi, dock1"))
+    for i in 0..2 { _ = enrolled("{i}", parts(common.replace("<i>", "{i}"))) }
+    expect enrolled("b", parts("S / D / wifi, dock2")).told == "keep doubtful b"
     expect candidates("b") == [expected]
   })
 }
 
 test "addresses and disks are compared with what the inventory shows, whichever record matches" {
-  with_server(() => {
-    _ = install("a", parts("S / D / wifi, dock1"))
-    var b = Agent { record: "b", hardware: parts("S / D2 / wifi") }
-    wait(1h)
-    expect b.enroll() == "resume repaired"
+  with_server(reinstall_time: 0s, () => {
+    _ = enrolled("a", parts("S / D / wifi, dock1"))
+    var b = enrolled("b", parts("S / D2 / wifi"))
+    expect b.told == "resume repaired a"
     b.hardware.addresses = ["wifi", "dock2"]
     expect b.check_in() == "keep unchanged"
 
     if each(true, false) {
-      expect install("c", parts("S / D / wifi, dock2")) == "resume repaired a"
+      expect enrolled("c", parts("S / D / wifi, dock2")).told == "resume repaired a"
     } else {
-      expect install("c", parts("S / D / wifi, dock1")) == "keep doubtful c"
+      expect enrolled("c", parts("S / D / wifi, dock1")).told == "keep doubtful c"
       expect candidates("c") == [`a 120 ["other_address"]`]
     }
   })
@@ -590,20 +587,20 @@ test "addresses and disks are compared with what the inventory shows, whichever 
 
 test "another serial number is an objection, whether it's the inventory's or the matching record's" {
   (serial, score) = each(("S1", 120), ("S2", 70))
-  with_server(() => {
-    _ = (install("a", parts("S1 / D1 / nic")), install("b", parts("S2 / D2 / ")), merge("b", "a"))
-    expect install("c", parts("{serial} / D1 / nic")) == "keep doubtful c"
+  with_server(reinstall_time: 0s, () => {
+    _ = (enrolled("a", parts("S1 / D1 / nic")), enrolled("b", parts("S2 / D2 / ")), merge("b", "a"))
+    expect enrolled("c", parts("{serial} / D1 / nic")).told == "keep doubtful c"
     expect candidates("c") == ["a {score} [\"other_serial\"]"]
   })
 }
 
 test "a certain clone rules out the record that it copied, and not the rest of its machine" {
-  with_server(() => {
-    _ = install("a", parts("S / D1 / nic"))
-    expect install("b", parts("S / D2 / nic")) == "resume repaired a"
+  with_server(reinstall_time: 0s, () => {
+    _ = enrolled("a", parts("S / D1 / nic"))
+    expect enrolled("b", parts("S / D2 / nic")).told == "resume repaired a"
     (disk, outcome) = each(("D2", "replace cloned"), ("D1", "replace doubtful"))
-    var clone = Agent { record: "b", hardware: parts("S2 / {disk} / nic2") }
-    expect clone.enroll() == outcome
+    clone = enrolled("b", parts("S2 / {disk} / nic2"))
+    expect clone.told == "{outcome} {clone.record}"
   })
 }
 
@@ -638,14 +635,15 @@ test "different PCs are never merged, and one with its own serial number and dis
 // "b" resumes "a", which then checks in again.
 fn question_a_resume() {
   var a = enrolled("a", parts("S / D / nic1"))
-  expect install("b", parts("S / D / nic2")) == "resume reinstalled a"
+  wait(1h)
+  expect enrolled("b", parts("S / D / nic2")).told == "resume reinstalled a"
   expect a.check_in() == "keep unchanged" and listed("/cases", "id") == ["b"]
 }
 
 test "nothing resumes a machine while one of its resumes is in question" {
   with_server(reinstall_time: 0s, () => {
     question_a_resume()
-    expect install("c", parts("S / D / nic3")) == "keep doubtful c"
+    expect enrolled("c", parts("S / D / nic3")).told == "keep doubtful c"
     expect candidates("c") == [`a 90 ["in_question"]`]
   })
 }
@@ -654,22 +652,22 @@ test "a machine can be resumed again once the question is settled" {
   with_server(reinstall_time: 0s, () => {
     question_a_resume()
     expect settle("b", "a").status() == 200
-    expect install("c", parts("S / D / nic3")) == "resume reinstalled a"
+    expect enrolled("c", parts("S / D / nic3")).told == "resume reinstalled a"
   })
 }
 
 test "a machine is in question until the last such case is settled, but not for other cases" {
-  with_server(() => {
+  with_server(reinstall_time: 0s, () => {
     var a = enrolled("a", laptop("a"))
-    _ = (install("b", laptop("a")), install("c", laptop("a")), a.check_in())
+    _ = (enrolled("b", laptop("a")), enrolled("c", laptop("a")), a.check_in())
     expect settle("b", "a").status() == 200
-    expect install("d", parts("serial-a / / address-a")) == "keep doubtful d"
+    expect enrolled("d", parts("serial-a / / address-a")).told == "keep doubtful d"
     expect candidates("d") == [`a 80 ["in_question"]`]
 
     // This leaves the machine with a record whose case is open, but isn't about a resume.
     expect settle("c", "a").status() == 200 and merge("a", "d").status() == 201
     expect listed("/cases", "id") == ["d"]
-    expect install("e", laptop("a")) == "resume reinstalled d"
+    expect enrolled("e", laptop("a")).told == "resume reinstalled d"
   })
 }
 
@@ -680,7 +678,8 @@ test "a question follows its record through a technician's merge and undo" {
     id = merge("a", "x").text_at("id")
     is_undone = each(true, false)
     if is_undone { _ = undo(id) }
-    expect install("y", laptop("x"))
+    wait(1h)
+    expect enrolled("y", laptop("x")).told
       == if is_undone { "resume reinstalled x" } else { "keep doubtful y" }
   })
 }
@@ -712,7 +711,7 @@ test "a twenty-first PC stays apart once twenty that looked alike have checked i
     var pcs = List.filled_by(20, i => enrolled("{i + 1}", parts(" / D{i + 1}, stick / dock")))
     for edit pc in pcs { _ = pc.check_in() }
     expect machines() == ["1"] and listed("/cases", "id").size == 19
-    expect install("21", parts(" / D21, stick / dock")) == "keep doubtful 21"
+    expect enrolled("21", parts(" / D21, stick / dock")).told == "keep doubtful 21"
     expect candidates("21") == [`1 70 ["in_question"]`]
   })
 }
@@ -733,7 +732,7 @@ test "a resume can't be ruled the same while the one that it's merged into is in
   with_server(reinstall_time: 0s, () => {
     var a = enrolled("a", parts("S / D / n1"))
     for record in ["b", "c"] {
-      expect install(record, parts("S / D / n2")) == "resume reinstalled a"
+      expect enrolled(record, parts("S / D / n2")).told == "resume reinstalled a"
     }
 
     _ = a.check_in()
@@ -748,7 +747,7 @@ test "a resume can't be ruled the same while the one that it's merged into is in
 test "nor can a newcomer whose candidate is a resume in question" {
   with_server(reinstall_time: 0s, () => {
     question_a_resume()
-    expect install("c", parts("S / D / nic2")) == "keep doubtful c"
+    expect enrolled("c", parts("S / D / nic2")).told == "keep doubtful c"
     expect technician().get("/cases/c").text_at("candidates.0.record") == "b"
     expect_to_wait("c", "a", first: "b")
     expect settle("b", "a").status() == 200 and settle("c", "a").status() == 200
@@ -760,7 +759,8 @@ test "nor can a newcomer whose candidate is a resume in question" {
 fn question_a_chain() {
   var a = enrolled("a", parts("S / D / n"))
   for i, record in ["y", "x", "z", "w"] {
-    _ = install(record, parts("S / D / n{i}"))
+    wait(1h)
+    _ = enrolled(record, parts("S / D / n{i}"))
     _ = Agent { record, machine: "a", counter: 1, hardware: parts("S / D / n{i + 1}") }.send("n")
   }
 
@@ -781,9 +781,9 @@ test "of several cases in the way, the one under the fewest merges comes first" 
 }
 
 test "the refusal has all of the longest id" {
-  with_server(() => {
+  with_server(reinstall_time: 0s, () => {
     (a, longest) = (enrolled("a", parts("S / D / n1")), "Az_-09".pad_end(64, 'x'))
-    for record in [longest, "c"] { _ = install(record, parts("S / D / n2")) }
+    for record in [longest, "c"] { _ = enrolled(record, parts("S / D / n2")) }
     _ = Agent { ..a, counter: 1 }.send("n")
     expect settle("c", "a").text_at("message").contains(longest)
   })
@@ -811,7 +811,8 @@ test "other refusals come before that one, and it holds up nothing but a ruling 
 test "a case isn't in the way if it's on another branch, or isn't about a resume" {
   with_server(() => {
     question_a_resume()
-    expect install("c", parts("S / D / nic1")) == "keep doubtful c"
+    wait(1h)
+    expect enrolled("c", parts("S / D / nic1")).told == "keep doubtful c"
     expect settle("c", "a").status() == 200
 
     _ = (enrolled("x", laptop("x")), enrolled("y", laptop("x")), enrolled("z", laptop("x")))
@@ -822,7 +823,8 @@ test "a case isn't in the way if it's on another branch, or isn't about a resume
 test "when two technicians rule at once, a ruling of same isn't overturned by the other" {
   with_server(() => {
     question_a_resume()
-    _ = install("c", parts("S / D / nic2"))
+    wait(1h)
+    _ = enrolled("c", parts("S / D / nic2"))
     rulings: List<(Text, Text?)> = [("c", "a"), ("b", none)]
     replies = simulate(only: [], () => tasks.map_index(2, i => settle(rulings[i].0, rulings[i].1)))
     expect replies.map(reply => reply.status()) == [409, 200] and machines() == ["a", "b", "c"]
@@ -835,8 +837,8 @@ test "a laptop that's imaged again and again gets a case each time, and resumes 
   with_server(reinstall_time: 1h, () => {
     hardware = parts("S / D / wifi")
     for record in ["a", "b", "c", "d", "e"] {
-      var agent = Agent { record, hardware }
-      expect agent.enroll() == if record == "a" { "keep new" } else { "keep doubtful" }
+      finding = if record == "a" { "new" } else { "doubtful" }
+      expect enrolled(record, hardware).told == "keep {finding} {record}"
     }
 
     expect candidates("b") == [`a 120 ["still_active"]`]
@@ -852,8 +854,7 @@ test "a laptop that's imaged again and again gets a case each time, and resumes 
     for case in ["b", "c", "d", "e"] { expect settle(case, "a").status() == 200 }
     expect machines() == ["a"]
     start(["REINSTALL_TIME=0s"])
-    var f = Agent { record: "f", hardware }
-    expect f.enroll() == "resume reinstalled" and f.machine == "a"
+    expect enrolled("f", hardware).told == "resume reinstalled a"
   })
 }
 
@@ -873,11 +874,9 @@ test "a virtual machine gets a case each time that it's reverted to a snapshot" 
 test "shared clues get no case if the hardware differs at all, or is of one kind" {
   with_server(reinstall_time: 1h, () => {
     for record in ["a", "b", "c"] { _ = enrolled(record, parts("S / D / wifi")) }
-    var d = Agent { record: "d", hardware: parts(each("S / D / wifi, dock", "S / D / ")) }
-    expect d.enroll() == "keep new"
+    expect enrolled("d", parts(each("S / D / wifi, dock", "S / D / "))).told == "keep new d"
     for i in 0..4 {
-      var pc = Agent { record: "{i}", hardware: parts(" / / hub") }
-      expect pc.enroll() == "keep new"
+      expect enrolled("{i}", parts(" / / hub")).told == "keep new {i}"
     }
 
     expect listed("/cases", "id") == ["b", "c"]
@@ -891,7 +890,8 @@ test "a duplicate's candidate is the record that was made first, whatever its id
     move_clock(each(0s, -1h))
     for record in ["y", "x"] { _ = enrolled(record, hardware) }
     _ = first.check_in()
-    expect install("w", hardware) == "keep doubtful w" and candidates("w") == ["z 0 []"]
+    wait(1h)
+    expect enrolled("w", hardware).told == "keep doubtful w" and candidates("w") == ["z 0 []"]
   })
 }
 
@@ -902,7 +902,8 @@ test "a duplicate's candidate shows that hardware now, though it may be merged, 
     _ = enrolled("d", parts("S / D / another"))
     a.hardware.addresses = ["dock"]
     _ = a.check_in()
-    expect install("e", parts("S / D / wifi")) == "keep doubtful e"
+    wait(1h)
+    expect enrolled("e", parts("S / D / wifi")).told == "keep doubtful e"
     expect candidates("e") == [`c 15 ["other_address"]`]
     expect technician().get("/cases/e").text_at("candidates.0.record") == "b"
   })
@@ -928,13 +929,13 @@ fn shown_record(machine: Str, at: Int) -> Text {
 test "a machine keeps the serial number and hostname that a reinstall omits, until that's undone" {
   with_server(reinstall_time: 0s, () => {
     var a = enrolled("a", parts("S / D / n1"), "ann")
-    var b = Agent { record: "b", hardware: parts(" / D / n1") }
-    expect b.enroll() == "resume reinstalled" and b.machine == "a"
+    var b = enrolled("b", parts(" / D / n1"))
+    expect b.told == "resume reinstalled a"
     b.hardware = parts(" / D / n2")
     expect b.check_in() == "keep unchanged"
     expect shown_machine("a") == "ann: s / d / n2" and shown_record("a", 1) == "unnamed:  / d / n2"
 
-    expect install("c", parts("S2 / D / n2")) == "keep doubtful c"
+    expect enrolled("c", parts("S2 / D / n2")).told == "keep doubtful c"
     expect candidates("c") == [`a 70 ["other_serial"]`]
     expect technician().get("/cases/c").text_at("candidates.0.record") == "b"
 
@@ -966,9 +967,9 @@ test "a newcomer is compared with the disks and addresses that a reinstall omitt
     ("S / D, D2 / ", "S / D, D3 / n2", "keep doubtful c"),
   )
 
-  with_server(() => {
-    _ = (install("a", parts("S / D / n1")), install("b", parts(omitting)))
-    expect machines() == ["a"] and install("c", parts(newcomer)) == outcome
+  with_server(reinstall_time: 0s, () => {
+    _ = (enrolled("a", parts("S / D / n1")), enrolled("b", parts(omitting)))
+    expect machines() == ["a"] and enrolled("c", parts(newcomer)).told == outcome
   })
 }
 
@@ -1057,11 +1058,11 @@ fn bench_pc(number: Int) -> Hardware { parts(" / D{number}, stick / dock") }
 test "a marked stick keeps a bench's PCs apart, and is still shown and found" {
   with_server(reinstall_time: 0s, () => {
     _ = mark(:disk, "stick")
-    for i in 1..=5 { expect install("p{i}", bench_pc(i)) == "keep new p{i}" }
+    for i in 1..=5 { expect enrolled("p{i}", bench_pc(i)).told == "keep new p{i}" }
     expect machines().size == 5 and listed("/cases", "id") == []
     expect listed("/sightings?kind=disk&value=stick", "record") == ["p1", "p2", "p3", "p4", "p5"]
     expect shown_machine("p2") == "unnamed:  / d2, stick / dock"
-    expect install("q", bench_pc(2)) == "keep doubtful q" and candidates("q") == ["p2 40 []"]
+    expect enrolled("q", bench_pc(2)).told == "keep doubtful q" and candidates("q") == ["p2 40 []"]
   })
 }
 
@@ -1082,20 +1083,20 @@ test "a template's marked clues keep its machines apart, and still count in an e
   with_server(reinstall_time: 0s, () => {
     _ = (mark(:serial, "T"), mark(:disk, "Q"))
     for i in 1..=3 {
-      expect install("v{i}", parts("T / Q / n{i}")) == "keep new v{i}"
+      expect enrolled("v{i}", parts("T / Q / n{i}")).told == "keep new v{i}"
     }
 
-    expect install("w", parts("T / Q / n2")) == "keep doubtful w"
+    expect enrolled("w", parts("T / Q / n2")).told == "keep doubtful w"
     expect candidates("w") == ["v2 30 []"]
   })
 }
 
 test "a marked clue still counts in telling whether one was replaced, and only for its own kind" {
   with_server(reinstall_time: 0s, () => {
-    _ = (install("a", parts("S / D / dock")), mark(:address, "dock"), mark(:serial, "D"))
-    expect install("b", parts("S / D2 / other")) == "keep doubtful b"
+    _ = (enrolled("a", parts("S / D / dock")), mark(:address, "dock"), mark(:serial, "D"))
+    expect enrolled("b", parts("S / D2 / other")).told == "keep doubtful b"
     expect candidates("b") == [`a 50 ["other_address"]`]
-    expect install("c", parts(" / D / dock")) == "keep doubtful c"
+    expect enrolled("c", parts(" / D / dock")).told == "keep doubtful c"
       and candidates("c") == ["a 40 []"]
   })
 }
@@ -1106,8 +1107,13 @@ fn open_cases(mark_id: Str) -> Int { technician().get("/marks/{mark_id}").int_at
 
 // "p2", "p3" and "p4" resume "p1", and then their stick is marked. Returns the mark's id.
 fn mark_a_merged_bench() -> Text {
-  expect install("p1", bench_pc(1)) == "keep new p1"
-  for i in 2..=4 { expect install("p{i}", bench_pc(i)) == "resume repaired p1" }
+  wait(1h)
+  expect enrolled("p1", bench_pc(1)).told == "keep new p1"
+  for i in 2..=4 {
+    wait(1h)
+    expect enrolled("p{i}", bench_pc(i)).told == "resume repaired p1"
+  }
+
   made = mark(:disk, "stick")
   expect made.int_at("open_cases") == 3
   made.text_at("id")
@@ -1133,8 +1139,8 @@ test "marking a clue questions each resume that needed it, and moves nothing" {
 test "marks add up, and a case outlasts them and keeps its machine in question" {
   with_server(reinstall_time: 0s, () => {
     hardware = parts("S / D / dock")
-    _ = install("a", hardware)
-    expect install("b", hardware) == "resume reinstalled a"
+    _ = enrolled("a", hardware)
+    expect enrolled("b", hardware).told == "resume reinstalled a"
     of_dock = mark(:address, "dock").text_at("id")
     expect listed("/cases", "id") == []
     of_disk = mark(:disk, "D").text_at("id")
@@ -1142,7 +1148,7 @@ test "marks add up, and a case outlasts them and keeps its machine in question" 
 
     expect lift(of_dock).status() == 200 and lift(of_disk).int_at("open_cases") == 1
     expect listed("/cases", "id") == ["b"] and lift(of_disk).text_at("error") == "already_lifted"
-    expect install("c", hardware) == "keep doubtful c"
+    expect enrolled("c", hardware).told == "keep doubtful c"
     expect candidates("c") == [`a 120 ["in_question"]`]
     expect technician().get("/cases/c").json_at("mark") == "null"
 
@@ -1155,9 +1161,9 @@ test "marks add up, and a case outlasts them and keeps its machine in question" 
 
 test "a mark's cases are settled in order, and a resume that still has 70 gets none" {
   with_server(reinstall_time: 0s, () => {
-    _ = install("a", parts("T / D1 / dock"))
-    _ = (install("b", parts("T / D2 / dock")), install("c", parts("T / D2 / dock")))
-    _ = install("d", parts("T / D2 / "))
+    _ = enrolled("a", parts("T / D1 / dock"))
+    _ = (enrolled("b", parts("T / D2 / dock")), enrolled("c", parts("T / D2 / dock")))
+    _ = enrolled("d", parts("T / D2 / "))
     expect machines() == ["a"] and listed("/merges", "into") == ["b", "b", "a"]
     id = mark(:serial, "T").text_at("id")
     expect listed("/cases", "id") == ["b", "d"]
@@ -1183,7 +1189,7 @@ test "a record keeps the case that it has, whether a check-in or a mark came fir
     expect made.int_at("open_cases") == 1
     expect listed("/cases", "id") == ["p2"] and machines() == ["p1", "x"]
 
-    _ = (install("y", laptop("x")), mark(:serial, "serial-x"), mark(:disk, "disk-x"))
+    _ = (enrolled("y", laptop("x")), mark(:serial, "serial-x"), mark(:disk, "disk-x"))
     _ = Agent { record: "x", machine: "x", counter: 1, hardware: Hardware {} }.send("n")
     expect technician().get("/cases/y").json_at("overlaps") == "null"
     expect candidates("y") == ["x 30 []"]
@@ -1193,17 +1199,17 @@ test "a record keeps the case that it has, whether a check-in or a mark came fir
 test "looking back goes by the points that a clue had then" {
   (sharers_before, sharers_after, cases) = each((1, 0, 1), (0, 2, 0))
   with_server(reinstall_time: 0s, () => {
-    _ = install("a", parts("S / D / dock"))
-    for i in 0..sharers_before { _ = install("{i}", parts(" / / dock")) }
-    expect install("b", parts("S / D / dock")) == "resume reinstalled a"
-    for i in 0..sharers_after { _ = install("{i}", parts(" / / dock")) }
+    _ = enrolled("a", parts("S / D / dock"))
+    for i in 0..sharers_before { _ = enrolled("{i}", parts(" / / dock")) }
+    expect enrolled("b", parts("S / D / dock")).told == "resume reinstalled a"
+    for i in 0..sharers_after { _ = enrolled("{i}", parts(" / / dock")) }
     expect mark(:serial, "S").int_at("open_cases") == cases
   })
 }
 
 test "a merge that was undone, or made by hand, gets no case" {
   with_server(reinstall_time: 0s, () => {
-    for i in 1..=3 { _ = install("p{i}", bench_pc(i)) }
+    for i in 1..=3 { _ = enrolled("p{i}", bench_pc(i)) }
     for id in listed("/merges", "id") { _ = undo(id) }
     expect merge("p3", "p1").status() == 201
     expect mark(:disk, "stick").status() == 201 and listed("/cases", "id") == []
@@ -1263,9 +1269,9 @@ test "separating gives each of a bench's PCs its own machine, even once the mark
 
 test "separating takes along what's under a resume, and leaves other cases as they are" {
   with_server(reinstall_time: 0s, () => {
-    _ = install("a", parts("T / D1 / dock"))
-    _ = (install("b", parts("T / D2 / dock")), install("c", parts("T / D2 / dock")))
-    _ = (install("d", parts("T / D2 / ")), install("x", laptop("x")), install("y", laptop("x")))
+    _ = enrolled("a", parts("T / D1 / dock"))
+    _ = (enrolled("b", parts("T / D2 / dock")), enrolled("c", parts("T / D2 / dock")))
+    _ = (enrolled("d", parts("T / D2 / ")), enrolled("x", laptop("x")), enrolled("y", laptop("x")))
     _ = (merge("x", "d"), mark(:serial, "serial-x"), mark(:disk, "disk-x"))
     id = mark(:serial, "T").text_at("id")
     _ = mark(:address, "dock")
@@ -1279,7 +1285,7 @@ test "separating takes along what's under a resume, and leaves other cases as th
 
 test "separating doesn't match records again, so a PC that was installed twice may become two" {
   with_server(reinstall_time: 0s, () => {
-    _ = (install("p1", bench_pc(1)), install("p2", bench_pc(2)), install("again", bench_pc(2)))
+    _ = (enrolled("p1", bench_pc(1)), enrolled("p2", bench_pc(2)), enrolled("again", bench_pc(2)))
     _ = separate(mark(:disk, "stick").text_at("id"))
     expect machines() == ["again", "p1", "p2"] and listed("/cases", "id") == []
   })
@@ -1521,7 +1527,7 @@ test "a late check-in doesn't bring back what a new mainboard replaced" {
     expect shown_machine("a") == "new: s2 / d / n1"
     expect technician().get("/machines/a").text_at("last_seen")
       == technician().get("/machines/a/check-ins").text_at("items.0.at")
-    expect install("c", parts("S2 / D / n1")) == "resume reinstalled a"
+    expect enrolled("c", parts("S2 / D / n1")).told == "resume reinstalled a"
   })
 }
 
@@ -1533,7 +1539,7 @@ test "a late check-in doesn't bring back a replaced disk, but one that's in orde
     expect arrive(Agent { ..a, hostname: "older" }, 1) == "keep late a"
     expect shown_machine("a") == "new: s / d2 / n1"
     expect listed("/cases", "id") == ["b"] and settle("b", "a").status() == 200
-    expect install("c", parts("S / D2 / n2")) == "resume reinstalled a"
+    expect enrolled("c", parts("S / D2 / n2")).told == "resume reinstalled a"
     expect arrive(a, 3) == "keep unchanged a" and shown_machine("a") == "old: s / d / n1"
   })
 }
@@ -1582,8 +1588,8 @@ test "an unset disk id doesn't merge two PCs, and can't be marked" {
   )
 
   with_server(reinstall_time: 0s, () => {
-    _ = install("p1", parts(" / D1, {unset} / dock"))
-    expect install("p2", parts(" / D2, {unset} / dock")) == "keep new p2"
+    _ = enrolled("p1", parts(" / D1, {unset} / dock"))
+    expect enrolled("p2", parts(" / D2, {unset} / dock")).told == "keep new p2"
     expect shown_machine("p2") == "unnamed:  / d2 / dock" and mark(:disk, unset).status() == 400
   })
 }
@@ -1598,8 +1604,8 @@ test "a report with an unset id is a retry if it's sent again" {
 
 test "a disk id that's nearly all zeros still counts" {
   with_server(reinstall_time: 0s, () => {
-    _ = install("p1", parts(" / D1, eui.0000000000000001 / dock"))
-    expect install("p2", parts(" / D2, eui.0000000000000001 / dock")) == "resume repaired p1"
+    _ = enrolled("p1", parts(" / D1, eui.0000000000000001 / dock"))
+    expect enrolled("p2", parts(" / D2, eui.0000000000000001 / dock")).told == "resume repaired p1"
   })
 }
 
@@ -1612,12 +1618,12 @@ test "a marked MAC address doesn't help a newcomer, however either is spelled" {
     }
 
     spelling = each("3c:22:fb:10:4e:01", "3c22fb.104e01")
-    _ = install("p1", parts(" / D1, stick / {spelling}"))
-    expect install("p2", parts(" / D2, stick / {spelling}")) == "keep doubtful p2"
+    _ = enrolled("p1", parts(" / D1, stick / {spelling}"))
+    expect enrolled("p2", parts(" / D2, stick / {spelling}")).told == "keep doubtful p2"
     expect candidates("p2") == ["p1 40 []"]
     expect listed("/sightings?kind=address&value=3c22-fb10-4e01", "record") == ["p1", "p2"]
 
-    _ = install("p3", parts(" / / 192.168.100.200"))
+    _ = enrolled("p3", parts(" / / 192.168.100.200"))
     expect shown_machine("p3") == "unnamed:  /  / 192.168.100.200"
   })
 }
