@@ -2,7 +2,7 @@
 // tell a wrong merge from a right one without knowing the rules for matching.
 import server/scenarios { wait }
 import ./clues { Hardware }
-import ./fleet { enrolled }
+import ./scenes/helpers/fleet { enrolled }
 
 // Which clues of one kind a PC reports. The shared one is the same for the whole bench, like a
 // bogus serial number or a USB stick.

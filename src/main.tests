@@ -1,5 +1,4 @@
 // These tests run the real server on a simulated network, disk and clock.
-import json { Json }
 import tasks
 import server/access_test { Customer }
 import server/request_search
@@ -8,25 +7,17 @@ import server/two_worlds
 import ./bench { Job }
 import ./clues { Hardware }
 import ./earlier
-import ./fleet {
-  Agent, agent_client, agent_token, enrolled, history, laptop, lift, listed, machines, mark, merge,
-  separate, settle, technician, technician_token, undo,
+import ./scenes/helpers/fleet { Agent, agent_client, arrive, bench_pc, enrolled, laptop, parts }
+import ./scenes/helpers/server { server_settings, with_server }
+import ./scenes/helpers/setups { mark_stick, merged_bench, question_a_resume }
+import ./scenes/helpers/technician {
+  candidates, counters, described, expect_nothing_to_separate, expect_to_wait, history, lift,
+  listed, machines, mark, merge, open_cases, separate, settle, shown_machine, shown_record,
+  technician, technician_token, undo,
 }
 import ./model { Step }
 
 with scenarios
-
-// Without a `reinstall_time`, the server has its default of five minutes.
-fn server_settings(reinstall_time: Duration?, for_agents: Str = agent_token) -> List<Text> {
-  var settings = List<Text>()
-  settings += ["AGENT_TOKENS=fleet:{for_agents}", "TECHNICIAN_TOKENS=tess:{technician_token}"]
-  if reinstall_time is some(time) { settings.push("REINSTALL_TIME={time}") }
-  settings
-}
-
-fn with_server(reinstall_time: Duration? = none, for_agents: Str = agent_token, scene: fn()) {
-  scenarios.run(main, settings: server_settings(reinstall_time, for_agents), scene)
-}
 
 // ## Check-ins and clones
 
@@ -460,22 +451,6 @@ test "a PC that also reports its chassis resumes once its new mainboard is ruled
 
 // ## Neighbours on an imaging bench
 
-// Reads hardware that's written as "serials / disks / addresses".
-fn parts(text: Str) -> Hardware {
-  kinds = text.split('/').map(kind => kind.split(',').map(clue => "{clue.trim()}"))
-  Hardware { serials: kinds[0], disks: kinds[1], addresses: kinds[2] }
-}
-
-// Returns each candidate of a case as its machine, its score and its objections.
-fn candidates(case: Str) -> List<Text> {
-  shown = technician().get("/cases/{case}")
-  List.filled_by(shown.int_at("candidates.size"), i => {
-    at = "candidates.{i}"
-    (machine, score) = (shown.text_at("{at}.machine"), shown.int_at("{at}.score"))
-    "{machine} {score} {shown.json_at("{at}.objections")}"
-  })
-}
-
 // Enrolls records 1 to 20, each with its number in place of <i>, and expects twenty machines.
 fn enroll_twenty(hardware: Str, doubtful: [Int]) {
   for i in 1..=20 {
@@ -632,14 +607,6 @@ test "different PCs are never merged, and one with its own serial number and dis
 
 // ## Machines in question
 
-// "b" resumes "a", which then checks in again.
-fn question_a_resume() {
-  var a = enrolled("a", parts("S / D / nic1"))
-  wait(1h)
-  expect enrolled("b", parts("S / D / nic2")).told == "resume reinstalled a"
-  expect a.check_in() == "keep unchanged" and listed("/cases", "id") == ["b"]
-}
-
 test "nothing resumes a machine while one of its resumes is in question" {
   with_server(reinstall_time: 0s, () => {
     question_a_resume()
@@ -717,16 +684,6 @@ test "a twenty-first PC stays apart once twenty that looked alike have checked i
 }
 
 // ## The order of rulings
-
-// Expects `same` to be refused for the sake of the case `first`, with nothing changed.
-fn expect_to_wait(case: Str, machine: Str, first: Str) {
-  paths = ["/cases", "/merges", "/machines"]
-  before = paths.map(path => technician().get(path).body)
-  refusal = settle(case, machine)
-  expect refusal.status() == 409 and refusal.text_at("error") == "settle_first"
-  expect refusal.text_at("message").words().has(first)
-  expect paths.map(path => technician().get(path).body) == before
-}
 
 test "a resume can't be ruled the same while the one that it's merged into is in question" {
   with_server(reinstall_time: 0s, () => {
@@ -911,21 +868,6 @@ test "a duplicate's candidate shows that hardware now, though it may be merged, 
 
 // ## What a machine shows
 
-data Entry is Json { hostname: Text?, hardware: Hardware }
-
-// Writes a machine or a record as "hostname: serials / disks / addresses".
-fn described(entry_json: Str) -> Text {
-  Entry { hostname, hardware } = json.decode<Entry>(entry_json)
-  kinds = [hardware.serials, hardware.disks, hardware.addresses].map(values => values.join(", "))
-  "{hostname else "unnamed"}: {kinds.join(" / ")}"
-}
-
-fn shown_machine(id: Str) -> Text { described(technician().get("/machines/{id}").body) }
-
-fn shown_record(machine: Str, at: Int) -> Text {
-  described(technician().get("/machines/{machine}/records").json_at("items.{at}"))
-}
-
 test "a machine keeps the serial number and hostname that a reinstall omits, until that's undone" {
   with_server(reinstall_time: 0s, () => {
     var a = enrolled("a", parts("S / D / n1"), "ann")
@@ -1052,9 +994,6 @@ test "when two technicians mark a clue at once, only one succeeds" {
   })
 }
 
-// A PC on a bench with one USB stick and one dock.
-fn bench_pc(number: Int) -> Hardware { parts(" / D{number}, stick / dock") }
-
 test "a marked stick keeps a bench's PCs apart, and is still shown and found" {
   with_server(reinstall_time: 0s, () => {
     _ = mark(:disk, "stick")
@@ -1103,25 +1042,10 @@ test "a marked clue still counts in telling whether one was replaced, and only f
 
 // ## The cases that a mark opens
 
-fn open_cases(mark_id: Str) -> Int { technician().get("/marks/{mark_id}").int_at("open_cases") }
-
-// "p2", "p3" and "p4" resume "p1", and then their stick is marked. Returns the mark's id.
-fn mark_a_merged_bench() -> Text {
-  wait(1h)
-  expect enrolled("p1", bench_pc(1)).told == "keep new p1"
-  for i in 2..=4 {
-    wait(1h)
-    expect enrolled("p{i}", bench_pc(i)).told == "resume repaired p1"
-  }
-
-  made = mark(:disk, "stick")
-  expect made.int_at("open_cases") == 3
-  made.text_at("id")
-}
-
 test "marking a clue questions each resume that needed it, and moves nothing" {
   with_server(reinstall_time: 0s, () => {
-    id = mark_a_merged_bench()
+    _ = merged_bench(pcs: 4)
+    id = mark_stick(open_cases: 3)
     expect machines() == ["p1"] and listed("/cases", "id") == ["p2", "p3", "p4"]
     for record in ["p2", "p3", "p4"] {
       case = technician().get("/cases/{record}")
@@ -1209,7 +1133,7 @@ test "looking back goes by the points that a clue had then" {
 
 test "a merge that was undone, or made by hand, gets no case" {
   with_server(reinstall_time: 0s, () => {
-    for i in 1..=3 { _ = enrolled("p{i}", bench_pc(i)) }
+    _ = merged_bench(pcs: 3)
     for id in listed("/merges", "id") { _ = undo(id) }
     expect merge("p3", "p1").status() == 201
     expect mark(:disk, "stick").status() == 201 and listed("/cases", "id") == []
@@ -1234,7 +1158,7 @@ test "an enrollment that races a mark either stays apart or is questioned" {
 
 test "whatever fails, a mark comes with all of its cases or not at all" {
   with_server(reinstall_time: 0s, () => {
-    for i in 1..=4 { _ = enrolled("p{i}", bench_pc(i)) }
+    _ = merged_bench(pcs: 4)
     _ = simulate(() => mark(:disk, "stick"))
     expect listed("/cases", "id").size == 3 * listed("/marks", "id").size
   })
@@ -1242,16 +1166,10 @@ test "whatever fails, a mark comes with all of its cases or not at all" {
 
 // ## Separating
 
-fn expect_nothing_to_separate(mark_id: Str) {
-  paths = ["/cases", "/cases?status=settled", "/merges", "/machines", "/marks"]
-  before = paths.map(path => technician().get(path).body)
-  expect separate(mark_id).status() == 200
-  expect paths.map(path => technician().get(path).body) == before
-}
-
 test "separating gives each of a bench's PCs its own machine, even once the mark is lifted" {
   with_server(reinstall_time: 0s, () => {
-    id = mark_a_merged_bench()
+    _ = merged_bench(pcs: 4)
+    id = mark_stick(open_cases: 3)
     if each(true, false) { _ = lift(id) }
     separated = separate(id)
     expect separated.status() == 200 and separated.int_at("open_cases") == 0
@@ -1293,7 +1211,8 @@ test "separating doesn't match records again, so a PC that was installed twice m
 
 test "a ruling of same that races a separation either stands or is refused" {
   with_server(reinstall_time: 0s, () => {
-    id = mark_a_merged_bench()
+    _ = merged_bench(pcs: 4)
+    id = mark_stick(open_cases: 3)
     replies = simulate(only: [], () => tasks.map_index(2, i => if i == 0 {
       settle("p3", "p1")
     } else {
@@ -1311,16 +1230,16 @@ test "a ruling of same that races a separation either stands or is refused" {
 
 test "whatever fails, all of a mark's cases are separated or none is" {
   with_server(reinstall_time: 0s, () => {
-    id = mark_a_merged_bench()
+    _ = merged_bench(pcs: 4, apart: 1h)
+    id = mark_stick(open_cases: 3)
     _ = simulate(() => separate(id))
     expect (machines().size, open_cases(id)) is (1, 3) | (4, 0)
   })
 }
 
-// Twenty PCs and a reinstall of the first resume "p1", which then checks in and questions them all.
-fn question_a_bench() {
-  var p1 = enrolled("p1", bench_pc(1))
-  for i in 2..=20 { expect enrolled("p{i}", bench_pc(i)).machine == "p1" }
+// "p1" checks in, and questions nineteen wrong resumes and its own reinstall "q".
+fn question_twenty_resumes() {
+  var p1 = merged_bench(pcs: 20)
   expect enrolled("q", bench_pc(1)).machine == "p1"
   p1.hardware = parts(" / D1 / desk")
   expect p1.check_in() == "keep unchanged" and listed("/cases", "id").size == 20
@@ -1328,13 +1247,13 @@ fn question_a_bench() {
 
 test "separating also settles the cases that a check-in opened about resumes that needed the clue" {
   with_server(reinstall_time: 0s, () => {
-    question_a_bench()
+    question_twenty_resumes()
     cases = technician().get("/cases").body
-    made = mark(:disk, "stick")
-    expect made.int_at("open_cases") == 19 and technician().get("/cases").body == cases
+    id = mark_stick(open_cases: 19)
+    expect technician().get("/cases").body == cases
     expect technician().get("/marks").int_at("items.0.open_cases") == 19
 
-    expect separate(made.text_at("id")).int_at("open_cases") == 0 and machines().size == 20
+    expect separate(id).int_at("open_cases") == 0 and machines().size == 20
     expect listed("/cases", "id") == ["q"] and listed("/machines/p1/records", "id") == ["p1", "q"]
     case = technician().get("/cases/p2")
     expect case.text_at("settled.outcome") == "different" and case.json_at("mark") == "null"
@@ -1344,7 +1263,7 @@ test "separating also settles the cases that a check-in opened about resumes tha
 
 test "a mark that's lifted, or isn't in their evidence, leaves those cases alone" {
   with_server(reinstall_time: 0s, () => {
-    question_a_bench()
+    question_twenty_resumes()
     (stick, other) = (mark(:disk, "stick").text_at("id"), mark(:disk, "other").text_at("id"))
     expect (open_cases(stick), open_cases(other)) == (19, 0)
     expect_nothing_to_separate(other)
@@ -1372,18 +1291,18 @@ test "such a case counts for each mark in its evidence, once they add up and unt
 }
 
 // A check-in opens the cases about "p2" and "p3", and the mark opens the one about "y".
-fn mark_a_questioned_bench() -> Text {
-  var p1 = enrolled("p1", bench_pc(1))
-  _ = (enrolled("p2", bench_pc(2)), enrolled("p3", bench_pc(3)), p1.check_in())
+fn mark_with_both_kinds_of_case() -> Text {
+  var p1 = merged_bench(pcs: 3)
+  _ = p1.check_in()
   for record in ["x", "y"] { _ = enrolled(record, parts("S / stick / ")) }
-  made = mark(:disk, "stick")
-  expect made.int_at("open_cases") == 3 and machines() == ["p1", "x"]
-  made.text_at("id")
+  id = mark_stick(open_cases: 3)
+  expect machines() == ["p1", "x"]
+  id
 }
 
 test "whatever fails, a mark's own cases and a check-in's are all separated or none is" {
   with_server(reinstall_time: 0s, () => {
-    id = mark_a_questioned_bench()
+    id = mark_with_both_kinds_of_case()
     _ = simulate(() => separate(id))
     expect (machines().size, open_cases(id)) is (2, 3) | (5, 0)
   })
@@ -1391,7 +1310,7 @@ test "whatever fails, a mark's own cases and a check-in's are all separated or n
 
 test "a separation that races the mark's lifting takes all of a check-in's cases or none" {
   with_server(reinstall_time: 0s, () => {
-    id = mark_a_questioned_bench()
+    id = mark_with_both_kinds_of_case()
     replies = simulate(only: [], () => tasks.map_index(2, i => if i == 0 {
       lift(id)
     } else {
@@ -1406,18 +1325,6 @@ test "a separation that races the mark's lifting takes all of a check-in's cases
 // ## Late check-ins
 
 fn enrolled_as_old() -> Agent { enrolled("a", parts("S / D / n1"), "old") }
-
-// Sends a check-in with this counter, and returns its action, its finding and its machine.
-fn arrive(agent: Agent, counter: Int) -> Text {
-  var sender = Agent { ..agent, counter: counter - 1 }
-  outcome = sender.check_in()
-  if sender.record == agent.record { "{outcome} {sender.machine}" } else { "{outcome} as a copy" }
-}
-
-fn counters(machine: Str) -> List<Int> {
-  page = technician().get("/machines/{machine}/check-ins")
-  List.filled_by(page.int_at("items.size"), i => page.int_at("items.{i}.counter"))
-}
 
 test "a check-in that was overtaken stays with its record" {
   with_server(reinstall_time: 0s, () => {

@@ -4,7 +4,10 @@ import json { Json }
 import random
 import server/scenarios { Reply, kill, start, wait }
 import ./clues { Hardware, Kind }
-import ./fleet { Agent, history, lift, machines, mark, merge, separate, settle, technician, undo }
+import ./scenes/helpers/fleet { Agent }
+import ./scenes/helpers/technician {
+  history, lift, machines, mark, merge, separate, settle, technician, undo,
+}
 import ./ledger { Candidate, Case, Evidence, Filed, Ledger, Link, Mark, Newcomer, Verdict }
 
 // There are so few clues that they're often shared, but no two `own` parts are alike.
