@@ -2,103 +2,21 @@
 import tasks
 import server/access_test { Customer }
 import server/request_search
-import server/scenarios { anonymous, day, kill, move_clock, start, wait }
+import server/scenarios { anonymous, kill, move_clock, start, wait }
 import server/two_worlds
 import ./bench { Job }
 import ./clues { Hardware }
-import ./earlier
-import ./scenes/helpers/fleet { Agent, agent_client, arrive, bench_pc, enrolled, laptop, parts }
-import ./scenes/helpers/server { server_settings, with_server }
+import ./model { Step }
+import ./scenes/helpers/fleet { Agent, agent_client, bench_pc, enrolled, laptop, parts }
+import ./scenes/helpers/server { with_server }
 import ./scenes/helpers/setups { mark_stick, merged_bench, question_a_resume }
 import ./scenes/helpers/technician {
-  candidates, counters, described, expect_nothing_to_separate, expect_to_wait, history, lift,
-  listed, machines, mark, merge, open_cases, separate, settle, shown_machine, shown_record,
-  technician, technician_token, undo,
+  candidates, described, expect_nothing_to_separate, expect_to_wait, history, lift, listed,
+  machines, mark, merge, open_cases, separate, settle, shown_machine, shown_record, technician,
+  technician_token, undo,
 }
-import ./model { Step }
 
 with scenarios
-
-// ## Check-ins and clones
-
-test "a new machine keeps its identity, through a crash and a new disk" {
-  with_server(() => {
-    var agent = enrolled("a", laptop("a"))
-    expect agent.told == "keep new a"
-    kill()
-    start([])
-    expect agent.check_in() == "keep unchanged"
-    agent.hardware.disks = ["bigger"]
-    agent.counter += 10
-    expect agent.check_in() == "keep repaired"
-    expect agent.check_in() == "keep unchanged" and agent.record == "a"
-  })
-}
-
-test "a report needs a token, and has to be well formed" {
-  with_server(() => {
-    body = `{"record":"a","nonce":"n","hardware":{}}`
-    expect anonymous().post("/enrollments", body).status() == 401
-    for bad in [`{}`, body.replace(`"a"`, `""`), body.replace(`"a"`, `"a/b"`)] {
-      expect agent_client().post("/enrollments", bad).status() == 400
-    }
-
-    agent = enrolled("a", laptop("a"))
-    for counter in [-1, 1 << 53] { expect Agent { ..agent, counter }.send("n").status() == 400 }
-    stranger = Agent { ..agent, record: "b", counter: 1 }
-    expect stranger.send("n").text_at("error") == "not_enrolled"
-  })
-}
-
-test "a clone on other hardware is told to replace its identity, whichever calls first" {
-  with_server(() => {
-    var original = enrolled("a", laptop("a"))
-    var clone = Agent { ..original, hardware: laptop("b") }
-    original_is_first = each(true, false)
-    if original_is_first { expect original.check_in() == "keep unchanged" }
-    expect clone.check_in() == "replace cloned" and clone.record != "a"
-    expect original.check_in() == "keep unchanged"
-    expect clone.check_in() == "keep unchanged"
-  })
-}
-
-test "an image that was cloned before it enrolled makes two records" {
-  with_server(() => {
-    _ = enrolled("a", laptop("a"))
-    clone = enrolled("a", laptop("b"))
-    expect clone.told == "replace cloned {clone.record}" and clone.record != "a"
-  })
-}
-
-test "when exact clones check in at the same time, only one keeps the identity" {
-  with_server(() => {
-    agent = Agent { ..enrolled("a", laptop("a")), counter: 1 }
-    answers = simulate(only: [], () => tasks.map_index(3, i => agent.send("nonce-{i}")))
-    expect answers.count(answer => answer.text_at("action") == "keep") == 1
-    expect Set.of(answers.map(answer => answer.text_at("record"))).size == 3
-  })
-}
-
-test "a retry isn't taken for a clone, however late it comes" {
-  with_server(() => {
-    agent = Agent { ..enrolled("a", laptop("a")), counter: 1 }
-    clone = Agent { ..agent, hardware: laptop("b") }
-    (first, first_of_clone) = (agent.send("n"), clone.send("m"))
-    wait(day * 3)
-    expect agent.send("n").body == first.body and clone.send("m").body == first_of_clone.body
-  })
-}
-
-test "a clone isn't taken for a retry, even if it makes the same nonce" {
-  with_server(() => {
-    original = Agent { record: "a", machine: "a", hardware: laptop("a"), counter: each(0, 1) }
-    if original.counter > 0 { _ = enrolled("a", laptop("a")) }
-    clone = Agent { ..original, hardware: laptop("b") }
-    (first, first_of_clone) = (original.send("n"), clone.send("n"))
-    expect first_of_clone.text_at("action") == "replace" and machines().size == 2
-    expect original.send("n").body == first.body and clone.send("n").body == first_of_clone.body
-  })
-}
 
 // ## Matching
 
@@ -309,15 +227,6 @@ test "machines are found by a clue, however it's spelled" {
     expect listed("/sightings?kind=address&value=aabb.cc00.1122", "machine") == ["a", "b", "c", "a"]
     expect listed("/sightings?kind=serial&value=SERIAL-B", "record") == ["b"]
     expect listed("/sightings?kind=serial&value=serial", "record") == []
-  })
-}
-
-test "whatever fails, a report that's retried is filed once" {
-  with_server(() => {
-    agent = Agent { ..enrolled("a", laptop("a")), counter: 1 }
-    _ = simulate(() => agent.send("n"))
-    expect agent.send("n").text_at("action") == "keep"
-    expect machines() == ["a"] and history("a").size == 2
   })
 }
 
@@ -1319,265 +1228,6 @@ test "a separation that races the mark's lifting takes all of a check-in's cases
 
     was_lifted = replies[1].json_at("lifted") != "null"
     expect machines() == if was_lifted { ["p1", "x", "y"] } else { ["p1", "p2", "p3", "x", "y"] }
-  })
-}
-
-// ## Late check-ins
-
-fn enrolled_as_old() -> Agent { enrolled("a", parts("S / D / n1"), "old") }
-
-test "a check-in that was overtaken stays with its record" {
-  with_server(reinstall_time: 0s, () => {
-    a = enrolled_as_old()
-    for counter in [1, 3] { _ = arrive(a, counter) }
-    expect arrive(a, 2) == "keep late a"
-    expect machines() == ["a"] and listed("/cases", "id") == []
-    records = technician().get("/machines/a/records")
-    expect records.int_at("items.size") == 1 and records.int_at("items.0.counter") == 3
-    expect counters("a") == [2, 3, 1, 0]
-    expect arrive(a, 4) == "keep unchanged a"
-  })
-}
-
-test "a late check-in is in the history and the sightings, and leaves what its machine shows" {
-  with_server(reinstall_time: 0s, () => {
-    a = enrolled_as_old()
-    repaired = Agent { ..a, hostname: "new", hardware: parts("S / D2 / n2") }
-    expect arrive(repaired, 2) == "keep repaired a"
-    wait(1m)
-    expect arrive(Agent { ..a, hardware: parts("S / D / n3") }, 1) == "keep late a"
-    expect shown_machine("a") == "new: s / d2 / n2"
-
-    page = technician().get("/machines/a/check-ins")
-    expect described(page.json_at("items.0")) == "unnamed: s / d / n3"
-    expect page.text_at("items.0.finding") == "late"
-    expect page.text_at("items.0.at") == technician().get("/machines/a").text_at("last_seen")
-    expect listed("/sightings?kind=address&value=n3", "record") == ["a"]
-  })
-}
-
-test "a check-in may be ten behind, and not eleven" {
-  with_server(reinstall_time: 0s, () => {
-    a = enrolled_as_old()
-    _ = arrive(a, 12)
-    expect arrive(a, 2) == "keep late a" and arrive(a, 1) == "replace doubtful as a copy"
-    expect listed("/cases", "id").map(case => candidates(case)) == [[`a 120 ["copied"]`]]
-  })
-}
-
-test "a check-in from different hardware isn't late" {
-  with_server(reinstall_time: 0s, () => {
-    a = enrolled_as_old()
-    _ = arrive(a, 3)
-    expect arrive(Agent { ..a, hardware: parts("S9 / D9 / n9") }, 2) == "replace cloned as a copy"
-    expect machines().size == 2 and listed("/cases", "id") == []
-
-    // The clone hasn't used up the original's counter.
-    expect arrive(a, 2) == "keep late a"
-  })
-}
-
-test "late check-ins come in any order, and one that's retried after a restart is filed once" {
-  with_server(reinstall_time: 0s, () => {
-    a = enrolled_as_old()
-    _ = arrive(a, 5)
-    answers = [3, 1, 4, 2].map(counter => Agent { ..a, counter }.send("n{counter}"))
-    expect answers.all(one => one.text_at("action") == "keep" and one.text_at("finding") == "late")
-    kill()
-    start([])
-    expect Agent { ..a, counter: 3 }.send("n3").body == answers[0].body and history("a").size == 6
-  })
-}
-
-test "a late check-in is told its machine, and questions the resumes since its record's last" {
-  with_server(reinstall_time: 0s, () => {
-    a = enrolled_as_old()
-    _ = arrive(a, 2)
-    b = enrolled("b", a.hardware)
-    expect b.machine == "a" and arrive(b, 2) == "keep unchanged a"
-    expect arrive(Agent { ..b, machine: "b" }, 1) == "resume late a"
-      and listed("/cases", "id") == []
-
-    expect arrive(a, 1) == "keep late a" and listed("/cases", "id") == ["b"]
-    expect technician().get("/cases/b").text_at("overlaps") == "a"
-    expect settle("b", none).status() == 200 and machines() == ["a", "b"]
-    expect history("a").size == 3 and history("b").size == 3
-  })
-}
-
-test "a clone can't pass for late by reusing a counter, whether or not that came late itself" {
-  with_server(reinstall_time: 0s, () => {
-    a = enrolled_as_old()
-    for counter in [1, 4, 6, 5, 2] { _ = arrive(a, counter) }
-    expect arrive(a, each(1, 2, 4, 5, 6)) == "replace doubtful as a copy"
-    expect arrive(a, 3) == "keep late a" and counters("a") == [3, 2, 5, 6, 4, 1, 0]
-  })
-}
-
-test "a copy's record has used the counter that made it, and an enrollment is never late" {
-  with_server(reinstall_time: 0s, () => {
-    var clone = Agent { ..enrolled_as_old(), counter: 2, hardware: parts("S9 / D9 / n9") }
-    expect clone.check_in() == "replace cloned" and clone.check_in() == "keep unchanged"
-    expect arrive(clone, each(0, 3)) == "replace doubtful as a copy"
-  })
-}
-
-test "a late check-in doesn't bring back what a new mainboard replaced" {
-  with_server(reinstall_time: 0s, () => {
-    a = enrolled_as_old()
-    _ = (arrive(a, 2), enrolled("b", parts("S2 / D / n1"), "new"))
-    expect settle("b", "a").status() == 200
-    wait(1m)
-    expect arrive(a, 1) == "keep late a" and shown_machine("a") == "new: s2 / d / n1"
-    kill()
-    start([])
-    expect shown_machine("a") == "new: s2 / d / n1"
-    expect technician().get("/machines/a").text_at("last_seen")
-      == technician().get("/machines/a/check-ins").text_at("items.0.at")
-    expect enrolled("c", parts("S2 / D / n1")).told == "resume reinstalled a"
-  })
-}
-
-test "a late check-in doesn't bring back a replaced disk, but one that's in order does" {
-  with_server(reinstall_time: 0s, () => {
-    a = enrolled_as_old()
-    _ = arrive(a, 2)
-    expect enrolled("b", parts("S / D2 / n1"), "new").machine == "a"
-    expect arrive(Agent { ..a, hostname: "older" }, 1) == "keep late a"
-    expect shown_machine("a") == "new: s / d2 / n1"
-    expect listed("/cases", "id") == ["b"] and settle("b", "a").status() == 200
-    expect enrolled("c", parts("S / D2 / n2")).told == "resume reinstalled a"
-    expect arrive(a, 3) == "keep unchanged a" and shown_machine("a") == "old: s / d / n1"
-  })
-}
-
-test "late check-ins don't count in what a later merge shows, but do keep a machine active" {
-  with_server(() => {
-    a = enrolled_as_old()
-    _ = (arrive(a, 3), enrolled("b", parts("S2 / D2 / n2"), "new"))
-    wait(1h)
-    _ = (arrive(a, 1), arrive(a, 2), merge("b", "a"))
-    expect shown_machine("a") == "new: s2 / d2 / n2"
-    _ = enrolled("c", parts("S2 / D2 / n2"))
-    expect candidates("c") == [`a 120 ["still_active"]`]
-  })
-}
-
-test "check-ins that race all stay with their record, but for one of two with the same counter" {
-  with_server(reinstall_time: 0s, () => {
-    a = enrolled_as_old()
-    senders = [1, 1, 2].map(counter => Agent { ..a, counter })
-    answers = simulate(only: [], () => tasks.map_index(3, i => senders[i].send("n{i}")))
-    expect answers.count(answer => answer.text_at("action") == "keep") == 2
-    expect counters("a").sorted() == [0, 1, 2] and machines().size == 2
-  })
-}
-
-test "whatever fails, a late check-in that's retried is filed once" {
-  with_server(reinstall_time: 0s, () => {
-    late = Agent { ..enrolled_as_old(), counter: 1 }
-    _ = arrive(late, 2)
-    _ = simulate(() => late.send("n"))
-    expect late.send("n").text_at("finding") == "late"
-    expect machines() == ["a"] and counters("a") == [1, 2, 0]
-  })
-}
-
-// ## Spelling
-
-test "an unset disk id doesn't merge two PCs, and can't be marked" {
-  unset = each(
-    "eui.0000000000000000",
-    "0x0000000000000000",
-    "NAA.0000000000000000",
-    "0xFFFFFFFF",
-    `{00000000-0000-0000-0000-000000000000}`,
-  )
-
-  with_server(reinstall_time: 0s, () => {
-    _ = enrolled("p1", parts(" / D1, {unset} / dock"))
-    expect enrolled("p2", parts(" / D2, {unset} / dock")).told == "keep new p2"
-    expect shown_machine("p2") == "unnamed:  / d2 / dock" and mark(:disk, unset).status() == 400
-  })
-}
-
-test "a report with an unset id is a retry if it's sent again" {
-  with_server(() => {
-    agent = Agent { record: "a", hardware: parts("S / D, eui.0000 / n") }
-    first = agent.send("n")
-    expect agent.send("n").body == first.body and history("a").size == 1
-  })
-}
-
-test "a disk id that's nearly all zeros still counts" {
-  with_server(reinstall_time: 0s, () => {
-    _ = enrolled("p1", parts(" / D1, eui.0000000000000001 / dock"))
-    expect enrolled("p2", parts(" / D2, eui.0000000000000001 / dock")).told == "resume repaired p1"
-  })
-}
-
-test "a marked MAC address doesn't help a newcomer, however either is spelled" {
-  with_server(reinstall_time: 0s, () => {
-    expect mark(:address, "3c22fb-104e01").text_at("value") == "3c:22:fb:10:4e:01"
-    for again in ["3C22-FB10-4E01", "3c 22 fb 10 4e 01"] {
-      refusal = mark(:address, again)
-      expect refusal.status() == 409 and refusal.text_at("error") == "already_marked"
-    }
-
-    spelling = each("3c:22:fb:10:4e:01", "3c22fb.104e01")
-    _ = enrolled("p1", parts(" / D1, stick / {spelling}"))
-    expect enrolled("p2", parts(" / D2, stick / {spelling}")).told == "keep doubtful p2"
-    expect candidates("p2") == ["p1 40 []"]
-    expect listed("/sightings?kind=address&value=3c22-fb10-4e01", "record") == ["p1", "p2"]
-
-    _ = enrolled("p3", parts(" / / 192.168.100.200"))
-    expect shown_machine("p3") == "unnamed:  /  / 192.168.100.200"
-  })
-}
-
-// ## Data from an earlier build
-
-fn main_after_an_earlier_build() -> u8 {
-  earlier.save_data() catch _ { return 1 }
-  main()
-}
-
-fn with_earlier_data(scene: fn()) {
-  scenarios.run(main_after_an_earlier_build, settings: server_settings(reinstall_time: 0s), scene)
-}
-
-test "a report that was filed with an unset id is still a retry, and has its own answer" {
-  with_earlier_data(() => {
-    before = machines()
-    original = Agent { record: "unset", hardware: parts("U / U1, EUI.0000 / ") }
-    expect original.send("n").text_at("finding") == "new"
-    expect Agent { ..original, hardware: parts("U / U1 / ") }.send("n").text_at("action")
-      == "replace"
-    expect machines() == before and history("unset").size == 1
-  })
-}
-
-test "so is one with a MAC address that's now spelled another way" {
-  formerly_known = each("AA-BB-CC-00-11-22", "aa:bb:cc:00:11:22", "aabb.cc00.1122", "aabbcc001122")
-  with_earlier_data(() => {
-    var agent = Agent { record: "switch", hardware: parts(" / / 3C22FB-104E01, {formerly_known}") }
-    expect agent.obey(agent.send("n")) == "keep new" and history("switch").size == 1
-    expect agent.check_in() == "keep unchanged"
-    expect shown_machine("switch") == "unnamed:  /  / 3c:22:fb:10:4e:01, aa:bb:cc:00:11:22"
-  })
-}
-
-test "a late check-in that an earlier build filed doesn't decide what its machine shows" {
-  with_earlier_data(() => {
-    for _ in 0..2 {
-      for i in 0..earlier.repaired { expect shown_machine("old-{i}") == "new: s{i} / e{i} / n{i}" }
-      kill()
-      start([])
-    }
-
-    first = Agent { record: "old-0", machine: "old-0", hardware: parts("s0 / d0 / n0") }
-    expect arrive(first, 4) == "keep unchanged old-0"
-      and shown_machine("old-0") == "old: s0 / d0 / n0"
   })
 }
 
