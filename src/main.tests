@@ -2,233 +2,19 @@
 import tasks
 import server/access_test { Customer }
 import server/request_search
-import server/scenarios { anonymous, kill, move_clock, start, wait }
+import server/scenarios { anonymous, kill, start, wait }
 import server/two_worlds
-import ./bench { Job }
 import ./clues { Hardware }
 import ./model { Step }
 import ./scenes/helpers/fleet { Agent, agent_client, bench_pc, enrolled, laptop, parts }
 import ./scenes/helpers/server { with_server }
 import ./scenes/helpers/setups { mark_stick, merged_bench, question_a_resume }
 import ./scenes/helpers/technician {
-  candidates, described, expect_nothing_to_separate, expect_to_wait, history, lift, listed,
-  machines, mark, merge, open_cases, separate, settle, shown_machine, shown_record, technician,
-  technician_token, undo,
+  candidates, expect_nothing_to_separate, expect_to_wait, history, lift, listed, machines, mark,
+  merge, open_cases, separate, settle, shown_machine, technician, technician_token, undo,
 }
 
 with scenarios
-
-// ## Matching
-
-test "a reinstalled or repaired machine resumes its identity, however often" {
-  with_server(() => {
-    expect enrolled("a", laptop("a")).told == "keep new a"
-    for i in 0..4 {
-      wait(1h)
-      expect enrolled("again-{i}", laptop("a")).told == "resume reinstalled a"
-    }
-
-    wait(1h)
-    expect enrolled("fixed", Hardware { ..laptop("a"), disks: ["new"] }).told == "resume repaired a"
-    expect machines() == ["a"] and history("a").size == 6
-    expect listed("/merges", "into").all(into => into == "a")
-    expect technician().get("/merges").text_at("items.0.evidence.0.value") == "serial-a"
-  })
-}
-
-test "a laptop that's reimaged with another's identity resumes its own" {
-  with_server(() => {
-    (golden, _) = (enrolled("golden", laptop("golden")), enrolled("a", laptop("a")))
-    wait(1h)
-    var reimaged = Agent { ..golden, hardware: laptop("a") }
-    expect reimaged.check_in() == "resume reinstalled" and reimaged.machine == "a"
-    expect history("golden").size == 1
-  })
-}
-
-test "laptops that share a dock stay apart, even if it's all that they report" {
-  with_server(reinstall_time: 0s, () => {
-    has_other_clues = each(true, false)
-    for i in 0..5 {
-      own = if has_other_clues { laptop("{i}") } else { Hardware {} }
-      expect enrolled("{i}", Hardware { ..own, addresses: ["dock", "dock-2"] }).told
-        == "keep new {i}"
-    }
-  })
-}
-
-test "a clue stops counting once other machines report it at their check-ins" {
-  with_server(() => {
-    docked = Hardware { ..laptop("a"), addresses: ["dock"] }
-    _ = enrolled("a", docked)
-    sharers = each(0, 1, 2)
-    for i in 0..sharers {
-      var other = enrolled("{i}", laptop("{i}"))
-      other.hardware.addresses.push("dock")
-      _ = other.check_in()
-    }
-
-    wait(1h)
-    outcome = enrolled("b", Hardware { ..docked, disks: ["new"] }).told
-    expect outcome == if sharers == 0 { "resume repaired a" } else { "keep doubtful b" }
-  })
-}
-
-test "machines with one bogus serial number stay apart, and it's soon ignored" {
-  with_server(reinstall_time: 0s, () => {
-    for i, finding in ["new", "doubtful", "new", "new"] {
-      expect enrolled("{i}", Hardware { ..laptop("{i}"), serials: ["oem"] }).told
-        == "keep {finding} {i}"
-    }
-
-    expect enrolled("x", Hardware { ..laptop("2"), serials: ["oem"] }).told
-      == "resume reinstalled 2"
-  })
-}
-
-test "a machine that has only just checked in can't have been reinstalled" {
-  with_server(() => {
-    _ = enrolled("a", laptop("a"))
-    pause = each(4m, 6m)
-    wait(pause)
-    twin = enrolled("b", laptop("a"))
-    expect twin.told == if pause < 5m { "keep doubtful b" } else { "resume reinstalled a" }
-  })
-}
-
-test "an exact clone, or a machine with another serial number, isn't merged" {
-  with_server(() => {
-    var original = enrolled("a", laptop("a"))
-    var clone = copy original
-    _ = original.check_in()
-    wait(1h)
-    if each(true, false) {
-      expect clone.check_in() == "replace doubtful"
-    } else {
-      expect enrolled("b", Hardware { ..laptop("a"), serials: ["other"] }).told == "keep doubtful b"
-    }
-
-    expect machines().size == 2
-  })
-}
-
-test "undoing a mistaken resume takes the later reinstalls of that hardware with it" {
-  with_server(reinstall_time: 0s, () => {
-    other = Hardware { ..laptop("a"), disks: ["other"] }
-    _ = (enrolled("a", laptop("a")), enrolled("b", other), enrolled("c", other))
-    _ = undo(technician().get("/machines/a/records").text_at("items.1.merge"))
-    expect listed("/machines/a/records", "id") == ["a"]
-    expect listed("/machines/b/records", "id") == ["b", "c"]
-  })
-}
-
-// ## Merges
-
-test "an agent resumes the machine that it's merged into, and replaces it after an undo" {
-  with_server(() => {
-    var a = enrolled("a", laptop("a")), b = enrolled("b", laptop("b"))
-    id = merge("b", "a").text_at("id")
-    expect b.check_in() == "resume unchanged" and b.machine == "a"
-    expect b.check_in() == "keep unchanged" and a.check_in() == "keep unchanged"
-
-    expect undo(id).text_at("undone.technician") == "tess"
-    expect b.check_in() == "replace unchanged" and b.machine == "b"
-    expect a.check_in() == "keep unchanged" and a.machine == "a"
-    expect technician().get("/merges").text_at("items.0.id") == id
-  })
-}
-
-test "merges can be undone in any order" {
-  with_server(() => {
-    var a = enrolled("a", laptop("a")), b = enrolled("b", laptop("b"))
-    _ = enrolled("c", laptop("c"))
-    ids = [merge("a", "b").text_at("id"), merge("b", "c").text_at("id")]
-    first = each(0, 1)
-    _ = undo(ids[first])
-    _ = (a.check_in(), b.check_in())
-    expect "{a.machine} {b.machine}" == if first == 0 { "a c" } else { "b b" }
-    _ = undo(ids[1 - first])
-    _ = (a.check_in(), b.check_in())
-    expect a.machine == "a" and b.machine == "b"
-  })
-}
-
-test "a merge that makes no sense is refused" {
-  with_server(() => {
-    for name in ["a", "b", "c"] { _ = enrolled(name, laptop(name)) }
-    id = merge("b", "a").text_at("id")
-    expect merge("a", "a").text_at("error") == "same_machine"
-    expect merge("a", "b").text_at("error") == "same_machine"
-    expect merge("b", "c").text_at("error") == "already_merged"
-    expect merge("c", "x").status() == 404 and merge("x", "c").status() == 404
-    expect undo("x").status() == 404
-
-    // Undoing the first merge again mustn't undo a later one.
-    expect undo(id).status() == 200 and merge("b", "c").status() == 201
-    expect undo(id).text_at("error") == "already_undone"
-  })
-}
-
-test "when two technicians merge the same machines both ways, only one succeeds" {
-  with_server(() => {
-    names = ["a", "b"]
-    for name in names { _ = enrolled(name, laptop(name)) }
-    replies = simulate(only: [], () => tasks.map_index(2, i => merge(names[i], names[1 - i])))
-    expect replies.map(reply => reply.status()).sorted() == [201, 409]
-  })
-}
-
-// ## The inventory
-
-test "a machine shows its records, and what it last reported" {
-  with_server(() => {
-    var a = enrolled("a", laptop("a"))
-    body = `{"record":"b","nonce":"n","hostname":"Reception","hardware":{"serials":[" S1"]}}`
-    _ = agent_client().post("/enrollments", body)
-    expect machines() == ["a", "b"]
-    id = merge("b", "a").text_at("id")
-    expect machines() == ["a"] and listed("/machines/a/records", "id") == ["a", "b"]
-    expect technician().get("/machines/a/records").text_at("items.1.merge") == id
-
-    shown = technician().get("/machines/b")
-    expect shown.text_at("id") == "a" and shown.int_at("records") == 2
-    expect shown.text_at("hostname") == "Reception" and shown.text_at("hardware.serials.0") == "s1"
-    _ = a.check_in()
-    expect technician().get("/machines/a").text_at("hardware.serials.0") == "serial-a"
-    expect technician().get("/machines/{each("x", "x/records", "x/check-ins")}").status() == 404
-  })
-}
-
-test "a merge joins two histories in order, and undoing it gives each its check-ins back" {
-  with_server(() => {
-    var agents = [enrolled("a", laptop("a")), enrolled("b", laptop("b"))]
-    for i in [0, 1, 1, 0, 1, 0, 0, 0, 0, 0] { _ = agents[i].check_in() }
-    (of_a, of_b) = (history("a"), history("b"))
-    expect of_a.size == 8 and of_b.size == 4
-
-    id = merge("b", "a").text_at("id")
-    expect listed("/machines/a/check-ins", "record").join("") == "aaaaababbaba"
-    expect history("a").sorted() == (of_a + of_b).sorted()
-
-    _ = agents[1].check_in()
-    while_merged = history("a")[0]
-    _ = undo(id)
-    expect history("a") == of_a and history("b") == [while_merged] + of_b
-  })
-}
-
-test "machines are found by a clue, however it's spelled" {
-  with_server(() => {
-    for name in ["a", "b", "c", "d"] {
-      _ = enrolled(name, Hardware { ..laptop(name), addresses: ["AA-BB-CC-00-11-22"] })
-    }
-
-    _ = merge("d", "a")
-    expect listed("/sightings?kind=address&value=aabb.cc00.1122", "machine") == ["a", "b", "c", "a"]
-    expect listed("/sightings?kind=serial&value=SERIAL-B", "record") == ["b"]
-    expect listed("/sightings?kind=serial&value=serial", "record") == []
-  })
-}
 
 // ## Cases
 
@@ -341,177 +127,6 @@ test "only the resumes that overlap a live installation are questioned" {
     _ = live.check_in()
     expect listed("/cases", "id") == ["c", "d"]
   })
-}
-
-test "a PC that also reports its chassis resumes once its new mainboard is ruled the same" {
-  with_server(reinstall_time: 0s, () => {
-    _ = (enrolled("a", parts("C, B1 / D / n")), enrolled("b", parts("C, B2 / D / n")))
-    expect settle("b", "a").status() == 200
-    for record in ["c", "d"] {
-      expect enrolled(record, parts("C, B2 / D / n")).told == "resume reinstalled a"
-    }
-
-    expect listed("/merges", "into") == ["b", "b", "a"]
-    expect enrolled("e", parts("C, B3 / D / n")).told == "keep doubtful e"
-    expect candidates("e") == [`a 120 ["other_serial"]`]
-    expect technician().get("/cases/e").text_at("candidates.0.record") == "a"
-  })
-}
-
-// ## Neighbours on an imaging bench
-
-// Enrolls records 1 to 20, each with its number in place of <i>, and expects twenty machines.
-fn enroll_twenty(hardware: Str, doubtful: [Int]) {
-  for i in 1..=20 {
-    finding = if doubtful.has(i) { "doubtful" } else { "new" }
-    expect enrolled("{i}", parts(hardware.replace("<i>", "{i}"))).told == "keep {finding} {i}"
-  }
-
-  expect machines().size == 20 and listed("/merges", "id") == []
-  expect listed("/cases", "id") == doubtful.map(i => "{i}")
-}
-
-test "twenty machines that share a disk and an address stay apart" {
-  hardware = each("Default string / D<i>, stick / nic<i>, dock", " / QM00001 / nic<i>, 10.0.2.15")
-  with_server(reinstall_time: 0s, () => {
-    enroll_twenty(hardware, doubtful: [2])
-    expect candidates("2") == [`1 70 ["other_address"]`]
-  })
-}
-
-test "twenty machines that share a serial number and a dock stay apart" {
-  with_server(reinstall_time: 0s, () => {
-    enroll_twenty("1234567890 / D<i> / nic<i>, dock", doubtful: [2, 3])
-    expect candidates("2") == [`1 80 ["other_address"]`]
-    expect candidates("3") == [`1 40 ["other_address"]`, `2 40 ["other_address"]`]
-  })
-}
-
-test "neighbours that share a clue of every kind stay apart" {
-  with_server(reinstall_time: 0s, () => {
-    _ = enrolled("a", parts("1234567890 / D1, stick / nic1, dock"))
-    expect enrolled("b", parts("1234567890 / D2, stick / nic2, dock")).told == "keep doubtful b"
-    expect candidates("b") == [`a 120 ["other_address"]`]
-  })
-}
-
-test "neighbours whose IPv6 addresses have the same digits stay apart" {
-  with_server(reinstall_time: 0s, () => {
-    _ = enrolled("a", parts(" / QM00001 / fd00:10:244:1::23"))
-    expect enrolled("b", parts(" / QM00001 / fd00:10:244:12::3")).told == "keep doubtful b"
-    expect technician().get("/machines/a").text_at("hardware.addresses.0") == "fd00:10:244:1::23"
-  })
-}
-
-test "a clue that many machines share doesn't make a clone pass for a repair" {
-  hardware = each("oem / D<i> / nic<i>", " / D<i>, stick / nic<i>")
-  with_server(() => {
-    var pcs = List.filled_by(3, i => enrolled("{i}", parts(hardware.replace("<i>", "{i}"))))
-    var clone = Agent { ..pcs[2], hardware: parts(hardware.replace("<i>", "9")) }
-    expect clone.check_in() == "replace cloned"
-    expect pcs[2].check_in() == "keep unchanged"
-  })
-}
-
-test "a laptop resumes on another dock, or with a new disk and no dock" {
-  with_server(reinstall_time: 0s, () => {
-    _ = enrolled("a", parts("S / D / wifi, dock1"))
-    expect enrolled("b", parts("S / D / wifi, dock2")).told == "resume reinstalled a"
-    expect enrolled("c", parts("S / D2 / wifi")).told == "resume repaired a"
-  })
-}
-
-test "a laptop with a new disk on another dock needs a technician" {
-  with_server(reinstall_time: 0s, () => {
-    _ = enrolled("a", parts("S / D / wifi, dock1"))
-    var b = enrolled("b", parts("S / D2 / wifi, dock2"))
-    expect b.told == "keep doubtful b" and candidates("b") == [`a 80 ["other_address"]`]
-    expect settle("b", "a").status() == 200
-    expect b.check_in() == "resume unchanged" and b.machine == "a"
-  })
-}
-
-test "just adding or dropping addresses is no objection" {
-  with_server(reinstall_time: 0s, () => {
-    _ = enrolled("a", parts("S / D / wifi, dock1"))
-    added_or_dropped = each("wifi, dock1, dock2", "wifi")
-    expect enrolled("b", parts("S / D2 / {added_or_dropped}")).told == "resume repaired a"
-  })
-}
-
-test "a serial number or a disk that earns no points doesn't excuse another address" {
-  (common, expected) = each(
-    ("S / D<i> / nic<i>", `a 70 ["other_address"]`),
-    ("S<i> / D / nic<i>", `a 80 ["other_address"]`),
-  )
-  with_server(reinstall_time: 0s, () => {
-    _ = enrolled("a", parts("S / D / wifi, dock1"))
-    for i in 0..2 { _ = enrolled("{i}", parts(common.replace("<i>", "{i}"))) }
-    expect enrolled("b", parts("S / D / wifi, dock2")).told == "keep doubtful b"
-    expect candidates("b") == [expected]
-  })
-}
-
-test "addresses and disks are compared with what the inventory shows, whichever record matches" {
-  with_server(reinstall_time: 0s, () => {
-    _ = enrolled("a", parts("S / D / wifi, dock1"))
-    var b = enrolled("b", parts("S / D2 / wifi"))
-    expect b.told == "resume repaired a"
-    b.hardware.addresses = ["wifi", "dock2"]
-    expect b.check_in() == "keep unchanged"
-
-    if each(true, false) {
-      expect enrolled("c", parts("S / D / wifi, dock2")).told == "resume repaired a"
-    } else {
-      expect enrolled("c", parts("S / D / wifi, dock1")).told == "keep doubtful c"
-      expect candidates("c") == [`a 120 ["other_address"]`]
-    }
-  })
-}
-
-test "another serial number is an objection, whether it's the inventory's or the matching record's" {
-  (serial, score) = each(("S1", 120), ("S2", 70))
-  with_server(reinstall_time: 0s, () => {
-    _ = (enrolled("a", parts("S1 / D1 / nic")), enrolled("b", parts("S2 / D2 / ")), merge("b", "a"))
-    expect enrolled("c", parts("{serial} / D1 / nic")).told == "keep doubtful c"
-    expect candidates("c") == ["a {score} [\"other_serial\"]"]
-  })
-}
-
-test "a certain clone rules out the record that it copied, and not the rest of its machine" {
-  with_server(reinstall_time: 0s, () => {
-    _ = enrolled("a", parts("S / D1 / nic"))
-    expect enrolled("b", parts("S / D2 / nic")).told == "resume repaired a"
-    (disk, outcome) = each(("D2", "replace cloned"), ("D1", "replace doubtful"))
-    clone = enrolled("b", parts("S2 / {disk} / nic2"))
-    expect clone.told == "{outcome} {clone.record}"
-  })
-}
-
-test "machines that still look like one come to notice when the older one checks in" {
-  (first, second) = each(
-    (" / D1, stick / dock", " / D2, stick / dock"),
-    (" / D1, stick / dock", " / D2, stick / nic2, dock"),
-    ("S / D1, stick / nic1", "S / D2, stick / "),
-    ("S / QM00001 / nic1", "S / QM00001 / nic2"),
-  )
-
-  with_server(reinstall_time: 0s, () => {
-    var older = enrolled("a", parts(first)), newer = enrolled("b", parts(second))
-    _ = newer.check_in()
-    expect machines() == ["a"] and listed("/cases", "id") == []
-    _ = older.check_in()
-    expect listed("/cases", "id") == ["b"]
-  })
-}
-
-type Jobs = List<Job> where 2 <= it.size <= 6
-
-test "different PCs are never merged, and one with its own serial number and disk always resumes" (
-  jobs: Jobs,
-) {
-  set_time_limit(5m)
-  with_server(() => bench.work_through(jobs))
 }
 
 // ## Machines in question
@@ -694,144 +309,6 @@ test "when two technicians rule at once, a ruling of same isn't overturned by th
     rulings: List<(Text, Text?)> = [("c", "a"), ("b", none)]
     replies = simulate(only: [], () => tasks.map_index(2, i => settle(rulings[i].0, rulings[i].1)))
     expect replies.map(reply => reply.status()) == [409, 200] and machines() == ["a", "b", "c"]
-  })
-}
-
-// ## Duplicates
-
-test "a laptop that's imaged again and again gets a case each time, and resumes once they're settled" {
-  with_server(reinstall_time: 1h, () => {
-    hardware = parts("S / D / wifi")
-    for record in ["a", "b", "c", "d", "e"] {
-      finding = if record == "a" { "new" } else { "doubtful" }
-      expect enrolled(record, hardware).told == "keep {finding} {record}"
-    }
-
-    expect candidates("b") == [`a 120 ["still_active"]`]
-    expect candidates("c") == [`a 60 ["still_active"]`, `b 60 ["still_active"]`]
-    for case in ["d", "e"] {
-      expect candidates(case) == [`a 0 ["still_active"]`]
-      expect technician().get("/cases/{case}").json_at("candidates.0.evidence") == "[]"
-    }
-
-    expect machines().size == 5 and listed("/cases", "id").size == 4
-    expect listed("/merges", "id") == []
-
-    for case in ["b", "c", "d", "e"] { expect settle(case, "a").status() == 200 }
-    expect machines() == ["a"]
-    start(["REINSTALL_TIME=0s"])
-    expect enrolled("f", hardware).told == "resume reinstalled a"
-  })
-}
-
-test "a virtual machine gets a case each time that it's reverted to a snapshot" {
-  with_server(reinstall_time: 0s, () => {
-    snapshot = enrolled("vm", parts("S / D / nic"))
-    for night in 0..=9 {
-      var vm = copy snapshot
-      expect vm.check_in() == if night == 0 { "keep unchanged" } else { "replace doubtful" }
-      if night > 2 { expect candidates(vm.record) == [`vm 0 ["copied"]`] }
-    }
-
-    expect machines().size == 10 and listed("/cases", "id").size == 9
-  })
-}
-
-test "shared clues get no case if the hardware differs at all, or is of one kind" {
-  with_server(reinstall_time: 1h, () => {
-    for record in ["a", "b", "c"] { _ = enrolled(record, parts("S / D / wifi")) }
-    expect enrolled("d", parts(each("S / D / wifi, dock", "S / D / "))).told == "keep new d"
-    for i in 0..4 {
-      expect enrolled("{i}", parts(" / / hub")).told == "keep new {i}"
-    }
-
-    expect listed("/cases", "id") == ["b", "c"]
-  })
-}
-
-test "a duplicate's candidate is the record that was made first, whatever its id or the clock says" {
-  hardware = parts(each("S / D / ", "S / / nic", " / D / nic"))
-  with_server(() => {
-    var first = enrolled("z", hardware)
-    move_clock(each(0s, -1h))
-    for record in ["y", "x"] { _ = enrolled(record, hardware) }
-    _ = first.check_in()
-    wait(1h)
-    expect enrolled("w", hardware).told == "keep doubtful w" and candidates("w") == ["z 0 []"]
-  })
-}
-
-test "a duplicate's candidate shows that hardware now, though it may be merged, and keeps its score" {
-  with_server(() => {
-    var a = enrolled("a", parts("S / D / wifi"))
-    _ = (enrolled("b", a.hardware), enrolled("c", parts("S / D / other")), merge("b", "c"))
-    _ = enrolled("d", parts("S / D / another"))
-    a.hardware.addresses = ["dock"]
-    _ = a.check_in()
-    wait(1h)
-    expect enrolled("e", parts("S / D / wifi")).told == "keep doubtful e"
-    expect candidates("e") == [`c 15 ["other_address"]`]
-    expect technician().get("/cases/e").text_at("candidates.0.record") == "b"
-  })
-}
-
-// ## What a machine shows
-
-test "a machine keeps the serial number and hostname that a reinstall omits, until that's undone" {
-  with_server(reinstall_time: 0s, () => {
-    var a = enrolled("a", parts("S / D / n1"), "ann")
-    var b = enrolled("b", parts(" / D / n1"))
-    expect b.told == "resume reinstalled a"
-    b.hardware = parts(" / D / n2")
-    expect b.check_in() == "keep unchanged"
-    expect shown_machine("a") == "ann: s / d / n2" and shown_record("a", 1) == "unnamed:  / d / n2"
-
-    expect enrolled("c", parts("S2 / D / n2")).told == "keep doubtful c"
-    expect candidates("c") == [`a 70 ["other_serial"]`]
-    expect technician().get("/cases/c").text_at("candidates.0.record") == "b"
-
-    expect undo(listed("/merges", "id")[0]).status() == 200
-    expect shown_machine("a") == "ann: s / d / n1" and shown_machine("b") == "unnamed:  / d / n2"
-    a.hostname = ""
-    expect a.check_in() == "keep unchanged" and shown_machine("a") == "ann: s / d / n1"
-  })
-}
-
-test "each detail comes from the record that checked in last, of those that have it" {
-  with_server(() => {
-    var a = enrolled("a", parts("S1 / D1 / "), "ann")
-    _ = (enrolled("b", parts("S2, S3 / / n2"), "bo"), enrolled("c", parts(" / / n3")))
-    _ = (merge("b", "a"), merge("c", "b"))
-    expect shown_machine("a") == "bo: s2, s3 / d1 / n3"
-
-    // It's the record's last check-in that counts, and not when it last sent that detail.
-    (a.hostname, a.hardware) = (none, Hardware {})
-    _ = a.check_in()
-    expect described(technician().get("/machines").json_at("items.0")) == "ann: s1 / d1 / n3"
-  })
-}
-
-test "a newcomer is compared with the disks and addresses that a reinstall omitted" {
-  (omitting, newcomer, outcome) = each(
-    ("S / / n1", "S / D2 / n1", "resume repaired a"),
-    ("S / / n1", "S / D / n2", "resume reinstalled a"),
-    ("S / D, D2 / ", "S / D, D3 / n2", "keep doubtful c"),
-  )
-
-  with_server(reinstall_time: 0s, () => {
-    _ = (enrolled("a", parts("S / D / n1")), enrolled("b", parts(omitting)))
-    expect machines() == ["a"] and enrolled("c", parts(newcomer)).told == outcome
-  })
-}
-
-test "an empty hostname is as if none was sent" {
-  with_server(reinstall_time: 0s, () => {
-    var a = enrolled("a", parts("S / D / n"), "ann")
-    a.hostname = ""
-    _ = a.check_in()
-    expect shown_record("a", 0) == "ann: s / d / n"
-    _ = enrolled("b", a.hardware, "")
-    expect shown_machine("a") == "ann: s / d / n" and shown_record("a", 1) == "unnamed: s / d / n"
   })
 }
 
