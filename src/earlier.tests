@@ -1,4 +1,4 @@
-// Data as an earlier build saved it, for the scenes in main.tests.
+// Data as an earlier build saved it, for scenes/earlier_builds.tests.
 import server/rules
 import server/saved_state
 import server/saved_state_disk
