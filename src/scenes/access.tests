@@ -78,3 +78,7 @@ test "an agent can't make, see, lift or separate a mark" {
     expect agent_client().post("{path}/{each("lift", "separate")}", "").status() == 403
   })
 }
+
+test "the health check needs no token" {
+  with_server(reinstall_time: 0s, () => { expect anonymous().get("/healthz").status() == 200 })
+}

@@ -5,7 +5,9 @@ import /src/clues { Hardware }
 import ./helpers/fleet { Agent, enrolled, laptop, parts }
 import ./helpers/server { with_server }
 import ./helpers/setups { question_a_resume }
-import ./helpers/technician { expect_to_wait, listed, machines, merge, settle, technician, undo }
+import ./helpers/technician {
+  candidates, expect_to_wait, listed, machines, merge, settle, technician, undo,
+}
 
 with scenarios
 
@@ -92,6 +94,16 @@ test "when two technicians settle a case at once, only one ruling stands" {
     replies = simulate(only: [], () => tasks.map_index(2, i => settle("twin", rulings[i])))
     expect replies.map(reply => reply.status()).sorted() == [200, 409]
     expect machines().size == if replies[0].status() == 200 { 1 } else { 2 }
+  })
+}
+
+test "if several candidates are now one machine, a ruling of same chooses the first that's listed" {
+  with_server(reinstall_time: 0s, () => {
+    _ = (enrolled("a", parts(" / D / ")), enrolled("b", parts("S / / ")))
+    expect enrolled("c", parts("S / D / ")).told == "keep doubtful c"
+    expect candidates("c") == ["b 50 []", "a 40 []"]
+    expect merge("b", "a").status() == 201 and settle("c", "a").status() == 200
+    expect (listed("/merges", "from")[0], listed("/merges", "into")[0]) == ("c", "b")
   })
 }
 

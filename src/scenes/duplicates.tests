@@ -81,3 +81,14 @@ test "a duplicate's candidate shows that hardware now, though it may be merged, 
     expect technician().get("/cases/e").text_at("candidates.0.record") == "b"
   })
 }
+
+test "a record isn't matched again when it later reports a known machine's hardware" {
+  with_server(reinstall_time: 0s, () => {
+    a = enrolled("a", parts("S / D / n"))
+    var b = enrolled("b", parts(" / / n"))
+    expect b.told == "keep new b"
+    b.hardware = a.hardware
+    expect b.check_in() == "keep unchanged"
+    expect machines() == ["a", "b"] and listed("/cases", "id") == []
+  })
+}

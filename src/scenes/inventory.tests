@@ -100,3 +100,21 @@ test "an empty hostname is as if none was sent" {
     expect shown_machine("a") == "ann: s / d / n" and shown_record("a", 1) == "unnamed: s / d / n"
   })
 }
+
+// ## Pages
+
+test "a list has 50 items to a page, unless it's given a limit of 1 to 200" {
+  with_server(reinstall_time: 0s, () => {
+    for i in 1..=51 { _ = enrolled("p{i}", parts("S{i} / / ")) }
+    first = technician().get("/machines")
+    expect first.int_at("items.size") == 50
+    last = technician().get("/machines?cursor={first.text_at("next")}")
+    expect last.int_at("items.size") == 1 and last.text_at("items.0.id") == "p9"
+    expect last.json_at("next") == "null"
+
+    for path in ["/machines?", "/cases?", "/sightings?kind=serial&value=S1&"] {
+      statuses = [200, 0, 201].map(limit => technician().get("{path}limit={limit}").status())
+      expect statuses == [200, 400, 400]
+    }
+  })
+}

@@ -168,3 +168,13 @@ test "whatever fails, a late check-in that's retried is filed once" {
     expect machines() == ["a"] and counters("a") == [1, 2, 0]
   })
 }
+
+test "a clone passes as late in the original's gap, and the original is then taken for the copy" {
+  with_server(reinstall_time: 0s, () => {
+    var original = enrolled("a", parts("S / D / n"))
+    _ = arrive(original, 2)
+    expect arrive(Agent { ..original, hardware: parts("S / D / n2") }, 1) == "keep late a"
+    expect original.check_in() == "replace doubtful" and original.counter == 1
+    expect candidates(original.record) == [`a 120 ["copied"]`]
+  })
+}

@@ -1,9 +1,11 @@
 // Check-ins, retries and clones.
+import json
 import tasks
 import server/scenarios { anonymous, day, kill, start, wait }
+import /src/clues { Hardware }
 import ./helpers/fleet { Agent, agent_client, enrolled, laptop }
 import ./helpers/server { with_server }
-import ./helpers/technician { history, machines }
+import ./helpers/technician { history, machines, technician }
 
 with scenarios
 
@@ -92,5 +94,32 @@ test "whatever fails, a report that's retried is filed once" {
     _ = simulate(() => agent.send("n"))
     expect agent.send("n").text_at("action") == "keep"
     expect machines() == ["a"] and history("a").size == 2
+  })
+}
+
+test "a report's hostname, record and nonce may be just as long as their limits" {
+  with_server(reinstall_time: 0s, () => {
+    (record, nonce, hostname) = ("r".repeat(64), "n".repeat(64), "h".repeat(255))
+    longest = Agent { record, hostname, hardware: Hardware {} }
+    expect Agent { ..longest, hostname: "{hostname}h" }.send(nonce).status() == 400
+    expect Agent { ..longest, record: "{record}r" }.send(nonce).status() == 400
+    expect longest.send("{nonce}n").status() == 400 and machines() == []
+
+    expect longest.send(nonce).status() == 200
+    expect technician().get("/machines/{record}").text_at("hostname") == hostname
+  })
+}
+
+test "a report's idempotency key is ignored, and a technician may send a report too" {
+  with_server(reinstall_time: 0s, () => {
+    for (record, client) in [("a", agent_client()), ("b", agent_client()), ("c", technician())] {
+      hardware = Hardware { serials: ["S{record}"] }
+      body = json.object().put("record", record).put("nonce", "n").put("hardware", hardware)
+      answer = client.with_header("Idempotency-Key", "k").post("/enrollments", body.finish())
+      expect ["action", "finding", "machine"].map(field => answer.text_at(field))
+        == ["keep", "new", record]
+    }
+
+    expect machines() == ["a", "b", "c"]
   })
 }

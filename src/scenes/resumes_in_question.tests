@@ -121,3 +121,19 @@ test "a twenty-first PC stays apart once twenty that looked alike have checked i
     expect candidates("21") == [`1 70 ["in_question"]`]
   })
 }
+
+test "a ruling of same is never questioned again, and its case still says so after an undo" {
+  with_server(reinstall_time: 0s, () => {
+    var z = enrolled("z", parts("S / D / n")), b = enrolled("b", z.hardware)
+    expect b.told == "resume reinstalled z"
+    _ = z.check_in()
+    expect settle("b", "z").status() == 200 and listed("/machines/z/records", "id") == ["b", "z"]
+    for _ in 0..2 {
+      expect b.check_in() == "keep unchanged" and z.check_in() == "keep unchanged"
+      expect listed("/cases", "id") == []
+    }
+
+    expect undo(listed("/merges", "id")[0]).status() == 200 and machines() == ["b", "z"]
+    expect technician().get("/cases/b").text_at("settled.outcome") == "same"
+  })
+}

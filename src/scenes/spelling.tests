@@ -1,5 +1,6 @@
 // How clues are spelled in reports, marks and searches.
 import server/scenarios
+import /src/clues { Hardware }
 import ./helpers/fleet { Agent, enrolled, parts }
 import ./helpers/server { with_server }
 import ./helpers/technician { candidates, history, listed, mark, shown_machine }
@@ -53,5 +54,18 @@ test "a marked MAC address doesn't help a newcomer, however either is spelled" {
 
     _ = enrolled("p3", parts(" / / 192.168.100.200"))
     expect shown_machine("p3") == "unnamed:  /  / 192.168.100.200"
+  })
+}
+
+test "only ASCII letters and spaces are evened out, and a bare prefix or braces is dropped" {
+  with_server(reinstall_time: 0s, () => {
+    _ = enrolled("a", Hardware {
+      serials: ["ÄB1", "äb1"],
+      disks: ["0x", "eui.", "naa.", `{}`, "D"],
+    })
+
+    expect shown_machine("a") == "unnamed: Äb1, äb1 / d / "
+    expect mark(:disk, "0x").status() == 400
+    expect mark(:disk, "D\u{a0}").status() == 201 and mark(:disk, "D ").status() == 201
   })
 }
