@@ -26,20 +26,11 @@ type Hostname = Text where it.size <= 255, "must be at most 255 bytes"
 // Any JSON reader can hold these exactly.
 type Counter = Int where 1 <= it <= 9_007_199_254_740_991
 
-data Enrollment is Json { record: Id, nonce: Id, hostname: Hostname?, hardware: RawHardware }
+// An enrollment has just these, and a check-in has a machine and a counter too.
+data Sent is Json { record: Id, nonce: Id, hostname: Hostname?, hardware: RawHardware }
 
-fn enroll(caller: SignedIn<Text>, request: Request, sent: Enrollment) -> Response {
-  report = Report {
-    record: sent.record,
-    machine: sent.record,
-    counter: 0,
-    nonce: sent.nonce,
-    hostname: sent.hostname,
-    hardware: sent.hardware.cleaned(),
-    former_hardware: sent.hardware.as_formerly_cleaned(),
-  }
-
-  receive(caller, request, report)
+fn enroll(caller: SignedIn<Text>, request: Request, sent: Sent) -> Response {
+  receive(caller, request, sent, machine: sent.record, counter: 0)
 }
 
 data NewCheckIn is Json {
@@ -51,23 +42,30 @@ data NewCheckIn is Json {
   hardware: RawHardware,
 }
 
-fn check_in(caller: SignedIn<Text>, request: Request, sent: NewCheckIn) -> Response {
+fn check_in(caller: SignedIn<Text>, request: Request, take new: NewCheckIn) -> Response {
+  NewCheckIn { record, machine, counter, nonce, hostname, hardware } = take new
+  receive(caller, request, Sent { record, nonce, hostname, hardware }, machine, counter)
+}
+
+// A retry is known by its nonce, and not by an idempotency key. Those expire while a laptop may
+// still be asleep, and every agent that shares a token would share one set of them.
+fn receive(
+  caller: SignedIn<Text>,
+  request: Request,
+  sent: Sent,
+  machine: Text,
+  counter: Int,
+) -> Response {
   report = Report {
     record: sent.record,
-    machine: sent.machine,
-    counter: sent.counter,
+    machine,
+    counter,
     nonce: sent.nonce,
     hostname: sent.hostname,
     hardware: sent.hardware.cleaned(),
     former_hardware: sent.hardware.as_formerly_cleaned(),
   }
 
-  receive(caller, request, report)
-}
-
-// A retry is known by its nonce, and not by an idempotency key. Those expire while a laptop may
-// still be asleep, and every agent that shares a token would share one set of them.
-fn receive(caller: SignedIn<Text>, request: Request, report: Report) -> Response {
   policy = settings.Given<Policy>.get()
   database.write(request, rules.caller(caller).ignore_idempotency_key(), (state, tx) => {
     if report.counter > 0 and not state.records.has(report.record) {

@@ -133,6 +133,11 @@ fn bare_id(value: Str) -> Str {
   id.strip_prefix("0x") else id.strip_prefix("eui.") else id.strip_prefix("naa.") else id
 }
 
+// An empty hostname is as if there were none, whether it's in a report or in a saved record.
+pub fn known_hostname(hostname: Text?) -> Text? {
+  if hostname == "" { none } else { hostname }
+}
+
 // A report that has no clue of some kind, as when the agent couldn't read it, doesn't erase the
 // last ones that were known.
 pub fn Hardware.updated_by(self, reported: Hardware) -> Hardware {

@@ -25,11 +25,6 @@ pub data Report {
   former_hardware: Hardware,  // as an earlier build would have saved it
 }
 
-// An empty hostname is as if none was sent.
-fn Report.known_hostname(self) -> Text? {
-  if @hostname == "" { none } else { @hostname }
-}
-
 // Returns the hardware that this report may have been filed with. The former comes first, since two
 // reports that an earlier build told apart may be alike today, and each has its own answer.
 fn Report.spellings(self) -> List<Hardware> {
@@ -392,7 +387,7 @@ spec fn is_question(row: Case?, older: Text) -> Bool {
 
 fn new_record(report: Report, check_in: Str, now: Moment, copied_from: Text?) -> Record {
   Record {
-    hostname: report.known_hostname(),
+    hostname: clues.known_hostname(report.hostname),
     hardware: report.hardware,
     copied_from,
     counter: report.counter,
@@ -405,7 +400,7 @@ fn new_record(report: Report, check_in: Str, now: Moment, copied_from: Text?) ->
 fn updated_record(record: Record, report: Report) -> Record {
   Record {
     ..record,
-    hostname: report.known_hostname() else record.hostname,
+    hostname: clues.known_hostname(report.hostname) else record.hostname,
     hardware: record.hardware.updated_by(report.hardware),
     counter: report.counter,
     last_before_late: none,

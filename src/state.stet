@@ -41,12 +41,9 @@ pub fn Record.last_news(self) -> Text {
   @last_before_late else @last_check_in
 }
 
-// Earlier builds saved empty hostnames.
-pub fn Record.known_hostname(self) -> Text? {
-  if @hostname == "" { none } else { @hostname }
-}
+pub fn Record.known_hostname(self) -> Text? { clues.known_hostname(@hostname) }
 
-type Fingerprint = [u8; 32]
+pub type Fingerprint = [u8; 32]
 
 // Hardware may be too long for an index's key.
 fn fingerprint(hardware: Hardware) -> Fingerprint { sha256.sha256(json.encode(hardware)) }
@@ -93,12 +90,12 @@ pub data CheckIn {
   finding: Finding,
 }
 
-pub type ReportKey = (Text, Int, Text, [u8; 32])
+pub type ReportKey = (Text, Int, Text, Fingerprint)
 
 // Two reports with one key are the same report, sent twice. The hardware is part of it, since
-// clones that start from one snapshot may make the same nonce. It's hashed to fit in an index.
+// clones that start from one snapshot may make the same nonce.
 pub fn report_key(sent_as: Text, counter: Int, nonce: Text, hardware: Hardware) -> ReportKey {
-  (sent_as, counter, nonce, sha256.sha256(json.encode(hardware)))
+  (sent_as, counter, nonce, fingerprint(hardware))
 }
 
 pub data CheckInIndexes { report: store.Index<ReportKey> }
