@@ -6,6 +6,7 @@ import server/http { Request, Response, SignedIn }
 import server/rules
 import server/verbs { Verbs }
 import ./clues { RawHardware }
+import ./earlier/retries
 import ./intake { Policy, Report }
 import ./state { database }
 
@@ -63,15 +64,17 @@ fn receive(
     nonce: sent.nonce,
     hostname: sent.hostname,
     hardware: sent.hardware.cleaned(),
-    former_hardware: sent.hardware.as_formerly_cleaned(),
   }
 
+  respelled = retries.respelled(report, sent.hardware)
   policy = settings.Given<Policy>.get()
   database.write(request, rules.caller(caller).ignore_idempotency_key(), (state, tx) => {
     if report.counter > 0 and not state.records.has(report.record) {
       fail error.new(404, "Enroll before you check in.", code: "not_enrolled")
     }
 
-    http.json_of(200, intake.receive(edit state, edit tx, report, policy))
+    answer =
+      retries.answer(state, respelled) else intake.receive(edit state, edit tx, report, policy)
+    http.json_of(200, answer)
   })
 }

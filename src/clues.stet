@@ -42,20 +42,18 @@ pub fn Hardware.has_several_kinds(self) -> Bool {
   [@serials.size, @disks.size, @addresses.size].count(size => size > 0) >= 2
 }
 
-pub fn RawHardware.cleaned(self) -> Hardware { @cleaned_by(cleaned_value) }
-
-// Returns what earlier builds saved of these clues, which is how they knew a retry.
-pub fn RawHardware.as_formerly_cleaned(self) -> Hardware { @cleaned_by(former_value) }
-
-fn RawHardware.cleaned_by(self, clean_one: fn(Kind, Str) -> Text?) -> Hardware {
+// Retries are recognized by what this returns. So before you change that, keep a copy of today's
+// cleaning in src/earlier, as frozen_spelling.stet does for an older one.
+pub fn RawHardware.cleaned(self) -> Hardware {
   Hardware {
-    serials: sorted_set(@serials.filter_map(value => clean_one(:serial, value))),
-    disks: sorted_set(@disks.filter_map(value => clean_one(:disk, value))),
-    addresses: sorted_set(@addresses.filter_map(value => clean_one(:address, value))),
+    serials: cleaned_values(:serial, @serials),
+    disks: cleaned_values(:disk, @disks),
+    addresses: cleaned_values(:address, @addresses),
   }
 }
 
-fn sorted_set(take values: List<Text>) -> List<Text> {
+fn cleaned_values(kind: Kind, reported: [Reported]) -> List<Text> {
+  var values = reported.filter_map(value => cleaned_value(kind, value))
   values.sort()
   values.dedup()
   values
@@ -64,23 +62,13 @@ fn sorted_set(take values: List<Text>) -> List<Text> {
 // Returns a clue in its standard spelling, or none if it's blank or a placeholder.
 pub fn cleaned_value(kind: Kind, reported: Str) -> Text? {
   value = standard_spelling(kind, reported)
-  if is_placeholder(value) or is_unset(bare_id(value)) { none } else { value }
-}
-
-// Saved reports were cleaned this way. If what it returns changes, their retries look like copies.
-fn former_value(kind: Kind, reported: Str) -> Text? {
-  value = spelling(kind, reported, former_mac_layouts)
-  if is_placeholder(value) { none } else { value }
+  if placeholders.has(value) or is_unset(bare_id(value)) { none } else { value }
 }
 
 // Operating systems differ in the case of a clue, and in how they punctuate a MAC address.
 pub fn standard_spelling(kind: Kind, reported: Str) -> Text {
-  spelling(kind, reported, mac_layouts)
-}
-
-fn spelling(kind: Kind, reported: Str, layouts: [Text]) -> Text {
   value = reported.trim().lower_ascii()
-  if kind == :address and mac_address(value, layouts) is some(mac) { mac } else { value }
+  if kind == :address and mac_address(value) is some(mac) { mac } else { value }
 }
 
 // The places of the punctuation matter, since an IP address may have twelve digits too.
@@ -88,13 +76,9 @@ const mac_layouts: List<Text> = ["00:00:00:00:00:00", "0000:0000:0000", "000000:
   layout => [":", "-", ".", " ", ""].map(between => layout.replace(":", between))
 )
 
-const former_mac_layouts: List<Text> = [
-  "00:00:00:00:00:00", "00-00-00-00-00-00", "0000.0000.0000", "000000000000",
-]
-
-fn mac_address(text: Str, layouts: [Text]) -> Text? {
+fn mac_address(text: Str) -> Text? {
   shape = text.bytes.map(c => if c.to_digit(16) is none { c } else { '0' })
-  if not layouts.any(layout => shape == layout.bytes) { return none }
+  if not mac_layouts.any(layout => shape == layout.bytes) { return none }
   digits = text.replace(":", "").replace("-", "").replace(".", "").replace(" ", "")
   List.filled_by(6, pair => "{digits[pair * 2..pair * 2 + 2]}").join(":")
 }
@@ -120,8 +104,6 @@ const placeholders: List<Text> = [
 
 const zeros = ascii_set("0 :.-_")
 const ones = ascii_set("f :.-_")
-
-fn is_placeholder(value: Text) -> Bool { placeholders.has(value) or is_unset(value) }
 
 fn is_unset(id: Str) -> Bool {
   id.bytes.all(c => zeros.has(c)) or id.bytes.all(c => ones.has(c))

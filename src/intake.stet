@@ -22,13 +22,6 @@ pub data Report {
   nonce: Text,
   hostname: Text?,
   hardware: Hardware,
-  former_hardware: Hardware,  // as an earlier build would have saved it
-}
-
-// Returns the hardware that this report may have been filed with. The former comes first, since two
-// reports that an earlier build told apart may be alike today, and each has its own answer.
-fn Report.spellings(self) -> List<Hardware> {
-  if @former_hardware == @hardware { [@hardware] } else { [@former_hardware, @hardware] }
 }
 
 pub type Action = keep | resume | replace
@@ -43,15 +36,14 @@ pub data Answer is Json {
 }
 
 pub fn receive(edit state: State, edit tx: Tx, report: Report, policy: Policy) -> Answer {
-  // A retry isn't filed again. Without this, its used counter would make it look like a clone.
-  for hardware in report.spellings() {
-    key = report_key(report.record, report.counter, report.nonce, hardware)
-    if state.check_ins.find(it => it.report, key) is some(((record, id), check_in)) {
-      return answer(state, report, record, id, check_in.finding)
-    }
-  }
+  answer_retry(state, report) else file(edit state, edit tx, report, policy)
+}
 
-  file(edit state, edit tx, report, policy)
+// A retry isn't filed again. Without this, its used counter would make it look like a clone.
+pub fn answer_retry(state: State, report: Report) -> Answer? {
+  key = report_key(report.record, report.counter, report.nonce, report.hardware)
+  ((record, id), check_in) = try state.check_ins.find(it => it.report, key)
+  answer(state, report, record, id, check_in.finding)
 }
 
 fn file(edit state: State, edit tx: Tx, report: Report, policy: Policy) -> Answer {

@@ -11,6 +11,7 @@ import server/saved_state
 import server/saved_state_disk
 import ./agents
 import ./cases
+import ./earlier/upgrade
 import ./intake { Policy }
 import ./inventory
 import ./lineage
@@ -18,7 +19,6 @@ import ./marks
 import ./merges
 import ./merging
 import ./state { database, technician_role }
-import ./upgrade
 
 // `merge` is for technicians, and `resume` has to prove that no shared clue is behind it, and that
 // the machine isn't in question.

@@ -1,7 +1,7 @@
 // Data that an earlier build saved.
 import server/scenarios { kill, start }
-import /src/earlier
 import /src/main
+import ./helpers/earlier_data
 import ./helpers/fleet { Agent, arrive, parts }
 import ./helpers/server { server_settings }
 import ./helpers/technician { history, machines, shown_machine }
@@ -9,7 +9,7 @@ import ./helpers/technician { history, machines, shown_machine }
 with scenarios
 
 fn main_after_an_earlier_build() -> u8 {
-  earlier.save_data() catch _ { return 1 }
+  earlier_data.save_data() catch _ { return 1 }
   main.main()
 }
 
@@ -41,7 +41,10 @@ test "so is one with a MAC address that's now spelled another way" {
 test "a late check-in that an earlier build filed doesn't decide what its machine shows" {
   with_earlier_data(() => {
     for _ in 0..2 {
-      for i in 0..earlier.repaired { expect shown_machine("old-{i}") == "new: s{i} / e{i} / n{i}" }
+      for i in 0..earlier_data.repaired {
+        expect shown_machine("old-{i}") == "new: s{i} / e{i} / n{i}"
+      }
+
       kill()
       start([])
     }

@@ -2,8 +2,8 @@
 // history, once, before any request is served. If it's cut short, the next start does it again.
 import server/rules
 import server/store
-import ./promises
-import ./state { State, database }
+import /src/promises
+import /src/state { State, database }
 
 // A change may write 64 MiB, and rewrites the whole of each record.
 const records_per_change = 100

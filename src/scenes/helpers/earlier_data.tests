@@ -1,22 +1,14 @@
-// Data as an earlier build saved it, for scenes/earlier_builds.tests.
+// Data as an earlier build saved it.
 import server/rules
 import server/saved_state
 import server/saved_state_disk
-import ./clues { Hardware }
-import ./intake { Policy, Report }
-import ./state { database }
+import /src/clues { Hardware }
+import /src/intake { Policy, Report }
+import /src/state { database }
 
 // Files a report with its clues spelled just as they're given.
 fn file(record: Text, counter: Int, hardware: Hardware, hostname: Text? = none) {
-  report = Report {
-    record,
-    machine: record,
-    counter,
-    nonce: "n",
-    hostname,
-    hardware,
-    former_hardware: hardware,
-  }
+  report = Report { record, machine: record, counter, nonce: "n", hostname, hardware }
 
   database.change(rules.no_caller(), (state, tx) => {
     _ = intake.receive(edit state, edit tx, report, Policy { reinstall_time: 0s })
