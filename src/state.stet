@@ -43,10 +43,10 @@ pub fn Record.last_news(self) -> Text {
 
 pub fn Record.known_hostname(self) -> Text? { clues.known_hostname(@hostname) }
 
-pub type Fingerprint = [u8; 32]
+type Fingerprint = [u8; 32]
 
-// Hardware may be too long for an index's key.
-fn fingerprint(hardware: Hardware) -> Fingerprint { sha256.sha256(json.encode(hardware)) }
+// Hardware may be too long for an index's key, so this is the hash that `report_key` makes of it.
+fn fingerprint(hardware: Hardware) -> Fingerprint { report_key("", 0, "", hardware).3 }
 
 pub data RecordIndexes {
   is_machine: store.Index<Bool>,
@@ -90,12 +90,14 @@ pub data CheckIn {
   finding: Finding,
 }
 
-pub type ReportKey = (Text, Int, Text, Fingerprint)
+pub type ReportKey = (Text, Int, Text, [u8; 32])
 
 // Two reports with one key are the same report, sent twice. The hardware is part of it, since
-// clones that start from one snapshot may make the same nonce.
+// clones that start from one snapshot may make the same nonce. It's hashed to fit in an index.
+// That index is on disk, and any edit of this code has the next start rebuild it from every
+// check-in, even if the keys stay the same.
 pub fn report_key(sent_as: Text, counter: Int, nonce: Text, hardware: Hardware) -> ReportKey {
-  (sent_as, counter, nonce, fingerprint(hardware))
+  (sent_as, counter, nonce, sha256.sha256(json.encode(hardware)))
 }
 
 pub data CheckInIndexes { report: store.Index<ReportKey> }
