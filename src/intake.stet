@@ -70,12 +70,12 @@ fn file(edit state: State, edit tx: Tx, report: Report, policy: Policy) -> Answe
         ..was,
         last_seen: old tx.now,
         last_check_in: result.check_in,
-        last_before_late: rulebook.last_news(was),
+        last_before_late: rulebook.last_on_time(was),
       }
   }
 
   claim if result.finding == :late { promises.show_the_same(old state.records, state.records) }
-  claim if promises.is_valid(old state) { promises.records_know_their_news(state) }
+  claim if promises.is_valid(old state) { promises.records_know_their_last_on_time(state) }
   claim if promises.is_valid(old state) { promises.questions_are_about_resumes(state) }
 
   // Objections and later check-ins are judged by what the record says.
@@ -134,7 +134,7 @@ spec fn shows_latest_clues(shown: Hardware, earlier: Record?, sent: Hardware) ->
 }
 
 // Whether it's a check-in whose counter is 1 to 10 behind, and hasn't been used.
-spec fn fills_a_recent_gap(state: State, report: Report, named: Record) -> Bool {
+spec fn has_late_counter(state: State, report: Report, named: Record) -> Bool {
   report.counter != 0
     and 1 <= named.counter - report.counter <= 10
     and not rulebook.is_used(state, report.record, report.counter)
@@ -142,7 +142,7 @@ spec fn fills_a_recent_gap(state: State, report: Report, named: Record) -> Bool 
 
 spec fn is_late(state: State, report: Report) -> Bool {
   state.records.row(report.record) is some(named)
-    and fills_a_recent_gap(state, report, named)
+    and has_late_counter(state, report, named)
     and not rulebook.is_different(state, named.hardware, report.hardware)
 }
 
@@ -169,12 +169,12 @@ fn action(report: Report, record: Text, machine: Text) -> Action {
 const max_lateness = 10
 
 // How a report's counter stands to those that its record has.
-type Timing = fresh | overtaken | stale
+type Timing = fresh | late | stale
 
 fn timing(state: State, report: Report, named: Record) -> Timing {
   claim (result == :fresh) == (report.counter > named.counter)
   claim if promises.counters_are_in_order(state) {
-    (result == :overtaken) == fills_a_recent_gap(state, report, named)
+    (result == :late) == has_late_counter(state, report, named)
   }
 
   if report.counter > named.counter { return :fresh }
@@ -182,19 +182,19 @@ fn timing(state: State, report: Report, named: Record) -> Timing {
   if report.counter == 0 or not is_just_behind { return :stale }
 
   // A clone mustn't pass for late by reusing a counter.
-  if state.has_used_counter(report.record, report.counter) { :stale } else { :overtaken }
+  if state.has_used_counter(report.record, report.counter) { :stale } else { :late }
 }
 
 // Whether a report comes from the installation that its record is about.
 type Continuity = stays(Finding) | replayed | moved | cloned
 
 table continuity(counter: Timing, hardware: Comparison) -> Continuity {
-  :fresh               | :same              => :stays(:unchanged)
-  :fresh               | :repaired          => :stays(:repaired)
-  :fresh               | :different         => :moved  // a new mainboard, or a clone that's first
-  :overtaken           | :same or :repaired => :stays(:late)
-  :stale               | :same or :repaired => :replayed  // a restored backup, or an exact clone
-  :overtaken or :stale | :different         => :cloned
+  :fresh          | :same              => :stays(:unchanged)
+  :fresh          | :repaired          => :stays(:repaired)
+  :fresh          | :different         => :moved  // a new mainboard, or a clone that's first
+  :late           | :same or :repaired => :stays(:late)
+  :stale          | :same or :repaired => :replayed  // a restored backup, or an exact clone
+  :late or :stale | :different         => :cloned
 }
 
 // Updates the record that the report names, or else starts another. A copy never touches the
@@ -233,7 +233,7 @@ fn assign_record(
       if check_in <= named.last_check_in { panic("ids sort in the order that they were made") }
       question_resumes(edit state, report.record, named, tx.now)
       latest = if finding == :late {
-        Record { ..named, last_before_late: named.last_news() }
+        Record { ..named, last_before_late: named.last_on_time() }
       } else {
         updated_record(named, report)
       }

@@ -69,14 +69,14 @@ pub fn of_kind(hardware: Hardware, kind: Kind) -> List<Text> {
 }
 
 // A record's reports, without the late ones.
-fn Ledger.news(self, record: Text) -> List<Filed> {
+fn Ledger.on_time(self, record: Text) -> List<Filed> {
   @filed.filter(filed => filed.record == record and not filed.is_late)
 }
 
 // The last clues of each kind that this record reported.
 pub fn Ledger.known_hardware(self, record: Text) -> Hardware {
   var known = Hardware {}
-  for filed in @news(record) {
+  for filed in @on_time(record) {
     if filed.hardware.serials.size > 0 { known.serials = filed.hardware.serials }
     if filed.hardware.disks.size > 0 { known.disks = filed.hardware.disks }
     if filed.hardware.addresses.size > 0 { known.addresses = filed.hardware.addresses }
@@ -87,7 +87,7 @@ pub fn Ledger.known_hardware(self, record: Text) -> Hardware {
 
 // The last hostname that this record reported, leaving out empty ones.
 pub fn Ledger.known_hostname(self, record: Text) -> Text? {
-  @news(record).last_where(filed => (filed.hostname else "") != "")?.hostname
+  @on_time(record).last_where(filed => (filed.hostname else "") != "")?.hostname
 }
 
 // A machine's records, starting with the one that last sent a report that wasn't late.

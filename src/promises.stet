@@ -99,18 +99,20 @@ pub spec fn records_are_up_to_date(state: State) -> Bool {
   }
 }
 
-// Whether this check-in of the record wasn't late, and any that came after it were.
-pub spec fn is_last_news(state: State, record: Text, id: Text) -> Bool {
-  state.check_ins.row((record, id)) is some(news) and news.finding != :late and every other: Text {
+// Whether this check-in of the record was on time, and any that came after it were late.
+pub spec fn is_last_on_time(state: State, record: Text, id: Text) -> Bool {
+  state.check_ins.row((record, id)) is some(last) and last.finding != :late and every other: Text {
     if state.check_ins.row((record, other)) is some(check_in) and check_in.finding != :late {
       other <= id
     }
   }
 }
 
-pub spec fn records_know_their_news(state: State) -> Bool {
+pub spec fn records_know_their_last_on_time(state: State) -> Bool {
   every id: Text {
-    if state.records.row(id) is some(record) { is_last_news(state, id, rulebook.last_news(record)) }
+    if state.records.row(id) is some(record) {
+      is_last_on_time(state, id, rulebook.last_on_time(record))
+    }
   }
 }
 
@@ -124,7 +126,7 @@ pub spec fn is_valid(state: State) -> Bool {
     and weakened_resumes_have_cases(state)
     and counters_are_in_order(state)
     and records_are_up_to_date(state)
-    and records_know_their_news(state)
+    and records_know_their_last_on_time(state)
 }
 
 pub proof fn new_state_is_valid() { claim is_valid(State {}) }
@@ -239,12 +241,12 @@ pub proof fn hearing_again_shows_the_same(before: Records, after: Records, id: T
     and now.hostname == was.hostname
     and now.hardware == was.hardware
     and now.ancestors == was.ancestors
-    and rulebook.last_news(now) == rulebook.last_news(was)
+    and rulebook.last_on_time(now) == rulebook.last_on_time(was)
   claim show_the_same(before, after)
 }
 
 // A late check-in never changes the hostname or hardware that any machine shows.
-pub spec fn old_news_is_not_shown(before: State, after: State) -> Bool {
+pub spec fn late_check_ins_are_not_shown(before: State, after: State) -> Bool {
   every record: Text {
     every id: Text {
       if before.check_ins.row((record, id)) is none

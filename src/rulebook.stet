@@ -194,15 +194,16 @@ pub spec fn has_detail(records: Records, machine: Text?, id: Text, detail: Detai
     and values_of(record, detail).size > 0
 }
 
-// The record's last check-in that wasn't late, as `promises.records_know_their_news` says.
-pub spec fn last_news(record: Record) -> Text {
+// The record's last check-in that wasn't late. `promises.records_know_their_last_on_time` ties it
+// to the history.
+pub spec fn last_on_time(record: Record) -> Text {
   opaque
 
   if record.last_before_late is some(id) { id } else { record.last_check_in }
 }
 
-// Whether `shown` is from the machine's record with the latest news, of those that have this
-// detail. It's empty just if none has.
+// Whether `shown` is from the machine's record that last checked in on time, of those that have
+// this detail. It's empty just if none has.
 pub spec fn shows(records: Records, machine: Text?, detail: Detail, shown: [Text]) -> Bool {
   opaque
 
@@ -216,7 +217,7 @@ pub spec fn shows(records: Records, machine: Text?, detail: Detail, shown: [Text
       and values_of(latest, detail) == shown
       and every id: Text {
         if has_detail(records, machine, id, detail) and records.row(id) is some(other) {
-          last_news(other) <= last_news(latest)
+          last_on_time(other) <= last_on_time(latest)
         }
       }
   }

@@ -23,7 +23,7 @@ pub data Record {
   first_seen: Moment,
   last_seen: Moment,
   last_check_in: Text,
-  last_before_late: Text? = none,  // If its last check-in was late, the last one that wasn't.
+  last_before_late: Text? = none,  // `last_on_time`, if that isn't `last_check_in`
 
   // The record that this one is merged into, then the one that that's merged into, and so on.
   ancestors: List<Text> = [],
@@ -34,9 +34,9 @@ pub fn Record.is_machine(self) -> Bool { @ancestors.is_empty() }
 // Returns the machine that the record with this id is part of.
 pub fn Record.machine(self, id: Text) -> Text { @ancestors.last() else id }
 
-// Returns the id of its last check-in that wasn't late.
-pub fn Record.last_news(self) -> Text {
-  claim result == rulebook.last_news(self)
+// Returns the id of its last check-in that was on time, which is any whose finding isn't `late`.
+pub fn Record.last_on_time(self) -> Text {
+  claim result == rulebook.last_on_time(self)
 
   @last_before_late else @last_check_in
 }
@@ -54,7 +54,7 @@ pub data RecordIndexes {
   activity: store.Index<(Text, Text)>,  // by machine, and then by last check-in
   hardware: store.Index<Fingerprint>,
 
-  // These are by machine, and then by last news. Each leaves out the records that lack its detail.
+  // These are by machine, and then by `last_on_time`. Each has just the records with its detail.
   with_hostname: store.Index<(Text, Text)>,
   with_serials: store.Index<(Text, Text)>,
   with_disks: store.Index<(Text, Text)>,
@@ -63,15 +63,15 @@ pub data RecordIndexes {
 
 pub RecordIndexes is store.Indexes<Text, Record> {
   fn add_keys(edit self, id: Text, record: Record) {
-    (machine, news) = (record.machine(id), record.last_news())
+    (machine, on_time) = (record.machine(id), record.last_on_time())
     @is_machine.add(record.is_machine())
     @machine.add(machine)
     @activity.add((machine, record.last_check_in))
     @hardware.add(fingerprint(record.hardware))
-    if record.known_hostname() is not none { @with_hostname.add((machine, news)) }
-    if record.hardware.serials.size > 0 { @with_serials.add((machine, news)) }
-    if record.hardware.disks.size > 0 { @with_disks.add((machine, news)) }
-    if record.hardware.addresses.size > 0 { @with_addresses.add((machine, news)) }
+    if record.known_hostname() is not none { @with_hostname.add((machine, on_time)) }
+    if record.hardware.serials.size > 0 { @with_serials.add((machine, on_time)) }
+    if record.hardware.disks.size > 0 { @with_disks.add((machine, on_time)) }
+    if record.hardware.addresses.size > 0 { @with_addresses.add((machine, on_time)) }
   }
 }
 

@@ -83,7 +83,7 @@ fn Record.values_of(self, detail: Detail) -> List<Text> {
   }
 }
 
-// Returns what's in the record of this machine that has the latest news, of those that have any.
+// Returns what's in this machine's record that last checked in on time, of those that have any.
 fn State.shown(self, machine: Text, detail: Detail) -> List<Text> {
   claim rulebook.shows(@records, machine, detail, result)
 
@@ -150,7 +150,7 @@ spec fn none_is_newer(records: Records, machine: Text, detail: Detail, found: [R
     if records.row(id) is some(other)
         and lineage.owner(records, id) == machine
         and is_indexed(other, detail) {
-      found.size > 0 and rulebook.last_news(other) <= rulebook.last_news(found[0])
+      found.size > 0 and rulebook.last_on_time(other) <= rulebook.last_on_time(found[0])
     }
   }
 }

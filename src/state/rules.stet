@@ -89,7 +89,7 @@ pub State is saved_state.Stored {
       }
 
       proved require if promises.is_valid(before) { promises.duplicates_are_noticed(before, after) }
-      proved require promises.old_news_is_not_shown(before, after)
+      proved require promises.late_check_ins_are_not_shown(before, after)
     }
 
     if tx.role < technician_role {
