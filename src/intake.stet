@@ -2,12 +2,14 @@
 import json { Json }
 import server/saved_state { Tx }
 import ./clues { Hardware }
+import ./continuity
 import ./lineage
-import ./matching { Comparison, Newcomer }
+import ./matching { Newcomer }
 import ./merging
+import ./overlaps
 import ./promises
-import ./rulebook
-import ./scoring { Candidate, Decision }
+import ./rulebook { is_copy, is_late }
+import ./scoring { Decision }
 import ./sightings
 import ./state { Case, CheckIn, Finding, Record, State, report_key }
 
@@ -133,27 +135,6 @@ spec fn shows_latest_clues(shown: Hardware, earlier: Record?, sent: Hardware) ->
     and shown.addresses == (if sent.addresses.size > 0 { sent.addresses } else { known.addresses })
 }
 
-// Whether it's a check-in whose counter is 1 to 10 behind, and hasn't been used.
-spec fn has_late_counter(state: State, report: Report, named: Record) -> Bool {
-  report.counter != 0
-    and 1 <= named.counter - report.counter <= 10
-    and not rulebook.is_used(state, report.record, report.counter)
-}
-
-spec fn is_late(state: State, report: Report) -> Bool {
-  state.records.row(report.record) is some(named)
-    and has_late_counter(state, report, named)
-    and not rulebook.is_different(state, named.hardware, report.hardware)
-}
-
-// Whether the report names a known record, but is from different hardware, or has an old counter
-// and isn't late.
-spec fn is_copy(state: State, report: Report) -> Bool {
-  state.records.row(report.record) is some(named)
-    and ((report.counter <= named.counter and not is_late(state, report))
-      or rulebook.is_different(state, named.hardware, report.hardware))
-}
-
 fn answer(state: State, report: Report, record: Text, check_in: Text, finding: Finding) -> Answer {
   machine = state.machine_of(record)
   Answer { action: action(report, record, machine), record, machine, finding, check_in }
@@ -163,38 +144,6 @@ fn answer(state: State, report: Report, record: Text, check_in: Text, finding: F
 fn action(report: Report, record: Text, machine: Text) -> Action {
   if record == report.record and machine == report.machine { return :keep }
   if machine == record { :replace } else { :resume }
-}
-
-// How far a late check-in's counter may be below its record's.
-const max_lateness = 10
-
-// How a report's counter stands to those that its record has.
-type Timing = fresh | late | stale
-
-fn timing(state: State, report: Report, named: Record) -> Timing {
-  claim (result == :fresh) == (report.counter > named.counter)
-  claim if promises.counters_are_in_order(state) {
-    (result == :late) == has_late_counter(state, report, named)
-  }
-
-  if report.counter > named.counter { return :fresh }
-  is_just_behind = 1 <= named.counter - report.counter <= max_lateness
-  if report.counter == 0 or not is_just_behind { return :stale }
-
-  // A clone mustn't pass for late by reusing a counter.
-  if state.has_used_counter(report.record, report.counter) { :stale } else { :late }
-}
-
-// Whether a report comes from the installation that its record is about.
-type Continuity = stays(Finding) | replayed | moved | cloned
-
-table continuity(counter: Timing, hardware: Comparison) -> Continuity {
-  :fresh          | :same              => :stays(:unchanged)
-  :fresh          | :repaired          => :stays(:repaired)
-  :fresh          | :different         => :moved  // a new mainboard, or a clone that's first
-  :late           | :same or :repaired => :stays(:late)
-  :stale          | :same or :repaired => :replayed  // a restored backup, or an exact clone
-  :late or :stale | :different         => :cloned
 }
 
 // Updates the record that the report names, or else starts another. A copy never touches the
@@ -219,37 +168,67 @@ fn assign_record(
       and state.records.row(report.record) == (old state.records).row(report.record)
   }
 
-  var newcomer = Newcomer {
-    record: report.record,
-    hardware: report.hardware,
-    quiet_since: tx.now - policy.reinstall_time,
-  }
+  named = state.records.get(report.record)
+    else return start_record(edit state, edit tx, report, check_in, :unknown_record, policy)
 
-  if state.records.get(report.record) is some(named) {
-    hardware = matching.compare(state, named.hardware, report.hardware)
-    found = continuity(timing(state, report, named), hardware)
-    if found is :stays(finding) {
-      // Looking for a used counter relies on this.
-      if check_in <= named.last_check_in { panic("ids sort in the order that they were made") }
-      question_resumes(edit state, report.record, named, tx.now)
-      latest = if finding == :late {
-        Record { ..named, last_before_late: named.last_on_time() }
-      } else {
-        updated_record(named, report)
-      }
-
-      state.records.put(report.record, Record {
-        ..latest,
-        last_seen: tx.now,
-        last_check_in: check_in,
-      })
-
-      return (report.record, finding)
+  match continuity.judge(state, report, named) {
+    :stays(finding) => {
+      overlaps.open_cases(edit state, report.record, named, tx.now)
+      state.records.put(report.record, checked_in(named, report, finding, check_in, tx.now))
+      (report.record, finding)
     }
+    :replayed | :moved =>
+      start_record(edit state, edit tx, report, check_in, :copy_of_record, policy)
+    :cloned => start_record(edit state, edit tx, report, check_in, :certain_clone, policy)
+  }
+}
 
-    newcomer.record = tx.new_id()
-    newcomer.copied_from = report.record
-    newcomer.is_clone = found == :cloned
+// Returns what a record becomes when a check-in stays with it.
+fn checked_in(
+  record: Record,
+  report: Report,
+  finding: Finding,
+  check_in: Str,
+  now: Moment,
+) -> Record {
+  // Looking for a used counter relies on this.
+  if check_in <= record.last_check_in { panic("ids sort in the order that they were made") }
+  updated = if finding == :late { after_late(record) } else { after_on_time(record, report) }
+  Record { ..updated, last_seen: now, last_check_in: check_in }
+}
+
+fn after_late(record: Record) -> Record {
+  Record { ..record, last_before_late: record.last_on_time() }
+}
+
+fn after_on_time(record: Record, report: Report) -> Record {
+  Record {
+    ..record,
+    hostname: clues.known_hostname(report.hostname) else record.hostname,
+    hardware: record.hardware.updated_by(report.hardware),
+    counter: report.counter,
+    last_before_late: none,
+  }
+}
+
+// Why a report gets a new record. The last two name a record that another installation has.
+type Origin = unknown_record | copy_of_record | certain_clone
+
+// Gives the report a record of its own, and matches that against the known ones.
+fn start_record(
+  edit state: State,
+  edit tx: Tx,
+  report: Report,
+  check_in: Str,
+  origin: Origin,
+  policy: Policy,
+) -> (Text, Finding) {
+  newcomer = Newcomer {
+    record: if origin == :unknown_record { report.record } else { tx.new_id() },
+    hardware: report.hardware,
+    copied_from: if origin == :unknown_record { none } else { report.record },
+    is_clone: origin == :certain_clone,
+    quiet_since: tx.now - policy.reinstall_time,
   }
 
   id = newcomer.record
@@ -259,6 +238,18 @@ fn assign_record(
   }
 
   (id, place_newcomer(edit state, edit tx, newcomer))
+}
+
+fn new_record(report: Report, check_in: Str, now: Moment, copied_from: Text?) -> Record {
+  Record {
+    hostname: clues.known_hostname(report.hostname),
+    hardware: report.hardware,
+    copied_from,
+    counter: report.counter,
+    first_seen: now,
+    last_seen: now,
+    last_check_in: check_in,
+  }
 }
 
 spec fn is_carried_out(
@@ -322,79 +313,5 @@ fn place_newcomer(edit state: State, edit tx: Tx, newcomer: Newcomer) -> Finding
         :repaired
       }
     }
-  }
-}
-
-// A reinstall ends the installation before it. So when a record checks in, each one that resumed
-// its machine since it last did so may really be a clone, or else a second system on one computer.
-fn question_resumes(edit state: State, id: Text, record: Record, now: Moment) {
-  proved require state.records.row(id) == record
-  claim every other: Text {
-    if (old state.cases).row(other) is none and promises.overlaps(old state, id, other) {
-      is_question(state.cases.row(other), id)
-    } else {
-      state.cases.row(other) == (old state.cases).row(other)
-    }
-  }
-
-  claim if promises.questions_are_about_resumes(old state) {
-    promises.questions_are_about_resumes(state)
-  }
-
-  active_since = state.records_active_since(record.machine(id), record.last_check_in)
-  for done, other in active_since {
-    invariant every one: Text {
-      if (old state.cases).row(one) is none
-          and promises.overlaps(old state, id, one)
-          and active_since[..done].has(one) {
-        is_question(state.cases.row(one), id)
-      } else {
-        state.cases.row(one) == (old state.cases).row(one)
-      }
-    }
-
-    invariant if promises.questions_are_about_resumes(old state) {
-      promises.questions_are_about_resumes(state)
-    }
-
-    (merge_id, merge) = state.standing_merge(other) else continue
-
-    // The ids of merges and check-ins sort in the order that they were made.
-    is_new_resume = merge.technician is none and merge_id > record.last_check_in
-    if is_new_resume and not state.cases.has(other) {
-      candidate = Candidate {
-        record: merge.into,
-        evidence: merge.evidence,
-        objections: [:still_active],
-      }
-
-      state.cases.insert(other, Case { opened: now, candidates: [candidate], overlaps: id })
-    }
-  }
-}
-
-spec fn is_question(row: Case?, older: Text) -> Bool {
-  row is some(case) and case.overlaps == older and case.settled is none
-}
-
-fn new_record(report: Report, check_in: Str, now: Moment, copied_from: Text?) -> Record {
-  Record {
-    hostname: clues.known_hostname(report.hostname),
-    hardware: report.hardware,
-    copied_from,
-    counter: report.counter,
-    first_seen: now,
-    last_seen: now,
-    last_check_in: check_in,
-  }
-}
-
-fn updated_record(record: Record, report: Report) -> Record {
-  Record {
-    ..record,
-    hostname: clues.known_hostname(report.hostname) else record.hostname,
-    hardware: record.hardware.updated_by(report.hardware),
-    counter: report.counter,
-    last_before_late: none,
   }
 }

@@ -1,6 +1,7 @@
 // How README.md says that a newcomer is matched, in words that claims can use. None of this runs,
 // and it calls none of the code that it judges.
 import ./clues { Hardware, Kind, has_clue }
+import ./intake { Report }
 import ./lineage { owner }
 import ./matching { Newcomer }
 import ./scoring { Candidate, Decision, Evidence, Objection }
@@ -118,6 +119,27 @@ pub spec fn is_used(state: State, record: Text, counter: Int) -> Bool {
   any id: Text {
     state.check_ins.row((record, id)) is some(check_in) and check_in.counter == counter
   }
+}
+
+// Whether it's a check-in whose counter is 1 to 10 behind, and hasn't been used.
+pub spec fn has_late_counter(state: State, report: Report, named: Record) -> Bool {
+  report.counter != 0
+    and 1 <= named.counter - report.counter <= 10
+    and not is_used(state, report.record, report.counter)
+}
+
+pub spec fn is_late(state: State, report: Report) -> Bool {
+  state.records.row(report.record) is some(named)
+    and has_late_counter(state, report, named)
+    and not is_different(state, named.hardware, report.hardware)
+}
+
+// Whether the report names a known record, but is from different hardware, or has an old counter
+// and isn't late.
+pub spec fn is_copy(state: State, report: Report) -> Bool {
+  state.records.row(report.record) is some(named)
+    and ((report.counter <= named.counter and not is_late(state, report))
+      or is_different(state, named.hardware, report.hardware))
 }
 
 // ## Scores
