@@ -173,7 +173,7 @@ fn assign_record(
 
   match continuity.judge(state, report, named) {
     :stays(finding) => {
-      overlaps.open_cases(edit state, report.record, named, tx.now)
+      overlaps.question_resumes(edit state, report.record, named, tx.now)
       state.records.put(report.record, checked_in(named, report, finding, check_in, tx.now))
       (report.record, finding)
     }

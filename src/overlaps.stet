@@ -5,11 +5,11 @@ import ./scoring { Candidate }
 import ./state { Case, Record, State }
 
 // Opens a case about each resume that this record overlaps, unless it has one.
-pub fn open_cases(edit state: State, id: Text, record: Record, now: Moment) {
+pub fn question_resumes(edit state: State, id: Text, record: Record, now: Moment) {
   proved require state.records.row(id) == record
   claim every other: Text {
     if (old state.cases).row(other) is none and promises.overlaps(old state, id, other) {
-      is_opened_by(state.cases.row(other), id)
+      is_question(state.cases.row(other), id)
     } else {
       state.cases.row(other) == (old state.cases).row(other)
     }
@@ -25,7 +25,7 @@ pub fn open_cases(edit state: State, id: Text, record: Record, now: Moment) {
       if (old state.cases).row(one) is none
           and promises.overlaps(old state, id, one)
           and active_since[..done].has(one) {
-        is_opened_by(state.cases.row(one), id)
+        is_question(state.cases.row(one), id)
       } else {
         state.cases.row(one) == (old state.cases).row(one)
       }
@@ -51,6 +51,6 @@ pub fn open_cases(edit state: State, id: Text, record: Record, now: Moment) {
   }
 }
 
-spec fn is_opened_by(row: Case?, older: Text) -> Bool {
+spec fn is_question(row: Case?, older: Text) -> Bool {
   row is some(case) and case.overlaps == older and case.settled is none
 }

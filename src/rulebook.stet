@@ -529,6 +529,12 @@ pub spec fn is_weakened(marks: Marks, merge: Merge) -> Bool {
   merge.technician is none and merge.undone is none and score_left(marks, merge.evidence) < 70
 }
 
+pub spec fn has_weakened_resume(state: State, record: Text) -> Bool {
+  any id: Text {
+    state.merges.row(id) is some(merge) and merge.from == record and is_weakened(state.marks, merge)
+  }
+}
+
 // Whether this is the one candidate that a mark's case about that merge should have.
 pub spec fn is_remainder(marks: Marks, merge: Merge, candidate: Candidate) -> Bool {
   candidate.record == merge.into
@@ -536,14 +542,19 @@ pub spec fn is_remainder(marks: Marks, merge: Merge, candidate: Candidate) -> Bo
     and is_what_is_left(marks, merge.evidence, candidate.evidence)
 }
 
-// Whether this mark stands, and the record's resume has its clue as evidence and is weakened.
-pub spec fn is_weakened_by(state: State, mark_id: Text, record: Text) -> Bool {
-  state.marks.row(mark_id) is some(mark) and mark.lifted is none and any id: Text {
-    state.merges.row(id) is some(merge)
-      and merge.from == record
-      and is_weakened(state.marks, merge)
-      and mentions(merge.evidence, mark.kind, mark.value)
-  }
+// Whether the record has the open case that this mark should open about its weakened resume.
+pub spec fn is_opened_by(state: State, mark_id: Text, record: Text) -> Bool {
+  state.cases.row(record) is some(case)
+    and case.mark == mark_id
+    and case.overlaps is none
+    and case.settled is none
+    and case.candidates.size == 1
+    and any id: Text {
+      state.merges.row(id) is some(merge)
+        and merge.from == record
+        and is_weakened(state.marks, merge)
+        and is_remainder(state.marks, merge, case.candidates[0])
+    }
 }
 
 // Whether the record has an open case that a check-in opened.
@@ -551,10 +562,24 @@ pub spec fn is_open_overlap(state: State, record: Text) -> Bool {
   state.cases.row(record) is some(case) and case.settled is none and case.overlaps is not none
 }
 
+// Whether this mark stands, and the record has such a case about a weakened resume that has the
+// mark's clue as evidence.
+pub spec fn is_adopted_by(state: State, mark_id: Text, record: Text) -> Bool {
+  is_open_overlap(state, record)
+    and state.marks.row(mark_id) is some(mark)
+    and mark.lifted is none
+    and any id: Text {
+      state.merges.row(id) is some(merge)
+        and merge.from == record
+        and is_weakened(state.marks, merge)
+        and mentions(merge.evidence, mark.kind, mark.value)
+    }
+}
+
 // Whether separating by this mark should settle the record's case.
 pub spec fn is_separable(state: State, mark_id: Text, record: Text) -> Bool {
   (state.cases.row(record) is some(case) and case.settled is none and case.mark == mark_id)
-    or (is_open_overlap(state, record) and is_weakened_by(state, mark_id, record))
+    or is_adopted_by(state, mark_id, record)
 }
 
 // ## Rulings
