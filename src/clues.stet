@@ -132,6 +132,7 @@ pub fn Hardware.updated_by(self, reported: Hardware) -> Hardware {
 
 // A clue was replaced if one has gone and another has come. Just adding or removing one isn't that.
 fn has_replacement(known: [Text], reported: [Text]) -> Bool {
+  if known == reported { return false }  // the usual case, which this makes quicker
   known.any(value => not reported.has(value)) and reported.any(value => not known.has(value))
 }
 

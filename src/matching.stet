@@ -86,19 +86,26 @@ fn candidates(state: State, newcomer: Newcomer) -> List<Candidate> {
   claim are_the_candidates(state, newcomer, result)
 
   best = best_by_machine(state, newcomer)
-  best.values().map(candidate => with_objections(state, newcomer, candidate))
+  best.values().map(kept => with_objections(state, newcomer, kept.candidate))
 }
 
-fn best_by_machine(state: State, newcomer: Newcomer) -> Map<Text, Candidate> {
-  claim every machine, kept in result { stands_for(state, newcomer, kept, machine) }
+type Rank = (Int, Bool, Int)
+data Ranked { candidate: Candidate, rank: Rank }
+
+fn best_by_machine(state: State, newcomer: Newcomer) -> Map<Text, Ranked> {
+  claim every machine, kept in result { stands_for(state, newcomer, kept.candidate, machine) }
   claim every record: Text {
     score(state, newcomer.hardware, record) == 0 or is_considered(state, newcomer, result, record)
   }
 
-  var best = Map<Text, Candidate>()
+  var best = Map<Text, Ranked>()
   found = evidence_by_record(state, newcomer.hardware)
   for record, evidence in found {
-    invariant every machine, kept in best { stands_for(state, newcomer, kept, machine) }
+    invariant every machine, kept in best { stands_for(state, newcomer, kept.candidate, machine) }
+    invariant every _, kept in best {
+      kept.rank == rank_of(state, newcomer.hardware, kept.candidate)
+    }
+
     invariant every id: Text {
       if found.has(id) and not _rest.has(id) { is_considered(state, newcomer, best, id) }
     }
@@ -107,12 +114,9 @@ fn best_by_machine(state: State, newcomer: Newcomer) -> Map<Text, Candidate> {
     candidate = Candidate { record, evidence }
     proof rulebook.exact_evidence_gives_the_score(state, newcomer.hardware, candidate)
     machine = state.machine_of(record)
-    if best.get(machine) is some(rival)
-        and rank(state, newcomer.hardware, candidate) <= rank(state, newcomer.hardware, rival) {
-      continue
-    }
-
-    best[machine] = candidate
+    rank = rank_of(state, newcomer.hardware, candidate)
+    if best.get(machine) is some(rival) and rank <= rival.rank { continue }
+    best[machine] = Ranked { candidate, rank }
   }
 
   best
@@ -129,22 +133,24 @@ spec fn stands_for(state: State, newcomer: Newcomer, candidate: Candidate, machi
 spec fn is_considered(
   state: State,
   newcomer: Newcomer,
-  best: Map<Text, Candidate>,
+  best: Map<Text, Ranked>,
   record: Text,
 ) -> Bool {
   if is_eligible(newcomer, record) {
     lineage.owner(state.records, record) is some(machine)
       and best.get(machine) is some(kept)
-      and rulebook.matches_as_well(state, newcomer.hardware, kept.record, record)
+      and rulebook.matches_as_well(state, newcomer.hardware, kept.candidate.record, record)
   }
 }
 
 // Of a machine's records, the one with the highest rank is its candidate. In a tie, one from before
 // a new mainboard would object to it for ever. After that it goes to the record that's nearer the
 // top, so that a machine that's reinstalled every night doesn't grow a long chain of records.
-fn rank(state: State, sent: Hardware, candidate: Candidate) -> (Int, Bool, Int) {
-  record = state.record(candidate.record)
-  (candidate.score(), not record.hardware.has_other_serial(sent), -record.ancestors.size)
+fn rank_of(state: State, sent: Hardware, candidate: Candidate) -> Rank {
+  // This runs for each of a machine's records, so it doesn't copy the row.
+  state.records.read(candidate.record, record => {
+    (candidate.score(), not record.hardware.has_other_serial(sent), -record.ancestors.size)
+  }) else panic("a record is never removed")
 }
 
 fn evidence_by_record(state: State, hardware: Hardware) -> Map<Text, List<Evidence>> {
