@@ -262,7 +262,7 @@ fn World.check_resume_is_safe(self, newcomer: Newcomer, chosen: Candidate) {
   expect newcomer.copied_from.map(original => @machine_of(original)) != machine
 }
 
-// Rule 6, which holds whatever the weights are.
+// Whatever the weights are, a machine with its own serial number and disk resumes on any dock.
 fn World.check_own_parts_resume(self, sent: Hardware, candidates: [Candidate], verdict: Verdict) {
   for candidate in candidates {
     machine = @machine_of(candidate.record)

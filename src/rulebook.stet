@@ -1,5 +1,5 @@
-// How README.md says that a newcomer is matched, in words that claims can use. None of this runs,
-// and it calls none of the code that it judges.
+// README.md's rules about clues, counters, matching, what a machine shows, marks and rulings, in
+// words that claims can use. None of this runs, and it calls none of the code that it judges.
 import ./clues { Hardware, Kind, has_clue }
 import ./intake { Report }
 import ./lineage { owner }
@@ -419,7 +419,8 @@ pub spec fn is_right(decision: Decision, state: State, newcomer: Newcomer) -> Bo
   }
 }
 
-// Rule 6. Nothing here limits the addresses, so it holds on any dock.
+// A machine that's reinstalled with its own serial number and disk is resumed, unless it has a
+// close rival or meets an objection. Nothing here limits the addresses, so it holds on any dock.
 pub proof fn own_parts_resume_on_any_dock(
   decision: Decision,
   state: State,

@@ -29,7 +29,7 @@ pub fn Evidence.points(self) -> Points {
 
 // A reason not to merge without a technician, however high the score.
 pub type Objection =
-  | other_serial   // The machine last reported another serial number.
+  | other_serial   // The machine shows another serial number, or its best matching record does.
   | still_active   // It checked in too recently to have been reinstalled, or has done so since.
   | copied         // The newcomer came with a copy of one of its identities.
   | other_address  // An address was replaced, so it may be the next machine on the same bench.
