@@ -79,6 +79,8 @@ fn file(edit state: State, edit tx: Tx, report: Report, policy: Policy) -> Answe
   claim if result.finding == :late { promises.show_the_same(old state.records, state.records) }
   claim if promises.is_valid(old state) { promises.records_know_their_last_on_time(state) }
   claim if promises.is_valid(old state) { promises.questions_are_about_resumes(state) }
+  claim if promises.is_valid(old state) { promises.duplicates_are_noticed(old state, state) }
+  claim if promises.is_valid(old state) { promises.is_valid(state) }
 
   // Objections and later check-ins are judged by what the record says.
   claim state.records.row(result.record) is some(record)
@@ -157,6 +159,7 @@ fn assign_record(
 ) -> (Text, Finding) {
   claim if lineage.is_forest(old state.records) { lineage.is_forest(state.records) }
   claim if promises.is_valid(old state) { promises.resumes_are_safe(old state, state) }
+  claim if promises.is_valid(old state) { promises.questions_are_about_resumes(state) }
   claim if promises.is_valid(old state) {
     (result.0 == report.record) == not is_copy(old state, report)
   }
@@ -185,7 +188,7 @@ fn assign_record(
 
 // Returns what a record becomes when a check-in stays with it.
 fn checked_in(
-  record: Record,
+  take record: Record,
   report: Report,
   finding: Finding,
   check_in: Str,
@@ -197,11 +200,11 @@ fn checked_in(
   Record { ..updated, last_seen: now, last_check_in: check_in }
 }
 
-fn after_late(record: Record) -> Record {
+fn after_late(take record: Record) -> Record {
   Record { ..record, last_before_late: record.last_on_time() }
 }
 
-fn after_on_time(record: Record, report: Report) -> Record {
+fn after_on_time(take record: Record, report: Report) -> Record {
   Record {
     ..record,
     hostname: clues.known_hostname(report.hostname) else record.hostname,
