@@ -143,14 +143,7 @@ fn machine_members(records: Records, ids: [Text]) -> List<Text> {
   claim every id: Text { result.has(id) == is_in_machine_of_any(records, id, ids) }
 
   var machines = Set<Text>(), members = List<Text>()
-  for done, id in ids {
-    invariant every one in ids[..done] { owner(records, one) is some(top) and machines.has(top) }
-    invariant every top: Text {
-      if machines.has(top) {
-        any one in ids[..done] { owner(records, one) == top }
-      }
-    }
-
+  for id in ids {
     invariant every one: Text {
       members.has(one) == (owner(records, one) is some(top) and machines.has(top))
     }

@@ -31,10 +31,6 @@ pub fn question_resumes(edit state: State, id: Text, record: Record, now: Moment
       }
     }
 
-    invariant if promises.questions_are_about_resumes(old state) {
-      promises.questions_are_about_resumes(state)
-    }
-
     (merge_id, merge) = state.standing_merge(other) else continue
 
     // The ids of merges and check-ins sort in the order that they were made.

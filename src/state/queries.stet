@@ -183,14 +183,6 @@ pub fn State.made_first(self, records: [Text]) -> Text? {
 
   starts = records.map(id => @first_check_in(id))
   at = try starts.find_min_by(start => start[..])
-  prove every i in 0..records.size { rulebook.is_no_newer(self, records[at], records[i]) } by {
-    prove starts[at] <= starts[i]
-    prove @check_ins.row((records[at], starts[at])) is not none
-    prove every id: Text {
-      if @check_ins.row((records[i], id)) is not none { starts[i] <= id }
-    }
-  }
-
   records[at]
 }
 
